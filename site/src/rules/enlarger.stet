@@ -1,0 +1,74 @@
+// The enlarger's settings, and the light that they send to the paper.
+import ./card { Card, Patch }
+
+pub const longest_time = 60
+
+pub type Seconds = Int where 1 <= it <= longest_time
+pub type Amount = Int where it >= 0
+
+// Each stop lets through half as much light as the one before.
+pub table Aperture | number: Str | brightness: Amount {
+  f2_8             | "2.8"       | 32
+  f4               | "4"         | 16
+  f5_6             | "5.6"       | 8
+  f8               | "8"         | 4
+  f11              | "11"        | 2
+  f16              | "16"        | 1
+}
+
+// Variable-contrast paper has three layers of emulsion. A hard filter exposes them alike, so they
+// darken all at once. A soft filter staggers them, so they darken one after another.
+pub type Layer = fast | middle | slow
+
+// The columns say how strongly each filter's light acts on a layer, in percent. All filters act
+// alike on the middle layer, so changing the filter leaves a middle gray where it was.
+pub table Filter | grade: Int | on_fast: Amount | on_slow: Amount {
+  grade_0        | 0          | 444             | 23
+  grade_1        | 1          | 325             | 31
+  grade_2        | 2          | 246             | 41
+  grade_3        | 3          | 193             | 52
+  grade_4        | 4          | 152             | 66
+  grade_5        | 5          | 100             | 100
+}
+
+fn Filter.effect_on(self, layer: Layer) -> Amount {
+  match layer {
+    :fast => @on_fast
+    :middle => 100
+    :slow => @on_slow
+  }
+}
+
+// One run of the enlarger's timer.
+pub data Exposure { aperture: Aperture, filter: Filter, seconds: Seconds, card: Card = Card {} }
+
+pub fn Exposure.light_at(self, patch: Patch, layer: Layer) -> Amount {
+  @aperture.brightness * @filter.effect_on(layer) * @seconds * @card.share_at(patch)
+}
+
+// All the light that was sent toward one layer of a patch, before the negative dimmed it.
+pub fn total_light(exposures: [Exposure], patch: Patch, layer: Layer) -> Amount {
+  exposures.sum(exposure => exposure.light_at(patch, layer))
+}
+
+pub proof fn exposures_add(
+  first: [Exposure],
+  second: [Exposure],
+  both: [Exposure],
+  patch: Patch,
+  layer: Layer,
+) {
+  require both == first + second
+  claim total_light(both, patch, layer)
+    == total_light(first, patch, layer) + total_light(second, patch, layer)
+}
+
+pub proof fn light_ignores_order(one: [Exposure], other: [Exposure], patch: Patch, layer: Layer) {
+  require is_permutation(one, other)
+  claim total_light(one, patch, layer) == total_light(other, patch, layer)
+}
+
+// An exposure counts wherever the card lets any of it through, and nowhere else.
+pub proof fn only_the_card_stops_light(exposure: Exposure, patch: Patch, layer: Layer) {
+  claim (exposure.light_at(patch, layer) == 0) == (exposure.card.share_at(patch) == 0)
+}
