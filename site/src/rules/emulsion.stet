@@ -1,0 +1,145 @@
+// How light and developer turn paper dark.
+//
+// Each layer of a patch holds grains of differing sensitivity. A grain that has had enough light
+// is struck. That can't be seen until the developer turns the struck grains into black silver.
+import ./card { Patch, unshaded }
+import ./enlarger { Aperture, Exposure, Layer, total_light }
+
+const grains_per_layer = 255
+pub const grains_per_patch = 3 * grains_per_layer
+
+// Tones run from 0, which is bare paper, to the deepest black that the paper has.
+pub const black = 1000
+
+// These are seconds in the developer.
+pub const first_trace = 6
+pub const fully_developed = 60
+pub const fog_begins = 120
+pub const longest_bath = 240
+
+// An ordinary negative's midtones are this clear, and print middle gray in 16 seconds at f/8.
+pub const ordinary_clearness = 1024
+const middle_gray_dose = Aperture.f8.brightness * 100 * 16 * unshaded * ordinary_clearness
+
+// How much light a patch of the negative lets through.
+pub type Clearness = u16
+pub type Grains = Int where 0 <= it <= grains_per_patch
+pub type Tone = Int where 0 <= it <= black
+pub type BathTime = Int where 0 <= it <= longest_bath
+
+// The dose of light that each grain of a layer needs, from the least to the most.
+const thresholds: List<Int> = List.filled_by(grains_per_layer, threshold)
+
+// Most grains need about the same dose, which gives the paper its S-shaped response.
+fn threshold(grain: Int) -> Int {
+  rank = (F64(grain) + 0.5) / F64(grains_per_layer)
+  stops = 0.42 * (rank / (1.0 - rank)).ln()
+  (F64(middle_gray_dose) * stops.exp2()).to_int_clamped()
+}
+
+// How many of one layer's grains are struck by light that has come through the negative.
+pub fn struck_in_layer(light: Int, clearness: Clearness) -> Int {
+  claim 0 <= result <= grains_per_layer
+
+  dose = light * clearness
+  thresholds.partition_point(needed => needed <= dose)
+}
+
+pub fn struck_grains(exposures: [Exposure], patch: Patch, clearness: Clearness) -> Grains {
+  struck_in_layer(total_light(exposures, patch, :fast), clearness)
+    + struck_in_layer(total_light(exposures, patch, :middle), clearness)
+    + struck_in_layer(total_light(exposures, patch, :slow), clearness)
+}
+
+// The tone of a struck grain. It comes up quickly at first, and then slows to a stop.
+fn silver(seconds: BathTime) -> Tone {
+  span = fully_developed - first_trace
+  remaining = (fully_developed - seconds).clamp(0, span)
+  black - black * remaining * remaining / (span * span)
+}
+
+// The tone of a grain that wasn't struck. Given too long, the developer starts on those too.
+fn fog(seconds: BathTime) -> Tone { max(seconds - fog_begins, 0) * 2 }
+
+pub fn develop(struck: Grains, seconds: BathTime) -> Tone {
+  // Nothing shows until the paper is developed, however much light it has had.
+  claim if seconds <= first_trace { result == 0 }
+  claim if fully_developed <= seconds <= fog_begins { result == struck * black / grains_per_patch }
+
+  fog(seconds) + struck * (silver(seconds) - fog(seconds)) / grains_per_patch
+}
+
+// The tone that one patch of a print ends up with.
+pub fn tone(exposures: [Exposure], patch: Patch, clearness: Clearness, seconds: BathTime) -> Tone {
+  develop(struck_grains(exposures, patch, clearness), seconds)
+}
+
+pub proof fn tone_ignores_order(
+  one: [Exposure],
+  other: [Exposure],
+  patch: Patch,
+  clearness: Clearness,
+  seconds: BathTime,
+) {
+  require is_permutation(one, other)
+  claim tone(one, patch, clearness, seconds) == tone(other, patch, clearness, seconds)
+}
+
+// This holds however the extra light came: by more time, a wider lens or a clearer negative.
+pub proof fn more_light_is_never_paler(
+  less: [Exposure],
+  more: [Exposure],
+  patch: Patch,
+  dense: Clearness,
+  clear: Clearness,
+  seconds: BathTime,
+) {
+  require every layer: Layer {
+    total_light(less, patch, layer) <= total_light(more, patch, layer)
+  }
+
+  require dense <= clear
+  claim tone(less, patch, dense, seconds) <= tone(more, patch, clear, seconds)
+
+  prove every layer: Layer {
+    struck_in_layer(total_light(less, patch, layer), dense)
+      <= struck_in_layer(total_light(more, patch, layer), clear)
+  } by {
+    more_light_strikes_more(
+      total_light(less, patch, layer),
+      total_light(more, patch, layer),
+      dense,
+      clear,
+    )
+  }
+
+  more_grains_are_darker(
+    struck_grains(less, patch, dense),
+    struck_grains(more, patch, clear),
+    seconds,
+  )
+}
+
+proof fn more_light_strikes_more(less: Int, more: Int, dense: Clearness, clear: Clearness) {
+  require 0 <= less <= more and dense <= clear
+  claim struck_in_layer(less, dense) <= struck_in_layer(more, clear)
+}
+
+proof fn more_grains_are_darker(fewer: Grains, more: Grains, seconds: BathTime) {
+  require fewer <= more
+  claim develop(fewer, seconds) <= develop(more, seconds)
+}
+
+pub proof fn another_exposure_is_never_paler(
+  earlier: [Exposure],
+  extra: Exposure,
+  all: [Exposure],
+  patch: Patch,
+  clearness: Clearness,
+  seconds: BathTime,
+) {
+  require all == earlier + [extra]
+  claim tone(earlier, patch, clearness, seconds) <= tone(all, patch, clearness, seconds)
+
+  more_light_is_never_paler(earlier, all, patch, clearness, clearness, seconds)
+}
