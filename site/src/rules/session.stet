@@ -1,0 +1,111 @@
+// One box of paper, and the way that each piece takes from the box to the drying line.
+import ./emulsion { BathTime }
+import ./enlarger { Exposure }
+import ./paper { Cut, Paper, Print, StripPlace }
+
+pub const sheets_in_a_box = 3
+pub const strips_in_a_box = 4
+
+// Only one piece is worked on at a time.
+pub type Bench = clear | easel(Paper) | tray(Print)
+
+fn Bench.cut(self) -> Cut? {
+  match self {
+    :clear => none
+    :easel(piece) => piece.cut
+    :tray(print) => print.paper.cut
+  }
+}
+
+pub type Session {
+  pub readonly sheets_left: Size,
+  pub readonly strips_left: Size,
+  pub readonly bench: Bench,
+  pub readonly prints: List<Print>,
+}
+  // Every piece of the allowance is in the box, on the bench or on the line.
+  claim @sheets_left + Int(@bench.cut() is some(:sheet)) + @prints.count(print => print.is_sheet())
+    == sheets_in_a_box
+  claim @strips_left
+      + Int(@bench.cut() is some(:strip(_)))
+      + @prints.count(print => not print.is_sheet())
+    == strips_in_a_box
+
+pub fn Session.new() -> Session {
+  Session { sheets_left: sheets_in_a_box, strips_left: strips_in_a_box, bench: :clear, prints: [] }
+}
+
+pub type Step =
+  | take_out(Cut)
+  | move_strip(StripPlace)
+  | put_back
+  | expose(Exposure)
+  | dip
+  | soak_until(BathTime)
+  | lift
+
+pub fn Session.can_take_out(self, cut: Cut) -> Bool {
+  @bench is :clear and (if cut is :sheet { @sheets_left } else { @strips_left }) > 0
+}
+
+// A step that can't be taken now does nothing, since it may come from a second click or another
+// tab.
+pub fn Session.perform(edit self, step: Step) {
+  // Paper comes out of the box blank.
+  claim if step is :take_out(cut) and old @can_take_out(cut) { @bench == :easel(Paper { cut }) }
+
+  // Once paper has seen light or developer, it never goes back in the box.
+  claim if @sheets_left > old @sheets_left or @strips_left > old @strips_left {
+    old @bench is :easel(piece) and piece.exposures.is_empty()
+  }
+
+  // An exposure is added to those that the paper has had.
+  claim if step is :expose(exposure) and old @bench is :easel(before) {
+    @bench is :easel(after)
+      and after.cut == before.cut
+      and after.exposures == before.exposures + [exposure]
+  }
+
+  // The only way onto the line is through the tray, and what hangs there never changes.
+  claim if step is :lift and old @bench is :tray(print) {
+    @prints == old @prints + [print]
+  } else {
+    @prints == old @prints
+  }
+
+  match step {
+    :take_out(cut) => @take_out(cut)
+    :move_strip(place) => @move_strip(place)
+    :put_back => @put_back()
+    :expose(exposure) => if edit @bench is :easel(piece) { piece.exposures.push(exposure) }
+    :dip => if @bench is :easel(piece) { @bench = :tray(Print { paper: piece, bath: 0 }) }
+    :soak_until(seconds) => if edit @bench is :tray(print) { print.bath = max(print.bath, seconds) }
+    :lift => @lift()
+  }
+}
+
+fn Session.take_out(edit self, cut: Cut) {
+  if not @can_take_out(cut) { return }
+  if cut is :sheet { @sheets_left -= 1 } else { @strips_left -= 1 }
+  @bench = :easel(Paper { cut })
+}
+
+// An exposed strip has to stay where it is, or its exposures wouldn't line up.
+fn Session.move_strip(edit self, place: StripPlace) {
+  if @bench is :easel(piece) and piece.cut is :strip(_) and piece.exposures.is_empty() {
+    @bench = :easel(Paper { cut: :strip(place) })
+  }
+}
+
+fn Session.put_back(edit self) {
+  :easel(piece) = @bench else return
+  if not piece.exposures.is_empty() { return }
+  if piece.cut is :sheet { @sheets_left += 1 } else { @strips_left += 1 }
+  @bench = :clear
+}
+
+fn Session.lift(edit self) {
+  :tray(print) = @bench else return
+  @prints.push(print)
+  @bench = :clear
+}

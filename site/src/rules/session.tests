@@ -1,0 +1,42 @@
+const flash = Exposure { aperture: :f8, filter: :grade_2, seconds: 4 }
+
+fn after(steps: [Step]) -> Session {
+  var session = Session()
+  for step in steps { session.perform(step) }
+  session
+}
+
+test "a sheet goes from the box to the line with all that was done to it" {
+  session = after([:take_out(:sheet), :expose(flash), :expose(flash), :dip, :soak_until(70), :lift])
+  expect session.prints
+    == [Print { paper: Paper { cut: :sheet, exposures: [flash, flash] }, bath: 70 }]
+  expect (session.sheets_left, session.strips_left) == (2, 4)
+}
+
+test "the box runs out after three sheets and four strips" {
+  var session = Session()
+  for _ in 0..9 {
+    for cut in [Cut.sheet, :strip(0)] {
+      for step in [Step.take_out(cut), :dip, :lift] { session.perform(step) }
+    }
+  }
+
+  expect session.prints.size == 7
+  expect (session.sheets_left, session.strips_left) == (0, 0)
+}
+
+test "only unexposed paper can be put back" {
+  expect after([:take_out(:strip(3)), :put_back]).strips_left == 4
+  expect after([:take_out(:strip(3)), :expose(flash), :put_back]).strips_left == 3
+  expect after([:take_out(:sheet), :dip, :put_back]).sheets_left == 2
+}
+
+test "a strip can be moved only until it's exposed" {
+  session = after([:take_out(:strip(3)), :move_strip(5), :expose(flash), :move_strip(9)])
+  expect session.bench.cut() == some(:strip(5))
+}
+
+test "paper in the tray takes no more light, and its clock never runs backward" {
+  session = after([:take_out(:sheet), :dip, :soak_until(9), :expose(flash), :dip, :soak_until(2)])
+  expect session.bench == :tray(Print { paper: Paper { cut: :sheet }, bath: 9 })
+}
