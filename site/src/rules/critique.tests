@@ -1,0 +1,68 @@
+import ./card { Card }
+import ./enlarger { Aperture, Exposure, Seconds }
+import ./paper { Paper }
+
+const midtone = Patch { x: 450, y: 500 }
+const base = Exposure { aperture: :f8, filter: :grade_2, seconds: 16 }
+const sky_burn = Exposure { ..base, card: Card { side: :bottom, reach: 12, is_raised: true } }
+
+fn sheet(exposures: [Exposure], bath: BathTime = 60) -> Print {
+  Print { paper: Paper { cut: :sheet, exposures }, bath }
+}
+
+fn blamed(print: Print, target: [Exposure] = [base]) -> List<Cause> {
+  critique = compare(print, sheet(target), midtone)
+  Cause.all.filter(cause => critique.blames(cause))
+}
+
+test "each cause of a straight print is judged apart from the others" (
+  aperture: Aperture,
+  filter: Filter,
+  seconds: Seconds,
+  bath: BathTime,
+) {
+  seconds_at_f8 = F64(seconds) * 2.0.powi(3 - Int(aperture))
+  found = blamed(sheet([Exposure { aperture, filter, seconds }], bath))
+  expect found.has(:exposure) == not (14.0 <= seconds_at_f8 <= 18.5)
+  expect found.has(:contrast) == (filter != :grade_2)
+  expect found.has(:development) == not (50 <= bath <= 135)
+}
+
+test "other ways to the same light are a match" {
+  expect blamed(sheet([Exposure { ..base, aperture: :f4, seconds: 4 }])).is_empty()
+
+  soft = Exposure { ..base, filter: :grade_0, seconds: 10 }
+  hard = Exposure { ..base, filter: :grade_5, seconds: 6 }
+  expect blamed(sheet([soft, hard])).is_empty()
+}
+
+test "snatching an overexposed sheet from the developer is two faults" {
+  expect blamed(sheet([base, base], bath: 25)) == [:exposure, :development]
+}
+
+test "a blank sheet is blamed on exposure alone" { expect blamed(sheet([])) == [:exposure] }
+
+test "a soft half and a hard half don't average out" {
+  soft = Exposure { ..base, filter: :grade_0, card: Card { side: :left, reach: 10 } }
+  hard = Exposure { ..base, filter: :grade_5, card: Card { side: :right, reach: 10 } }
+  expect blamed(sheet([soft, hard])) == [:contrast]
+}
+
+test "the narrowest band is found, on the side where it lies" (side: Side) {
+  half = Exposure { ..base, seconds: 8 }
+  print = sheet([half, Exposure { ..half, card: Card { side, reach: 1 } }])
+  critique = compare(print, sheet([base]), midtone)
+  expect (critique.starved_side, critique.burned_side) == (some(side), none)
+}
+
+test "a sky has to be burned in, with a soft edge near the right place" {
+  target = [base, sky_burn]
+  expect compare(sheet([base]), sheet(target), midtone).starved_side == some(:top)
+  expect compare(sheet(target), sheet([base]), midtone).burned_side == some(:top)
+
+  near = Exposure { ..base, card: Card { ..sky_burn.card, reach: each(11, 13) } }
+  expect blamed(sheet([near, base]), target).is_empty()
+
+  sharp = Exposure { ..base, card: Card { ..sky_burn.card, is_raised: false } }
+  expect blamed(sheet([base, sharp]), target) == [:exposure]
+}
