@@ -18,7 +18,7 @@ pub const fog_begins = 120
 pub const longest_bath = 240
 
 // An ordinary negative's midtones are this clear, and print middle gray in 16 seconds at f/8.
-pub const ordinary_clearness = 1024
+const ordinary_clearness = 1024
 const middle_gray_dose = Aperture.f8.brightness * 100 * 16 * unshaded * ordinary_clearness
 
 // How much light a patch of the negative lets through.
@@ -35,6 +35,10 @@ fn threshold(grain: Int) -> Int {
   rank = (F64(grain) + 0.5) / F64(grains_per_layer)
   stops = 0.42 * (rank / (1.0 - rank)).ln()
   (F64(middle_gray_dose) * stops.exp2()).to_int_clamped()
+}
+
+pub fn clearness_for_middle_gray(exposure: Exposure) -> Int {
+  middle_gray_dose / (exposure.aperture.brightness * 100 * exposure.seconds * unshaded)
 }
 
 // How many of one layer's grains are struck by light that has come through the negative.
