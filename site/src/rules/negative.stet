@@ -27,7 +27,7 @@ pub fn clearness_at(assignment: Assignment, patch: Patch) -> Clearness {
 }
 
 // Every patch, a row at a time.
-pub fn draw(assignment: Assignment) -> List<Clearness> {
+export fn draw(assignment: Assignment) -> List<Clearness> {
   List.filled_by(width * height, i => clearness_at(assignment, Patch {
     x: i % width,
     y: i / width,

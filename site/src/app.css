@@ -1,0 +1,17 @@
+.room {
+  min-height: 100dvh;
+  padding: 0.75rem max(clamp(1rem, 2vw, 1.75rem), 50vw - 48rem) 1.5rem;
+  background: radial-gradient(70rem 36rem at 50% -8rem, #701c0b, #270b07 55%, transparent) no-repeat #0f0706;
+  color: var(--foreground);
+}
+
+header { display: flex; flex-wrap: wrap; align-items: center; gap: 0.25rem 2rem; margin-bottom: 1.25rem; }
+h1 { font-size: 1.45rem; }
+header :global([role="tablist"]) { flex: 1; }
+.loading { padding: 30vh 0; color: var(--muted-foreground); text-align: center; }
+
+@media (max-width: 60rem) {
+  header { column-gap: 0; justify-content: space-between; }
+  h1 { font-size: 1.2rem; }
+  header :global([role="tablist"]) { order: 1; flex-basis: 100%; }
+}

@@ -1,0 +1,19 @@
+// Steps and questions that the page's tests share.
+import test_tabs { BrowserTab, open_tab, role, wait }
+
+pub fn enter() -> BrowserTab {
+  tab = open_tab("/")
+  wait(100ms)
+  tab
+}
+
+pub fn choose(tab: BrowserTab, title: Str) {
+  tab.click(role(:tab, title))
+  wait(100ms)
+}
+
+// The gray at one of a picture's own pixels, whatever size it's shown at.
+pub fn gray_at(tab: BrowserTab, label: Str, x: F64, y: F64) -> Int {
+  scale = tab.bounding_box(role(:img, label)).width / 900.0
+  tab.color_at(role(:img, label), (x + 0.5) * scale, (y + 0.5) * scale).r
+}

@@ -1,0 +1,19 @@
+.workroom {
+  display: grid;
+  grid-template: "wall bench controls" auto "wall line controls" 1fr / minmax(14rem, 1fr) minmax(0, 2.65fr) 18rem;
+  gap: 1.25rem 1.75rem;
+  align-items: start;
+}
+
+.wall { grid-area: wall; display: grid; gap: 1.25rem; }
+.bench { grid-area: bench; display: grid; gap: 0.75rem; }
+
+@media (max-width: 68rem) {
+  .workroom { grid-template: "wall wall" auto "bench controls" auto "line controls" 1fr / minmax(0, 1fr) 18rem; }
+  .wall { grid-template-columns: 12rem 1fr 14rem; }
+}
+
+@media (max-width: 46rem) {
+  .workroom { grid-template: "wall" "bench" "controls" "line" / minmax(0, 1fr); }
+  .wall { grid-template-columns: 2fr 3fr; gap: 1rem; }
+}
