@@ -1,5 +1,5 @@
 // Steps and questions that the page's tests share.
-import test_tabs { BrowserTab, open_tab, role, wait }
+import test_tabs { BrowserTab, css, open_tab, role, wait }
 
 pub fn enter() -> BrowserTab {
   tab = open_tab("/")
@@ -17,3 +17,5 @@ pub fn gray_at(tab: BrowserTab, label: Str, x: F64, y: F64) -> Int {
   scale = tab.bounding_box(role(:img, label)).width / 900.0
   tab.color_at(role(:img, label), (x + 0.5) * scale, (y + 0.5) * scale).r
 }
+
+pub fn stock(tab: BrowserTab) -> Text { tab.texts(css(".stock")).join(", ") }

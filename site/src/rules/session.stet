@@ -1,4 +1,5 @@
 // One box of paper, and the way that each piece takes from the box to the drying line.
+import json { Json }
 import ./emulsion { BathTime }
 import ./enlarger { Exposure }
 import ./paper { Cut, Paper, Print, StripPlace }
@@ -30,6 +31,8 @@ pub type Session {
       + Int(@bench.cut() is some(:strip(_)))
       + @prints.count(print => not print.is_sheet())
     == strips_in_a_box
+
+pub Session is Json
 
 pub fn Session.new() -> Session {
   Session { sheets_left: sheets_in_a_box, strips_left: strips_in_a_box, bench: :clear, prints: [] }

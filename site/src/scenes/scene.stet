@@ -1,10 +1,12 @@
 // The photographs on the roll of film.
+import json { Json }
 import ./lake
 import ./lighthouse
 import ./pears
 import ./woods
 
 pub type Scene = lighthouse | woods | pears | lake
+pub Scene is Json
 
 pub fn Scene.lightness(self, x: F64, y: F64) -> F64 {
   match self {

@@ -1,7 +1,24 @@
-// What the student is working on.
+// What the student is working on. Each step is saved at once, so a reload neither loses a print
+// nor gives back paper.
+import storage
 import ../rules/assignment { Assignment }
+import ../rules/course { Course }
+import ../rules/paper { Paper }
+import ../rules/session { Step }
 import ../scenes/scene { Scene }
 
-pub var job = Assignment { scene: :lighthouse, frame: :first }
+live saved = storage.slot("course", Course())
+live subject = storage.slot("scene", Scene.lighthouse, area: :session)
+live attempt = @saved.value.attempt(@subject.value)
 
-pub fn choose(chosen: Scene) { @job.scene = chosen }
+pub live job = Assignment { scene: @subject.value, frame: @attempt.frame }
+pub live box = @attempt.box
+pub live on_easel: Paper? = if @box.bench is :easel(piece) { piece } else { none }
+pub live is_exposed = @on_easel is some(piece) and not piece.exposures.is_empty()
+
+pub fn choose(chosen: Scene) { @subject.set(chosen) }
+
+pub fn perform(step: Step) {
+  current = @subject.value
+  @saved.change(work => work.perform(current, step))
+}

@@ -1,0 +1,38 @@
+import test_tabs { wait }
+import ../helpers { choose, enter, stock }
+
+with test_tabs
+
+test "paper leaves the box one piece at a time, and unused paper can go back" {
+  tab = enter()
+  expect stock(tab) == "4 of 4 strips, 3 of 3 sheets"
+  tab.double_click("Take a sheet")
+  expect stock(tab) == "4 of 4 strips, 2 of 3 sheets"
+  expect tab.is_disabled("Take a strip")
+  tab.click("Put it back unused")
+  expect stock(tab) == "4 of 4 strips, 3 of 3 sheets"
+}
+
+test "each negative has its own box, which a reload or a second tab doesn't refill" {
+  tab = enter()
+  choose(tab, "Three pears")
+  tab.click("Take a strip")
+  tab.reload()
+  wait(100ms)
+  expect stock(tab) == "3 of 4 strips, 3 of 3 sheets"
+
+  other = enter()
+  expect stock(other) == "4 of 4 strips, 3 of 3 sheets"
+  choose(other, "Three pears")
+  expect stock(other) == "3 of 4 strips, 3 of 3 sheets"
+}
+
+test "a saved box with extra paper in it isn't loaded" {
+  tab = enter()
+  tab.click("Take a strip")
+  saved = tab.stored(:local, "course") else panic("nothing was saved")
+  tab.store(:local, "course", saved.replace(`"sheets_left":3`, `"sheets_left":9`))
+  tab.reload()
+  wait(100ms)
+  expect stock(tab) == "4 of 4 strips, 3 of 3 sheets"
+}
