@@ -1,4 +1,5 @@
 // The enlarger's settings, and the light that they send to the paper.
+import json { Json }
 import ./card { Card, Patch }
 
 pub const longest_time = 60
@@ -41,6 +42,7 @@ fn Filter.effect_on(self, layer: Layer) -> Amount {
 
 // One run of the enlarger's timer.
 pub data Exposure { aperture: Aperture, filter: Filter, seconds: Seconds, card: Card = Card {} }
+pub Exposure is Json
 
 pub fn Exposure.light_at(self, patch: Patch, layer: Layer) -> Amount {
   @aperture.brightness * @filter.effect_on(layer) * @seconds * @card.share_at(patch)

@@ -1,6 +1,7 @@
 .easel {
+  container-type: inline-size;
   padding: 4.5%;
-  overflow: hidden;
+  overflow: clip;
   border-radius: 10px;
   background: linear-gradient(160deg, #33201a, #170e0c);
   box-shadow: inset 0 1px 0 #ff8a4c40, 0 18px 40px #000b;
@@ -16,3 +17,6 @@
 .loaded .window { background: #6a6a6a; }
 .loaded .beam { background: #ff4f26; }
 .loaded .beam :global(canvas) { opacity: 0.75; }
+.lit .beam { background: var(--tint); }
+.lit .beam :global(canvas) { opacity: 1; }
+.lit .window { box-shadow: 0 0 50px color-mix(in srgb, var(--tint) 45%, transparent); }

@@ -3,13 +3,22 @@ import ../rules/card { height }
 import ../rules/paper { Paper }
 import ../state/carrier
 import ../state/darkroom
+import ../state/dials
+import ./controls { tint }
 import ./picture { NegativePicture }
+import ./sliding_card { SlidingCard }
 
 pub view Easel() {
-  <div class="easel" class.loaded={darkroom.on_easel is not none}>
+  <div
+    class="easel"
+    class.loaded={darkroom.on_easel is not none}
+    class.lit={dials.is_lit}
+    style.--tint={tint(dials.setting.filter)}
+  >
     <div class="window">
       if darkroom.on_easel is some(piece) { <Placed piece={piece} class="paper"/> }
       <div class="beam"><NegativePicture film={carrier.film}/></div>
+      <SlidingCard/>
     </div>
   </div>
 }

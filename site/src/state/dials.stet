@@ -1,0 +1,47 @@
+// How the enlarger and the card are set, and whether the lamp is on.
+import storage
+import ../rules/card { Card }
+import ../rules/enlarger { Exposure }
+import ./darkroom
+
+live saved =
+  storage.slot("dials", Exposure { aperture: :f8, filter: :grade_2, seconds: 4 }, area: :session)
+
+pub live setting = @saved.value
+
+// The seconds left on the timer, while the lamp is on.
+pub var countdown: Int? = none
+
+pub live is_lit = @countdown is not none
+pub live can_expose = darkroom.on_easel is not none and not @is_lit
+
+// Nothing moves while the lamp is on, so what the easel shows is what the paper gets.
+pub fn set(next: Exposure) {
+  if not @is_lit and next != @setting { @saved.set(next) }
+}
+
+pub fn set_card(next: Card) { set(Exposure { ..@setting, card: next }) }
+
+pub fn slide_card(reach: Int) {
+  set_card(Card { ..@setting.card, reach: reach.clamp(0, card.notches) })
+}
+
+pub fn set_time(seconds: Int) {
+  set(Exposure { ..@setting, seconds: seconds.clamp(1, enlarger.longest_time) })
+}
+
+// The paper gets all of its light at once, so an interruption can't leave half an exposure. The
+// timer then runs down much faster than a real one would.
+pub action expose() {
+  skip if running
+
+  if not @can_expose { return }
+  exposure = @setting
+  darkroom.perform(:expose(exposure))
+  for remaining in reverse 1..=exposure.seconds {
+    @countdown = remaining
+    await sleep(min(200ms, 2s / exposure.seconds))
+  }
+
+  @countdown = none
+}

@@ -1,0 +1,139 @@
+// The controls for the enlarger and the card.
+import icons { Icon }
+import ../rules/card { Card, Side, notches }
+import ../rules/enlarger { Aperture, Exposure, Filter, longest_time }
+import ../rules/paper { lowest_strip }
+import ../state/darkroom
+import ../state/dials
+
+pub view Controls() {
+  <fieldset class="controls" aria-label="Enlarger" disabled={dials.is_lit}>
+    <Timer/>
+    <Lens/>
+    <Filters/>
+    <CardControls/>
+    if darkroom.on_easel?.cut is some(:strip(place)) {
+      <label>
+        "Where the strip lies, top to bottom"
+        <input
+          type="range"
+          min="0"
+          max={lowest_strip}
+          disabled={darkroom.is_exposed}
+          value={place}
+          on.input={darkroom.perform(:move_strip(value))}
+        />
+      </label>
+    }
+  </fieldset>
+}
+
+view Timer() {
+  live seconds = Int(dials.setting.seconds)
+
+  <fieldset>
+    <legend>"Time"</legend>
+    <div class="timer">
+      <button class="icon" aria-label="A second less" on.click={dials.set_time(@seconds - 1)}>
+        <Icon name={icons.minus}/>
+      </button>
+      <span class="digits">"{dials.countdown else @seconds}" <small>" s"</small></span>
+      <button class="icon" aria-label="A second more" on.click={dials.set_time(@seconds + 1)}>
+        <Icon name={icons.plus}/>
+      </button>
+    </div>
+    <input
+      type="range"
+      aria-label="Seconds"
+      min="1"
+      max={longest_time}
+      value={@seconds}
+      on.input={dials.set_time(value)}
+    />
+  </fieldset>
+}
+
+view Lens() {
+  <fieldset>
+    <legend>"Lens opening"</legend>
+    <div class="choices">
+      for aperture in Aperture.all {
+        <button
+          aria-label="f/{aperture.number}"
+          aria-pressed={aperture == dials.setting.aperture}
+          on.click={dials.set(Exposure { ..dials.setting, aperture })}
+        >
+          <svg viewBox="-12 -12 24 24" aria-hidden="true">
+            <circle r="11.5" fill="#000" stroke="#fff4"/>
+            <circle r={F64(aperture.brightness).sqrt() * 1.75} fill="#ffd9b8"/>
+          </svg>
+          {aperture.number}
+        </button>
+      }
+    </div>
+    <small>"Each step to the right halves the light."</small>
+  </fieldset>
+}
+
+// Soft filters are yellow, and hard ones are magenta.
+pub table tint(filter: Filter) -> Literal {
+  :grade_0 => "#ffe97a"
+  :grade_1 => "#ffd98f"
+  :grade_2 => "#ffcbab"
+  :grade_3 => "#ffb6bd"
+  :grade_4 => "#ff9fd0"
+  :grade_5 => "#f583e6"
+}
+
+view Filters() {
+  <fieldset>
+    <legend>"Contrast filter"</legend>
+    <div class="choices">
+      for filter in Filter.all {
+        <button
+          aria-label="Grade {filter.grade}"
+          aria-pressed={filter == dials.setting.filter}
+          on.click={dials.set(Exposure { ..dials.setting, filter })}
+        >
+          <span class="gel" style.background-color={tint(filter)}></span>
+          "{filter.grade}"
+        </button>
+      }
+    </div>
+    <small>"Grade 0 is the softest, and 5 the hardest."</small>
+  </fieldset>
+}
+
+view CardControls() {
+  live held = dials.setting.card
+  live covered = "{@held.reach * 100 / notches}%"
+
+  <fieldset>
+    <legend>"Card, covering {@covered} from the"</legend>
+    <div class="choices">
+      for side in Side.all {
+        <button aria-pressed={side == @held.side} on.click={dials.set_card(Card { ..@held, side })}>
+          {side.label}
+        </button>
+      }
+    </div>
+    <input
+      type="range"
+      aria-label="Slide the card"
+      aria-valuetext={@covered}
+      min="0"
+      max={notches}
+      value={Int(@held.reach)}
+      on.input={dials.slide_card(value)}
+    />
+    <label>
+      <input
+        type="checkbox"
+        role="switch"
+        checked={@held.is_raised}
+        on.change={dials.set_card(Card { ..@held, is_raised: checked })}
+      />
+      "Raise it for a soft edge"
+    </label>
+  </fieldset>
+}

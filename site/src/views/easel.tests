@@ -1,0 +1,52 @@
+import test_tabs { css, wait }
+import ../helpers { enter, gray_at }
+
+with test_tabs
+
+const strip_slider = "Where the strip lies, top to bottom"
+
+test "the timer runs down with the settings locked, and leaves nothing to see" {
+  tab = enter()
+  expect tab.is_disabled("Expose 4 s")
+  tab.click("Take a strip")
+  expect tab.is_enabled(strip_slider) and tab.is_visible("Put it back unused")
+  before = gray_at(tab, "The negative, projected on the easel", 450.0, 300.0)
+
+  tab.click("A second more")
+  tab.click("Expose 5 s")
+  wait(500ms)
+  expect tab.texts(css(".digits")) == ["3 s"]
+  expect tab.is_disabled("f/4") and tab.is_disabled("Slide the card")
+
+  wait(1s)
+  expect tab.is_enabled("f/4")
+  expect tab.is_disabled(strip_slider) and not tab.is_visible("Put it back unused")
+  expect tab.count(css(".bench canvas")) == 1
+  expect gray_at(tab, "The negative, projected on the easel", 450.0, 300.0) == before
+}
+
+test "the card follows a drag from each side, and stays where it's let go" {
+  tab = enter()
+  track = tab.bounding_box(css(".track"))
+  for (side, reach) in [("Left", "6"), ("Right", "14"), ("Top", "8"), ("Bottom", "12")] {
+    tab.click(side)
+    tab.type("Slide the card", "0")
+    tab.point_at(css(".track"), track.width * 0.5, track.height * 0.5)
+    tab.pointer_down()
+    tab.point_at(css(".track"), track.width * 0.3, track.height * 0.4)
+    tab.pointer_up()
+    tab.point_at(css(".track"), track.width * 0.9, track.height * 0.9)
+    expect tab.value("Slide the card") == reach
+  }
+}
+
+test "a card that's held by its middle doesn't jump, and an interrupted touch puts it back" {
+  tab = enter()
+  track = tab.bounding_box(css(".track"))
+  tab.type("Slide the card", "10")
+  tab.finger_down(css(".track"), track.width * 0.2, 50.0)
+  tab.finger_move(css(".track"), track.width * 0.4, 50.0)
+  expect tab.is_visible("Card, covering 70% from the")
+  tab.cancel_touch()
+  expect tab.value("Slide the card") == "10"
+}
