@@ -19,3 +19,9 @@ pub fn gray_at(tab: BrowserTab, label: Str, x: F64, y: F64) -> Int {
 }
 
 pub fn stock(tab: BrowserTab) -> Text { tab.texts(css(".stock")).join(", ") }
+
+pub fn expose(tab: BrowserTab, seconds: Int) {
+  tab.type("Seconds", "{seconds}")
+  tab.click("Expose {seconds} s")
+  wait(3s)
+}

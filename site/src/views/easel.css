@@ -8,7 +8,7 @@
 }
 
 .window { position: relative; outline: 3px solid #060303; background: #fff; transition: background 0.3s; }
-.placed { position: absolute; inset-inline: 0; transition: top 0.15s; }
+.placed { --band-edge: #ffd9b866; position: absolute; inset-inline: 0; pointer-events: none; transition: top 0.15s; }
 .paper { background: #fff; box-shadow: 0 0 0 2px #000, 0 4px 12px #000; }
 
 /* The beam is multiplied with what it falls on. While there's paper out, a red filter covers the lens. */

@@ -7,6 +7,7 @@ import ../state/dials
 import ./controls { tint }
 import ./picture { NegativePicture }
 import ./sliding_card { SlidingCard }
+import ./tally { Tally }
 
 pub view Easel() {
   <div
@@ -19,6 +20,9 @@ pub view Easel() {
       if darkroom.on_easel is some(piece) { <Placed piece={piece} class="paper"/> }
       <div class="beam"><NegativePicture film={carrier.film}/></div>
       <SlidingCard/>
+      if darkroom.on_easel is some(piece) and darkroom.is_exposed {
+        <Placed piece={piece}><Tally piece={piece}/></Placed>
+      }
     </div>
   </div>
 }

@@ -1,5 +1,5 @@
 import test_tabs { css, wait }
-import ../helpers { enter, gray_at }
+import ../helpers { enter, expose, gray_at }
 
 with test_tabs
 
@@ -49,4 +49,28 @@ test "a card that's held by its middle doesn't jump, and an interrupted touch pu
   expect tab.is_visible("Card, covering 70% from the")
   tab.cancel_touch()
   expect tab.value("Slide the card") == "10"
+}
+
+test "each band is labeled with all the light that it has had" {
+  tab = enter()
+  tab.click("Take a strip")
+  tab.double_click("Expose 4 s")
+  wait(1s)
+  tab.type("Slide the card", "7")
+  expose(tab, 3)
+  expect tab.texts(css(".tally li")) == ["4 s", "7 s"]
+
+  tab.type("Slide the card", "14")
+  tab.click("Grade 5")
+  expose(tab, 9)
+  expect tab.texts(css(".tally li")) == ["4 s grade 2", "7 s grade 2", "7 s grade 2 9 s grade 5"]
+}
+
+test "exposures from two tabs add up on the one sheet" {
+  (one, other) = (enter(), enter())
+  one.click("Take a sheet")
+  other.click("f/11")
+  one.click("Expose 4 s")
+  other.click("Expose 4 s")
+  expect one.texts(css(".tally li")) == ["4 s f/8 4 s f/11"]
 }

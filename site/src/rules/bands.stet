@@ -1,0 +1,52 @@
+// The card's edges divide a piece of paper into bands, each of which has had its own light.
+import ./card { Card, Patch, notch_height, notch_width, notches }
+import ./enlarger { Aperture, Exposure, Filter }
+import ./paper { Paper }
+
+// All the time that a band has had at one lens opening and one filter.
+pub data Total { aperture: Aperture, filter: Filter, seconds: Int }
+
+// Its edges are in notches from the easel's top left corner.
+pub data Band { left: Int, right: Int, top: Int, bottom: Int, totals: List<Total> }
+
+pub fn of(piece: Paper) -> List<Band> {
+  first_row = piece.cut.top() / notch_height
+  across = edges(piece.exposures, true, 0, notches)
+  down = edges(piece.exposures, false, first_row, first_row + piece.cut.rows() / notch_height)
+  var found = List<Band>()
+  for row in 1..down.size {
+    for column in 1..across.size {
+      (left, top) = (across[column - 1], down[row - 1])
+      totals = totals_at(piece.exposures, Patch { x: left * notch_width, y: top * notch_height })
+      found.push(Band { left, right: across[column], top, bottom: down[row], totals })
+    }
+  }
+
+  found
+}
+
+// The notches from `first` to `last` at which the paper ends, or the card's edge has been.
+fn edges(exposures: [Exposure], is_sideways: Bool, first: Int, last: Int) -> List<Int> {
+  cards =
+    exposures.map(exposure => exposure.card).filter(held => held.side.is_sideways == is_sideways)
+  List.filled_by(last - first + 1, i => first + i).filter(notch => {
+    notch == first or notch == last or cards.any(held => edge_of(held) == notch)
+  })
+}
+
+fn edge_of(held: Card) -> Int {
+  if held.side is :left | :top { held.reach } else { notches - held.reach }
+}
+
+// A raised card is counted as if it lay flat, since its shadow fades evenly about its edge.
+fn totals_at(exposures: [Exposure], patch: Patch) -> List<Total> {
+  var seconds = Map<(Aperture, Filter), Int>()
+  for exposure in exposures {
+    flat = Card { ..exposure.card, is_raised: false }
+    if flat.share_at(patch) > 0 {
+      seconds.get_or_insert((exposure.aperture, exposure.filter), 0) += exposure.seconds
+    }
+  }
+
+  seconds.map((setting, total) => Total { aperture: setting.0, filter: setting.1, seconds: total })
+}

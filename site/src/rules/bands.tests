@@ -1,0 +1,20 @@
+const flash = Exposure { aperture: :f8, filter: :grade_2, seconds: 4 }
+
+fn outline(piece: Paper) -> List<(Int, Int, Int, Int, Int)> {
+  of(piece).map(
+    band => (band.left, band.right, band.top, band.bottom, band.totals.sum(total => total.seconds))
+  )
+}
+
+test "cards from two sides make a grid" {
+  from_right = Exposure { ..flash, card: Card { side: :right, reach: 5 } }
+  from_top = Exposure { ..flash, seconds: 7, card: Card { side: :top, reach: 8, is_raised: true } }
+  expect outline(Paper { cut: :sheet, exposures: [from_right, from_top] })
+    == [(0, 15, 0, 8, 4), (15, 20, 0, 8, 0), (0, 15, 8, 20, 11), (15, 20, 8, 20, 7)]
+}
+
+test "an edge that misses a strip doesn't divide it" {
+  clear_of_it = Exposure { ..flash, card: Card { side: :top, reach: 3 } }
+  over_it = Exposure { ..flash, seconds: 9, card: Card { side: :bottom, reach: 15 } }
+  expect outline(Paper { cut: :strip(7), exposures: [clear_of_it, over_it] }) == [(0, 20, 7, 13, 4)]
+}

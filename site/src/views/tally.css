@@ -1,0 +1,36 @@
+.tally {
+  position: absolute;
+  inset: 0;
+  display: grid;
+  grid-template: repeat(var(--rows), minmax(0, 1fr)) / repeat(20, minmax(0, 1fr));
+  margin: 0;
+  padding: 0;
+  list-style: none;
+  pointer-events: none;
+}
+
+li {
+  container-type: size;
+  display: flex;
+  align-items: flex-end;
+  justify-content: center;
+  margin: 0;
+  overflow: hidden;
+  border: dashed var(--band-edge, transparent);
+  border-width: 1px 0 0 1px;
+}
+
+.label {
+  margin-bottom: min(5px, 4cqh);
+  padding-inline: 0.4em;
+  border-radius: 3px;
+  background: #120705d9;
+  color: #ffe3d0;
+  font-size: min(0.8rem, 60cqh, 60cqw);
+  line-height: 1.45;
+  white-space: nowrap;
+}
+
+@container (width < 4.5rem) and (orientation: portrait) {
+  .label { writing-mode: vertical-rl; font-size: min(0.7rem, 60cqw); }
+}

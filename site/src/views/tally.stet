@@ -1,0 +1,37 @@
+// Labels that say how much light each band of the paper has had.
+import ../rules/bands { Total }
+import ../rules/card { notch_height }
+import ../rules/paper { Paper }
+
+// This lies over a box that has the paper's shape.
+pub view Tally(piece: Paper) {
+  live first_row = piece.cut.top() / notch_height
+
+  <ol class="tally" aria-label="Light on each band" style.--rows={piece.cut.rows() / notch_height}>
+    for i, band in bands.of(piece) key i {
+      <li
+        style.grid-column="{band.left + 1} / {band.right + 1}"
+        style.grid-row="{band.top - @first_row + 1} / {band.bottom - @first_row + 1}"
+      >
+        <div class="label">
+          if band.totals.is_empty() { <div>"0 s"</div> }
+          for j, total in band.totals key j { <div>{describe(total, piece)}</div> }
+        </div>
+      </li>
+    }
+  </ol>
+}
+
+// Bands are narrow, so a setting is left out if it was the same throughout.
+fn describe(total: Total, piece: Paper) -> Text {
+  var text = "{total.seconds} s"
+  if piece.exposures.any(other => other.aperture != total.aperture) {
+    text += " f/{total.aperture.number}"
+  }
+
+  if piece.exposures.any(other => other.filter != total.filter) {
+    text += " grade {total.filter.grade}"
+  }
+
+  text
+}
