@@ -1,5 +1,5 @@
 // Steps and questions that the page's tests share.
-import test_tabs { BrowserTab, css, open_tab, role, wait }
+import test_tabs { BrowserTab, becomes_true, css, open_tab, role, wait }
 
 pub fn enter() -> BrowserTab {
   tab = open_tab("/")
@@ -24,4 +24,15 @@ pub fn expose(tab: BrowserTab, seconds: Int) {
   tab.type("Seconds", "{seconds}")
   tab.click("Expose {seconds} s")
   wait(3s)
+}
+
+// Waits until the tray's clock shows a time such as "1:00".
+pub fn soak_until(tab: BrowserTab, time: Str) {
+  expect becomes_true(40s, () => tab.texts(role(:timer)) == [time])
+}
+
+pub fn develop(tab: BrowserTab, time: Str = "1:00") {
+  tab.click("Develop")
+  soak_until(tab, time)
+  tab.click("Lift it out")
 }

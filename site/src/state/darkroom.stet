@@ -22,3 +22,5 @@ pub fn perform(step: Step) {
   current = @subject.value
   @saved.change(work => work.perform(current, step))
 }
+
+pub fn lift() { perform(:lift) }

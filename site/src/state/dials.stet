@@ -14,6 +14,7 @@ pub var countdown: Int? = none
 
 pub live is_lit = @countdown is not none
 pub live can_expose = darkroom.on_easel is not none and not @is_lit
+pub live can_develop = darkroom.is_exposed and not @is_lit
 
 // Nothing moves while the lamp is on, so what the easel shows is what the paper gets.
 pub fn set(next: Exposure) {
@@ -44,4 +45,11 @@ pub action expose() {
   }
 
   @countdown = none
+}
+
+// The card is put away too, or it would shade the next piece by accident.
+pub fn develop() {
+  if not @can_develop { return }
+  darkroom.perform(:dip)
+  set_card(Card {})
 }

@@ -5,16 +5,23 @@ import ../state/dials
 import ./brief { Brief }
 import ./controls { Controls }
 import ./easel { Easel }
+import ./line { DryingLine }
 import ./supplies { PaperButtons, Supplies }
+import ./tray { Tray }
 
 pub view Workroom() {
   <div class="workroom">
     <aside class="wall" aria-label="Assignment"><Brief/><Supplies/></aside>
     <section class="bench" aria-label="Bench">
-      <Easel/>
-      <div class="actions"><PaperButtons/><EaselButtons/></div>
+      if darkroom.box.bench is :tray(print) {
+        <Tray print={print}/>
+      } else {
+        <Easel/>
+        <div class="actions"><PaperButtons/><EaselButtons/></div>
+      }
     </section>
     <Controls/>
+    <DryingLine/>
   </div>
 }
 
@@ -26,5 +33,8 @@ view EaselButtons() {
     on.click={dials.expose()}
   >
     <Icon name={icons.lightbulb}/>"Expose {dials.setting.seconds} s"
+  </button>
+  <button disabled={not dials.can_develop} on.click={dials.develop()}>
+    <Icon name={icons.flask_conical}/>"Develop"
   </button>
 }

@@ -1,0 +1,27 @@
+// The line where developed paper hangs to dry.
+import ../state/carrier
+import ../state/darkroom
+import ./picture { PrintPicture }
+import ./words { print_name }
+
+pub view DryingLine() {
+  live prints = darkroom.box.prints
+
+  <section class="line" aria-label="Drying line">
+    if @prints.is_empty() { <p>"Your strips and prints will hang here to dry."</p> }
+    for index, print in @prints key index {
+      name = print_name(@prints, index)
+      <div class="hung">
+        <span class="paper">
+          <PrintPicture
+            piece={print.paper}
+            bath={print.bath}
+            film={carrier.film}
+            label="{name}, drying"
+          />
+        </span>
+        {name}
+      </div>
+    }
+  </section>
+}

@@ -1,0 +1,68 @@
+// The developing tray, where the picture comes up until the student lifts it out.
+import icons { Icon }
+import ../rules/emulsion { first_trace, fog_begins, fully_developed, longest_bath }
+import ../rules/paper { Print }
+import ../state/carrier
+import ../state/darkroom
+import ./picture { PrintPicture }
+import ./words { clock }
+
+// The tray's clock runs eight times as fast as a real one.
+const tick = 125ms
+
+pub view Tray(print: Print) {
+  var is_paused = false
+
+  task soak {
+    run while not @is_paused
+    restart on print.bath
+
+    await sleep(tick)
+
+    // A hidden tab gets no frames, so looking away doesn't ruin a print.
+    _ = await Window.next_frame()
+    if print.bath < longest_bath {
+      darkroom.perform(:soak_until(print.bath + 1))
+    } else {
+      darkroom.lift()
+    }
+  }
+
+  <div class="tray">
+    <div class="sheet" class.still={@is_paused}>
+      <PrintPicture
+        piece={print.paper}
+        bath={print.bath}
+        film={carrier.film}
+        label="The paper in the developer"
+      />
+    </div>
+  </div>
+  <div class="tongs">
+    <BathClock seconds={print.bath}/>
+    <button on.click={@is_paused = not @is_paused}>
+      if @is_paused { "Resume" } else { "Pause" }
+    </button>
+    // This takes the place of Develop, so it waits out the second half of a double click.
+    <button
+      class="primary"
+      disabled={print.bath < first_trace}
+      autofocus={print.bath >= first_trace}
+      on.click={darkroom.lift()}
+    >
+      <Icon name={icons.arrow_up_from_line}/>"Lift it out"
+    </button>
+  </div>
+}
+
+view BathClock(seconds: Int) {
+  <div class="clock">
+    <span role="timer" aria-label="Time in the developer">{clock(seconds)}</span>
+    <div class="stages" aria-hidden="true">
+      <span style.flex-grow={fully_developed}>"Weak"</span>
+      <span class="done" style.flex-grow={fog_begins - fully_developed}>"Done"</span>
+      <span style.flex-grow={longest_bath - fog_begins}>"Fogging"</span>
+      <i style.left="{F64(seconds) * 100.0 / F64(longest_bath)}%"></i>
+    </div>
+  </div>
+}

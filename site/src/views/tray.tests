@@ -1,0 +1,61 @@
+import test_tabs { css, role, wait }
+import ../helpers { choose, enter, expose, gray_at, soak_until }
+
+with test_tabs
+
+const wet = "The paper in the developer"
+
+fn exposed_sheet() -> test_tabs.BrowserTab {
+  tab = enter()
+  tab.click("Take a sheet")
+  expect tab.is_disabled("Develop")
+  expose(tab, 14)
+  tab
+}
+
+test "the sheet goes in blank, and the picture comes up over a minute" {
+  set_time_limit(2m)
+  tab = exposed_sheet()
+  tab.double_click("Develop")
+  expect gray_at(tab, wet, 716.0, 556.0) == 250
+  soak_until(tab, "0:20")
+  expect 140 < gray_at(tab, wet, 716.0, 556.0) < 175
+  soak_until(tab, "1:00")
+  expect gray_at(tab, wet, 716.0, 556.0) < 70
+  tab.click("Lift it out")
+  expect tab.texts(css(".hung")) == ["Sheet 1"]
+}
+
+test "the clock waits through a pause, a hidden tab and another negative, and survives a reload" {
+  set_time_limit(2m)
+  tab = exposed_sheet()
+  tab.click("Develop")
+  soak_until(tab, "0:10")
+  tab.click("Pause")
+  wait(1m)
+  expect tab.texts(role(:timer)) == ["0:10"]
+
+  tab.click("Resume")
+  tab.hide()
+  wait(1m)
+  tab.show()
+  soak_until(tab, "0:12")
+
+  choose(tab, "Three pears")
+  wait(1m)
+  choose(tab, "Lighthouse")
+  tab.reload()
+  wait(100ms)
+  expect tab.texts(role(:timer)) == ["0:12"]
+}
+
+test "a sheet that's forgotten in two tabs is hung up once" {
+  set_time_limit(3m)
+  tab = exposed_sheet()
+  other = enter()
+  tab.type("Slide the card", "16")
+  tab.click("Develop")
+  expect tab.value("Slide the card") == "0"
+  wait(40s)
+  expect tab.texts(css(".hung")) == ["Sheet 1"] and other.texts(css(".hung")) == ["Sheet 1"]
+}
