@@ -5,6 +5,11 @@
   color: var(--foreground);
 }
 
+/* A neutral gray is the fairest thing to judge a print against. */
+.room.light { background: #e2e1de; animation: lights-on 0.7s; --muted-foreground: #55524e; --border: #c2c0bb; }
+
+@keyframes lights-on { from { filter: brightness(0.15); } }
+
 header { display: flex; flex-wrap: wrap; align-items: center; gap: 0.25rem 2rem; margin-bottom: 1.25rem; }
 h1 { font-size: 1.45rem; }
 header :global([role="tablist"]) { flex: 1; }

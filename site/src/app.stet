@@ -3,14 +3,23 @@ import widgets/tabs
 import ./scenes/scene { Scene }
 import ./state/carrier
 import ./state/darkroom
+import ./views/board { Board }
 import ./views/brief
+import ./views/words { print_name }
 import ./views/workroom { Workroom }
 
 // Drawing a negative is about four times as fast in Wasm.
 const config = site.Config { base: "./", wasm: ["site/src/rules/negative"] }
 
 view Page() {
-  <div class="room dark">
+  live prints = darkroom.box.prints
+  live shown: Int? = if darkroom.inspected is some(index) and index < @prints.size {
+    index
+  } else {
+    none
+  }
+
+  <div class="room" class.dark={@shown is none} class.light={@shown is not none}>
     <header>
       <h1>"First Darkroom Print"</h1>
       <tabs.Tabs
@@ -27,6 +36,8 @@ view Page() {
       <tabs.Panel id="negatives">
         if not carrier.is_ready {
           <p class="loading" role="status">"Dusting the negative…"</p>
+        } else if @shown is some(index) {
+          <Board key={index} print={@prints[index]} name={print_name(@prints, index)}/>
         } else {
           <Workroom/>
         }

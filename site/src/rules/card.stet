@@ -30,6 +30,9 @@ pub table Side | label: Str | is_sideways: Bool {
 // shadow, and raised toward the lens it casts a soft one.
 pub data Card { side: Side = :left, reach: Notch = 0, is_raised: Bool = false }
 
+// How much of the easel the card covers.
+pub fn Card.percent(self) -> Int { @reach * 100 / notches }
+
 // How much of the light gets past the card to a patch.
 pub fn Card.share_at(self, patch: Patch) -> Share {
   claim if @reach == 0 { result == unshaded }

@@ -16,11 +16,23 @@ pub live box = @attempt.box
 pub live on_easel: Paper? = if @box.bench is :easel(piece) { piece } else { none }
 pub live is_exposed = @on_easel is some(piece) and not piece.exposures.is_empty()
 
-pub fn choose(chosen: Scene) { @subject.set(chosen) }
+// The place on the line of the print that's on the viewing board.
+pub var inspected: Int? = none
+
+pub fn inspect(index: Int?) { @inspected = index }
+
+pub fn choose(chosen: Scene) {
+  @subject.set(chosen)
+  @inspected = none
+}
 
 pub fn perform(step: Step) {
   current = @subject.value
   @saved.change(work => work.perform(current, step))
 }
 
-pub fn lift() { perform(:lift) }
+pub fn lift() {
+  if @box.bench is not :tray(_) { return }
+  @inspected = @box.prints.size
+  perform(:lift)
+}

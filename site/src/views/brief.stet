@@ -1,4 +1,5 @@
 // The target print, and what each negative has to teach.
+import ../rules/paper { Cut, Paper }
 import ../scenes/scene { Scene }
 import ../state/carrier
 import ../state/darkroom
@@ -25,11 +26,11 @@ table advice(of: Scene) -> Str {
   :lake       => "The sky needs more light than the lake. Find the time and the filter for the water. Then raise the card, shade the land from the bottom, and expose the sky again."
 }
 
-pub view TargetPicture() {
+pub view TargetPicture(cut: Cut = :sheet) {
   live target = darkroom.job.target()
 
   <PrintPicture
-    piece={@target.paper}
+    piece={Paper { ..@target.paper, cut }}
     bath={@target.bath}
     film={carrier.film}
     label="The target print"

@@ -106,7 +106,7 @@ view Filters() {
 
 view CardControls() {
   live held = dials.setting.card
-  live covered = "{@held.reach * 100 / notches}%"
+  live covered = "{@held.percent()}%"
 
   <fieldset>
     <legend>"Card, covering {@covered} from the"</legend>

@@ -11,7 +11,13 @@ pub view DryingLine() {
     if @prints.is_empty() { <p>"Your strips and prints will hang here to dry."</p> }
     for index, print in @prints key index {
       name = print_name(@prints, index)
-      <div class="hung">
+      <button
+        class="plain hung"
+        aria-label="Look at {name}"
+        aria-current={darkroom.inspected == some(index)}
+        disabled={darkroom.box.bench is :tray(_)}
+        on.click={darkroom.inspect(index)}
+      >
         <span class="paper">
           <PrintPicture
             piece={print.paper}
@@ -21,7 +27,7 @@ pub view DryingLine() {
           />
         </span>
         {name}
-      </div>
+      </button>
     }
   </section>
 }

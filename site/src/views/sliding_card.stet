@@ -48,7 +48,7 @@ pub view SlidingCard() {
   <div
     class="track from-{@held.side.name}"
     class.raised={@held.is_raised and 0 < @held.reach < notches}
-    style.--reach="{@held.reach * 100 / notches}%"
+    style.--reach="{@held.percent()}%"
     aria-hidden="true"
     on.pointerdown={grab(event)}
     on.pointermove={follow(event)}

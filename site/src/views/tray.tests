@@ -53,9 +53,10 @@ test "a sheet that's forgotten in two tabs is hung up once" {
   set_time_limit(3m)
   tab = exposed_sheet()
   other = enter()
+  for each_tab in [tab, other] { each_tab.set_frame_rate(8) }
   tab.type("Slide the card", "16")
   tab.click("Develop")
   expect tab.value("Slide the card") == "0"
-  wait(40s)
+  wait(70s)
   expect tab.texts(css(".hung")) == ["Sheet 1"] and other.texts(css(".hung")) == ["Sheet 1"]
 }

@@ -1,4 +1,5 @@
 // How times and prints are written.
+import ../rules/enlarger { Exposure }
 import ../rules/paper { Print }
 
 pub fn clock(seconds: Int) -> Text { "{seconds / 60}:{(seconds % 60).zero_pad(2)}" }
@@ -10,4 +11,12 @@ pub fn print_name(prints: [Print], index: Int) -> Text {
   is_sheet = prints[index].is_sheet()
   number = prints[..index].count(print => print.is_sheet() == is_sheet) + 1
   if is_sheet { "Sheet {number}" } else { "Strip {number}" }
+}
+
+pub fn exposure_text(exposure: Exposure) -> Text {
+  held = exposure.card
+  light = "{exposure.seconds} s at f/{exposure.aperture.number}, grade {exposure.filter.grade}"
+  if held.reach == 0 { return light }
+  kind = if held.is_raised { "raised card" } else { "card" }
+  "{light}, {kind} over the {held.side.name} {held.percent()}%"
 }

@@ -1,0 +1,17 @@
+.board { display: flex; flex-direction: column; gap: 1.25rem; max-width: 72rem; margin-inline: auto; }
+header { display: flex; flex-wrap: wrap; align-items: center; gap: 0.75rem 1rem; }
+hgroup { flex: 1 1 20rem; }
+h2 { font-size: clamp(1.35rem, 3vw, 1.9rem); }
+
+.pair { display: grid; grid-template-columns: repeat(auto-fit, minmax(min(18rem, 100%), 1fr)); gap: 0.75rem 1.5rem; }
+.pair.strips { grid-template-columns: minmax(0, 1fr); }
+figcaption { margin: 0 0 0.3rem; }
+.mount { container-type: inline-size; padding: 0.6rem; background: var(--paper); box-shadow: 0 1px 2px #0004, 0 6px 18px #0002; }
+.marked { position: relative; width: 100cqw; }
+
+/* The target's zoom buttons serve both pictures, which leaves the print uncovered. */
+figure:first-child :global(button) { display: none; }
+
+.notes { display: flex; flex-wrap: wrap; gap: 1rem 1.5rem; margin-bottom: 0.75rem; font-size: 0.9rem; }
+.notes section { display: grid; flex: 1 1 18rem; align-content: start; gap: 0.4rem; }
+ol { margin: 0; padding-left: 1.4rem; }

@@ -1,0 +1,96 @@
+// The viewing board, where a print is judged beside its target in white light.
+import icons { Icon }
+import extra/zoomable { Zoom, Zoomable }
+import ../rules/paper { Print }
+import ../state/carrier
+import ../state/darkroom
+import ./brief { TargetPicture }
+import ./line { DryingLine }
+import ./picture { PrintPicture }
+import ./tally { Tally }
+import ./words
+
+pub view Board(print: Print, name: Str) {
+  var shows_marks = true
+
+  <div class="board">
+    <header>
+      <hgroup>
+        <h3>"{name}, with the lights on"</h3>
+        <h2>"Which part looks most like the target?"</h2>
+      </hgroup>
+      <label><input type="checkbox" role="switch" checked={edit @shows_marks}/>"Markings"</label>
+      <button class="primary" autofocus on.click={darkroom.inspect(none)}>
+        <Icon name={icons.lightbulb_off}/>"Back to the enlarger"
+      </button>
+    </header>
+    <Comparison print={print} shows_marks={@shows_marks}/>
+    <div class="notes">
+      <StripGuide/>
+      <Recipe title="What you did" print={print}/>
+    </div>
+    <DryingLine/>
+  </div>
+}
+
+// The two pictures share one zoom, so that they always show the same part.
+view Comparison(print: Print, shows_marks: Bool) {
+  var zoom = Zoom.new()
+
+  <div class="pair" class.strips={not print.is_sheet()}>
+    <figure>
+      <figcaption>
+        if print.is_sheet() { "Your print" } else { "Your strip" }
+      </figcaption>
+      <div class="mount">
+        <Zoomable label="Loupe on your print" zoom={edit @zoom} most={4.0}>
+          <div class="marked">
+            <PrintPicture
+              piece={print.paper}
+              bath={print.bath}
+              film={carrier.film}
+              label="Your print"
+            />
+            if shows_marks { <Tally piece={print.paper}/> }
+          </div>
+        </Zoomable>
+      </div>
+    </figure>
+    <figure>
+      <figcaption>
+        if print.is_sheet() { "The target" } else { "The same part of the target" }
+      </figcaption>
+      <div class="mount">
+        <Zoomable label="Loupe on the target" zoom={edit @zoom} most={4.0}>
+          <div class="marked">
+            <TargetPicture cut={print.paper.cut}/>
+          </div>
+        </Zoomable>
+      </div>
+    </figure>
+  </div>
+}
+
+view StripGuide() {
+  <section class="guide">
+    <h3>"Reading a strip"</h3>
+    <p>
+      <b>"Time first. "</b>
+      "Find the band whose middle grays match the target's just below it. The best time may lie between two bands."
+    </p>
+    <p>
+      <b>"Then contrast. "</b>
+      "If that band's whites are gray and its blacks are weak, try a harder filter. If they're blank and solid, try a softer one."
+    </p>
+  </section>
+}
+
+view Recipe(title: Str, print: Print) {
+  <section class="recipe">
+    <h3>{title}</h3>
+    <ol aria-label={title}>
+      for i, exposure in print.paper.exposures key i { <li>{words.exposure_text(exposure)}</li> }
+      <li>"{words.clock(print.bath)} in the developer"</li>
+    </ol>
+  </section>
+}

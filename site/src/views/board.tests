@@ -1,0 +1,36 @@
+import test_tabs { css }
+import ../helpers { develop, enter, expose, gray_at, stock }
+
+with test_tabs
+
+test "a test strip's bands bracket the target, and are written down" {
+  set_time_limit(2m)
+  tab = enter()
+  tab.click("Take a strip")
+  tab.type("Where the strip lies, top to bottom", "2")
+  for reach in [0, 7, 14] {
+    tab.type("Slide the card", "{reach}")
+    expose(tab, 7)
+  }
+
+  develop(tab, time: "1:05")
+  expect tab.texts(css(".tally li")) == ["7 s", "14 s", "21 s"]
+  expect gray_at(tab, "Your print", 150.0, 60.0)
+    > gray_at(tab, "The target print", 150.0, 60.0) + 20
+  expect gray_at(tab, "Your print", 474.0, 128.0) == gray_at(tab, "The target print", 474.0, 128.0)
+  expect gray_at(tab, "Your print", 680.0, 20.0)
+    < gray_at(tab, "The target print", 680.0, 20.0) - 20
+  expect tab.texts(css(".recipe li")) == [
+    "7 s at f/8, grade 2",
+    "7 s at f/8, grade 2, card over the left 35%",
+    "7 s at f/8, grade 2, card over the left 70%",
+    "1:05 in the developer",
+  ]
+
+  tab.click("Markings")
+  expect tab.count(css(".tally li")) == 0
+  tab.click("Back to the enlarger")
+  expect stock(tab) == "3 of 4 strips, 3 of 3 sheets"
+  tab.click("Look at Strip 1")
+  expect tab.is_visible("Strip 1, with the lights on")
+}
