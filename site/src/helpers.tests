@@ -36,3 +36,11 @@ pub fn develop(tab: BrowserTab, time: Str = "1:00") {
   soak_until(tab, time)
   tab.click("Lift it out")
 }
+
+pub fn print_sheet(tab: BrowserTab, seconds: Int, time: Str = "1:00") {
+  tab.click("Take a sheet")
+  expose(tab, seconds)
+  develop(tab, time: time)
+}
+
+pub fn verdict(tab: BrowserTab) -> Text { tab.texts(css(".board h2")).join("") }

@@ -1,10 +1,13 @@
 // The viewing board, where a print is judged beside its target in white light.
 import icons { Icon }
 import extra/zoomable { Zoom, Zoomable }
+import ../rules/critique { Critique }
 import ../rules/paper { Print }
 import ../state/carrier
 import ../state/darkroom
+import ./advice
 import ./brief { TargetPicture }
+import ./debrief { Causes, Rings, Tones }
 import ./line { DryingLine }
 import ./picture { PrintPicture }
 import ./tally { Tally }
@@ -13,11 +16,14 @@ import ./words
 pub view Board(print: Print, name: Str) {
   var shows_marks = true
 
+  // A strip gets no verdict, since judging one by eye is what the student is here to learn.
+  live found: Critique? = if print.is_sheet() { darkroom.job.judge(print) } else { none }
+
   <div class="board">
     <header>
       <hgroup>
         <h3>"{name}, with the lights on"</h3>
-        <h2>"Which part looks most like the target?"</h2>
+        <h2>{@found.map(advice.verdict) else "Which part looks most like the target?"}</h2>
       </hgroup>
       <label><input type="checkbox" role="switch" checked={edit @shows_marks}/>"Markings"</label>
       <button class="primary" autofocus on.click={darkroom.inspect(none)}>
@@ -25,8 +31,13 @@ pub view Board(print: Print, name: Str) {
       </button>
     </header>
     <Comparison print={print} shows_marks={@shows_marks}/>
+    if @found is some(found) { <Causes found={found}/> }
     <div class="notes">
-      <StripGuide/>
+      if print.is_sheet() {
+        <section><h3>"Tones, as a share of full black"</h3><Tones print={print}/></section>
+      } else {
+        <StripGuide/>
+      }
       <Recipe title="What you did" print={print}/>
     </div>
     <DryingLine/>
@@ -52,6 +63,7 @@ view Comparison(print: Print, shows_marks: Bool) {
               label="Your print"
             />
             if shows_marks { <Tally piece={print.paper}/> }
+            if shows_marks and print.is_sheet() { <Rings print={print}/> }
           </div>
         </Zoomable>
       </div>
@@ -64,6 +76,7 @@ view Comparison(print: Print, shows_marks: Bool) {
         <Zoomable label="Loupe on the target" zoom={edit @zoom} most={4.0}>
           <div class="marked">
             <TargetPicture cut={print.paper.cut}/>
+            if shows_marks and print.is_sheet() { <Rings print={print}/> }
           </div>
         </Zoomable>
       </div>

@@ -1,0 +1,71 @@
+// The debrief's findings, in words.
+import ../rules/critique { Cause, Critique }
+
+pub fn verdict(found: Critique) -> Text {
+  match Cause.all.filter(cause => found.blames(cause)) {
+    [] => "That's a match. Frame it."
+    [one] => "{one.label} was to blame."
+    [one, other] => "{one.label} and {other.name} were to blame."
+    else => "Exposure, contrast and development were all to blame."
+  }
+}
+
+pub fn explain(found: Critique, cause: Cause) -> Text {
+  match cause {
+    :exposure => about_light(found) + about_shading(found)
+    :contrast => about_contrast(found.grades_harder)
+    :development => about_bath(found.bath)
+  }
+}
+
+fn about_light(found: Critique) -> Text {
+  if found.light_percent < 5 {
+    return "Hardly any light reached the midtone. Check the card and the lens."
+  }
+
+  gap = stops_text(found.light_percent)
+  match found.light() {
+    :too_little => "The midtone had about {gap} too little light. Doubling the time adds a stop."
+    :too_much => "The midtone had about {gap} too much light. Halving the time takes off a stop."
+    :right => "The midtone had about the right amount of light."
+  }
+}
+
+// How far a percentage is from 100, to the nearest third of a stop.
+fn stops_text(percent: Int) -> Text {
+  thirds = ((F64(percent) / 100.0).log2().abs() * 3.0).round().to_int_clamped()
+  fraction = ["", "⅓", "⅔"][thirds % 3]
+  if thirds < 3 { return "{fraction} of a stop" }
+  if thirds == 3 { "1 stop" } else { "{thirds / 3}{fraction} stops" }
+}
+
+expect [86, 116, 63, 200, 250, 25].map(stops_text)
+  == ["⅓ of a stop", "⅓ of a stop", "⅔ of a stop", "1 stop", "1⅓ stops", "2 stops"]
+
+fn about_shading(found: Critique) -> Text {
+  match (found.starved_side, found.burned_side) {
+    (none, none) => ""
+    (some(side), none) => " Compared with it, an area toward the {side.name} is too pale. Give that a larger share of the light."
+    (none, some(side)) => " Compared with it, an area toward the {side.name} is too dark. Give that a smaller share of the light."
+    (some(_), some(_)) => " Compared with it, some areas are too pale and others too dark. Check where the card's edge lay, and raise the card to soften it."
+  }
+}
+
+fn about_contrast(grades_harder: Int) -> Text {
+  gap = grades_harder.abs().with_noun("grade", "grades")
+  if grades_harder < 0 {
+    return "Too soft by {gap}, which grays the highlights and weakens the shadows. Use a higher filter."
+  }
+
+  if grades_harder > 0 {
+    return "Too hard by {gap}, which bleaches the highlights and blocks the shadows. Use a lower filter."
+  }
+
+  "Nothing here calls for a harder or a softer filter."
+}
+
+table about_bath(miss: critique.Miss) -> Str {
+  :too_little => "Lifted too soon, before the blacks had filled in. Leave it until 1:00, however dark it looks."
+  :too_much   => "Left in so long that the whites fogged. Lift it out by 2:00."
+  :right      => "It had long enough to fill the blacks, and the whites stayed clean."
+}

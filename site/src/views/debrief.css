@@ -1,0 +1,12 @@
+.causes { display: grid; grid-template-columns: repeat(auto-fit, minmax(min(15rem, 100%), 1fr)); gap: 0.75rem; margin: 0; padding: 0; list-style: none; }
+.causes li { display: grid; grid-template-columns: 1fr auto; align-content: start; gap: 0.3rem; margin: 0; padding: 0.75rem 0.9rem; border-radius: 8px; background: #fff6; }
+.causes p { grid-column: 1 / -1; font-size: 0.88rem; }
+.causes .blamed { background: #fff; box-shadow: 0 0 0 2px #b5381b; }
+
+.tones { border-radius: 8px; }
+.tones :global(:is(th, td)) { padding-inline: 0.6rem; }
+.percent { display: inline-block; min-width: 2.4em; }
+.swatch { display: inline-block; width: 1.15rem; height: 1.15rem; border: 1px solid #0005; vertical-align: middle; }
+
+.ring { position: absolute; width: 16px; height: 16px; border: 2px solid var(--safelight); border-radius: 50%; box-shadow: 0 0 0 1px #000a; translate: -50% -50%; }
+.ring span { position: absolute; bottom: 17px; left: 50%; padding: 0 0.35em; border-radius: 3px; background: var(--safelight); color: #210b03; font-size: 0.68rem; white-space: nowrap; translate: -50%; }
