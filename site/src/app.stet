@@ -1,10 +1,12 @@
 import site
+import widgets/dialog
 import widgets/tabs
 import ./scenes/scene { Scene }
 import ./state/carrier
 import ./state/darkroom
 import ./views/board { Board }
 import ./views/brief
+import ./views/outcome { Rating }
 import ./views/words { print_name }
 import ./views/workroom { Workroom }
 
@@ -29,7 +31,10 @@ view Page() {
         selected={darkroom.job.scene}
         on.select={darkroom.choose(value)}
       >
-        view label(each_scene) { {brief.title(each_scene)} }
+        view label(each_scene) {
+          {brief.title(each_scene)}
+          if darkroom.best_stars.get(each_scene) is some(stars) and stars > 0 { <Rating stars={stars}/> }
+        }
       </tabs.Tabs>
     </header>
     <main>
@@ -43,5 +48,6 @@ view Page() {
         }
       </tabs.Panel>
     </main>
+    <dialog.ConfirmDialog/>
   </div>
 }

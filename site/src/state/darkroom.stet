@@ -15,6 +15,10 @@ pub live job = Assignment { scene: @subject.value, frame: @attempt.frame }
 pub live box = @attempt.box
 pub live on_easel: Paper? = if @box.bench is :easel(piece) { piece } else { none }
 pub live is_exposed = @on_easel is some(piece) and not piece.exposures.is_empty()
+pub live stars = course.stars_for(@job, @box.prints)
+pub live best_stars = Map.of(Scene.all, each_scene => (each_scene, @saved.value.best_stars(each_scene)))
+pub live is_out_of_sheets = @box.prints.count(print => print.is_sheet()) == session.sheets_in_a_box
+pub live is_finished = @stars > 0 or @is_out_of_sheets
 
 // The place on the line of the print that's on the viewing board.
 pub var inspected: Int? = none
@@ -35,4 +39,9 @@ pub fn lift() {
   if @box.bench is not :tray(_) { return }
   @inspected = @box.prints.size
   perform(:lift)
+}
+
+pub fn start_again(abandoned: Assignment) {
+  @saved.change(work => work.start_again(abandoned))
+  @inspected = none
 }

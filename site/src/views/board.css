@@ -13,5 +13,6 @@ figcaption { margin: 0 0 0.3rem; }
 figure:first-child :global(button) { display: none; }
 
 .notes { display: flex; flex-wrap: wrap; gap: 1rem 1.5rem; margin-bottom: 0.75rem; font-size: 0.9rem; }
-.notes section { display: grid; flex: 1 1 18rem; align-content: start; gap: 0.4rem; }
+.notes section { display: grid; flex: 1 1 28rem; min-width: 0; align-content: start; gap: 0.4rem; }
+.notes .recipe { flex-basis: 14rem; }
 ol { margin: 0; padding-left: 1.4rem; }

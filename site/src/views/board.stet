@@ -9,6 +9,7 @@ import ./advice
 import ./brief { TargetPicture }
 import ./debrief { Causes, Rings, Tones }
 import ./line { DryingLine }
+import ./outcome { Outcome }
 import ./picture { PrintPicture }
 import ./tally { Tally }
 import ./words
@@ -26,11 +27,12 @@ pub view Board(print: Print, name: Str) {
         <h2>{@found.map(advice.verdict) else "Which part looks most like the target?"}</h2>
       </hgroup>
       <label><input type="checkbox" role="switch" checked={edit @shows_marks}/>"Markings"</label>
-      <button class="primary" autofocus on.click={darkroom.inspect(none)}>
+      <button class.primary={not darkroom.is_finished} autofocus on.click={darkroom.inspect(none)}>
         <Icon name={icons.lightbulb_off}/>"Back to the enlarger"
       </button>
     </header>
     <Comparison print={print} shows_marks={@shows_marks}/>
+    if print.is_sheet() and darkroom.is_finished { <Outcome/> }
     if @found is some(found) { <Causes found={found}/> }
     <div class="notes">
       if print.is_sheet() {
@@ -39,6 +41,7 @@ pub view Board(print: Print, name: Str) {
         <StripGuide/>
       }
       <Recipe title="What you did" print={print}/>
+      if darkroom.is_finished { <Recipe title="How the target was made" print={darkroom.job.target()}/> }
     </div>
     <DryingLine/>
   </div>

@@ -3,6 +3,7 @@ import icons { Icon }
 import ../rules/paper { Cut }
 import ../rules/session { sheets_in_a_box, strips_in_a_box }
 import ../state/darkroom
+import ./outcome { StartAgain }
 
 const middle_strip = Cut.strip(7)
 
@@ -13,6 +14,8 @@ pub view Supplies() {
     <Stock noun="sheet" left={darkroom.box.sheets_left} total={sheets_in_a_box}/>
     if darkroom.on_easel is not none and not darkroom.is_exposed {
       <button class="small" on.click={darkroom.perform(:put_back)}>"Put it back unused"</button>
+    } else if not darkroom.box.prints.is_empty() and darkroom.box.bench is :clear {
+      <StartAgain class="small"/>
     }
   </section>
 }

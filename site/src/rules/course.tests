@@ -1,0 +1,33 @@
+import ./enlarger { Exposure }
+
+const job = Assignment { scene: :woods, frame: :first }
+
+fn make(edit work: Course, cut: paper.Cut, exposure: Exposure) {
+  for step in [Step.take_out(cut), :expose(exposure), :dip, :soak_until(60), :lift] {
+    work.perform(:woods, step)
+  }
+}
+
+test "each wasted sheet costs a star, and strips neither cost nor earn any" {
+  wasted = each(0..=3)
+  var work = Course()
+  make(edit work, :strip(7), job.base())
+  for _ in 0..wasted {
+    make(edit work, :sheet, Exposure { ..job.base(), seconds: 1 })
+  }
+
+  make(edit work, :sheet, job.base())
+  expect work.best_stars(:woods) == 3 - wasted
+
+  work.start_again(job)
+  expect work.best_stars(:woods) == 3 - wasted
+}
+
+test "two tabs that give up the same frame get one new box between them" {
+  var work = Course()
+  work.start_again(job)
+  work.perform(:woods, :take_out(:sheet))
+  work.start_again(job)
+  expect work.attempt(:woods).frame == :second
+  expect work.attempt(:woods).box.sheets_left == 2
+}
