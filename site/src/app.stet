@@ -4,8 +4,10 @@ import widgets/tabs
 import ./scenes/scene { Scene }
 import ./state/carrier
 import ./state/darkroom
+import ./state/keys
 import ./views/board { Board }
 import ./views/brief
+import ./views/help { Help }
 import ./views/outcome { Rating }
 import ./views/words { print_name }
 import ./views/workroom { Workroom }
@@ -21,7 +23,12 @@ view Page() {
     none
   }
 
-  <div class="room" class.dark={@shown is none} class.light={@shown is not none}>
+  <div
+    class="room"
+    class.dark={@shown is none}
+    class.light={@shown is not none}
+    on.keydown={if @shown is none and carrier.is_ready { keys.press(event) }}
+  >
     <header>
       <h1>"First Darkroom Print"</h1>
       <tabs.Tabs
@@ -33,9 +40,12 @@ view Page() {
       >
         view label(each_scene) {
           {brief.title(each_scene)}
-          if darkroom.best_stars.get(each_scene) is some(stars) and stars > 0 { <Rating stars={stars}/> }
+          if darkroom.best_stars.get(each_scene) is some(stars) and stars > 0 {
+            <Rating stars={stars}/>
+          }
         }
       </tabs.Tabs>
+      <Help/>
     </header>
     <main>
       <tabs.Panel id="negatives">

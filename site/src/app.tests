@@ -1,5 +1,5 @@
-import test_tabs
-import ./helpers { choose, enter, gray_at }
+import test_tabs { css, wait }
+import ./helpers { choose, enter, gray_at, print_sheet }
 
 with test_tabs
 
@@ -14,4 +14,45 @@ test "what's pale in the target is dark in the negative" {
   expect tab.is_visible("Tame a harsh negative")
   expect gray_at(tab, "The target print", 272.0, 90.0) < 60
   expect gray_at(tab, projection, 272.0, 90.0) > 160
+}
+
+test "a newcomer is talked through a strip, and can make it with the keys in the help" {
+  set_time_limit(2m)
+  tab = enter()
+  expect tab.has_text(css(".coach"), "take a test strip first")
+  tab.click("Take a strip")
+  tab.click("How it works")
+  expect tab.is_visible("Slide the card in")
+  tab.press("e")
+  tab.click("Close")
+  tab.press("d")
+  expect tab.has_text(css(".coach"), "Begin by exposing the whole strip")
+
+  // The card can't be moved while the lamp is on.
+  for key in ["e", "]"] { tab.press(key) }
+  wait(1s)
+  expect tab.has_text(css(".coach"), "Drag the card")
+  for key in ["]", "]", "]", "[", "e"] { tab.press_in("Seconds", key) }
+  wait(1s)
+  expect tab.value("Slide the card") == "2"
+  expect tab.texts(css(".tally li")) == ["4 s", "8 s"]
+
+  tab.press("d")
+  expect tab.has_text(css(".coach"), "Watch the picture come up")
+}
+
+test "both rooms fit a phone" {
+  set_time_limit(2m)
+  tab = enter()
+  tab.resize(360, 740)
+  expect not tab.overflows_horizontally(css("html"))
+  print_sheet(tab, 14, time: "0:06")
+  expect not tab.overflows_horizontally(css("html"))
+}
+
+test "fumbling in the dark breaks nothing" {
+  set_time_limit(5m)
+  tab = enter()
+  tab.click("Take a strip")
+  tab.run_random_steps(60)
 }

@@ -7,11 +7,16 @@
 
 .wall { grid-area: wall; display: grid; gap: 1.25rem; }
 .bench { grid-area: bench; display: grid; gap: 0.75rem; }
+
+/* There's room for the longest advice, so that the easel stays put under the pointer. */
+.coach { display: flex; align-items: center; min-height: 2lh; color: #ffdcc4; font-size: 0.98rem; }
+
 .actions { display: grid; grid-template-columns: repeat(auto-fit, minmax(8.25rem, 1fr)); gap: 0.5rem; }
 .actions :global(button) { min-height: 2.75rem; }
 
 @media (max-width: 68rem) {
   .workroom { grid-template: "wall wall" auto "bench controls" auto "line controls" 1fr / minmax(0, 1fr) 18rem; }
+  .coach { min-height: 3lh; }
   .wall { grid-template-columns: 12rem 1fr 14rem; }
 }
 

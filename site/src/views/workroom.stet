@@ -3,6 +3,7 @@ import icons { Icon }
 import ../state/darkroom
 import ../state/dials
 import ./brief { Brief }
+import ./coach
 import ./controls { Controls }
 import ./easel { Easel }
 import ./line { DryingLine }
@@ -13,6 +14,7 @@ pub view Workroom() {
   <div class="workroom">
     <aside class="wall" aria-label="Assignment"><Brief/><Supplies/></aside>
     <section class="bench" aria-label="Bench">
+      <p class="coach" role="status">{coach.next_step(darkroom.box, darkroom.stars > 0)}</p>
       if darkroom.box.bench is :tray(print) {
         <Tray print={print}/>
       } else {
