@@ -10,6 +10,7 @@
 }
 
 h1, h2 { font-family: var(--font-heading); font-weight: 500; }
+dialog h2 { font-size: 1.4rem; }
 h1, h2, h3, p, figure { margin: 0; }
 
 h3, legend, figcaption {

@@ -20,3 +20,8 @@ header :global([role="tablist"]) { flex: 1; }
   h1 { font-size: 1.2rem; }
   header :global([role="tablist"]) { order: 1; flex-basis: 100%; }
 }
+
+@media (max-width: 34rem) {
+  header :global([role="tablist"]) { justify-content: space-between; gap: 0; }
+  header :global([role="tab"]) { flex-direction: column; gap: 0; font-size: 0.8rem; }
+}

@@ -67,5 +67,5 @@ fn about_contrast(grades_harder: Int) -> Text {
 table about_bath(miss: critique.Miss) -> Str {
   :too_little => "Lifted too soon, before the blacks had filled in. Leave it until 1:00, however dark it looks."
   :too_much   => "Left in so long that the whites fogged. Lift it out by 2:00."
-  :right      => "It had long enough to fill the blacks, and the whites stayed clean."
+  :right      => "It had about the right time in the developer."
 }

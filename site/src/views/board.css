@@ -13,6 +13,11 @@ figcaption { margin: 0 0 0.3rem; }
 figure:first-child :global(button) { display: none; }
 
 .notes { display: flex; flex-wrap: wrap; gap: 1rem 1.5rem; margin-bottom: 0.75rem; font-size: 0.9rem; }
-.notes section { display: grid; flex: 1 1 28rem; min-width: 0; align-content: start; gap: 0.4rem; }
+.notes section { display: grid; grid-template-columns: minmax(0, 1fr); flex: 1 1 28rem; min-width: 0; align-content: start; gap: 0.4rem; }
 .notes .recipe { flex-basis: 14rem; }
 ol { margin: 0; padding-left: 1.4rem; }
+
+/* On a phone the buttons would cover too much, and a pinch does their job. */
+@media (max-width: 30rem) {
+  figure :global(button) { display: none; }
+}

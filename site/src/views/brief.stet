@@ -21,9 +21,9 @@ table goal(of: Scene) -> Str {
 
 table advice(of: Scene) -> Str {
   :lighthouse => "This negative prints well at grade 2. Try five bands of 4 seconds at f/8, and find the one that looks most like the target. More light makes a darker print."
-  :woods      => "Mist made this negative thin and flat, so it prints fast and muddy. Close the lens a stop, find the time by the middle grays, and then try a harder filter."
-  :pears      => "Window light made this negative dense and harsh. Open the lens a stop, and find a filter soft enough to hold both the pale pear and the dark wall."
-  :lake       => "The sky needs more light than the lake. Find the time and the filter for the water. Then raise the card, shade the land from the bottom, and expose the sky again."
+  :woods      => "Mist made this negative thin and flat, so it prints fast and muddy. Close the lens to f/11, find the time by the middle grays, and then try a harder filter."
+  :pears      => "Window light made this negative dense and harsh. Open the lens to f/5.6, and find a filter soft enough to hold both the pale pear and the dark wall."
+  :lake       => "The sky needs more light than the lake. At f/8, find the time and the filter for the water. Then raise the card, shade the land from the bottom, and expose the sky again."
 }
 
 pub view TargetPicture(cut: Cut = :sheet) {

@@ -10,3 +10,10 @@
 
 .ring { position: absolute; width: 16px; height: 16px; border: 2px solid var(--safelight); border-radius: 50%; box-shadow: 0 0 0 1px #000a; translate: -50% -50%; }
 .ring span { position: absolute; bottom: 17px; left: 50%; padding: 0 0.35em; border-radius: 3px; background: var(--safelight); color: #210b03; font-size: 0.68rem; white-space: nowrap; translate: -50%; }
+.ring.high span { top: 17px; bottom: auto; }
+
+@media (max-width: 30rem) {
+  .tones :global(:is(th, td)) { padding-inline: 0.3rem; font-size: 0.78rem; white-space: normal; }
+  .tones :global(td:has(span)) { white-space: nowrap; }
+  .ring span { font-size: 0.55rem; }
+}

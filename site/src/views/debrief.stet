@@ -71,6 +71,7 @@ pub view Rings(print: Print) {
     patch = reading.spot.patch
     <span
       class="ring"
+      class.high={patch.y < height / 2}
       aria-hidden="true"
       style.left="{F64(patch.x) * 100.0 / F64(width)}%"
       style.top="{F64(patch.y) * 100.0 / F64(height)}%"

@@ -7,5 +7,8 @@
 .spent { border: 1px dashed #f3b99666; background: none; }
 
 @media (max-width: 46rem) {
-  .supplies { grid-column: 1 / -1; }
+  /* The button shares the heading's row, so the bench below doesn't jump when it appears. */
+  .supplies { grid-column: 1 / -1; grid-template: 2rem / 1fr auto; align-items: center; padding-top: 0.4rem; }
+  .supplies :global(button) { grid-area: 1 / 2; }
+  .stock { grid-column: 1 / -1; }
 }

@@ -31,6 +31,6 @@ li {
   white-space: nowrap;
 }
 
-@container (width < 4.5rem) and (orientation: portrait) {
+@container (width < 5rem) and (orientation: portrait) {
   .label { writing-mode: vertical-rl; font-size: min(0.7rem, 60cqw); }
 }
