@@ -9,9 +9,16 @@ pub data Reading { kind: Text, spot: Spot, given: Int, wanted: Int }
 
 pub fn measure(job: Assignment, print: Print) -> List<Reading> {
   spots = job.spots()
-  [("Highlight", spots.highlight), ("Midtone", spots.midtone), ("Shadow", spots.shadow)].map(((kind, spot)) => {
-    Reading { kind, spot, given: percent_black(job, print, spot), wanted: percent_black(job, job.target(), spot) }
-  })
+  [("Highlight", spots.highlight), ("Midtone", spots.midtone), ("Shadow", spots.shadow)].map(
+    ((kind, spot)) => {
+      Reading {
+        kind,
+        spot,
+        given: percent_black(job, print, spot),
+        wanted: percent_black(job, job.target(), spot),
+      }
+    }
+  )
 }
 
 fn percent_black(job: Assignment, print: Print, spot: Spot) -> Int {

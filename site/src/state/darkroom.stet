@@ -16,7 +16,10 @@ pub live box = @attempt.box
 pub live on_easel: Paper? = if @box.bench is :easel(piece) { piece } else { none }
 pub live is_exposed = @on_easel is some(piece) and not piece.exposures.is_empty()
 pub live stars = course.stars_for(@job, @box.prints)
-pub live best_stars = Map.of(Scene.all, each_scene => (each_scene, @saved.value.best_stars(each_scene)))
+
+pub live best_stars =
+  Map.of(Scene.all, each_scene => (each_scene, @saved.value.best_stars(each_scene)))
+
 pub live is_out_of_sheets = @box.prints.count(print => print.is_sheet()) == session.sheets_in_a_box
 pub live is_finished = @stars > 0 or @is_out_of_sheets
 
@@ -25,10 +28,13 @@ pub var inspected: Int? = none
 
 pub fn inspect(index: Int?) { @inspected = index }
 
-pub fn choose(chosen: Scene) {
-  @subject.set(chosen)
+task clear_board_between_negatives {
+  restart on @job
+
   @inspected = none
 }
+
+pub fn choose(chosen: Scene) { @subject.set(chosen) }
 
 pub fn perform(step: Step) {
   current = @subject.value
@@ -41,7 +47,4 @@ pub fn lift() {
   perform(:lift)
 }
 
-pub fn start_again(abandoned: Assignment) {
-  @saved.change(work => work.start_again(abandoned))
-  @inspected = none
-}
+pub fn start_again(abandoned: Assignment) { @saved.change(work => work.start_again(abandoned)) }

@@ -32,18 +32,26 @@ pub fn set_time(seconds: Int) {
 }
 
 // The paper gets all of its light at once, so an interruption can't leave half an exposure. The
-// timer then runs down much faster than a real one would.
+// timer then runs down much faster than a real one would, though it always outlasts a double click.
 pub action expose() {
   skip if running
 
   if not @can_expose { return }
   exposure = @setting
   darkroom.perform(:expose(exposure))
+  duration = Duration.from_ms((exposure.seconds * 200).clamp(600, 2000))
   for remaining in reverse 1..=exposure.seconds {
     @countdown = remaining
-    await sleep(min(200ms, 2s / exposure.seconds))
+    await sleep(duration / exposure.seconds)
   }
 
+  @countdown = none
+}
+
+task switch_off_between_negatives {
+  restart on darkroom.job
+
+  expose.stop()
   @countdown = none
 }
 

@@ -16,7 +16,7 @@ var listener = shortcuts.Listener()
 pub fn press(event: KeyEvent) {
   pressed = @listener.press(event, commands) else return
   match pressed {
-    :expose => dials.expose()
+    :expose => if not event.repeat { dials.expose() }
     :cover_more => dials.slide_card(dials.setting.card.reach + 1)
     :cover_less => dials.slide_card(dials.setting.card.reach - 1)
     :develop => dials.develop()

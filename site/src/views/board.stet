@@ -41,7 +41,9 @@ pub view Board(print: Print, name: Str) {
         <StripGuide/>
       }
       <Recipe title="What you did" print={print}/>
-      if darkroom.is_finished { <Recipe title="How the target was made" print={darkroom.job.target()}/> }
+      if darkroom.is_finished {
+        <Recipe title="How the target was made" print={darkroom.job.target()}/>
+      }
     </div>
     <DryingLine/>
   </div>

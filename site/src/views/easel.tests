@@ -1,5 +1,5 @@
 import test_tabs { css, wait }
-import ../helpers { enter, expose, gray_at }
+import ../helpers { choose, enter, expose, gray_at, stock }
 
 with test_tabs
 
@@ -73,4 +73,44 @@ test "exposures from two tabs add up on the one sheet" {
   one.click("Expose 4 s")
   other.click("Expose 4 s")
   expect one.texts(css(".tally li")) == ["4 s f/8 4 s f/11"]
+}
+
+test "neither a held key nor a slow double click exposes twice" {
+  tab = enter()
+  tab.click("Take a sheet")
+  tab.type("Seconds", "1")
+  tab.click("Expose 1 s")
+  wait(400ms)
+  tab.click("Expose 1 s")
+  wait(1s)
+  expect tab.texts(css(".tally li")) == ["1 s"]
+
+  tab.key_down("e")
+  wait(1s)
+  tab.key_repeat("e")
+  tab.key_up("e")
+  expect tab.texts(css(".tally li")) == ["2 s"]
+}
+
+test "the lamp goes out when another negative is chosen" {
+  set_time_limit(2m)
+  tab = enter()
+  tab.click("Take a sheet")
+  tab.type("Seconds", "60")
+  tab.click("Expose 60 s")
+  expect tab.count(css(".lit")) == 1
+  choose(tab, "Three pears")
+  expect tab.count(css(".lit")) == 0
+  choose(tab, "Lighthouse")
+  expect tab.texts(css(".tally li")) == ["60 s"]
+}
+
+test "printing goes on in a browser that can't save" {
+  tab = enter()
+  tab.set_storage_full(true)
+  tab.click("Take a sheet")
+  expose(tab, 3)
+  expose(tab, 5)
+  expect tab.texts(css(".tally li")) == ["8 s"]
+  expect stock(tab) == "4 of 4 strips, 2 of 3 sheets"
 }

@@ -5,17 +5,34 @@ import widgets/shortcuts
 import ../state/keys
 
 const lessons = [
-  ("Light makes paper dark.", "The clear parts of a negative print black. Exposures on the same patch add up, in any order, and none can be taken back."),
-  ("Time and the lens trade places.", "A stop is a doubling of the light. So 8 seconds at f/5.6 is the same as 16 at f/8."),
-  ("The filter sets the contrast.", "Higher grades push the highlights toward white and the shadows toward black. Middle gray stays where it is."),
-  ("The card holds light back.", "Slide it between exposures to try several times on one strip. Raise it to shade part of a print without leaving a line."),
-  ("The developer needs its minute.", "Lift a print early and its blacks are weak. Leave it past two minutes and its whites start to fog."),
+  (
+    "Light makes paper dark.",
+    "The clear parts of a negative print black. Exposures on the same patch add up, in any order, and none can be taken back.",
+  ),
+  (
+    "Time and the lens trade places.",
+    "A stop is a doubling of the light. So 8 seconds at f/5.6 is the same as 16 at f/8.",
+  ),
+  (
+    "The filter sets the contrast.",
+    "Higher grades push the highlights toward white and the shadows toward black. Middle gray stays where it is.",
+  ),
+  (
+    "The card holds light back.",
+    "Slide it between exposures to try several times on one strip. Raise it to shade part of a print without leaving a line.",
+  ),
+  (
+    "The developer needs its minute.",
+    "Lift a print early and its blacks are weak. Leave it past two minutes and its whites start to fog.",
+  ),
 ]
 
 pub view Help() {
   var is_open = false
 
-  <button class="ghost small" on.click={@is_open = true}><Icon name={icons.book_open}/>"How it works"</button>
+  <button class="ghost small" on.click={@is_open = true}>
+    <Icon name={icons.book_open}/>"How it works"
+  </button>
   if @is_open {
     <dialog.Dialog aria-label="How printing works" on.close={@is_open = false}>
       <div class="stack">
@@ -23,7 +40,9 @@ pub view Help() {
           <h2>"How printing works"</h2>
           <button class="end" on.click={@is_open = false}>"Close"</button>
         </div>
-        for (rule, detail) in lessons key rule { <p><b>"{rule} "</b><span class="muted">{detail}</span></p> }
+        for (rule, detail) in lessons key rule {
+          <p><b>"{rule} "</b><span class="muted">{detail}</span></p>
+        }
         <h3>"Keys"</h3>
         <shortcuts.Sheet commands={keys.commands}/>
       </div>

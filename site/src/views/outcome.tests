@@ -48,3 +48,14 @@ test "a match on the second sheet earns two stars, and can be saved" {
   wait(100ms)
   expect tab.is_visible("Wake a flat negative")
 }
+
+test "a tab leaves the board for good when another starts again" {
+  set_time_limit(2m)
+  (tab, other) = (enter(), enter())
+  print_sheet(tab, 2, time: "0:06")
+  other.click("Start again")
+  other.click("Load another frame")
+  wait(100ms)
+  print_sheet(other, 2, time: "0:06")
+  expect other.is_visible("Back to the enlarger") and not tab.is_visible("Back to the enlarger")
+}
