@@ -114,3 +114,24 @@ test "printing goes on in a browser that can't save" {
   expect tab.texts(css(".tally li")) == ["8 s"]
   expect stock(tab) == "4 of 4 strips, 2 of 3 sheets"
 }
+
+test "the strip, the card and the bands are drawn where the light falls" {
+  tab = enter()
+  tab.set_reduced_motion(true)
+  tab.click("Take a strip")
+  tab.type(strip_slider, "12")
+  tab.click("Right")
+  tab.type("Slide the card", "5")
+  expose(tab, 4)
+
+  easel = tab.bounding_box(css(".track"))
+  strip = tab.bounding_box(css(".easel .paper"))
+  expect (strip.y - easel.y - easel.height * 0.6).abs() < 1.0
+  expect (strip.height - easel.height * 0.3).abs() < 1.0
+
+  edge = easel.x + easel.width * 0.75
+  expect (tab.bounding_box(css(".shadow")).x - edge).abs() < 1.0
+  expect (tab.bounding_boxes(css(".tally li"))[1].x - edge).abs() < 1.0
+  expect tab.texts(css(".tally li")) == ["4 s", "0 s"]
+  expect tab.count(css(".strip.spent")) == 1 and tab.count(css(".sheet.spent")) == 0
+}
