@@ -24,6 +24,7 @@ test "the sheet goes in blank, and the picture comes up over a minute" {
   expect gray_at(tab, wet, 716.0, 556.0) < 70
   tab.click("Lift it out")
   expect tab.texts(css(".hung")) == ["Sheet 1"]
+  expect gray_at(tab, "Sheet 1, drying", 716.0, 556.0) < 70
 }
 
 test "the clock waits through a pause, a hidden tab and another negative, and survives a reload" {
