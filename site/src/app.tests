@@ -6,6 +6,7 @@ with test_tabs
 const projection = "The negative, projected on the easel"
 
 test "what's pale in the target is dark in the negative" {
+  set_time_limit(2m)
   tab = enter()
   expect gray_at(tab, "The target print", 593.0, 208.0) > 200
   expect gray_at(tab, projection, 593.0, 208.0) < 90

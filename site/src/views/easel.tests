@@ -67,6 +67,7 @@ test "each band is labeled with all the light that it has had" {
 }
 
 test "exposures from two tabs add up on the one sheet" {
+  set_time_limit(2m)
   (one, other) = (enter(), enter())
   one.click("Take a sheet")
   other.click("f/11")

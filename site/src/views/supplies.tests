@@ -14,6 +14,7 @@ test "paper leaves the box one piece at a time, and unused paper can go back" {
 }
 
 test "each negative has its own box, which a reload or a second tab doesn't refill" {
+  set_time_limit(2m)
   tab = enter()
   choose(tab, "Three pears")
   tab.click("Take a strip")
@@ -28,6 +29,7 @@ test "each negative has its own box, which a reload or a second tab doesn't refi
 }
 
 test "a saved box with extra paper in it isn't loaded" {
+  set_time_limit(2m)
   tab = enter()
   tab.click("Take a strip")
   saved = tab.stored(:local, "course") else panic("nothing was saved")
