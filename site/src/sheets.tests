@@ -1,7 +1,7 @@
-// Shaded sheets of frame 1, which the tests of the debrief share.
+// Shaded sheets of frame 1, and a plain model of what's wrong with them, for the debrief's tests.
 import ./rules/assignment { Assignment }
-import ./rules/card { Card, Notch }
-import ./rules/enlarger { Exposure, Seconds }
+import ./rules/card { Card, Patch }
+import ./rules/enlarger { Exposure, Seconds, total_light }
 import ./rules/paper { Paper, Print }
 import ./scenes/scene { Scene }
 
@@ -13,6 +13,34 @@ pub fn Sheet.new(subject: Scene, exposures: [Exposure]) -> Sheet {
 
 pub fn Sheet.print(self) -> Print {
   Print { paper: Paper { cut: :sheet, exposures: @exposures }, bath: 60 }
+}
+
+// The column and the row of each twentieth that's "pale", or each that's "dark", a row at a time.
+pub fn Sheet.parts_too(self, fault: Str) -> List<(Int, Int)> {
+  midtone = @light_against_target(@job.spots().midtone.patch)
+  if midtone == 0 { return [] }
+  block(0, 20, 0, 20).filter(((column, row)) => {
+    middle = Patch { x: column * 45 + 22, y: row * 30 + 15 }
+    percent = 100 * @light_against_target(middle) / midtone
+    if fault == "pale" { percent < 78 } else { percent > 128 }
+  })
+}
+
+fn Sheet.light_against_target(self, patch: Patch) -> Int {
+  wanted = total_light(@job.target().paper.exposures, patch, :middle)
+  10_000 * total_light(@exposures, patch, :middle) / wanted
+}
+
+// The twentieths between four notches, a row at a time.
+pub fn block(left: Int, right: Int, top: Int, bottom: Int) -> List<(Int, Int)> {
+  across = right - left
+  List.filled_by(across * (bottom - top), i => (left + i % across, top + i / across))
+}
+
+// Each card is held for the whole of the time that the target's midtone had.
+pub fn shaded(subject: Scene, cards: [Card]) -> Sheet {
+  base = Assignment { scene: subject, frame: :first }.base()
+  Sheet(subject, cards.map(held => Exposure { ..base, card: held }))
 }
 
 const lake_base = Exposure { aperture: :f8, filter: :grade_3, seconds: 10 }

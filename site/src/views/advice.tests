@@ -1,4 +1,6 @@
-import ../sheets { Sheet, burned_lake }
+import ../rules/card { Card, Side }
+import ../scenes/scene { Scene }
+import ../sheets { Sheet, block, burned_lake, shaded }
 
 const less = "Give that a smaller share of the light."
 const more = "Give that a larger share of the light."
@@ -29,4 +31,44 @@ test "a card within a notch of the target's gets no complaint" {
   found = sheet.job.judge(sheet.print())
   expect verdict(found) == "That's a match. Frame it."
   expect explain(found, :exposure) == "The midtone had about the right amount of light."
+}
+
+// Tries every band that there is.
+fn model_place(faulty: [(Int, Int)]) -> Text {
+  for from in 0..20 {
+    for to in from + 1..=20 {
+      if to - from == 20 or faulty.size != 20 * (to - from) { continue }
+      band = "the band from {from * 5}% to {to * 5}% of the way"
+      if faulty == block(0, 20, from, to) { return "{band} down is" }
+      if faulty == block(from, to, 0, 20) { return "{band} across is" }
+    }
+  }
+
+  "parts of the print are"
+}
+
+fn expect_true_complaint(sheet: Sheet) {
+  (pale, dark) = (sheet.parts_too("pale"), sheet.parts_too("dark"))
+  wanted: Text = match (pale.is_empty(), dark.is_empty()) {
+    (true, true) => ""
+    (false, true) => "{model_place(pale)} too pale. {more}"
+    (true, false) => "{model_place(dark)} too dark. {less}"
+    (false, false) => both
+  }
+
+  said = explain(sheet.job.judge(sheet.print()), :exposure)
+  expect (said.cut_text(" Compared with it, ").1 else "") == wanted
+}
+
+test "wherever one card lay, a place is named just when it's all that's wrong" {
+  (subject, side) = (each(Scene.lake, Scene.lighthouse), Side.all[each(0..4)])
+  held = Card { side, reach: each(0..=20), is_raised: each(false, true) }
+  expect_true_complaint(shaded(subject, [Card {}, held]))
+}
+
+test "wherever several cards lay, a place is named just when it's all that's wrong" (
+  subject: Scene,
+  cards: List<Card>,
+) {
+  expect_true_complaint(shaded(subject, cards))
 }
