@@ -44,6 +44,10 @@ says is only tested too, including the band labels, the table of tones and the s
 - **A match** has the midtone's light within about a fifth of a stop, the shading within about a
   third, the nearest grade right, and 0:50 to 2:15 in the developer. Any way of getting there
   counts, such as another lens opening or a mixture of two filters. Bad shading counts as exposure.
+- **Shading is judged in twentieths** of the sheet each way, at the middle of each part. A part is
+  too pale or too dark compared with the midtone, so a wrong time alone makes none so, and none is
+  judged if the midtone had no light. The debrief names a place only when the print has one of the
+  two faults, in one unbroken band of the full width or height that isn't the whole sheet.
 - **Strips get no verdict,** and the target's recipe is shown only after a match or the last sheet.
 - **The card moves between exposures,** in twentieths of the easel, and is put away when the paper
   is developed. The band labels treat a raised card's soft edge as a sharp one.

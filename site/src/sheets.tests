@@ -54,13 +54,9 @@ pub fn burned_lake(percent: Int, seconds: Seconds = 10) -> Sheet {
 }
 
 pub fn pears_with_a_dark_middle() -> Sheet {
-  base = Exposure { aperture: :f5_6, filter: :grade_0, seconds: 18 }
-  cards = [Card { side: :left, reach: 8 }, Card { side: :right, reach: 8 }]
-  Sheet(:pears, cards.map(held => Exposure { ..base, card: held }))
+  shaded(:pears, [Card { side: :left, reach: 8 }, Card { side: :right, reach: 8 }])
 }
 
 pub fn lighthouse_with_dark_ends() -> Sheet {
-  base = Exposure { aperture: :f8, filter: :grade_2, seconds: 14 }
-  cards = [Card {}, Card { side: :top, reach: 17 }, Card { side: :bottom, reach: 17 }]
-  Sheet(:lighthouse, cards.map(held => Exposure { ..base, card: held }))
+  shaded(:lighthouse, [Card {}, Card { side: :top, reach: 17 }, Card { side: :bottom, reach: 17 }])
 }

@@ -30,8 +30,11 @@ pub table Side | label: Str | is_sideways: Bool {
 // shadow, and raised toward the lens it casts a soft one.
 pub data Card { side: Side = :left, reach: Notch = 0, is_raised: Bool = false }
 
+// How far over the easel a notch lies.
+pub fn percent_at(notch: Notch) -> Int { notch * 100 / notches }
+
 // How much of the easel the card covers.
-pub fn Card.percent(self) -> Int { @reach * 100 / notches }
+pub fn Card.percent(self) -> Int { percent_at(@reach) }
 
 // How much of the light gets past the card to a patch.
 pub fn Card.share_at(self, patch: Patch) -> Share {

@@ -2,10 +2,11 @@
 //
 // Two faults can hide each other, as when an overexposed sheet is snatched from the developer. So
 // each cause is judged by what was done to the paper, and not guessed from the tones.
-import ./card { Patch, Side, height, notch_height, notch_width, notches, width }
+import ./card { Patch }
 import ./emulsion { BathTime }
 import ./enlarger { Exposure, Filter, total_light }
 import ./paper { Print }
+import ./parts { Part }
 
 pub table Cause | label: Str {
   exposure      | "Exposure"
@@ -40,8 +41,8 @@ pub data Critique {
   // The light that the midtone had, as a percentage of the target's.
   light_percent: Int,
   // Where the card left too little or too much light, once that percentage is allowed for.
-  starved_side: Side?,
-  burned_side: Side?,
+  too_pale: List<Part>,
+  too_dark: List<Part>,
   // This is negative if the print is softer than the target.
   grades_harder: Int,
   bath: Miss,
@@ -51,21 +52,17 @@ pub fn Critique.light(self) -> Miss { judge_light(@light_percent) }
 
 pub fn Critique.blames(self, cause: Cause) -> Bool {
   match cause {
-    :exposure => @light() != :right or @starved_side is not none or @burned_side is not none
+    :exposure => @light() != :right or not @too_pale.is_empty() or not @too_dark.is_empty()
     :contrast => @grades_harder != 0
     :development => @bath != :right
   }
 }
 
 pub fn Critique.is_match(self) -> Bool {
+  claim if result { @too_pale.is_empty() and @too_dark.is_empty() }
+
   not (@blames(:exposure) or @blames(:contrast) or @blames(:development))
 }
-
-// There's one of these between every four notches, so no band that the card can make is missed.
-const samples: List<Patch> = List.filled_by(notches * notches, i => Patch {
-  x: i % notches * notch_width + notch_width / 2,
-  y: i / notches * notch_height + notch_height / 2,
-})
 
 // The overall exposure is measured at `midtone`.
 pub fn compare(print: Print, target: Print, midtone: Patch) -> Critique {
@@ -76,11 +73,23 @@ pub fn compare(print: Print, target: Print, midtone: Patch) -> Critique {
 
   claim result.blames(:development) == (print.bath < 50 or print.bath > 135)
 
+  // Every part that's reported has the fault that it's reported for, and none is left out. If the
+  // midtone had no light, there's nothing to compare them with.
+  spec at_midtone = light_ratio(print, target, midtone)
+  claim if at_midtone == 0 { result.too_pale.is_empty() and result.too_dark.is_empty() }
+  claim if at_midtone != 0 {
+    every part: Part {
+      percent = 100 * light_ratio(print, target, part.middle()) / at_midtone
+      result.too_pale.has(part) == (percent < 78) and result.too_dark.has(part) == (percent > 128)
+    }
+  }
+
+  proof parts.none_is_left_out()
   overall = light_ratio(print, target, midtone)
   Critique {
     light_percent: overall / 100,
-    starved_side: side_of(badly_shaded(print, target, overall, :too_little)),
-    burned_side: side_of(badly_shaded(print, target, overall, :too_much)),
+    too_pale: badly_shaded(print, target, overall, :too_little),
+    too_dark: badly_shaded(print, target, overall, :too_much),
     grades_harder: worst_grade_error(print, target),
     bath: judge_bath(print.bath),
   }
@@ -95,7 +104,7 @@ fn light_ratio(print: Print, target: Print, patch: Patch) -> Int {
   if given == wanted { 10_000 } else { 10_000 * given / max(wanted, 1) }
 }
 
-fn badly_shaded(print: Print, target: Print, overall: Int, miss: Miss) -> List<Patch> {
+fn badly_shaded(print: Print, target: Print, overall: Int, miss: Miss) -> List<Part> {
   claim if print.paper.exposures == target.paper.exposures
       and overall == 10_000
       and miss != :right {
@@ -103,26 +112,17 @@ fn badly_shaded(print: Print, target: Print, overall: Int, miss: Miss) -> List<P
   }
 
   if overall == 0 { return [] }
-  samples.filter(patch => judge_shading(100 * light_ratio(print, target, patch) / overall) == miss)
-}
-
-// The side of the sheet that these patches lean toward.
-fn side_of(patches: [Patch]) -> Side? {
-  if patches.is_empty() { return none }
-  rightward = patches.sum(patch => patch.x - width / 2)
-  downward = patches.sum(patch => patch.y - height / 2)
-  if rightward.abs() > downward.abs() {
-    if rightward > 0 { Side.right } else { Side.left }
-  } else {
-    if downward > 0 { Side.bottom } else { Side.top }
-  }
+  parts.all.filter(part => {
+    judge_shading(100 * light_ratio(print, target, part.middle()) / overall) == miss
+  })
 }
 
 fn worst_grade_error(print: Print, target: Print) -> Int {
   claim if print.paper.exposures == target.paper.exposures { result == 0 }
 
   var worst = 0
-  for patch in samples {
+  for part in parts.all {
+    patch = part.middle()
     given = grade_at(print.paper.exposures, patch) else continue
     wanted = grade_at(target.paper.exposures, patch) else continue
     if (given - wanted).abs() > worst.abs() { worst = given - wanted }

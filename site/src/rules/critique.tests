@@ -1,4 +1,4 @@
-import ./card { Card }
+import ./card { Card, Side }
 import ./enlarger { Aperture, Exposure, Seconds }
 import ./paper { Paper }
 
@@ -52,13 +52,21 @@ test "the narrowest band is found, on the side where it lies" (side: Side) {
   half = Exposure { ..base, seconds: 8 }
   print = sheet([half, Exposure { ..half, card: Card { side, reach: 1 } }])
   critique = compare(print, sheet([base]), midtone)
-  expect (critique.starved_side, critique.burned_side) == (some(side), none)
+  band = parts.all.filter(part => match side {
+    :left => part.column == 0
+    :right => part.column == 19
+    :top => part.row == 0
+    :bottom => part.row == 19
+  })
+
+  expect critique.too_pale == band and critique.too_dark.is_empty()
 }
 
 test "a sky has to be burned in, with a soft edge near the right place" {
   target = [base, sky_burn]
-  expect compare(sheet([base]), sheet(target), midtone).starved_side == some(:top)
-  expect compare(sheet(target), sheet([base]), midtone).burned_side == some(:top)
+  sky = parts.all.filter(part => part.row < 9)
+  expect compare(sheet([base]), sheet(target), midtone).too_pale == sky
+  expect compare(sheet(target), sheet([base]), midtone).too_dark == sky
 
   near = Exposure { ..base, card: Card { ..sky_burn.card, reach: each(11, 13) } }
   expect blamed(sheet([near, base]), target).is_empty()

@@ -1,5 +1,7 @@
 // The debrief's findings, in words.
+import ../rules/card { percent_at }
 import ../rules/critique { Cause, Critique }
+import ../rules/parts { Part }
 
 pub fn verdict(found: Critique) -> Text {
   match Cause.all.filter(cause => found.blames(cause)) {
@@ -43,12 +45,18 @@ expect [86, 116, 63, 200, 250, 25].map(stops_text)
   == ["⅓ of a stop", "⅓ of a stop", "⅔ of a stop", "1 stop", "1⅓ stops", "2 stops"]
 
 fn about_shading(found: Critique) -> Text {
-  match (found.starved_side, found.burned_side) {
-    (none, none) => ""
-    (some(side), none) => " Compared with it, an area toward the {side.name} is too pale. Give that a larger share of the light."
-    (none, some(side)) => " Compared with it, an area toward the {side.name} is too dark. Give that a smaller share of the light."
-    (some(_), some(_)) => " Compared with it, some areas are too pale and others too dark. Check where the card's edge lay, and raise the card to soften it."
+  match (found.too_pale, found.too_dark) {
+    ([], []) => ""
+    (pale, []) =>
+      " Compared with it, {subject_and_verb(pale)} too pale. Give that a larger share of the light."
+    ([], dark) => " Compared with it, {subject_and_verb(dark)} too dark. Give that a smaller share of the light."
+    else => " Compared with it, some areas are too pale and others too dark. Check where the card's edge lay, and raise the card to soften it."
   }
+}
+
+fn subject_and_verb(faulty: [Part]) -> Text {
+  band = parts.stretch_of(faulty) else return "parts of the print are"
+  "the band from {percent_at(band.from)}% to {percent_at(band.to)}% of the way {band.way.name} is"
 }
 
 fn about_contrast(grades_harder: Int) -> Text {

@@ -90,5 +90,5 @@ test "a lake that's pale all over, and paler in the sky, is told both" {
   print_sheet(tab, 8)
   expect verdict(tab) == "Exposure and contrast were to blame."
   expect complaints(tab)[0].contains("⅓ of a stop too little light")
-  expect complaints(tab)[0].contains("an area toward the top is too pale")
+  expect complaints(tab)[0].contains("the band from 0% to 45% of the way down is too pale")
 }
