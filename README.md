@@ -48,6 +48,8 @@ says is only tested too, including the band labels, the table of tones and the s
   too pale or too dark compared with the midtone, so a wrong time alone makes none so, and none is
   judged if the midtone had no light. The debrief names a place only when the print has one of the
   two faults, in one unbroken band of the full width or height that isn't the whole sheet.
+- **Markings outlines those parts** on the student's sheet, in dashed blue if they're too pale and
+  solid yellow if they're too dark, with a key above it. Strips and the saved picture get none.
 - **Strips get no verdict,** and the target's recipe is shown only after a match or the last sheet.
 - **The card moves between exposures,** in twentieths of the easel, and is put away when the paper
   is developed. The band labels treat a raised card's soft edge as a sharp one.

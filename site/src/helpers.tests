@@ -1,5 +1,5 @@
 // Steps and questions that the page's tests share.
-import test_tabs { BrowserTab, becomes_true, css, open_tab, role, wait }
+import test_tabs { BrowserTab, TestFile, becomes_true, css, open_tab, role, wait }
 
 pub fn enter() -> BrowserTab {
   tab = open_tab("/")
@@ -41,6 +41,19 @@ pub fn print_sheet(tab: BrowserTab, seconds: Int, time: Str = "1:00") {
   tab.click("Take a sheet")
   expose(tab, seconds)
   develop(tab, time: time)
+}
+
+// Chromium encodes the picture in real time, which a single wait on the test's clock would skip.
+pub fn download_print(tab: BrowserTab) -> TestFile {
+  earlier = tab.downloads().size
+  tab.click("Save this print")
+  for _ in 0..5000 {
+    if tab.downloads().size > earlier { break }
+    wait(1ms)
+  }
+
+  expect tab.downloads().size == earlier + 1
+  tab.downloads()[earlier]
 }
 
 pub fn verdict(tab: BrowserTab) -> Text { tab.texts(css(".board h2")).join("") }

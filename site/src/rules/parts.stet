@@ -1,5 +1,5 @@
 // A sheet's shading is judged in twentieths each way, so no band that the card can make is missed.
-import ./card { Notch, Patch, notch_height, notch_width, notches }
+import ./card { Notch, Patch, Side, notch_height, notch_width, notches }
 
 pub type Twentieth = Int where 0 <= it < notches
 
@@ -59,4 +59,21 @@ fn stretch_along(way: Way, parts: [Part]) -> Stretch? {
   if to - from == notches { return none }
   if all.any(part => from <= part.along(way) < to and not parts.has(part)) { return none }
   Stretch { way, from, to }
+}
+
+fn Part.neighbor(self, side: Side) -> Part? {
+  (column, row) = match side {
+    :left => (@column - 1, @row)
+    :right => (@column + 1, @row)
+    :top => (@column, @row - 1)
+    :bottom => (@column, @row + 1)
+  }
+
+  Part { column: try Twentieth.of(column), row: try Twentieth.of(row) }
+}
+
+// Whether an outline round `parts`, which include this one, runs along that side of it.
+pub fn Part.has_edge(self, side: Side, parts: [Part]) -> Bool {
+  next = @neighbor(side) else return true
+  not parts.has(next)
 }

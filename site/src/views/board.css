@@ -5,7 +5,7 @@ h2 { font-size: clamp(1.35rem, 3vw, 1.9rem); }
 
 .pair { display: grid; grid-template-columns: repeat(auto-fit, minmax(min(18rem, 100%), 1fr)); gap: 0.75rem 1.5rem; }
 .pair.strips { grid-template-columns: minmax(0, 1fr); }
-figcaption { margin: 0 0 0.3rem; }
+figcaption { display: flex; gap: 0.4rem; margin: 0 0 0.3rem; }
 .mount { container-type: inline-size; padding: 0.6rem; background: var(--paper); box-shadow: 0 1px 2px #0004, 0 6px 18px #0002; }
 .marked { position: relative; width: 100cqw; }
 

@@ -10,6 +10,7 @@ import ./brief { TargetPicture }
 import ./debrief { Causes, Rings, Tones }
 import ./line { DryingLine }
 import ./outcome { Outcome }
+import ./outlines { OutlineKey, Outlines }
 import ./picture { PrintPicture }
 import ./tally { Tally }
 import ./words
@@ -31,7 +32,7 @@ pub view Board(print: Print, name: Str) {
         <Icon name={icons.lightbulb_off}/>"Back to the enlarger"
       </button>
     </header>
-    <Comparison print={print} shows_marks={@shows_marks}/>
+    <Comparison print={print} found={@found} shows_marks={@shows_marks}/>
     if print.is_sheet() and darkroom.is_finished { <Outcome/> }
     if @found is some(found) { <Causes found={found}/> }
     <div class="notes">
@@ -50,13 +51,14 @@ pub view Board(print: Print, name: Str) {
 }
 
 // The two pictures share one zoom, so that they always show the same part.
-view Comparison(print: Print, shows_marks: Bool) {
+view Comparison(print: Print, found: Critique?, shows_marks: Bool) {
   var zoom = Zoom.new()
 
   <div class="pair" class.strips={not print.is_sheet()}>
     <figure>
       <figcaption>
         if print.is_sheet() { "Your print" } else { "Your strip" }
+        if shows_marks and found is some(faults) { <OutlineKey found={faults}/> }
       </figcaption>
       <div class="mount">
         <Zoomable label="Loupe on your print" zoom={edit @zoom} most={4.0}>
@@ -67,6 +69,8 @@ view Comparison(print: Print, shows_marks: Bool) {
               film={carrier.film}
               label="Your print"
             />
+            // These come first, so that no line crosses out another marking.
+            if shows_marks and found is some(faults) { <Outlines found={faults}/> }
             if shows_marks { <Tally piece={print.paper}/> }
             if shows_marks and print.is_sheet() { <Rings print={print}/> }
           </div>

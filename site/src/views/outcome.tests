@@ -1,5 +1,5 @@
-import test_tabs { becomes_true, css, wait }
-import ../helpers { enter, print_sheet, stock }
+import test_tabs { css, wait }
+import ../helpers { download_print, enter, print_sheet, stock }
 
 with test_tabs
 
@@ -39,10 +39,9 @@ test "a match on the second sheet earns two stars, and can be saved" {
   expect tab.texts(css(".recipe li:first-child"))
     == ["7 s at f/5.6, grade 2", "14 s at f/8, grade 2"]
 
-  tab.click("Save this print")
-  expect becomes_true(5s, () => tab.downloads().size == 1)
-  expect tab.downloads()[0].name == "lighthouse.png"
-  expect tab.downloads()[0].body[1..].starts_with("PNG")
+  file = download_print(tab)
+  expect file.name == "lighthouse.png"
+  expect file.body[1..].starts_with("PNG")
 
   tab.click("Next negative")
   wait(100ms)
