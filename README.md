@@ -50,6 +50,8 @@ says is only tested too, including the band labels, the table of tones and the s
   two faults, in one unbroken band of the full width or height that isn't the whole sheet.
 - **Markings outlines those parts** on the student's sheet, in dashed blue if they're too pale and
   solid yellow if they're too dark, with a key above it. Strips and the saved picture get none.
+- **Each outline has a label,** which keeps clear of the other markings, and goes beside an area
+  that it would hide. Where they leave it no room, only the key names that outline.
 - **Strips get no verdict,** and the target's recipe is shown only after a match or the last sheet.
 - **The card moves between exposures,** in twentieths of the easel, and is put away when the paper
   is developed. The band labels treat a raised card's soft edge as a sharp one.

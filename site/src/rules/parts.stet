@@ -77,3 +77,23 @@ pub fn Part.has_edge(self, side: Side, parts: [Part]) -> Bool {
   next = @neighbor(side) else return true
   not parts.has(next)
 }
+
+pub fn Part.neighbors(self) -> List<Part> { Side.all.filter_map(side => @neighbor(side)) }
+
+// Sorts parts into groups that are joined by their sides, and so share an outline.
+pub fn areas(parts: [Part]) -> List<List<Part>> {
+  var unsorted = Set.of(parts), found = List<List<Part>>()
+  for first in parts {
+    var area = List<Part>(), reached: List<Part> = [first]
+    while reached.pop() is some(part) {
+      if not unsorted.has(part) { continue }
+      unsorted.swap_remove(part)
+      area.push(part)
+      reached.extend(part.neighbors())
+    }
+
+    if not area.is_empty() { found.push(area) }
+  }
+
+  found
+}

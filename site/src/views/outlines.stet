@@ -1,6 +1,9 @@
 // Outlines round the parts of a sheet that are too pale or too dark.
+import browser
+import ../rules/card { notches }
 import ../rules/critique { Critique }
 import ../rules/parts { Part }
+import ../rules/tags
 
 table Fault | label: Str {
   pale      | "Too pale"
@@ -11,9 +14,20 @@ fn Fault.parts_in(self, found: Critique) -> [Part] {
   if self == :pale { found.too_pale } else { found.too_dark }
 }
 
-// This lies over a whole sheet.
+// This lies over a whole sheet, and shares its parent with the other markings.
 pub view Outlines(found: Critique) {
-  <div class="outlines" aria-hidden="true">
+  var marked: List<Part> = []
+
+  live pale_tags = tags.place(found.too_pale, @marked + found.too_dark)
+  live dark_tags =
+    tags.place(found.too_dark, @marked + found.too_pale + @pale_tags.flat_map(tag => tag.covered()))
+
+  // The other markings keep their size as the print shrinks, so they're measured again.
+  fn watch(overlay: HTMLElement) {
+    ResizeObserver(_ => @marked = under_other_markings(overlay)).observe(overlay)
+  }
+
+  <div class="outlines" aria-hidden="true" on.mount={watch(element)}>
     for fault in Fault.all {
       faulty = fault.parts_in(found)
       for i, part in faulty key i {
@@ -26,11 +40,44 @@ pub view Outlines(found: Critique) {
           style.grid-area="{part.row + 1} / {part.column + 1}"
         ></span>
       }
+      labels = if fault == :pale { @pale_tags } else { @dark_tags }
+      for i, tag in labels key i {
+        <span
+          class="name too-{fault.name}"
+          style.grid-area="{tag.row + 1} / {tag.column + 1} / span 1 / span {tags.span}"
+        >
+          {fault.label}
+        </span>
+      }
     }
   </div>
 }
 
-// Says which outline is which, off the print.
+// The parts that a band's label, a ring or a ring's label touches.
+fn under_other_markings(overlay: HTMLElement) -> List<Part> {
+  parent = overlay.parent_element else return []
+  sheet = overlay.get_bounding_client_rect()
+  var touched = List<Part>()
+  for marking in parent.query_selector_all(".tally .label, .ring, .ring span") {
+    box = marking.get_bounding_client_rect()
+    (left, right) = notches_round(box.x - sheet.x, box.width, sheet.width)
+    (top, bottom) = notches_round(box.y - sheet.y, box.height, sheet.height)
+    for row in top..bottom {
+      for column in left..right { touched.push(Part { column, row }) }
+    }
+  }
+
+  touched
+}
+
+// The notches on either side of a marking, which may hang over the sheet's edge.
+fn notches_round(start: F64, length: F64, whole: F64) -> (Int, Int) {
+  scale = F64(notches) / whole
+  (first, last) = ((start * scale).floor(), ((start + length) * scale).ceil())
+  (first.to_int_clamped(0, notches), last.to_int_clamped(0, notches))
+}
+
+// Says which outline is which, even on a print that's too crowded for their labels.
 pub view OutlineKey(found: Critique) {
   for fault in Fault.all {
     if fault.parts_in(found).is_empty() { continue }

@@ -1,5 +1,5 @@
 import json
-import test_tabs { BoundingBox, BrowserTab, css, role, wait }
+import test_tabs { BrowserTab, css, role, wait }
 import ../helpers { choose, download_print, enter }
 import ../rules/card { Card }
 import ../rules/course { Course }
@@ -39,11 +39,26 @@ fn places(tab: BrowserTab, target: Str) -> List<(Int, Int)> {
   })
 }
 
+// Each label has to be inside an outline of its own kind, and clear of the other markings.
+fn expect_labels(tab: BrowserTab, names: Str) {
+  expect tab.texts(css(".name")).join(", ") == names
+  for fault in ["pale", "dark"] {
+    outlined = places(tab, css(".part.too-{fault}"))
+    expect places(tab, css(".name", text: "Too {fault}")).all(place => outlined.has(place))
+  }
+
+  if names.is_empty() { return }
+  others = tab.bounding_boxes(css(".label, .ring, .ring span"))
+  for label in tab.bounding_boxes(css(".name")) {
+    expect not others.any(other => other.overlaps(label))
+  }
+}
+
 fn rows(from_percent: Int, to_percent: Int) -> List<(Int, Int)> {
   block(0, 20, from_percent / 5, to_percent / 5)
 }
 
-test "the parts that are too pale or too dark are outlined, and no others" {
+test "the parts that are too pale or too dark are outlined and labeled, and no others" {
   set_time_limit(3m)
   nothing = List<(Int, Int)>()
   (sheet, pale, dark, names) = each(
@@ -55,14 +70,26 @@ test "the parts that are too pale or too dark are outlined, and no others" {
     (burned_lake(60), nothing, nothing, ""),
     (burned_lake(65), nothing, nothing, ""),
     (sheets.pears_with_a_dark_middle(), nothing, block(8, 12, 0, 20), "Too dark"),
-    (sheets.lighthouse_with_dark_ends(), nothing, rows(0, 15) + rows(85, 100), "Too dark"),
+    (
+      sheets.lighthouse_with_dark_ends(),
+      nothing,
+      rows(0, 15) + rows(85, 100),
+      "Too dark, Too dark",
+    ),
     (burned_lake(30, seconds: 5), rows(0, 25), rows(50, 65), "Too pale, Too dark"),
   )
 
   tab = look_at([sheet])
   expect places(tab, css(".part.too-pale")) == pale
   expect places(tab, css(".part.too-dark")) == dark
-  expect tab.texts(css(".key")).join(", ") == names
+  expect tab.is_visible(css(".key.too-pale", text: "Too pale")) == not pale.is_empty()
+  expect tab.is_visible(css(".key.too-dark", text: "Too dark")) == not dark.is_empty()
+  for width in [1280, 390, 320] {
+    tab.resize(width, 800)
+    wait(100ms)
+    expect_labels(tab, names)
+    expect not tab.overflows_horizontally(css("html"))
+  }
 }
 
 test "a band's outline runs from edge to edge, and goes with the markings" {
@@ -87,6 +114,18 @@ test "an outline follows a corner" {
   expect places(tab, css(".part.right")) == block(2, 3, 0, 15) + block(19, 20, 15, 20)
   expect places(tab, css(".part.top")) == block(0, 3, 0, 1) + block(3, 20, 15, 16)
   expect places(tab, css(".part.bottom")) == block(0, 20, 19, 20)
+}
+
+test "a label moves aside when a smaller print brings another into its place" {
+  set_time_limit(2m)
+  tab = look_at([
+    shaded(:woods, [Card { side: :top, reach: 9 }, Card { side: :bottom, reach: 10 }]),
+  ])
+  expect places(tab, css(".name")) == [(1, 9)]
+  tab.resize(320, 800)
+  wait(100ms)
+  expect places(tab, css(".name")) != [(1, 9)]
+  expect_labels(tab, "Too dark")
 }
 
 test "a strip gets no outlines" {
