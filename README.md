@@ -17,7 +17,8 @@ It's written in Stet, whose pages are experimental, and it has only been tried i
 3. **Develop** it, and lift it out between 1:00 and 2:00. The lights come on, and you judge it
    against the target by eye.
 4. **Take a sheet,** and print it. The debrief compares a highlight, a midtone and a shadow with the
-   target's, and says whether exposure, contrast or development was to blame.
+   target's, and says whether exposure, contrast or development was to blame. With Markings on,
+   any parts that the card left too pale or too dark are outlined.
 
 A match earns three stars on the first sheet, two on the second and one on the third.
 
@@ -31,6 +32,7 @@ A match earns three stars on the first sheet, two on the second and one on the t
 | Each piece comes out of a fixed allowance | The box, the bench and the line always hold three sheets and four strips between them. Only unexposed paper goes back. Starting again gives fresh paper only along with another frame | That a reload or a second tab gives none back |
 | Every target is made with the student's settings | For all twelve targets, following the recipe on one sheet gives that very print, and it's judged a match | That the page's controls can follow the recipe, for the first frame of each negative |
 | The blame is fair | A print with the target's exposures is never blamed on exposure or contrast. Development is blamed just when it took under 0:50 or over 2:15 | That a wrong time, filter or shading is caught, and that a match looks like the target at the three measured spots |
+| The debrief points to the right parts | The parts that are found too pale or too dark are all of those whose light is beyond the limits, and no others. A match has none. A band is found just when they make one, and it holds no other part | Measuring a part's light against the target's, putting the band into words, and drawing and labeling the outlines |
 
 The proofs about tone are about one patch, and say nothing of a sum too large for 64 bits. The
 quicker code that exposes a whole sheet is only tested against them. All that the page draws and
@@ -38,9 +40,9 @@ says is only tested too, including the band labels, the table of tones and the s
 
 ## Choices that the brief left open
 
-- **The allowance is for one attempt at one negative.** Starting again throws away its prints and
-  loads a denser or thinner frame, so that the last time no longer works. Each negative has three
-  frames, which then come round again. Stars are kept.
+- **The allowance is for one attempt at one negative,** as the owner has confirmed. Starting again
+  throws away its prints and loads a denser or thinner frame, so that the last time no longer works.
+  Each negative has three frames, which then come round again. Stars are kept.
 - **A match** has the midtone's light within about a fifth of a stop, the shading within about a
   third, the nearest grade right, and 0:50 to 2:15 in the developer. Any way of getting there
   counts, such as another lens opening or a mixture of two filters. Bad shading counts as exposure.
