@@ -48,6 +48,11 @@ pub type Step =
   | lift
 
 pub fn Session.can_take_out(self, cut: Cut) -> Bool {
+  // The whole allowance can be used.
+  spec sheets = @prints.count(print => print.is_sheet())
+  claim if cut is :sheet { result == (@bench is :clear and sheets < 3) }
+  claim if cut is :strip(_) { result == (@bench is :clear and @prints.size - sheets < 4) }
+
   @bench is :clear and (if cut is :sheet { @sheets_left } else { @strips_left }) > 0
 }
 
@@ -67,6 +72,36 @@ pub fn Session.perform(edit self, step: Step) {
     @bench is :easel(after)
       and after.cut == before.cut
       and after.exposures == before.exposures + [exposure]
+  }
+
+  // Paper goes into the tray just as it lay on the easel, and its time there starts at 0.
+  claim if step is :dip and old @bench is :easel(piece) {
+    @bench == :tray(Print { paper: piece, bath: 0 })
+  }
+
+  // It stays there until it's lifted. Only its time changes, by soaking, and never backward.
+  claim if step is not :lift and old @bench is :tray(before) {
+    bath = if step is :soak_until(seconds) and seconds > before.bath {
+      seconds
+    } else {
+      before.bath
+    }
+
+    @bench == :tray(Print { paper: before.paper, bath })
+  }
+
+  // No other step moves, wipes or loses exposed paper, or gives blank paper light or developer.
+  claim if step is not :expose(_) | :dip and old @bench is :easel(before) {
+    if before.exposures.is_empty() {
+      @bench is :clear or (@bench is :easel(after) and after.exposures.is_empty())
+    } else {
+      identical(self, old self)
+    }
+  }
+
+  // Nothing happens on a clear bench until paper is taken out.
+  claim if old @bench is :clear and not (step is :take_out(cut) and old @can_take_out(cut)) {
+    identical(self, old self)
   }
 
   // The only way onto the line is through the tray, and what hangs there never changes.

@@ -40,3 +40,20 @@ test "paper in the tray takes no more light, and its clock never runs backward" 
   session = after([:take_out(:sheet), :dip, :soak_until(9), :expose(flash), :dip, :soak_until(2)])
   expect session.bench == :tray(Print { paper: Paper { cut: :sheet }, bath: 9 })
 }
+
+test "a save is read back whole, unless its paper doesn't add up to the allowance" (
+  steps: List<Step>,
+) {
+  session = after([Step.take_out(:strip(3)), :expose(flash), :dip, :soak_until(70), :lift] + steps)
+  saved = json.encode(session)
+  expect json.try_decode<Session>(saved) == some(session)
+  for (field, left) in [
+    ("sheets_left", session.sheets_left),
+    ("strips_left", session.strips_left),
+  ] {
+    for wrong in [left - 1, left + 1] {
+      forged = saved.replace("\"{field}\":{left}", "\"{field}\":{wrong}")
+      expect json.try_decode<Session>(forged) is none
+    }
+  }
+}
