@@ -15,7 +15,11 @@ pub table Frame | number: Int {
   third         | 3
 }
 
-pub fn Frame.next(self) -> Frame { Frame.all[@number % Frame.all.size] }
+pub fn Frame.next(self) -> Frame {
+  claim result.number == if @number == 3 { 1 } else { @number + 1 }
+
+  Frame.all[@number % Frame.all.size]
+}
 
 pub data Assignment { scene: Scene, frame: Frame }
 

@@ -31,3 +31,23 @@ test "two tabs that give up the same frame get one new box between them" {
   expect work.attempt(:woods).frame == :second
   expect work.attempt(:woods).box.sheets_left == 2
 }
+
+test "a later frame is judged by its own target, and the best attempt's stars are kept" {
+  var work = Course()
+  for (frame, wasted, stars) in [
+    (Frame.first, 2, 1),
+    (:second, 0, 3),
+    (:third, 1, 3),
+    (:first, 3, 3),
+  ] {
+    current = Assignment { ..job, frame }
+    expect work.attempt(:woods).frame == frame
+    for _ in 0..wasted {
+      make(edit work, :sheet, Exposure { ..current.base(), seconds: 1 })
+    }
+
+    make(edit work, :sheet, current.base())
+    expect work.best_stars(:woods) == stars
+    work.start_again(current)
+  }
+}
