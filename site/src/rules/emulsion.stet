@@ -3,7 +3,7 @@
 // Each layer of a patch holds grains of differing sensitivity. A grain that has had enough light
 // is struck. That can't be seen until the developer turns the struck grains into black silver.
 import ./card { Patch, unshaded }
-import ./enlarger { Aperture, Exposure, Layer, total_light }
+import ./enlarger { Aperture, Exposure, Layer, exact_light, total_light }
 
 const grains_per_layer = 255
 pub const grains_per_patch = 3 * grains_per_layer
@@ -41,15 +41,42 @@ pub fn clearness_for_middle_gray(exposure: Exposure) -> Int {
   middle_gray_dose / (exposure.aperture.brightness * 100 * exposure.seconds * unshaded)
 }
 
+// A grain is struck once it has had the dose that it needs. Unlike the code, these can't overflow.
+spec fn exact_struck(dose: Int) -> Int { thresholds.count(needed => needed <= dose) }
+
+pub spec fn exact_grains(exposures: [Exposure], patch: Patch, clearness: Clearness) -> Int {
+  exact_struck(exact_light(exposures, patch, :fast) * clearness)
+    + exact_struck(exact_light(exposures, patch, :middle) * clearness)
+    + exact_struck(exact_light(exposures, patch, :slow) * clearness)
+}
+
 // How many of one layer's grains are struck by light that has come through the negative.
 pub fn struck_in_layer(light: Int, clearness: Clearness) -> Int {
   claim 0 <= result <= grains_per_layer
+  claim result == exact_struck(light * clearness)
 
   dose = light * clearness
+  proof search_counts(thresholds, dose)
   thresholds.partition_point(needed => needed <= dose)
 }
 
+proof fn search_counts(doses: [Int], dose: Int) {
+  require every i in 1..doses.size { doses[i - 1] <= doses[i] }
+  claim doses.partition_point(needed => needed <= dose) == doses.count(needed => needed <= dose)
+
+  at = doses.partition_point(needed => needed <= dose)
+  prove every j in 0..doses.size {
+    every i in 0..j { doses[i] <= doses[j] }
+  }
+
+  prove doses[..at].count(needed => needed <= dose) == at
+  prove doses[at..].count(needed => needed <= dose) == 0
+  count_join(doses[..at], doses[at..], needed => needed <= dose)
+}
+
 pub fn struck_grains(exposures: [Exposure], patch: Patch, clearness: Clearness) -> Grains {
+  claim result == exact_grains(exposures, patch, clearness)
+
   struck_in_layer(total_light(exposures, patch, :fast), clearness)
     + struck_in_layer(total_light(exposures, patch, :middle), clearness)
     + struck_in_layer(total_light(exposures, patch, :slow), clearness)

@@ -48,8 +48,17 @@ pub fn Exposure.light_at(self, patch: Patch, layer: Layer) -> Amount {
   @aperture.brightness * @filter.effect_on(layer) * @seconds * @card.share_at(patch)
 }
 
+// Claims use this sum, which can't overflow.
+pub spec fn exact_light(exposures: [Exposure], patch: Patch, layer: Layer) -> Int {
+  claim result >= 0
+
+  exposures.sum(exposure => exposure.light_at(patch, layer))
+}
+
 // All the light that was sent toward one layer of a patch, before the negative dimmed it.
 pub fn total_light(exposures: [Exposure], patch: Patch, layer: Layer) -> Amount {
+  claim result == exact_light(exposures, patch, layer)
+
   exposures.sum(exposure => exposure.light_at(patch, layer))
 }
 
