@@ -4,7 +4,7 @@
 // each cause is judged by what was done to the paper, and not guessed from the tones.
 import ./card { Patch }
 import ./emulsion { BathTime }
-import ./enlarger { Exposure, Filter, total_light }
+import ./enlarger { Exposure, Filter, Layer, exact_light, total_light }
 import ./paper { Print }
 import ./parts { Part }
 
@@ -64,22 +64,38 @@ pub fn Critique.is_match(self) -> Bool {
   not (@blames(:exposure) or @blames(:contrast) or @blames(:development))
 }
 
+// Whether every patch of the two had the same light, by whatever exposures, and in whatever order.
+pub spec fn are_lit_alike(one: Print, other: Print) -> Bool {
+  every patch: Patch {
+    every layer: Layer {
+      exact_light(one.paper.exposures, patch, layer)
+        == exact_light(other.paper.exposures, patch, layer)
+    }
+  }
+}
+
 // The overall exposure is measured at `midtone`.
 pub fn compare(print: Print, target: Print, midtone: Patch) -> Critique {
-  // A student is never sent to change something that they did just as the target's maker did.
-  claim if print.paper.exposures == target.paper.exposures {
+  // A student who gave the paper the target's light is never sent to change it.
+  claim if are_lit_alike(print, target) {
     not result.blames(:exposure) and not result.blames(:contrast)
   }
 
+  claim result.blames(:contrast) == any part: Part { grade_error(print, target, part) != 0 }
   claim result.blames(:development) == (print.bath < 50 or print.bath > 135)
+
+  // The time is wrong just when the midtone's light is out by more than about a fifth of a stop.
+  spec at_midtone = exact_ratio(print, target, midtone)
+  claim result.light_percent == at_midtone / 100
+  claim (result.light() == :too_little) == (at_midtone < 8700)
+  claim (result.light() == :too_much) == (at_midtone >= 11_600)
 
   // Every part that's reported has the fault that it's reported for, and none is left out. If the
   // midtone had no light, there's nothing to compare them with.
-  spec at_midtone = light_ratio(print, target, midtone)
   claim if at_midtone == 0 { result.too_pale.is_empty() and result.too_dark.is_empty() }
   claim if at_midtone != 0 {
     every part: Part {
-      percent = 100 * light_ratio(print, target, part.middle()) / at_midtone
+      percent = 100 * exact_ratio(print, target, part.middle()) / at_midtone
       result.too_pale.has(part) == (percent < 78) and result.too_dark.has(part) == (percent > 128)
     }
   }
@@ -95,19 +111,39 @@ pub fn compare(print: Print, target: Print, midtone: Patch) -> Critique {
   }
 }
 
+// A patch's light in ten-thousandths of the target's, rounded down. Every filter acts alike on the
+// middle layer, so that's where it's measured.
+spec fn exact_ratio(print: Print, target: Print, patch: Patch) -> Int {
+  claim result >= 0
+
+  given = exact_light(print.paper.exposures, patch, :middle)
+  wanted = exact_light(target.paper.exposures, patch, :middle)
+  if wanted > 0 { 10_000 * given / wanted } else { 10_000 * max(given, 1) }
+}
+
 // This is 10,000 where the print had as much light as the target.
 fn light_ratio(print: Print, target: Print, patch: Patch) -> Int {
-  claim if print.paper.exposures == target.paper.exposures { result == 10_000 }
+  claim result == exact_ratio(print, target, patch)
+  claim if are_lit_alike(print, target) { result == 10_000 }
 
   given = total_light(print.paper.exposures, patch, :middle)
   wanted = total_light(target.paper.exposures, patch, :middle)
   if given == wanted { 10_000 } else { 10_000 * given / max(wanted, 1) }
 }
 
+spec fn shading_of(print: Print, target: Print, overall: Int, part: Part) -> Miss {
+  require overall > 0
+
+  percent = 100 * exact_ratio(print, target, part.middle()) / overall
+  if percent < 78 { :too_little } else if percent > 128 { :too_much } else { :right }
+}
+
 fn badly_shaded(print: Print, target: Print, overall: Int, miss: Miss) -> List<Part> {
-  claim if print.paper.exposures == target.paper.exposures
-      and overall == 10_000
-      and miss != :right {
+  claim if overall > 0 {
+    result == parts.all.filter(part => shading_of(print, target, overall, part) == miss)
+  }
+
+  claim if are_lit_alike(print, target) and overall == 10_000 and miss != :right {
     result.is_empty()
   }
 
@@ -117,11 +153,42 @@ fn badly_shaded(print: Print, target: Print, overall: Int, miss: Miss) -> List<P
   })
 }
 
+// How many grades too hard a part is. One that had no light has no grade to get wrong.
+spec fn grade_error(print: Print, target: Print, part: Part) -> Int {
+  given = exact_grade(print.paper.exposures, part.middle()) else return 0
+  wanted = exact_grade(target.paper.exposures, part.middle()) else return 0
+  given - wanted
+}
+
+spec fn exact_grade(exposures: [Exposure], patch: Patch) -> Int? {
+  slow = exact_light(exposures, patch, :slow)
+  if slow == 0 { return none }
+
+  // These limits lie halfway between the staggers of neighboring filters.
+  stagger = 100 * exact_light(exposures, patch, :fast) / slow
+  [1489, 824, 486, 301, 165].count(limit => stagger < limit)
+}
+
+// The first of the largest errors among the first `count` parts.
+spec fn worst_among(print: Print, target: Print, count: Int) -> Int {
+  require 0 <= count <= parts.all.size
+
+  if count == 0 { return 0 }
+  earlier = worst_among(print, target, count - 1)
+  latest = grade_error(print, target, parts.all[count - 1])
+  if latest.abs() > earlier.abs() { latest } else { earlier }
+}
+
 fn worst_grade_error(print: Print, target: Print) -> Int {
-  claim if print.paper.exposures == target.paper.exposures { result == 0 }
+  claim result == worst_among(print, target, parts.all.size)
+  claim (result == 0) == every part in parts.all { grade_error(print, target, part) == 0 }
+  claim if are_lit_alike(print, target) { result == 0 }
 
   var worst = 0
-  for part in parts.all {
+  for done, part in parts.all {
+    invariant worst == worst_among(print, target, done)
+    invariant (worst == 0) == every i in 0..done { grade_error(print, target, parts.all[i]) == 0 }
+
     patch = part.middle()
     given = grade_at(print.paper.exposures, patch) else continue
     wanted = grade_at(target.paper.exposures, patch) else continue
@@ -133,9 +200,50 @@ fn worst_grade_error(print: Print, target: Print) -> Int {
 
 // The one grade that's most like the mixture of filters that a patch had, if it had any light.
 fn grade_at(exposures: [Exposure], patch: Patch) -> Int? {
+  claim result == exact_grade(exposures, patch)
+
   fast = total_light(exposures, patch, :fast)
   slow = total_light(exposures, patch, :slow)
   if slow == 0 { return none }
   stagger = 100 * fast / slow
   Filter.all.min_by(filter => (100 * filter.on_fast / filter.on_slow - stagger).abs())?.grade
+}
+
+// The verdict depends only on the light that the paper had, and on its time in the developer.
+pub proof fn equal_light_is_judged_alike(one: Print, other: Print, target: Print, midtone: Patch) {
+  require are_lit_alike(one, other) and one.bath == other.bath
+  claim compare(one, target, midtone) == compare(other, target, midtone)
+
+  prove every patch: Patch {
+    exact_ratio(one, target, patch) == exact_ratio(other, target, patch)
+  }
+
+  overall = exact_ratio(one, target, midtone)
+  if overall > 0 {
+    prove every miss: Miss {
+      parts.all.filter(part => shading_of(one, target, overall, part) == miss)
+        == parts.all.filter(part => shading_of(other, target, overall, part) == miss)
+    } by {
+      filter_same(
+        parts.all,
+        part => shading_of(one, target, overall, part) == miss,
+        part => shading_of(other, target, overall, part) == miss,
+      )
+    }
+  }
+
+  prove every part: Part {
+    grade_error(one, target, part) == grade_error(other, target, part)
+  }
+
+  prove every count in 0..=parts.all.size {
+    worst_among(one, target, count) == worst_among(other, target, count)
+  }
+}
+
+pub proof fn verdict_ignores_order(one: Print, other: Print, target: Print, midtone: Patch) {
+  require is_permutation(one.paper.exposures, other.paper.exposures) and one.bath == other.bath
+  claim compare(one, target, midtone) == compare(other, target, midtone)
+
+  equal_light_is_judged_alike(one, other, target, midtone)
 }
