@@ -3,7 +3,7 @@ import ../scenes/scene { Scene }
 import ./card { Card, Patch }
 import ./critique
 import ./emulsion { fully_developed }
-import ./enlarger { Aperture, Exposure, Filter, Seconds }
+import ./enlarger { Aperture, Exposure, Filter, Layer, Seconds, exact_light }
 import ./paper { Paper, Print }
 import ./session { Session }
 
@@ -85,4 +85,11 @@ fn Assignment.follow_recipe(self) -> Session {
 
 pub proof fn the_target_is_a_match(assignment: Assignment) {
   claim assignment.judge(assignment.target()).is_match()
+}
+
+// The debrief measures light against the target's, so no patch of a target may go without.
+pub proof fn the_target_is_lit_all_over(assignment: Assignment, patch: Patch) {
+  claim every layer: Layer {
+    exact_light(assignment.target().paper.exposures, patch, layer) > 0
+  }
 }

@@ -8,6 +8,8 @@ import ./enlarger { Exposure, Filter, Layer, exact_light, total_light }
 import ./paper { Print }
 import ./parts { Part }
 
+part fairness
+
 pub table Cause | label: Str {
   exposure      | "Exposure"
   contrast      | "Contrast"
@@ -207,43 +209,4 @@ fn grade_at(exposures: [Exposure], patch: Patch) -> Int? {
   if slow == 0 { return none }
   stagger = 100 * fast / slow
   Filter.all.min_by(filter => (100 * filter.on_fast / filter.on_slow - stagger).abs())?.grade
-}
-
-// The verdict depends only on the light that the paper had, and on its time in the developer.
-pub proof fn equal_light_is_judged_alike(one: Print, other: Print, target: Print, midtone: Patch) {
-  require are_lit_alike(one, other) and one.bath == other.bath
-  claim compare(one, target, midtone) == compare(other, target, midtone)
-
-  prove every patch: Patch {
-    exact_ratio(one, target, patch) == exact_ratio(other, target, patch)
-  }
-
-  overall = exact_ratio(one, target, midtone)
-  if overall > 0 {
-    prove every miss: Miss {
-      parts.all.filter(part => shading_of(one, target, overall, part) == miss)
-        == parts.all.filter(part => shading_of(other, target, overall, part) == miss)
-    } by {
-      filter_same(
-        parts.all,
-        part => shading_of(one, target, overall, part) == miss,
-        part => shading_of(other, target, overall, part) == miss,
-      )
-    }
-  }
-
-  prove every part: Part {
-    grade_error(one, target, part) == grade_error(other, target, part)
-  }
-
-  prove every count in 0..=parts.all.size {
-    worst_among(one, target, count) == worst_among(other, target, count)
-  }
-}
-
-pub proof fn verdict_ignores_order(one: Print, other: Print, target: Print, midtone: Patch) {
-  require is_permutation(one.paper.exposures, other.paper.exposures) and one.bath == other.bath
-  claim compare(one, target, midtone) == compare(other, target, midtone)
-
-  equal_light_is_judged_alike(one, other, target, midtone)
 }
