@@ -44,8 +44,11 @@ says is only tested too, including the band labels, the table of tones and the s
   throws away its prints and loads a denser or thinner frame, so that the last time no longer works.
   Each negative has three frames, which then come round again. Stars are kept.
 - **A match** has the midtone's light within about a fifth of a stop, the shading within about a
-  third, the nearest grade right, and 0:50 to 2:15 in the developer. Any way of getting there
-  counts, such as another lens opening or a mixture of two filters. Bad shading counts as exposure.
+  third, the nearest grade right, and 0:50 to 2:15 in the developer. Small errors can add up, so its
+  three measured tones also have to be within 9 points of the target's, when it's fully developed.
+  If only that fails, exposure is blamed, and the debrief names the spot that's furthest out. Any
+  way of getting there counts, such as another lens opening or a mixture of two filters. Bad shading
+  counts as exposure.
 - **Shading is judged in twentieths** of the sheet each way, at the middle of each part. A part is
   too pale or too dark compared with the midtone, so a wrong time alone makes none so, and none is
   judged if the midtone had no light. The debrief names a place only when the print has one of the

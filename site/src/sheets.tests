@@ -60,3 +60,9 @@ pub fn pears_with_a_dark_middle() -> Sheet {
 pub fn lighthouse_with_dark_ends() -> Sheet {
   shaded(:lighthouse, [Card {}, Card { side: :top, reach: 17 }, Card { side: :bottom, reach: 17 }])
 }
+
+// The water has a second too long, and the sky is burned in for `seconds` with the card too high.
+pub fn heavy_lake(seconds: Seconds) -> Sheet {
+  held = Card { side: :bottom, reach: 14, is_raised: true }
+  Sheet(:lake, [Exposure { ..lake_base, seconds: 11 }, Exposure { ..lake_base, seconds, card: held }])
+}

@@ -5,6 +5,7 @@ import ./critique
 import ./emulsion { fully_developed }
 import ./enlarger { Aperture, Exposure, Filter, Layer, Seconds, exact_light }
 import ./paper { Paper, Print }
+import ./readings
 import ./session { Session }
 
 // Each scene was shot three times, and each frame is denser or thinner than the others. So a
@@ -66,8 +67,22 @@ pub fn Assignment.spots(self) -> Spots {
   Spots { highlight, midtone, shadow }
 }
 
+// A time at the very edge of its limit moves a tone by up to this many points.
+const most_points_off = 9
+
 pub fn Assignment.judge(self, print: Print) -> critique.Critique {
-  critique.compare(print, @target(), @spots().midtone.patch)
+  var found = critique.compare(print, @target(), @spots().midtone.patch)
+  if found.blames(:exposure) or found.blames(:contrast) { return found }
+
+  // Small errors of time, shading and filter can add up. The tones are read as if the print were
+  // fully developed, so that the developer's faults are never put down to exposure.
+  spots = readings.measure(self, Print { ..print, bath: fully_developed })
+  if spots.max_by(reading => reading.points_darker().abs()) is some(worst)
+      and worst.points_darker().abs() > most_points_off {
+    found.far_spot = worst
+  }
+
+  found
 }
 
 // A student who follows the target's recipe, with one sheet from a new box, gets that very print.

@@ -20,7 +20,7 @@ test "the time for one frame doesn't suit the next" {
 }
 
 test "a straight print that matches looks like the target, and one that's blamed doesn't" {
-  assignment = Assignment { scene: Scene.all[each(0..4)], frame: :first }
+  assignment = Assignment { scene: Scene.all[each(0..4)], frame: Frame.all[each(0..3)] }
   filter = Filter.all[each(0..6)]
   wanted = tones(assignment, assignment.target())
   for seconds in 1..=60 {
@@ -32,6 +32,49 @@ test "a straight print that matches looks like the target, and one that's blamed
       expect gaps.all(gap => gap <= 90)
     } else {
       expect gaps.any(gap => gap >= 20)
+    }
+  }
+}
+
+fn sheet(exposures: [Exposure], bath: emulsion.BathTime = 60) -> Print {
+  Print { paper: Paper { cut: :sheet, exposures }, bath }
+}
+
+test "errors that are each within their limit can't add up to a match that looks wrong" {
+  lake = Exposure { aperture: :f8, filter: :grade_3, seconds: 11 }
+  woods = Exposure { aperture: :f11, filter: :grade_4, seconds: 11 }
+  lighthouse = Exposure { aperture: :f8, filter: :grade_0, seconds: 11 }
+  (subject, first, second) = each(
+    (
+      Scene.lake,
+      lake,
+      Exposure { ..lake, seconds: 17, card: Card { side: :bottom, reach: 14, is_raised: true } },
+    ),
+    (
+      Scene.woods,
+      woods,
+      Exposure { ..woods, seconds: 6, card: Card { side: :left, reach: 5, is_raised: true } },
+    ),
+    (Scene.lighthouse, lighthouse, Exposure { ..lighthouse, filter: :grade_5, seconds: 4 }),
+  )
+
+  assignment = Assignment { scene: subject, frame: :first }
+  print = sheet([first, second])
+  expect tones(assignment, print)[0] - tones(assignment, assignment.target())[0] > 110
+  expect critique.Cause.all.filter(cause => assignment.judge(print).blames(cause)) == [:exposure]
+}
+
+test "the recipe with another time or lens is a match just when its light is within a fifth of a stop" {
+  assignment = Assignment { scene: Scene.all[each(0..4)], frame: Frame.all[each(0..3)] }
+  base = assignment.base()
+  for aperture in Aperture.all {
+    for seconds in 1..=60 {
+      percent = 100 * aperture.brightness * seconds / (base.aperture.brightness * base.seconds)
+      exposures = assignment.target().paper.exposures
+        .map(exposure => Exposure { ..exposure, aperture, seconds })
+      for bath in [50, 135] {
+        expect assignment.judge(sheet(exposures, bath)).is_match() == (87 <= percent <= 115)
+      }
     }
   }
 }

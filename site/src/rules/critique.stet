@@ -7,6 +7,7 @@ import ./emulsion { BathTime }
 import ./enlarger { Exposure, Filter, Layer, exact_light, total_light }
 import ./paper { Print }
 import ./parts { Part }
+import ./readings { Reading }
 
 part fairness
 
@@ -48,13 +49,19 @@ pub data Critique {
   // This is negative if the print is softer than the target.
   grades_harder: Int,
   bath: Miss,
+  // A spot whose tone is far from the target's, though no one error is beyond its limit. Finding it
+  // takes the negative, so that's left to `Assignment.judge`.
+  far_spot: Reading? = none,
 }
 
 pub fn Critique.light(self) -> Miss { judge_light(@light_percent) }
 
 pub fn Critique.blames(self, cause: Cause) -> Bool {
   match cause {
-    :exposure => @light() != :right or not @too_pale.is_empty() or not @too_dark.is_empty()
+    :exposure => @light() != :right
+      or not @too_pale.is_empty()
+      or not @too_dark.is_empty()
+      or @far_spot is not none
     :contrast => @grades_harder != 0
     :development => @bath != :right
   }

@@ -7,6 +7,9 @@ import ./paper { Print }
 // Both tones are percentages of the paper's deepest black.
 pub data Reading { kind: Text, spot: Spot, given: Int, wanted: Int }
 
+// This is negative if the print is paler than the target.
+pub fn Reading.points_darker(self) -> Int { @given - @wanted }
+
 pub fn measure(job: Assignment, print: Print) -> List<Reading> {
   spots = job.spots()
   [("Highlight", spots.highlight), ("Midtone", spots.midtone), ("Shadow", spots.shadow)].map(

@@ -14,7 +14,7 @@ pub fn verdict(found: Critique) -> Text {
 
 pub fn explain(found: Critique, cause: Cause) -> Text {
   match cause {
-    :exposure => about_light(found) + about_shading(found)
+    :exposure => about_light(found) + about_shading(found) + about_far_spot(found)
     :contrast => about_contrast(found.grades_harder)
     :development => about_bath(found.bath)
   }
@@ -57,6 +57,13 @@ fn about_shading(found: Critique) -> Text {
 fn subject_and_verb(faulty: [Part]) -> Text {
   band = parts.stretch_of(faulty) else return "parts of the print are"
   "the band from {percent_at(band.from)}% to {percent_at(band.to)}% of the way {band.way.name} is"
+}
+
+fn about_far_spot(found: Critique) -> Text {
+  reading = found.far_spot else return ""
+  points = reading.points_darker()
+  (look, change) = if points > 0 { ("darker", "less") } else { ("paler", "more") }
+  " But small errors add up. Fully developed, the {reading.kind.lower_ascii()} is {points.abs()} points {look} than the target's, so give it a little {change} light."
 }
 
 fn about_contrast(grades_harder: Int) -> Text {

@@ -1,4 +1,5 @@
 import ../rules/card { Card, Side }
+import ../rules/enlarger { Exposure }
 import ../scenes/scene { Scene }
 import ../sheets { Sheet, block, burned_lake, shaded }
 
@@ -31,6 +32,30 @@ test "a card within a notch of the target's gets no complaint" {
   found = sheet.job.judge(sheet.print())
   expect verdict(found) == "That's a match. Frame it."
   expect explain(found, :exposure) == "The midtone had about the right amount of light."
+}
+
+test "when small errors add up, the spot that's furthest out is named" {
+  base = Exposure { aperture: :f8, filter: :grade_2, seconds: 10 }
+  dodged = Exposure { ..base, seconds: 3, card: Card { side: :right, reach: 8, is_raised: true } }
+  (sheet, complaint) = each(
+    (
+      sheets.heavy_lake(17),
+      "highlight is 13 points darker than the target's, so give it a little less",
+    ),
+    (
+      sheets.heavy_lake(15),
+      "highlight is 10 points darker than the target's, so give it a little less",
+    ),
+    (
+      Sheet(:lighthouse, [base, dodged]),
+      "shadow is 11 points paler than the target's, so give it a little more",
+    ),
+  )
+
+  found = sheet.job.judge(sheet.print())
+  expect verdict(found) == "Exposure was to blame."
+  expect explain(found, :exposure)
+    == "The midtone had about the right amount of light. But small errors add up. Fully developed, the {complaint} light."
 }
 
 // Tries every band that there is.
