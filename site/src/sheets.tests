@@ -64,5 +64,8 @@ pub fn lighthouse_with_dark_ends() -> Sheet {
 // The water has a second too long, and the sky is burned in for `seconds` with the card too high.
 pub fn heavy_lake(seconds: Seconds) -> Sheet {
   held = Card { side: :bottom, reach: 14, is_raised: true }
-  Sheet(:lake, [Exposure { ..lake_base, seconds: 11 }, Exposure { ..lake_base, seconds, card: held }])
+  Sheet(:lake, [
+    Exposure { ..lake_base, seconds: 11 },
+    Exposure { ..lake_base, seconds, card: held },
+  ])
 }

@@ -1,11 +1,11 @@
 // What the student is asked to print from each scene, and how its target was made.
 import ../scenes/scene { Scene }
 import ./card { Card, Patch }
-import ./critique
+import ./critique { Critique }
 import ./emulsion { fully_developed }
 import ./enlarger { Aperture, Exposure, Filter, Layer, Seconds, exact_light }
 import ./paper { Paper, Print }
-import ./readings
+import ./readings { exact_readings }
 import ./session { Session }
 
 // Each scene was shot three times, and each frame is denser or thinner than the others. So a
@@ -67,22 +67,30 @@ pub fn Assignment.spots(self) -> Spots {
   Spots { highlight, midtone, shadow }
 }
 
-// A time at the very edge of its limit moves a tone by up to this many points.
-const most_points_off = 9
+pub fn Assignment.judge(self, print: Print) -> Critique {
+  // All that's proved of `compare` holds here too, since a far spot is all that's added.
+  spec compared = critique.compare(print, @target(), @spots().midtone.patch)
+  claim result == Critique { ..compared, far_spot: result.far_spot }
+  claim if compared.blames(:exposure) or compared.blames(:contrast) {
+    result.far_spot is none
+  } else {
+    result.far_spot == readings.far_spot(exact_readings(self, Print { ..print, bath: 60 }))
+  }
 
-pub fn Assignment.judge(self, print: Print) -> critique.Critique {
-  var found = critique.compare(print, @target(), @spots().midtone.patch)
+  // A student who gave the paper the target's light is never sent to change it.
+  claim if critique.are_lit_alike(print, @target()) {
+    not result.blames(:exposure) and not result.blames(:contrast)
+  }
+
+  claim result.blames(:development) == (print.bath < 50 or print.bath > 135)
+
+  found = critique.compare(print, @target(), @spots().midtone.patch)
   if found.blames(:exposure) or found.blames(:contrast) { return found }
 
   // Small errors of time, shading and filter can add up. The tones are read as if the print were
   // fully developed, so that the developer's faults are never put down to exposure.
-  spots = readings.measure(self, Print { ..print, bath: fully_developed })
-  if spots.max_by(reading => reading.points_darker().abs()) is some(worst)
-      and worst.points_darker().abs() > most_points_off {
-    found.far_spot = worst
-  }
-
-  found
+  developed = Print { ..print, bath: fully_developed }
+  Critique { ..found, far_spot: readings.far_spot(readings.measure(self, developed)) }
 }
 
 // A student who follows the target's recipe, with one sheet from a new box, gets that very print.
@@ -107,4 +115,38 @@ pub proof fn the_target_is_lit_all_over(assignment: Assignment, patch: Patch) {
   claim every layer: Layer {
     exact_light(assignment.target().paper.exposures, patch, layer) > 0
   }
+}
+
+// This is about the tones in the debrief's table, which a bath that's a little off moves further.
+pub proof fn a_match_looks_like_the_target(assignment: Assignment, print: Print) {
+  spec points = if 60 <= print.bath <= 120 { 9 } else { 13 }
+  claim if assignment.judge(print).is_match() {
+    every reading in readings.measure(assignment, print) { reading.points_off() <= points }
+  }
+
+  if assignment.judge(print).is_match() {
+    spots = assignment.spots()
+    developed = exact_readings(assignment, Print { ..print, bath: 60 })
+    prove developed[0].points_off() <= 9
+      and developed[1].points_off() <= 9
+      and developed[2].points_off() <= 9
+    readings.a_fair_bath_changes_little(assignment, print, spots.highlight)
+    readings.a_fair_bath_changes_little(assignment, print, spots.midtone)
+    readings.a_fair_bath_changes_little(assignment, print, spots.shadow)
+  }
+}
+
+// Nothing that's said of exposure or contrast depends on the order, or on the time in the
+// developer.
+pub proof fn verdict_ignores_order(assignment: Assignment, one: Print, other: Print) {
+  require is_permutation(one.paper.exposures, other.paper.exposures)
+  claim assignment.judge(one)
+    == Critique { ..assignment.judge(other), bath: critique.judge_bath(one.bath) }
+
+  critique.equal_light_is_judged_alike(
+    one,
+    other,
+    assignment.target(),
+    assignment.spots().midtone.patch,
+  )
 }

@@ -44,7 +44,7 @@ pub fn clearness_for_middle_gray(exposure: Exposure) -> Int {
 // A grain is struck once it has had the dose that it needs. Unlike the code, these can't overflow.
 spec fn exact_struck(dose: Int) -> Int { thresholds.count(needed => needed <= dose) }
 
-pub spec fn exact_grains(exposures: [Exposure], patch: Patch, clearness: Clearness) -> Int {
+pub spec fn exact_grains(exposures: [Exposure], patch: Patch, clearness: Clearness) -> Grains {
   exact_struck(exact_light(exposures, patch, :fast) * clearness)
     + exact_struck(exact_light(exposures, patch, :middle) * clearness)
     + exact_struck(exact_light(exposures, patch, :slow) * clearness)
@@ -173,4 +173,11 @@ pub proof fn another_exposure_is_never_paler(
   claim tone(earlier, patch, clearness, seconds) <= tone(all, patch, clearness, seconds)
 
   more_light_is_never_paler(earlier, all, patch, clearness, clearness, seconds)
+}
+
+pub proof fn a_fair_bath_is_nearly_full(struck: Grains, seconds: BathTime) {
+  require 50 <= seconds <= 135
+  claim -35 <= develop(struck, seconds) - develop(struck, fully_developed) <= 35 by {
+    cases seconds
+  }
 }

@@ -1,10 +1,11 @@
 // What a student can rely on in a verdict, whatever they did to the paper.
 part of critique
 
-// The verdict depends only on the light that the paper had, and on its time in the developer.
+// What's said of exposure and contrast depends only on the light that the paper had.
 pub proof fn equal_light_is_judged_alike(one: Print, other: Print, target: Print, midtone: Patch) {
-  require are_lit_alike(one, other) and one.bath == other.bath
-  claim compare(one, target, midtone) == compare(other, target, midtone)
+  require are_lit_alike(one, other)
+  claim compare(one, target, midtone)
+    == Critique { ..compare(other, target, midtone), bath: judge_bath(one.bath) }
 
   prove every patch: Patch {
     exact_ratio(one, target, patch) == exact_ratio(other, target, patch)
@@ -31,13 +32,6 @@ pub proof fn equal_light_is_judged_alike(one: Print, other: Print, target: Print
   prove every count in 0..=parts.all.size {
     worst_among(one, target, count) == worst_among(other, target, count)
   }
-}
-
-pub proof fn verdict_ignores_order(one: Print, other: Print, target: Print, midtone: Patch) {
-  require is_permutation(one.paper.exposures, other.paper.exposures) and one.bath == other.bath
-  claim compare(one, target, midtone) == compare(other, target, midtone)
-
-  equal_light_is_judged_alike(one, other, target, midtone)
 }
 
 // The claims below speak of the light itself, with none of the debrief's ratios or rounding.

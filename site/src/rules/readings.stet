@@ -1,30 +1,84 @@
 // The tones of a print and its target, measured at the same spots.
 import ./assignment { Assignment, Spot }
-import ./emulsion
+import ./emulsion { develop, exact_grains }
 import ./negative
 import ./paper { Print }
 
+pub type Percent = Int where 0 <= it <= 100
+
 // Both tones are percentages of the paper's deepest black.
-pub data Reading { kind: Text, spot: Spot, given: Int, wanted: Int }
+pub data Reading { kind: Text, spot: Spot, given: Percent, wanted: Percent }
 
-// This is negative if the print is paler than the target.
-pub fn Reading.points_darker(self) -> Int { @given - @wanted }
+pub fn Reading.points_off(self) -> Int {
+  claim result == max(@given - @wanted, @wanted - @given)
 
-pub fn measure(job: Assignment, print: Print) -> List<Reading> {
-  spots = job.spots()
-  [("Highlight", spots.highlight), ("Midtone", spots.midtone), ("Shadow", spots.shadow)].map(
-    ((kind, spot)) => {
-      Reading {
-        kind,
-        spot,
-        given: percent_black(job, print, spot),
-        wanted: percent_black(job, job.target(), spot),
-      }
-    }
-  )
+  (@given - @wanted).abs()
 }
 
-fn percent_black(job: Assignment, print: Print, spot: Spot) -> Int {
+pub spec fn exact_percent(job: Assignment, print: Print, spot: Spot) -> Percent {
+  clearness = negative.clearness_at(job, spot.patch)
+  (develop(exact_grains(print.paper.exposures, spot.patch, clearness), print.bath) + 5) / 10
+}
+
+spec fn exact_reading(job: Assignment, print: Print, kind: Str, spot: Spot) -> Reading {
+  wanted = exact_percent(job, job.target(), spot)
+  Reading { kind, spot, given: exact_percent(job, print, spot), wanted }
+}
+
+pub spec fn exact_readings(job: Assignment, print: Print) -> [Reading] {
+  [
+    exact_reading(job, print, "Highlight", job.spots().highlight),
+    exact_reading(job, print, "Midtone", job.spots().midtone),
+    exact_reading(job, print, "Shadow", job.spots().shadow),
+  ]
+}
+
+pub fn measure(job: Assignment, print: Print) -> List<Reading> {
+  claim result == exact_readings(job, print)
+
+  spots = job.spots()
+  [
+    read_at(job, print, "Highlight", spots.highlight),
+    read_at(job, print, "Midtone", spots.midtone),
+    read_at(job, print, "Shadow", spots.shadow),
+  ]
+}
+
+fn read_at(job: Assignment, print: Print, kind: Str, spot: Spot) -> Reading {
+  claim result == exact_reading(job, print, kind, spot)
+
+  wanted = percent_black(job, job.target(), spot)
+  Reading { kind, spot, given: percent_black(job, print, spot), wanted }
+}
+
+fn percent_black(job: Assignment, print: Print, spot: Spot) -> Percent {
+  claim result == exact_percent(job, print, spot)
+
   tone = print.tone_at(spot.patch, negative.clearness_at(job, spot.patch))
   (tone * 100 + emulsion.black / 2) / emulsion.black
+}
+
+// A time at the very edge of its limit moves a tone by up to this many points.
+const most_points_off = 9
+
+// The reading that's furthest from the target's, if it's too far for a match.
+pub fn far_spot(readings: [Reading]) -> Reading? {
+  claim (result is none) == every reading in readings { reading.points_off() <= 9 }
+  claim if result is some(worst) {
+    readings.has(worst) and every other in readings { other.points_off() <= worst.points_off() }
+  }
+
+  worst = try readings.max_by(reading => reading.points_off())
+  if worst.points_off() > most_points_off { worst } else { none }
+}
+
+pub proof fn a_fair_bath_changes_little(job: Assignment, print: Print, spot: Spot) {
+  require 50 <= print.bath <= 135
+
+  spec change =
+    exact_percent(job, print, spot) - exact_percent(job, Print { ..print, bath: 60 }, spot)
+  claim if 60 <= print.bath <= 120 { change == 0 } else { -4 <= change <= 4 }
+
+  grains = exact_grains(print.paper.exposures, spot.patch, negative.clearness_at(job, spot.patch))
+  emulsion.a_fair_bath_is_nearly_full(grains, print.bath)
 }

@@ -61,9 +61,13 @@ fn subject_and_verb(faulty: [Part]) -> Text {
 
 fn about_far_spot(found: Critique) -> Text {
   reading = found.far_spot else return ""
-  points = reading.points_darker()
-  (look, change) = if points > 0 { ("darker", "less") } else { ("paler", "more") }
-  " But small errors add up. Fully developed, the {reading.kind.lower_ascii()} is {points.abs()} points {look} than the target's, so give it a little {change} light."
+  (look, change) = if reading.given > reading.wanted {
+    ("darker", "less")
+  } else {
+    ("paler", "more")
+  }
+
+  " But small errors add up. Fully developed, the {reading.kind.lower_ascii()} is {reading.points_off()} points {look} than the target's, so give it a little {change} light."
 }
 
 fn about_contrast(grades_harder: Int) -> Text {
