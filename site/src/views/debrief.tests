@@ -1,36 +1,69 @@
-import test_tabs { BrowserTab, css, role }
+import json
+import test_tabs { BrowserTab, css, role, wait }
 import ../helpers { choose, develop, enter, expose, gray_at, print_sheet, verdict }
+import ../rules/assignment { Assignment, Frame }
+import ../rules/card { Patch }
+import ../rules/course { Course }
+import ../rules/negative
+import ../scenes/scene { Scene }
 
 with test_tabs
 
 fn complaints(tab: BrowserTab) -> List<Text> { tab.texts(css(".blamed p")) }
 
-test "each target can be made with the page's own controls" {
-  set_time_limit(2m)
-  (title, lens, grade, seconds) = each(
-    ("Lighthouse", "f/8", 2, 14),
-    ("Misty wood", "f/11", 4, 12),
-    ("Three pears", "f/5.6", 0, 18),
-    ("Mountain lake", "f/8", 3, 10),
+fn burn_in_the_sky(tab: BrowserTab, seconds: Int, reach: Int) {
+  tab.click("Bottom")
+  tab.click("Raise it for a soft edge")
+  tab.type("Slide the card", "{reach}")
+  expose(tab, seconds)
+}
+
+test "each target can be made with the page's own controls, and is drawn by the emulsion's rule" {
+  set_time_limit(5m)
+  (subject, title, lens, grade, times) = each(
+    (Scene.lighthouse, "Lighthouse", "f/8", 2, [14, 22, 9]),
+    (Scene.woods, "Misty wood", "f/11", 4, [12, 18, 8]),
+    (Scene.pears, "Three pears", "f/5.6", 0, [18, 11, 26]),
+    (Scene.lake, "Mountain lake", "f/8", 3, [10, 21, 15]),
   )
 
+  restarts = each(0..3)
+  var work = Course()
+  for frame in Frame.all[..restarts] { work.start_again(Assignment { scene: subject, frame }) }
+
+  // The first frame is loaded to begin with, so the page has to swap it for a later one.
   tab = enter()
   choose(tab, title)
+  tab.store(:local, "course", json.encode(work))
+  wait(100ms)
   for control in ["Take a sheet", lens, "Grade {grade}"] { tab.click(control) }
-  expose(tab, seconds)
-  if title == "Mountain lake" {
-    tab.click("Bottom")
-    tab.click("Raise it for a soft edge")
-    tab.type("Slide the card", "12")
-    expose(tab, seconds)
-  }
+  expose(tab, times[restarts])
+  if subject == :lake { burn_in_the_sky(tab, times[restarts], 12) }
 
   develop(tab)
   expect verdict(tab) == "That's a match. Frame it."
   expect tab.count(css("td", text: "The same")) == 3
-  for y in [40.0, 240.0, 560.0] {
-    expect gray_at(tab, "Your print", 400.0, y) == gray_at(tab, "The target print", 400.0, y)
+
+  job = Assignment { scene: subject, frame: Frame.all[restarts] }
+  for (x, y) in [(400, 40), (400, 240), (400, 560), (0, 599), (899, 0)] {
+    patch = Patch { x, y }
+    gray = 250 - job.target().tone_at(patch, negative.clearness_at(job, patch)) * 242 / 1000
+    expect gray_at(tab, "Your print", F64(x), F64(y)) == gray
+    expect gray_at(tab, "The target print", F64(x), F64(y)) == gray
   }
+}
+
+test "a lake whose cloud is twice as dark as the target's is no match" {
+  set_time_limit(2m)
+  tab = enter()
+  choose(tab, "Mountain lake")
+  for control in ["Take a sheet", "Grade 3"] { tab.click(control) }
+  expose(tab, 11)
+  burn_in_the_sky(tab, 17, 14)
+  develop(tab)
+  expect tab.texts(css("tbody tr"))[0] == "Highlight: Cloud 26% 13% 13 darker"
+  expect verdict(tab) == "Exposure was to blame."
+  expect complaints(tab)[0].contains("the highlight is 13 points darker than the target's")
 }
 
 test "twice the time is blamed on exposure, and the tones are those inside the rings" {
