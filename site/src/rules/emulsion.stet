@@ -126,19 +126,19 @@ pub proof fn more_light_is_never_paler(
   seconds: BathTime,
 ) {
   require every layer: Layer {
-    total_light(less, patch, layer) <= total_light(more, patch, layer)
+    exact_light(less, patch, layer) <= exact_light(more, patch, layer)
   }
 
   require dense <= clear
   claim tone(less, patch, dense, seconds) <= tone(more, patch, clear, seconds)
 
   prove every layer: Layer {
-    struck_in_layer(total_light(less, patch, layer), dense)
-      <= struck_in_layer(total_light(more, patch, layer), clear)
+    exact_struck(exact_light(less, patch, layer) * dense)
+      <= exact_struck(exact_light(more, patch, layer) * clear)
   } by {
     more_light_strikes_more(
-      total_light(less, patch, layer),
-      total_light(more, patch, layer),
+      exact_light(less, patch, layer),
+      exact_light(more, patch, layer),
       dense,
       clear,
     )
@@ -153,7 +153,9 @@ pub proof fn more_light_is_never_paler(
 
 proof fn more_light_strikes_more(less: Int, more: Int, dense: Clearness, clear: Clearness) {
   require 0 <= less <= more and dense <= clear
-  claim struck_in_layer(less, dense) <= struck_in_layer(more, clear)
+  claim exact_struck(less * dense) <= exact_struck(more * clear)
+
+  prove less * dense <= more * clear
 }
 
 proof fn more_grains_are_darker(fewer: Grains, more: Grains, seconds: BathTime) {
@@ -173,6 +175,29 @@ pub proof fn another_exposure_is_never_paler(
   claim tone(earlier, patch, clearness, seconds) <= tone(all, patch, clearness, seconds)
 
   more_light_is_never_paler(earlier, all, patch, clearness, clearness, seconds)
+}
+
+// A longer time, a wider lens or less of the card, in any one of a print's exposures.
+pub proof fn a_stronger_exposure_is_never_paler(
+  less: [Exposure],
+  more: [Exposure],
+  at: Int,
+  stronger: Exposure,
+  patch: Patch,
+  clearness: Clearness,
+  seconds: BathTime,
+) {
+  require 0 <= at < less.size and more == less.with_item_at(at, stronger)
+  require stronger.is_at_least(less[at])
+  claim tone(less, patch, clearness, seconds) <= tone(more, patch, clearness, seconds)
+
+  prove every layer: Layer {
+    exact_light(less, patch, layer) <= exact_light(more, patch, layer)
+  } by {
+    enlarger.stronger_settings_give_more_light(less[at], stronger, patch, layer)
+  }
+
+  more_light_is_never_paler(less, more, patch, clearness, clearness, seconds)
 }
 
 pub proof fn a_fair_bath_is_nearly_full(struck: Grains, seconds: BathTime) {

@@ -83,3 +83,29 @@ pub proof fn light_ignores_order(one: [Exposure], other: [Exposure], patch: Patc
 pub proof fn only_the_card_stops_light(exposure: Exposure, patch: Patch, layer: Layer) {
   claim (exposure.light_at(patch, layer) == 0) == (exposure.card.share_at(patch) == 0)
 }
+
+// Whether it differs only by a longer time, a wider lens or a card that's been drawn back.
+pub spec fn Exposure.is_at_least(self, other: Exposure) -> Bool {
+  @filter == other.filter
+    and @seconds >= other.seconds
+    and Int(@aperture) <= Int(other.aperture)
+    and @card.reach <= other.card.reach
+    and @card == Card { ..other.card, reach: @card.reach }
+}
+
+pub proof fn stronger_settings_give_more_light(
+  weaker: Exposure,
+  stronger: Exposure,
+  patch: Patch,
+  layer: Layer,
+) {
+  require stronger.is_at_least(weaker)
+  claim weaker.light_at(patch, layer) <= stronger.light_at(patch, layer)
+
+  effect = weaker.filter.effect_on(layer)
+  prove weaker.card.share_at(patch) <= stronger.card.share_at(patch)
+  prove weaker.aperture.brightness <= stronger.aperture.brightness
+  prove weaker.aperture.brightness * effect <= stronger.aperture.brightness * effect
+  prove weaker.aperture.brightness * effect * weaker.seconds
+    <= stronger.aperture.brightness * effect * stronger.seconds
+}
