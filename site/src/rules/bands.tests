@@ -1,3 +1,5 @@
+import ./parts
+
 const flash = Exposure { aperture: :f8, filter: :grade_2, seconds: 4 }
 
 fn outline(piece: Paper) -> List<(Int, Int, Int, Int, Int)> {
@@ -17,4 +19,30 @@ test "an edge that misses a strip doesn't divide it" {
   clear_of_it = Exposure { ..flash, card: Card { side: :top, reach: 3 } }
   over_it = Exposure { ..flash, seconds: 9, card: Card { side: :bottom, reach: 15 } }
   expect outline(Paper { cut: :strip(7), exposures: [clear_of_it, over_it] }) == [(0, 20, 7, 13, 4)]
+}
+
+test "each part of the paper is in one band, whose label adds up to its light" (
+  cut: paper.Cut,
+  exposures: List<Exposure>,
+) {
+  found = of(Paper { cut, exposures })
+
+  // The labels treat a raised card as a flat one.
+  sharp = exposures.map(exposure => Exposure {
+    ..exposure,
+    card: Card { ..exposure.card, is_raised: false },
+  })
+
+  for part in parts.all {
+    patch = part.middle()
+    holders = found.filter(
+      band => band.left <= part.column < band.right and band.top <= part.row < band.bottom
+    )
+    expect holders.size == Int(cut.top() <= patch.y < cut.top() + cut.rows())
+
+    band = holders.first() else continue
+    labeled =
+      band.totals.sum(total => total.aperture.brightness * total.filter.on_fast * total.seconds)
+    expect labeled * card.unshaded == enlarger.total_light(sharp, patch, :fast)
+  }
 }

@@ -1,5 +1,8 @@
+import json
 import test_tabs { wait }
 import ../helpers { choose, enter, stock }
+import ../rules/course { Course }
+import ../rules/session { Step }
 
 with test_tabs
 
@@ -26,6 +29,21 @@ test "each negative has its own box, which a reload or a second tab doesn't refi
   expect stock(other) == "4 of 4 strips, 3 of 3 sheets"
   choose(other, "Three pears")
   expect stock(other) == "3 of 4 strips, 3 of 3 sheets"
+}
+
+test "a tab that hasn't heard that the sheets are gone can't take another" {
+  set_time_limit(2m)
+  var work = Course()
+  for _ in 0..3 {
+    for step in [Step.take_out(:sheet), :dip, :lift] { work.perform(:lighthouse, step) }
+  }
+
+  tab = enter()
+  tab.store(:local, "course", json.encode(work), is_heard: false)
+  expect stock(tab) == "4 of 4 strips, 3 of 3 sheets"
+  tab.click("Take a sheet")
+  expect stock(tab) == "4 of 4 strips, 0 of 3 sheets"
+  expect tab.is_disabled("Expose 4 s")
 }
 
 test "a saved box with extra paper in it isn't loaded" {
