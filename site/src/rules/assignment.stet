@@ -124,6 +124,7 @@ pub proof fn a_match_looks_like_the_target(assignment: Assignment, print: Print)
     every reading in readings.measure(assignment, print) { reading.points_off() <= points }
   }
 
+  // Fully developed, each spot is within 9 points, and the bath moves it by at most 4.
   if assignment.judge(print).is_match() {
     spots = assignment.spots()
     developed = exact_readings(assignment, Print { ..print, bath: 60 })

@@ -173,7 +173,8 @@ spec fn exact_grade(exposures: [Exposure], patch: Patch) -> Int? {
   slow = exact_light(exposures, patch, :slow)
   if slow == 0 { return none }
 
-  // These limits lie halfway between the staggers of neighboring filters.
+  // A stagger is the fast layer's light as a percentage of the slow one's. These limits lie halfway
+  // between those of neighboring filters.
   stagger = 100 * exact_light(exposures, patch, :fast) / slow
   [1489, 824, 486, 301, 165].count(limit => stagger < limit)
 }

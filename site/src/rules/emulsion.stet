@@ -60,18 +60,10 @@ pub fn struck_in_layer(light: Int, clearness: Clearness) -> Int {
   thresholds.partition_point(needed => needed <= dose)
 }
 
+// The thresholds are in order, so a binary search counts them.
 proof fn search_counts(doses: [Int], dose: Int) {
   require every i in 1..doses.size { doses[i - 1] <= doses[i] }
   claim doses.partition_point(needed => needed <= dose) == doses.count(needed => needed <= dose)
-
-  at = doses.partition_point(needed => needed <= dose)
-  prove every j in 0..doses.size {
-    every i in 0..j { doses[i] <= doses[j] }
-  }
-
-  prove doses[..at].count(needed => needed <= dose) == at
-  prove doses[at..].count(needed => needed <= dose) == 0
-  count_join(doses[..at], doses[at..], needed => needed <= dose)
 }
 
 pub fn struck_grains(exposures: [Exposure], patch: Patch, clearness: Clearness) -> Grains {
@@ -154,8 +146,6 @@ pub proof fn more_light_is_never_paler(
 proof fn more_light_strikes_more(less: Int, more: Int, dense: Clearness, clear: Clearness) {
   require 0 <= less <= more and dense <= clear
   claim exact_struck(less * dense) <= exact_struck(more * clear)
-
-  prove less * dense <= more * clear
 }
 
 proof fn more_grains_are_darker(fewer: Grains, more: Grains, seconds: BathTime) {
@@ -202,7 +192,5 @@ pub proof fn a_stronger_exposure_is_never_paler(
 
 pub proof fn a_fair_bath_is_nearly_full(struck: Grains, seconds: BathTime) {
   require 50 <= seconds <= 135
-  claim -35 <= develop(struck, seconds) - develop(struck, fully_developed) <= 35 by {
-    cases seconds
-  }
+  claim -35 <= develop(struck, seconds) - develop(struck, fully_developed) <= 35
 }

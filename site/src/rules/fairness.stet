@@ -25,10 +25,6 @@ pub proof fn equal_light_is_judged_alike(one: Print, other: Print, target: Print
     }
   }
 
-  prove every part: Part {
-    grade_error(one, target, part) == grade_error(other, target, part)
-  }
-
   prove every count in 0..=parts.all.size {
     worst_among(one, target, count) == worst_among(other, target, count)
   }
@@ -71,6 +67,8 @@ pub proof fn no_part_of_a_match_is_far_out(
   ratio = exact_ratio(print, target, part.middle())
   percent_is_within(ratio, exact_ratio(print, target, midtone))
   prove if compare(print, target, midtone).is_match() { 6700 <= ratio < 15_000 }
+
+  // Neither limit is lost in the rounding.
   prove if 6700 <= ratio { 6700 * wanted <= 10_000 * given }
   prove if ratio < 15_000 { 10_000 * given < 15_000 * wanted }
 }
@@ -93,11 +91,7 @@ proof fn cross_multiply(a: Int, b: Int, c: Int, d: Int) {
   require a >= 0 and b > 0 and c >= 0 and d > 0
   claim if a / b < c / d { a * d < c * b }
 
-  if a / b < c / d {
-    prove a < c / d * b
-    prove a * d < c / d * b * d
-    prove c / d * d * b <= c * b
-  }
+  if a / b < c / d { prove a * d < c / d * b * d }
 }
 
 proof fn percent_is_within(amount: Int, whole: Int) {
