@@ -10,6 +10,15 @@ It's written in Stet, whose pages are experimental, and it has only been tried i
     stet release        # writes it to site/dist, for any host of static files
     stet prove --thorough && stet test --thorough --scripts
 
+The script in test/ needs Python 3.
+
+## An open question
+
+Is 9 points the right limit for a match's tones? Without one, errors that were each allowed could
+leave a match 16 points out. Nine is the most that the allowed error in time makes by itself, so it
+only catches prints that also have uneven shading or mixed filters. Such a print that's already on
+the line is judged afresh, and no longer earns its stars. Stars from earlier attempts stay.
+
 ## How to use it
 
 1. **Take a strip,** and set the time, the lens opening and the contrast filter.
@@ -26,17 +35,19 @@ A match earns three stars on the first sheet, two on the second and one on the t
 
 | Rule | Proved | Only tested |
 |-|-|-|
-| Exposures on a patch add together in any order | The light on a patch is the sum of its exposures' light, and any order of them gives the same tone | That time and stops trade exactly, and where the card's shadow falls |
-| More light never makes a patch paler | Neither another exposure nor a clearer negative gives a paler tone, whatever the time in the developer | That light does darken it, as far as black, and that harder filters give more contrast |
-| Nothing shows until the sheet is developed | Every patch is white until it has had over six seconds in the developer, and paper reaches the line only through the tray | That the easel shows only the projected negative |
-| Each piece comes out of a fixed allowance | The box, the bench and the line always hold three sheets and four strips between them. Only unexposed paper goes back. Starting again gives fresh paper only along with another frame | That a reload or a second tab gives none back |
-| Every target is made with the student's settings | For all twelve targets, following the recipe on one sheet gives that very print, and it's judged a match | That the page's controls can follow the recipe, for the first frame of each negative |
-| The blame is fair | A print with the target's exposures is never blamed on exposure or contrast. Development is blamed just when it took under 0:50 or over 2:15 | That a wrong time, filter or shading is caught, and that a match looks like the target at the three measured spots |
-| The debrief points to the right parts | The parts that are found too pale or too dark are all of those whose light is beyond the limits, and no others. A match has none. A band is found just when they make one, and it holds no other part | Measuring a part's light against the target's, putting the band into words, and drawing and labeling the outlines |
+| Exposures on a patch add together in any order | The light on a patch is the sum of its exposures' light, and any order of them gives the same tone. The quicker code that exposes a whole sheet or strip gives every patch just what that rule does | That time and stops trade exactly, where the card's shadow and a strip fall, and turning the result into pixels |
+| More light never makes a patch paler | Another exposure, a longer time, a wider lens, less of the card or a clearer negative never gives a paler tone, whatever the time in the developer | That light does darken it, as far as black, and that harder filters give more contrast |
+| Nothing shows until the sheet is developed | Every patch is white until it has had over six seconds in the developer. Paper reaches the line only through the tray, with its cut and exposures unchanged. Its time there starts at 0, and never runs backward | That the easel shows only the projected negative, and the pace of the tray's clock |
+| Each piece comes out of a fixed allowance | The box, the bench and the line always hold three sheets and four strips between them, and all can be used. Only unexposed paper goes back. A step is taken in its own negative's box, and changes no other box and no frame. Starting again gives a full box only along with the next frame, and leaves the other negatives alone | That a reload or a second tab gives none back. A save is checked against the allowance as it's loaded |
+| Every target is made with the student's settings | For all twelve targets, following the recipe on one sheet gives that very print, and it's judged a match | That the page's controls can follow all twelve recipes |
+| The blame is fair | A print that had the target's light, by whatever exposures, is never blamed on exposure or contrast. What's found about those two depends on neither the exposures' order nor the time in the developer. A time or a grade is found wrong just when it's beyond its limit. Development is blamed just when it took under 0:50 or over 2:15 | That a straight print that's blamed really differs from the target, and that the recipe still matches with a time that's a little off |
+| A match looks like the target | In the table of tones, any match is within 9 points of the target after 1:00 to 2:00 in the developer, and otherwise within 13. The middle of each part had from two thirds of the target's light to half as much again | That the three spots are a highlight, a midtone and a shadow. Tones elsewhere aren't compared |
+| The debrief points to the right parts | The parts that are found too pale or too dark are all of those whose light, measured against the target's, is beyond the limits, and no others. A pale one really had less than its share, and a dark one more. A match has none. A band is found just when they make one, and it holds no other part | Where a part's middle is, putting the band into words, and drawing and labeling the outlines. That they leave the tones inside alone is checked in screenshots of one print, at two widths |
+| Stars are earned and kept | The first matching sheet decides an attempt's stars. No step lowers a negative's best, and starting again doesn't change it | Showing them |
 
-The proofs about tone are about one patch, and say nothing of a sum too large for 64 bits. The
-quicker code that exposes a whole sheet is only tested against them. All that the page draws and
-says is only tested too, including the band labels, the table of tones and the stars.
+The proofs stop at site/src/rules, and cover the calls that return, so they say nothing of a sum too
+large for 64 bits. They take each negative as it's painted. Which steps the controls send, saving,
+and all that the page draws and says are only tested, including the band labels.
 
 ## Choices that the brief left open
 
@@ -51,8 +62,9 @@ says is only tested too, including the band labels, the table of tones and the s
   counts as exposure.
 - **Shading is judged in twentieths** of the sheet each way, at the middle of each part. A part is
   too pale or too dark compared with the midtone, so a wrong time alone makes none so, and none is
-  judged if the midtone had no light. The debrief names a place only when the print has one of the
-  two faults, in one unbroken band of the full width or height that isn't the whole sheet.
+  judged if the midtone had no light. Light is rounded down to ten-thousandths of the target's. The
+  debrief names a band only when the print has one of the two faults, in one unbroken band of the
+  full width or height that isn't the whole sheet.
 - **Markings outlines those parts** on the student's sheet, in dashed blue if they're too pale and
   solid yellow if they're too dark, with a key above it. Strips and the saved picture get none.
 - **Each outline has a label,** which keeps clear of the other markings, and goes beside an area
