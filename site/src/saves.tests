@@ -1,0 +1,29 @@
+// Saved work for tests to start from, since making it with the page's controls is slow.
+import json
+import ./rules/course { Course }
+import ./rules/emulsion { BathTime }
+import ./rules/enlarger { Exposure }
+import ./rules/paper { Cut }
+import ./rules/session { Step }
+import ./scenes/scene { Scene }
+
+pub fn perform_all(edit work: Course, subject: Scene, steps: [Step]) {
+  for step in steps { work.perform(subject, step) }
+}
+
+// What the page would have saved after these steps.
+pub fn after(steps: [Step], subject: Scene = :lighthouse) -> Text {
+  var work = Course()
+  perform_all(edit work, subject, steps)
+  json.encode(work)
+}
+
+pub fn exposed(cut: Cut) -> List<Step> {
+  [:take_out(cut), :expose(Exposure { aperture: :f8, filter: :grade_2, seconds: 14 })]
+}
+
+pub fn soaked(cut: Cut, bath: BathTime) -> List<Step> {
+  exposed(cut) + [Step.dip, :soak_until(bath)]
+}
+
+pub fn hung(cut: Cut) -> List<Step> { soaked(cut, 60) + [Step.lift] }
