@@ -8,7 +8,15 @@ import ./rules/session { Step }
 import ./scenes/scene { Scene }
 
 pub fn perform_all(edit work: Course, subject: Scene, steps: [Step]) {
-  for step in steps { work.perform(subject, step) }
+  for step in steps {
+    seen = work.attempt(subject)
+    expect work.perform(subject, seen, step)
+  }
+}
+
+pub fn start_again(edit work: Course, subject: Scene) {
+  seen = work.attempt(subject)
+  work.start_again(subject, seen)
 }
 
 // What the page would have saved after these steps.

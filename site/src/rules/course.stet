@@ -9,6 +9,13 @@ pub type Stars = Int where 0 <= it <= sheets_in_a_box
 
 pub data Attempt { frame: Frame = :first, box: Session = Session(), earlier_stars: Stars = 0 }
 
+// The tray's time is left out, since another window may be running the same clock.
+fn Attempt.has_same_paper(self, other: Attempt) -> Bool {
+  @frame == other.frame
+    and @box.prints == other.box.prints
+    and @box.bench.paper() == other.box.bench.paper()
+}
+
 pub type Course { attempts: Map<Scene, Attempt> }
 pub Course is Json
 
@@ -21,10 +28,19 @@ fn after_step(take box: Session, step: Step) -> Session {
   box
 }
 
-pub fn Course.perform(edit self, subject: Scene, step: Step) {
-  // The step is taken once, in this negative's own box, and nothing else changes.
+// `seen` is what the student's tab shows, which is out of date if it missed another tab's steps.
+// Returns false if it is.
+pub fn Course.perform(edit self, subject: Scene, seen: Attempt, step: Step) -> Bool {
+  // Nothing is ever done to paper that the student hasn't seen.
   spec before = old @attempt(subject)
-  claim @attempt(subject) == Attempt { ..before, box: after_step(before.box, step) }
+  claim result == before.has_same_paper(seen)
+  claim if not result { identical(self, old self) }
+
+  // The step is taken once, in this negative's own box, and nothing else changes.
+  claim if result {
+    @attempt(subject) == Attempt { ..before, box: after_step(before.box, step) }
+  }
+
   claim every other: Scene { other == subject or @attempt(other) == old @attempt(other) }
 
   // Experimenting with the paper that's left never costs a star.
@@ -33,6 +49,7 @@ pub fn Course.perform(edit self, subject: Scene, step: Step) {
   }
 
   @attempts.get_or_insert(subject, Attempt {}).box.perform(step)
+  true
 }
 
 // A match earns three stars on the first sheet, and one fewer on each sheet after that.
@@ -61,27 +78,26 @@ pub fn Course.best_stars(self, subject: Scene) -> Stars {
   max(current.earlier_stars, stars_for(job, current.box.prints))
 }
 
-// Gives up `job`, unless another tab has already done so.
-pub fn Course.start_again(edit self, job: Assignment) {
-  // Fresh paper only ever comes with a different frame, so it can't stretch an allowance.
-  claim if @attempt(job.scene).frame == (old @attempt(job.scene)).frame {
-    identical(self, old self)
-  }
+// Gives up the attempt that's been `seen`, unless another tab has gone on with it or given it up.
+pub fn Course.start_again(edit self, subject: Scene, seen: Attempt) {
+  // Fresh paper only ever comes with a change of frame.
+  spec before = old @attempt(subject)
+  claim if @attempt(subject).frame == before.frame { identical(self, old self) }
 
-  // The frame that's given up is replaced by the next, with a full box. Any other is left alone.
-  claim if (old @attempt(job.scene)).frame == job.frame {
-    @attempt(job.scene).frame == job.frame.next() and @attempt(job.scene).box == Session()
+  // The next frame comes with a full box. No paper that the student hasn't seen is thrown away.
+  claim if before.has_same_paper(seen) {
+    @attempt(subject).frame == seen.frame.next() and @attempt(subject).box == Session()
   } else {
     identical(self, old self)
   }
 
   // No star is lost or gained, and the work on the other negatives stays as it was.
-  claim if (old self).best_stars(job.scene) returns had and @best_stars(job.scene) returns has {
+  claim if (old self).best_stars(subject) returns had and @best_stars(subject) returns has {
     has == had
   }
 
-  claim every other: Scene { other == job.scene or @attempt(other) == old @attempt(other) }
+  claim every other: Scene { other == subject or @attempt(other) == old @attempt(other) }
 
-  if @attempt(job.scene).frame != job.frame { return }
-  @attempts[job.scene] = Attempt { frame: job.frame.next(), earlier_stars: @best_stars(job.scene) }
+  if @attempt(subject).frame != seen.frame { return }
+  @attempts[subject] = Attempt { frame: seen.frame.next(), earlier_stars: @best_stars(subject) }
 }

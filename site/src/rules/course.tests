@@ -1,11 +1,10 @@
+import ../saves { perform_all }
 import ./enlarger { Exposure }
 
 const job = Assignment { scene: :woods, frame: :first }
 
 fn make(edit work: Course, cut: paper.Cut, exposure: Exposure) {
-  for step in [Step.take_out(cut), :expose(exposure), :dip, :soak_until(60), :lift] {
-    work.perform(:woods, step)
-  }
+  perform_all(edit work, :woods, [:take_out(cut), :expose(exposure), :dip, :soak_until(60), :lift])
 }
 
 test "each wasted sheet costs a star, and strips neither cost nor earn any" {
@@ -19,15 +18,16 @@ test "each wasted sheet costs a star, and strips neither cost nor earn any" {
   make(edit work, :sheet, job.base())
   expect work.best_stars(:woods) == 3 - wasted
 
-  work.start_again(job)
+  saves.start_again(edit work, :woods)
   expect work.best_stars(:woods) == 3 - wasted
 }
 
 test "two tabs that give up the same frame get one new box between them" {
   var work = Course()
-  work.start_again(job)
-  work.perform(:woods, :take_out(:sheet))
-  work.start_again(job)
+  seen = work.attempt(:woods)
+  work.start_again(:woods, seen)
+  perform_all(edit work, :woods, [:take_out(:sheet)])
+  work.start_again(:woods, seen)
   expect work.attempt(:woods).frame == :second
   expect work.attempt(:woods).box.sheets_left == 2
 }
@@ -48,6 +48,6 @@ test "a later frame is judged by its own target, and the best attempt's stars ar
 
     make(edit work, :sheet, current.base())
     expect work.best_stars(:woods) == stars
-    work.start_again(current)
+    saves.start_again(edit work, :woods)
   }
 }

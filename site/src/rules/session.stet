@@ -10,13 +10,15 @@ pub const strips_in_a_box = 4
 // Only one piece is worked on at a time.
 pub type Bench = clear | easel(Paper) | tray(Print)
 
-fn Bench.cut(self) -> Cut? {
+pub fn Bench.paper(self) -> Paper? {
   match self {
     :clear => none
-    :easel(piece) => piece.cut
-    :tray(print) => print.paper.cut
+    :easel(piece) => piece
+    :tray(print) => print.paper
   }
 }
+
+fn Bench.cut(self) -> Cut? { @paper()?.cut }
 
 pub type Session {
   pub readonly sheets_left: Size,

@@ -2,14 +2,14 @@
 // nor gives back paper.
 import storage
 import ../rules/assignment { Assignment }
-import ../rules/course { Course }
+import ../rules/course { Attempt, Course }
 import ../rules/paper { Paper }
 import ../rules/session { Step }
 import ../scenes/scene { Scene }
 
 live saved = storage.slot("course", Course())
 live subject = storage.slot("scene", Scene.lighthouse, area: :session)
-live attempt = @saved.value.attempt(@subject.value)
+pub live attempt = @saved.value.attempt(@subject.value)
 
 pub live job = Assignment { scene: @subject.value, frame: @attempt.frame }
 pub live box = @attempt.box
@@ -37,8 +37,8 @@ task clear_board_between_negatives {
 pub fn choose(chosen: Scene) { @subject.set(chosen) }
 
 pub fn perform(step: Step) {
-  current = @subject.value
-  @saved.change(work => work.perform(current, step))
+  (current, seen) = (@subject.value, @attempt)
+  _ = @saved.change(work => work.perform(current, seen, step))
 }
 
 pub fn lift() {
@@ -47,4 +47,6 @@ pub fn lift() {
   perform(:lift)
 }
 
-pub fn start_again(abandoned: Assignment) { @saved.change(work => work.start_again(abandoned)) }
+pub fn start_again(abandoned: Scene, seen: Attempt) {
+  @saved.change(work => work.start_again(abandoned, seen))
+}

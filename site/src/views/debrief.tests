@@ -5,6 +5,7 @@ import ../rules/assignment { Assignment, Frame }
 import ../rules/card { Patch }
 import ../rules/course { Course }
 import ../rules/negative
+import ../saves
 import ../scenes/scene { Scene }
 
 with test_tabs
@@ -29,7 +30,7 @@ test "each target can be made with the page's own controls, and is drawn by the 
 
   restarts = each(0..3)
   var work = Course()
-  for frame in Frame.all[..restarts] { work.start_again(Assignment { scene: subject, frame }) }
+  for _ in 0..restarts { saves.start_again(edit work, subject) }
 
   // The first frame is loaded to begin with, so the page has to swap it for a later one.
   tab = enter()

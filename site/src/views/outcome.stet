@@ -39,10 +39,10 @@ pub view StartAgain(...button) {<button on.click={ask_to_start_again()} ...>"Sta
 action ask_to_start_again() {
   skip if running
 
-  job = darkroom.job
+  (subject, seen) = (darkroom.job.scene, darkroom.attempt)
   detail = "These strips and prints will be thrown away. You'll get a full box of paper and another frame of this scene, which needs a different time. You keep your stars."
   if await dialog.confirm("Start again?", detail: detail, accept: "Load another frame") {
-    darkroom.start_again(job)
+    darkroom.start_again(subject, seen)
   }
 }
 

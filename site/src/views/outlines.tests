@@ -1,10 +1,9 @@
-import json
 import test_tabs { BrowserTab, css, role, wait }
 import ../helpers { choose, download_print, enter }
 import ../rules/card { Card }
-import ../rules/course { Course }
 import ../rules/paper { Cut }
 import ../rules/session { Step }
+import ../saves
 import ../sheets { Sheet, block, burned_lake, shaded }
 import ./brief
 
@@ -13,16 +12,16 @@ with test_tabs
 // Hangs these on the line, as saved work, and looks at the first. They're all of one scene.
 fn look_at(made: [Sheet], cut: Cut = :sheet) -> BrowserTab {
   subject = made[0].job.scene
-  var work = Course()
+  var steps = List<Step>()
   for sheet in made {
-    work.perform(subject, :take_out(cut))
-    for exposure in sheet.exposures { work.perform(subject, :expose(exposure)) }
-    for step in [Step.dip, :soak_until(60), :lift] { work.perform(subject, step) }
+    steps.push(:take_out(cut))
+    for exposure in sheet.exposures { steps.push(:expose(exposure)) }
+    steps.extend([Step.dip, :soak_until(60), :lift])
   }
 
   tab = enter()
   choose(tab, brief.title(subject))
-  tab.store(:local, "course", json.encode(work))
+  tab.store(:local, "course", saves.after(steps, subject))
   tab.click(if cut is :sheet { "Look at Sheet 1" } else { "Look at Strip 1" })
   wait(1s)
   tab

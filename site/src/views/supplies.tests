@@ -1,8 +1,6 @@
-import json
 import test_tabs { wait }
 import ../helpers { choose, enter, stock }
-import ../rules/course { Course }
-import ../rules/session { Step }
+import ../saves { hung }
 
 with test_tabs
 
@@ -33,13 +31,9 @@ test "each negative has its own box, which a reload or a second tab doesn't refi
 
 test "a tab that hasn't heard that the sheets are gone can't take another" {
   set_time_limit(2m)
-  var work = Course()
-  for _ in 0..3 {
-    for step in [Step.take_out(:sheet), :dip, :lift] { work.perform(:lighthouse, step) }
-  }
-
+  spent = saves.after(hung(:sheet) + hung(:sheet) + hung(:sheet))
   tab = enter()
-  tab.store(:local, "course", json.encode(work), is_heard: false)
+  tab.store(:local, "course", spent, is_heard: false)
   expect stock(tab) == "4 of 4 strips, 3 of 3 sheets"
   tab.click("Take a sheet")
   expect stock(tab) == "4 of 4 strips, 0 of 3 sheets"
