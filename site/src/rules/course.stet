@@ -48,6 +48,7 @@ pub fn Course.perform(edit self, subject: Scene, seen: Attempt, step: Step) -> B
     has >= had
   }
 
+  if not @attempt(subject).has_same_paper(seen) { return false }
   @attempts.get_or_insert(subject, Attempt {}).box.perform(step)
   true
 }
@@ -98,6 +99,6 @@ pub fn Course.start_again(edit self, subject: Scene, seen: Attempt) {
 
   claim every other: Scene { other == subject or @attempt(other) == old @attempt(other) }
 
-  if @attempt(subject).frame != seen.frame { return }
+  if not @attempt(subject).has_same_paper(seen) { return }
   @attempts[subject] = Attempt { frame: seen.frame.next(), earlier_stars: @best_stars(subject) }
 }

@@ -36,15 +36,15 @@ task clear_board_between_negatives {
 
 pub fn choose(chosen: Scene) { @subject.set(chosen) }
 
-pub fn perform(step: Step) {
+// Returns false if this tab had missed another's steps. It then only catches up.
+pub fn perform(step: Step) -> Bool {
   (current, seen) = (@subject.value, @attempt)
-  _ = @saved.change(work => work.perform(current, seen, step))
+  @saved.change(work => work.perform(current, seen, step))
 }
 
 pub fn lift() {
   if @box.bench is not :tray(_) { return }
-  @inspected = @box.prints.size
-  perform(:lift)
+  if perform(:lift) { @inspected = @box.prints.size - 1 }
 }
 
 pub fn start_again(abandoned: Scene, seen: Attempt) {

@@ -38,7 +38,7 @@ pub action expose() {
 
   if not @can_expose { return }
   exposure = @setting
-  darkroom.perform(:expose(exposure))
+  if not darkroom.perform(:expose(exposure)) { return }
   duration = Duration.from_ms((exposure.seconds * 200).clamp(600, 2000))
   for remaining in reverse 1..=exposure.seconds {
     @countdown = remaining
@@ -57,7 +57,5 @@ task switch_off_between_negatives {
 
 // The card is put away too, or it would shade the next piece by accident.
 pub fn develop() {
-  if not @can_develop { return }
-  darkroom.perform(:dip)
-  set_card(Card {})
+  if @can_develop and darkroom.perform(:dip) { set_card(Card {}) }
 }

@@ -21,7 +21,7 @@ pub view Controls() {
           max={lowest_strip}
           disabled={darkroom.is_exposed}
           value={place}
-          on.input={darkroom.perform(:move_strip(value))}
+          on.input={_ = darkroom.perform(:move_strip(value))}
         />
       </label>
     }

@@ -13,7 +13,7 @@ pub view Supplies() {
     <Stock noun="strip" left={darkroom.box.strips_left} total={strips_in_a_box}/>
     <Stock noun="sheet" left={darkroom.box.sheets_left} total={sheets_in_a_box}/>
     if darkroom.on_easel is not none and not darkroom.is_exposed {
-      <button class="small" on.click={darkroom.perform(:put_back)}>"Put it back unused"</button>
+      <button class="small" on.click={_ = darkroom.perform(:put_back)}>"Put it back unused"</button>
     } else if not darkroom.box.prints.is_empty() and darkroom.box.bench is :clear {
       <StartAgain class="small"/>
     }
@@ -35,13 +35,13 @@ pub view PaperButtons() {
   <button
     class.primary={@can_take_strip and darkroom.box.prints.is_empty()}
     disabled={not @can_take_strip}
-    on.click={darkroom.perform(:take_out(middle_strip))}
+    on.click={_ = darkroom.perform(:take_out(middle_strip))}
   >
     <Icon name={icons.scissors}/>"Take a strip"
   </button>
   <button
     disabled={not darkroom.box.can_take_out(:sheet)}
-    on.click={darkroom.perform(:take_out(:sheet))}
+    on.click={_ = darkroom.perform(:take_out(:sheet))}
   >
     <Icon name={icons.rectangle_horizontal}/>"Take a sheet"
   </button>

@@ -22,7 +22,7 @@ pub view Tray(print: Print) {
     // A hidden tab gets no frames, so looking away doesn't ruin a print.
     _ = await Window.next_frame()
     if print.bath < longest_bath {
-      darkroom.perform(:soak_until(print.bath + 1))
+      _ = darkroom.perform(:soak_until(print.bath + 1))
     } else {
       darkroom.lift()
     }
