@@ -1,5 +1,6 @@
 import test_tabs { css, role, wait }
 import ../helpers { choose, enter, expose, gray_at, soak_until }
+import ../saves
 
 with test_tabs
 
@@ -10,6 +11,13 @@ fn exposed_sheet() -> test_tabs.BrowserTab {
   tab.click("Take a sheet")
   expect tab.is_disabled("Develop")
   expose(tab, 14)
+  tab
+}
+
+fn strip_in_the_tray(bath: emulsion.BathTime) -> test_tabs.BrowserTab {
+  tab = enter()
+  tab.set_frame_rate(8)
+  tab.store(:local, "course", saves.after(saves.soaked(:strip(7), bath)))
   tab
 }
 
@@ -60,4 +68,23 @@ test "a sheet that's forgotten in two tabs is hung up once" {
   expect tab.value("Slide the card") == "0"
   wait(70s)
   expect tab.texts(css(".hung")) == ["Sheet 1"] and other.texts(css(".hung")) == ["Sheet 1"]
+}
+
+test "a pause holds through a second window, another negative and a reload" {
+  set_time_limit(3m)
+  tab = strip_in_the_tray(70)
+  tab.click("Pause")
+  other = enter()
+  wait(1s)
+  expect tab.texts(role(:timer)) == ["1:10"]
+
+  choose(tab, "Three pears")
+  choose(tab, "Lighthouse")
+  wait(1s)
+  tab.reload()
+  wait(1s)
+  expect tab.texts(role(:timer)) == ["1:10"]
+
+  other.click("Resume")
+  soak_until(tab, "1:12")
 }
