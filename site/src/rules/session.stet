@@ -25,6 +25,8 @@ pub type Session {
   pub readonly strips_left: Size,
   pub readonly bench: Bench,
   pub readonly prints: List<Print>,
+  // Whether the student has stopped the tray's clock.
+  pub readonly is_paused: Bool = false,
 }
   // Every piece of the allowance is in the box, on the bench or on the line.
   claim @sheets_left + Int(@bench.cut() is some(:sheet)) + @prints.count(print => print.is_sheet())
@@ -47,6 +49,8 @@ pub type Step =
   | expose(Exposure)
   | dip
   | soak_until(BathTime)
+  | pause
+  | resume
   | lift
 
 pub fn Session.can_take_out(self, cut: Cut) -> Bool {
@@ -81,9 +85,10 @@ pub fn Session.perform(edit self, step: Step) {
     @bench == :tray(Print { paper: piece, bath: 0 })
   }
 
-  // It stays there until it's lifted. Only its time changes, by soaking, and never backward.
+  // It stays there until it's lifted. Only its time changes, by soaking, and never backward or
+  // during a pause.
   claim if step is not :lift and old @bench is :tray(before) {
-    bath = if step is :soak_until(seconds) and seconds > before.bath {
+    bath = if step is :soak_until(seconds) and seconds > before.bath and not old @is_paused {
       seconds
     } else {
       before.bath
@@ -91,6 +96,14 @@ pub fn Session.perform(edit self, step: Step) {
 
     @bench == :tray(Print { paper: before.paper, bath })
   }
+
+  // A pause lasts until the student resumes or lifts the paper out.
+  claim @is_paused
+    == if old @bench is :tray(_) and step is :pause | :resume | :lift {
+      step is :pause
+    } else {
+      old @is_paused
+    }
 
   // No other step moves, wipes or loses exposed paper, or gives blank paper light or developer.
   claim if step is not :expose(_) | :dip and old @bench is :easel(before) {
@@ -120,6 +133,7 @@ pub fn Session.perform(edit self, step: Step) {
     :expose(exposure) => if edit @bench is :easel(piece) { piece.exposures.push(exposure) }
     :dip => if @bench is :easel(piece) { @bench = :tray(Print { paper: piece, bath: 0 }) }
     :soak_until(seconds) => if edit @bench is :tray(print) { print.bath = max(print.bath, seconds) }
+    :pause | :resume => if @bench is :tray(_) { @is_paused = step is :pause }
     :lift => @lift()
   }
 }
@@ -148,4 +162,5 @@ fn Session.lift(edit self) {
   :tray(print) = @bench else return
   @prints.push(print)
   @bench = :clear
+  @is_paused = false
 }

@@ -57,3 +57,8 @@ test "a save is read back whole, unless its paper doesn't add up to the allowanc
     }
   }
 }
+
+test "a save that says nothing of a pause is read as running" {
+  saved = `{"sheets_left":3,"strips_left":4,"bench":"clear","prints":[]}`
+  expect json.try_decode<Session>(saved)?.is_paused == some(false)
+}
