@@ -132,7 +132,7 @@ pub fn Session.perform(edit self, step: Step) {
     :put_back => @put_back()
     :expose(exposure) => if edit @bench is :easel(piece) { piece.exposures.push(exposure) }
     :dip => if @bench is :easel(piece) { @bench = :tray(Print { paper: piece, bath: 0 }) }
-    :soak_until(seconds) => if edit @bench is :tray(print) { print.bath = max(print.bath, seconds) }
+    :soak_until(seconds) => @soak_until(seconds)
     :pause | :resume => if @bench is :tray(_) { @is_paused = step is :pause }
     :lift => @lift()
   }
@@ -156,6 +156,11 @@ fn Session.put_back(edit self) {
   if not piece.exposures.is_empty() { return }
   if piece.cut is :sheet { @sheets_left += 1 } else { @strips_left += 1 }
   @bench = :clear
+}
+
+fn Session.soak_until(edit self, seconds: BathTime) {
+  if @is_paused { return }
+  if edit @bench is :tray(print) { print.bath = max(print.bath, seconds) }
 }
 
 fn Session.lift(edit self) {

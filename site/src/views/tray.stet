@@ -11,7 +11,7 @@ import ./words { clock }
 const tick = 125ms
 
 pub view Tray(print: Print) {
-  var is_paused = false
+  live is_paused = darkroom.box.is_paused
 
   task soak {
     run while not @is_paused
@@ -40,7 +40,7 @@ pub view Tray(print: Print) {
   </div>
   <div class="tongs">
     <BathClock seconds={print.bath}/>
-    <button on.click={@is_paused = not @is_paused}>
+    <button on.click={_ = darkroom.perform(if @is_paused { :resume } else { :pause })}>
       if @is_paused { "Resume" } else { "Pause" }
     </button>
     // This takes the place of Develop, so it waits out the second half of a double click.
