@@ -88,3 +88,13 @@ test "a pause holds through a second window, another negative and a reload" {
   other.click("Resume")
   soak_until(tab, "1:12")
 }
+
+test "the clock waits while the lesson is open" {
+  set_time_limit(2m)
+  tab = strip_in_the_tray(70)
+  tab.click("How it works")
+  wait(2s)
+  tab.click("Close")
+  expect tab.texts(role(:timer)) == ["1:10"]
+  soak_until(tab, "1:12")
+}
