@@ -98,3 +98,25 @@ test "the clock waits while the lesson is open" {
   expect tab.texts(role(:timer)) == ["1:10"]
   soak_until(tab, "1:12")
 }
+
+test "whichever button puts the tray out of reach, its clock waits" {
+  set_time_limit(5m)
+  tab = strip_in_the_tray(70)
+  start = tab.stored(:local, "course")
+  var ways_out = 0
+  for label in tab.texts(css("button:enabled:not(.controls *, .tongs *)")) {
+    tab.store(:local, "course", start)
+    tab.click(css("button", text: label))
+    if tab.is_visible(role(:dialog)) or not tab.is_visible(role(:timer)) {
+      ways_out += 1
+      wait(1s)
+      expect tab.stored(:local, "course") == start
+    }
+
+    tab.press("escape")
+    choose(tab, "Lighthouse")
+  }
+
+  // There are three other negatives, and the lesson.
+  expect ways_out >= 4
+}
