@@ -27,9 +27,9 @@ const lessons = [
   ),
 ]
 
-pub view Help() {
-  var is_open = false
+pub var is_open = false
 
+pub view Help() {
   <button class="ghost small" on.click={@is_open = true}>
     <Icon name={icons.book_open}/>"How it works"
   </button>

@@ -4,6 +4,7 @@ import ../rules/emulsion { first_trace, fog_begins, fully_developed, longest_bat
 import ../rules/paper { Print }
 import ../state/carrier
 import ../state/darkroom
+import ./help
 import ./picture { PrintPicture }
 import ./words { clock }
 
@@ -14,7 +15,8 @@ pub view Tray(print: Print) {
   live is_paused = darkroom.box.is_paused
 
   task soak {
-    run while not @is_paused
+    // The lesson covers the tray, so the student couldn't lift the paper out.
+    run while not @is_paused and not help.is_open
     restart on print.bath
 
     await sleep(tick)
