@@ -120,3 +120,12 @@ test "whichever button puts the tray out of reach, its clock waits" {
   // There are three other negatives, and the lesson.
   expect ways_out >= 4
 }
+
+test "a key that's meant for Pause doesn't lift the paper out" {
+  set_time_limit(2m)
+  tab = strip_in_the_tray(4)
+  tab.focus("Pause")
+  soak_until(tab, "0:07")
+  tab.press("space")
+  expect tab.is_visible("Resume")
+}
