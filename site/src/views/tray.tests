@@ -129,3 +129,38 @@ test "a key that's meant for Pause doesn't lift the paper out" {
   tab.press("space")
   expect tab.is_visible("Resume")
 }
+
+test "as the clock runs, the focus stays on whichever control has it" {
+  set_time_limit(5m)
+  tab = strip_in_the_tray(4)
+  start = tab.stored(:local, "course")
+  for control in ["Pause", "How it works", role(:tab, "Lighthouse"), "Seconds", "f/4", "Grade 0"] {
+    tab.store(:local, "course", start)
+    tab.focus(control)
+    soak_until(tab, "0:07")
+    expect tab.is_focused(control)
+  }
+}
+
+test "the arrow keys get past a negative that has paper in the tray" {
+  set_time_limit(2m)
+  tab = strip_in_the_tray(20)
+  tab.focus(role(:tab, "Lighthouse"))
+  for (key, title) in [("right", "Misty wood"), ("left", "Lighthouse"), ("left", "Mountain lake")] {
+    tab.press(key)
+    wait(100ms)
+    expect tab.is_focused(role(:tab, title))
+  }
+}
+
+test "after Develop, Enter lifts the paper out, but not before the picture begins" {
+  set_time_limit(2m)
+  (control, key) = each(("Develop", "enter"), ("Seconds", "d"))
+  tab = exposed_sheet()
+  tab.press_in(control, key)
+  soak_until(tab, "0:05")
+  tab.press("enter")
+  soak_until(tab, "0:12")
+  tab.press("enter")
+  expect tab.is_visible("0:12 in the developer")
+}
