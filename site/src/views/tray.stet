@@ -12,6 +12,9 @@ import ./words { clock }
 const tick = 125ms
 
 pub view Tray(print: Print) {
+  // Someone who's going through the negatives with the arrow keys has to keep the focus there.
+  var takes_focus = Window.find("[role=tab]:focus-visible", "").is_empty()
+
   live is_paused = darkroom.box.is_paused
 
   task soak {
@@ -45,12 +48,13 @@ pub view Tray(print: Print) {
     <button on.click={_ = darkroom.perform(if @is_paused { :resume } else { :pause })}>
       if @is_paused { "Resume" } else { "Pause" }
     </button>
-    // This takes the place of Develop, so it waits out the second half of a double click.
+    // This takes the place of Develop, so it waits out the second half of a double click. It
+    // isn't `disabled`, since it has to take the focus now, before the student has moved that.
     <button
       class="primary"
-      disabled={print.bath < first_trace}
-      autofocus={print.bath >= first_trace}
-      on.click={darkroom.lift()}
+      aria-disabled={print.bath < first_trace}
+      autofocus={@takes_focus}
+      on.click={if print.bath >= first_trace { darkroom.lift() }}
     >
       <Icon name={icons.arrow_up_from_line}/>"Lift it out"
     </button>
