@@ -58,6 +58,19 @@ test "when small errors add up, the spot that's furthest out is named" {
     == "The midtone had about the right amount of light. But small errors add up. Fully developed, the {complaint} light."
 }
 
+test "the right time through the wrong mixture of filters is blamed on contrast" {
+  soft = Exposure { aperture: :f8, filter: :grade_0, seconds: 5 }
+  hard = Exposure { ..soft, filter: :grade_5 }
+  held = Card { side: :bottom, reach: 12, is_raised: true }
+  sheet =
+    Sheet(:lake, [soft, hard, Exposure { ..soft, card: held }, Exposure { ..hard, card: held }])
+  found = sheet.job.judge(sheet.print())
+  expect verdict(found) == "Contrast was to blame."
+  expect explain(found, :exposure) == "The midtone had about the right amount of light."
+  expect explain(found, :contrast)
+    == "These filters don't mix to quite the right grade. Fully developed, the highlight is 10 points darker than the target's, so try a single filter."
+}
+
 // Tries every band that there is.
 fn model_place(faulty: [(Int, Int)]) -> Text {
   for from in 0..20 {
