@@ -137,6 +137,23 @@ pub proof fn a_match_looks_like_the_target(assignment: Assignment, print: Print)
   }
 }
 
+// A student whose time, lens and shading were right is never sent to change them, whichever filters
+// they used. Those all act alike on the middle layer.
+pub proof fn filters_are_never_blamed_on_exposure(assignment: Assignment, print: Print) {
+  require every patch: Patch {
+    exact_light(print.paper.exposures, patch, :middle)
+      == exact_light(assignment.target().paper.exposures, patch, :middle)
+  }
+
+  claim not assignment.judge(print).blames(:exposure)
+}
+
+// Nor is one who used only the target's filter ever sent to change that.
+pub proof fn exposure_is_never_blamed_on_the_filter(assignment: Assignment, print: Print) {
+  require every exposure in print.paper.exposures { exposure.filter == assignment.base().filter }
+  claim not assignment.judge(print).blames(:contrast)
+}
+
 // Nothing that's said of exposure or contrast depends on the order, or on the time in the
 // developer.
 pub proof fn verdict_ignores_order(assignment: Assignment, one: Print, other: Print) {
