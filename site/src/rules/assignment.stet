@@ -1,7 +1,7 @@
 // What the student is asked to print from each scene, and how its target was made.
 import ../scenes/scene { Scene }
 import ./card { Card, Patch }
-import ./critique { Critique }
+import ./critique { Cause, Critique, FarSpot }
 import ./emulsion { fully_developed }
 import ./enlarger { Aperture, Exposure, Filter, Layer, Seconds, exact_light }
 import ./paper { Paper, Print }
@@ -74,7 +74,7 @@ pub fn Assignment.judge(self, print: Print) -> Critique {
   claim if compared.blames(:exposure) or compared.blames(:contrast) {
     result.far_spot is none
   } else {
-    result.far_spot == readings.far_spot(exact_readings(self, Print { ..print, bath: 60 }))
+    result.far_spot?.reading == readings.far_spot(exact_readings(self, Print { ..print, bath: 60 }))
   }
 
   // A student who gave the paper the target's light is never sent to change it.
@@ -90,7 +90,9 @@ pub fn Assignment.judge(self, print: Print) -> Critique {
   // Small errors of time, shading and filter can add up. The tones are read as if the print were
   // fully developed, so that the developer's faults are never put down to exposure.
   developed = Print { ..print, bath: fully_developed }
-  Critique { ..found, far_spot: readings.far_spot(readings.measure(self, developed)) }
+  reading = readings.far_spot(readings.measure(self, developed)) else return found
+  cause = if readings.is_due_to_filters(self, print, reading) { Cause.contrast } else { :exposure }
+  Critique { ..found, far_spot: FarSpot { reading, cause } }
 }
 
 // A student who follows the target's recipe, with one sheet from a new box, gets that very print.
@@ -146,12 +148,24 @@ pub proof fn filters_are_never_blamed_on_exposure(assignment: Assignment, print:
   }
 
   claim not assignment.judge(print).blames(:exposure)
+
+  midtone = assignment.spots().midtone.patch
+  critique.the_same_amount_is_the_right_exposure(print, assignment.target(), midtone)
+  if assignment.judge(print).far_spot is some(far) {
+    readings.only_what_differs_is_at_fault(assignment, print, far.reading)
+  }
 }
 
 // Nor is one who used only the target's filter ever sent to change that.
 pub proof fn exposure_is_never_blamed_on_the_filter(assignment: Assignment, print: Print) {
   require every exposure in print.paper.exposures { exposure.filter == assignment.base().filter }
   claim not assignment.judge(print).blames(:contrast)
+
+  (midtone, filter) = (assignment.spots().midtone.patch, assignment.base().filter)
+  critique.the_same_filter_is_the_right_grade(print, assignment.target(), midtone, filter)
+  if assignment.judge(print).far_spot is some(far) {
+    readings.only_what_differs_is_at_fault(assignment, print, far.reading)
+  }
 }
 
 // Nothing that's said of exposure or contrast depends on the order, or on the time in the
@@ -160,6 +174,10 @@ pub proof fn verdict_ignores_order(assignment: Assignment, one: Print, other: Pr
   require is_permutation(one.paper.exposures, other.paper.exposures)
   claim assignment.judge(one)
     == Critique { ..assignment.judge(other), bath: critique.judge_bath(one.bath) }
+
+  prove critique.are_lit_alike(one, other)
+  prove exact_readings(assignment, Print { ..one, bath: 60 })
+    == exact_readings(assignment, Print { ..other, bath: 60 })
 
   critique.equal_light_is_judged_alike(
     one,

@@ -40,6 +40,10 @@ pub table judge_bath(seconds: BathTime) -> Miss {
   else     => :too_much
 }
 
+// A spot whose tone is far from the target's, though no one error is beyond its limit. The cause is
+// whichever of exposure and contrast moved it further.
+pub data FarSpot { reading: Reading, cause: Cause } where cause != :development
+
 pub data Critique {
   // The light that the midtone had, as a percentage of the target's.
   light_percent: Int,
@@ -49,19 +53,16 @@ pub data Critique {
   // This is negative if the print is softer than the target.
   grades_harder: Int,
   bath: Miss,
-  // A spot whose tone is far from the target's, though no one error is beyond its limit. Finding it
-  // takes the negative, so that's left to `Assignment.judge`.
-  far_spot: Reading? = none,
+  // Finding this takes the negative, so that's left to `Assignment.judge`.
+  far_spot: FarSpot? = none,
 }
 
 pub fn Critique.light(self) -> Miss { judge_light(@light_percent) }
 
 pub fn Critique.blames(self, cause: Cause) -> Bool {
+  if @far_spot?.cause == some(cause) { return true }
   match cause {
-    :exposure => @light() != :right
-      or not @too_pale.is_empty()
-      or not @too_dark.is_empty()
-      or @far_spot is not none
+    :exposure => @light() != :right or not @too_pale.is_empty() or not @too_dark.is_empty()
     :contrast => @grades_harder != 0
     :development => @bath != :right
   }

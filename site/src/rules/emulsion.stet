@@ -3,7 +3,7 @@
 // Each layer of a patch holds grains of differing sensitivity. A grain that has had enough light
 // is struck. That can't be seen until the developer turns the struck grains into black silver.
 import ./card { Patch, unshaded }
-import ./enlarger { Aperture, Exposure, Layer, exact_light, total_light }
+import ./enlarger { Amount, Aperture, Exposure, Filter, Layer, exact_light, total_light }
 
 const grains_per_layer = 255
 pub const grains_per_patch = 3 * grains_per_layer
@@ -50,6 +50,12 @@ pub spec fn exact_grains(exposures: [Exposure], patch: Patch, clearness: Clearne
     + exact_struck(exact_light(exposures, patch, :slow) * clearness)
 }
 
+pub spec fn exact_through(filter: Filter, middle_light: Int, clearness: Clearness) -> Grains {
+  exact_struck(middle_light * filter.on_fast / 100 * clearness)
+    + exact_struck(middle_light * clearness)
+    + exact_struck(middle_light * filter.on_slow / 100 * clearness)
+}
+
 // How many of one layer's grains are struck by light that has come through the negative.
 pub fn struck_in_layer(light: Int, clearness: Clearness) -> Int {
   claim 0 <= result <= grains_per_layer
@@ -72,6 +78,28 @@ pub fn struck_grains(exposures: [Exposure], patch: Patch, clearness: Clearness) 
   struck_in_layer(total_light(exposures, patch, :fast), clearness)
     + struck_in_layer(total_light(exposures, patch, :middle), clearness)
     + struck_in_layer(total_light(exposures, patch, :slow), clearness)
+}
+
+// The grains that are struck if all of a patch's light comes through one filter.
+pub fn struck_through(filter: Filter, middle_light: Amount, clearness: Clearness) -> Grains {
+  claim result == exact_through(filter, middle_light, clearness)
+
+  struck_in_layer(middle_light * filter.on_fast / 100, clearness)
+    + struck_in_layer(middle_light, clearness)
+    + struck_in_layer(middle_light * filter.on_slow / 100, clearness)
+}
+
+pub proof fn one_filter_strikes_alike(
+  exposures: [Exposure],
+  filter: Filter,
+  patch: Patch,
+  clearness: Clearness,
+) {
+  require every exposure in exposures { exposure.filter == filter }
+  claim exact_grains(exposures, patch, clearness)
+    == exact_through(filter, exact_light(exposures, patch, :middle), clearness)
+
+  enlarger.one_filter_keeps_its_balance(exposures, filter, patch)
 }
 
 // The tone of a struck grain. It comes up quickly at first, and then slows to a stop.

@@ -79,6 +79,14 @@ pub proof fn light_ignores_order(one: [Exposure], other: [Exposure], patch: Patc
   claim total_light(one, patch, layer) == total_light(other, patch, layer)
 }
 
+pub proof fn one_filter_keeps_its_balance(exposures: [Exposure], filter: Filter, patch: Patch) {
+  require every exposure in exposures { exposure.filter == filter }
+
+  spec middle = exact_light(exposures, patch, :middle)
+  claim 100 * exact_light(exposures, patch, :fast) == middle * filter.on_fast
+  claim 100 * exact_light(exposures, patch, :slow) == middle * filter.on_slow
+}
+
 // An exposure counts wherever the card lets any of it through, and nowhere else.
 pub proof fn only_the_card_stops_light(exposure: Exposure, patch: Patch, layer: Layer) {
   claim (exposure.light_at(patch, layer) == 0) == (exposure.card.share_at(patch) == 0)

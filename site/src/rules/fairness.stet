@@ -101,3 +101,33 @@ proof fn percent_is_within(amount: Int, whole: Int) {
     (100 * amount / whole > 128) == (100 * amount >= 129 * whole)
   }
 }
+
+proof fn one_filter_has_its_own_grade(exposures: [Exposure], filter: Filter, patch: Patch) {
+  require every exposure in exposures { exposure.filter == filter }
+  claim if exact_grade(exposures, patch) is some(grade) { grade == filter.grade }
+
+  enlarger.one_filter_keeps_its_balance(exposures, filter, patch)
+}
+
+pub proof fn the_same_filter_is_the_right_grade(
+  print: Print,
+  target: Print,
+  midtone: Patch,
+  filter: Filter,
+) {
+  require every exposure in print.paper.exposures { exposure.filter == filter }
+  require every exposure in target.paper.exposures { exposure.filter == filter }
+  claim not compare(print, target, midtone).blames(:contrast)
+
+  prove every part: Part { grade_error(print, target, part) == 0 } by {
+    one_filter_has_its_own_grade(print.paper.exposures, filter, part.middle())
+    one_filter_has_its_own_grade(target.paper.exposures, filter, part.middle())
+  }
+}
+
+pub proof fn the_same_amount_is_the_right_exposure(print: Print, target: Print, midtone: Patch) {
+  require every patch: Patch { light_on(print, patch) == light_on(target, patch) }
+  claim not compare(print, target, midtone).blames(:exposure)
+
+  prove every patch: Patch { exact_ratio(print, target, patch) == 10_000 }
+}

@@ -1,6 +1,7 @@
 // The tones of a print and its target, measured at the same spots.
 import ./assignment { Assignment, Spot }
-import ./emulsion { develop, exact_grains }
+import ./emulsion { Tone, develop, exact_grains, exact_through, fully_developed, struck_through }
+import ./enlarger { exact_light, total_light }
 import ./negative
 import ./paper { Print }
 
@@ -54,8 +55,26 @@ fn read_at(job: Assignment, print: Print, kind: Str, spot: Spot) -> Reading {
 fn percent_black(job: Assignment, print: Print, spot: Spot) -> Percent {
   claim result == exact_percent(job, print, spot)
 
-  tone = print.tone_at(spot.patch, negative.clearness_at(job, spot.patch))
-  (tone * 100 + emulsion.black / 2) / emulsion.black
+  percent_of(print.tone_at(spot.patch, negative.clearness_at(job, spot.patch)))
+}
+
+fn percent_of(tone: Tone) -> Percent { (tone * 100 + emulsion.black / 2) / emulsion.black }
+
+// What a spot would read, fully developed, if all its light had come through the target's filter.
+fn percent_unmixed(job: Assignment, print: Print, spot: Spot) -> Percent {
+  spec middle = exact_light(print.paper.exposures, spot.patch, :middle)
+  spec grains = exact_through(job.base().filter, middle, negative.clearness_at(job, spot.patch))
+  claim result == (develop(grains, 60) + 5) / 10
+
+  light = total_light(print.paper.exposures, spot.patch, :middle)
+  clearness = negative.clearness_at(job, spot.patch)
+  percent_of(develop(struck_through(job.base().filter, light, clearness), fully_developed))
+}
+
+// Whether the filters did more than the amount of light to put a fully developed reading out.
+pub fn is_due_to_filters(job: Assignment, print: Print, reading: Reading) -> Bool {
+  unmixed = percent_unmixed(job, print, reading.spot)
+  (reading.given - unmixed).abs() > (unmixed - reading.wanted).abs()
 }
 
 // A time at the very edge of its limit moves a tone by up to this many points.
@@ -81,4 +100,26 @@ pub proof fn a_fair_bath_changes_little(job: Assignment, print: Print, spot: Spo
 
   grains = exact_grains(print.paper.exposures, spot.patch, negative.clearness_at(job, spot.patch))
   emulsion.a_fair_bath_is_nearly_full(grains, print.bath)
+}
+
+pub proof fn only_what_differs_is_at_fault(job: Assignment, print: Print, reading: Reading) {
+  spec patch = reading.spot.patch
+
+  require reading.given == exact_percent(job, Print { ..print, bath: 60 }, reading.spot)
+  require reading.wanted == exact_percent(job, job.target(), reading.spot)
+  require reading.given != reading.wanted
+
+  claim if exact_light(print.paper.exposures, patch, :middle)
+      == exact_light(job.target().paper.exposures, patch, :middle) {
+    is_due_to_filters(job, print, reading)
+  }
+
+  spec is_unmixed = every exposure in print.paper.exposures { exposure.filter == job.base().filter }
+  claim if is_unmixed { not is_due_to_filters(job, print, reading) }
+
+  (filter, clearness) = (job.base().filter, negative.clearness_at(job, patch))
+  emulsion.one_filter_strikes_alike(job.target().paper.exposures, filter, patch, clearness)
+  if is_unmixed {
+    emulsion.one_filter_strikes_alike(print.paper.exposures, filter, patch, clearness)
+  }
 }

@@ -2,6 +2,7 @@
 import ../rules/card { percent_at }
 import ../rules/critique { Cause, Critique }
 import ../rules/parts { Part }
+import ../rules/readings { Reading }
 
 pub fn verdict(found: Critique) -> Text {
   match Cause.all.filter(cause => found.blames(cause)) {
@@ -15,7 +16,7 @@ pub fn verdict(found: Critique) -> Text {
 pub fn explain(found: Critique, cause: Cause) -> Text {
   match cause {
     :exposure => about_light(found) + about_shading(found) + about_far_spot(found)
-    :contrast => about_contrast(found.grades_harder)
+    :contrast => about_contrast(found)
     :development => about_bath(found.bath)
   }
 }
@@ -60,17 +61,23 @@ fn subject_and_verb(faulty: [Part]) -> Text {
 }
 
 fn about_far_spot(found: Critique) -> Text {
-  reading = found.far_spot else return ""
-  (look, change) = if reading.given > reading.wanted {
-    ("darker", "less")
-  } else {
-    ("paler", "more")
-  }
-
-  " But small errors add up. Fully developed, the {reading.kind.lower_ascii()} is {reading.points_off()} points {look} than the target's, so give it a little {change} light."
+  far = found.far_spot else return ""
+  if far.cause != :exposure { return "" }
+  change = if far.reading.given > far.reading.wanted { "less" } else { "more" }
+  " But small errors add up. {how_far(far.reading)}, so give it a little {change} light."
 }
 
-fn about_contrast(grades_harder: Int) -> Text {
+fn how_far(reading: Reading) -> Text {
+  look = if reading.given > reading.wanted { "darker" } else { "paler" }
+  "Fully developed, the {reading.kind.lower_ascii()} is {reading.points_off()} points {look} than the target's"
+}
+
+fn about_contrast(found: Critique) -> Text {
+  if found.far_spot is some(far) and far.cause == :contrast {
+    return "These filters don't mix to quite the right grade. {how_far(far.reading)}, so try a single filter."
+  }
+
+  grades_harder = found.grades_harder
   gap = grades_harder.abs().with_noun("grade", "grades")
   if grades_harder < 0 {
     return "Too soft by {gap}, which grays the highlights and weakens the shadows. Use a higher filter."
