@@ -1,10 +1,11 @@
 // The card's edges divide a piece of paper into bands, each of which has had its own light.
-import ./card { Card, Patch, notch_height, notch_width, notches }
+import ./card { Card, Patch, notch_height, notch_width, notches, unshaded }
 import ./enlarger { Aperture, Exposure, Filter }
 import ./paper { Paper }
 
-// All the time that a band has had at one lens opening and one filter.
-pub data Total { aperture: Aperture, filter: Filter, seconds: Int }
+// All the time that a band's middle has had at one lens opening and one filter, in tenths of a
+// second. Time in a raised card's soft shadow counts in part.
+pub data Total { aperture: Aperture, filter: Filter, tenths: Int }
 
 // Its edges are in notches from the easel's top left corner.
 pub data Band { left: Int, right: Int, top: Int, bottom: Int, totals: List<Total> }
@@ -16,9 +17,9 @@ pub fn of(piece: Paper) -> List<Band> {
   var found = List<Band>()
   for row in 1..down.size {
     for column in 1..across.size {
-      (left, top) = (across[column - 1], down[row - 1])
-      totals = totals_at(piece.exposures, Patch { x: left * notch_width, y: top * notch_height })
-      found.push(Band { left, right: across[column], top, bottom: down[row], totals })
+      (left, right, top, bottom) = (across[column - 1], across[column], down[row - 1], down[row])
+      middle = Patch { x: (left + right) * notch_width / 2, y: (top + bottom) * notch_height / 2 }
+      found.push(Band { left, right, top, bottom, totals: totals_at(piece.exposures, middle) })
     }
   }
 
@@ -38,15 +39,17 @@ fn edge_of(held: Card) -> Int {
   if held.side is :left | :top { held.reach } else { notches - held.reach }
 }
 
-// A raised card is counted as if it lay flat, since its shadow fades evenly about its edge.
 fn totals_at(exposures: [Exposure], patch: Patch) -> List<Total> {
-  var seconds = Map<(Aperture, Filter), Int>()
+  var shares = Map<(Aperture, Filter), Int>()
   for exposure in exposures {
-    flat = Card { ..exposure.card, is_raised: false }
-    if flat.share_at(patch) > 0 {
-      seconds.get_or_insert((exposure.aperture, exposure.filter), 0) += exposure.seconds
+    share = exposure.card.share_at(patch)
+    if share > 0 {
+      shares.get_or_insert((exposure.aperture, exposure.filter), 0) += exposure.seconds * share
     }
   }
 
-  seconds.map((setting, total) => Total { aperture: setting.0, filter: setting.1, seconds: total })
+  shares.map((setting, total) => {
+    tenths = (10 * total + unshaded / 2) / unshaded
+    Total { aperture: setting.0, filter: setting.1, tenths }
+  })
 }

@@ -130,7 +130,7 @@ test "a label moves aside when a smaller print brings another into its place" {
 test "a strip gets no outlines" {
   set_time_limit(2m)
   tab = look_at([burned_lake(45)], cut: :strip(7))
-  expect tab.texts(css(".tally li")) == ["20 s", "10 s"]
+  expect tab.texts(css(".tally li")) == ["18.3 s", "13.3 s"]
   expect tab.count(css(".part, .key")) == 0
 }
 

@@ -24,7 +24,8 @@ pub view Tally(piece: Paper) {
 
 // Bands are narrow, so a setting is left out if it was the same throughout.
 fn describe(total: Total, piece: Paper) -> Text {
-  var text = "{total.seconds} s"
+  (seconds, tenths) = (total.tenths / 10, total.tenths % 10)
+  var text = if tenths == 0 { "{seconds} s" } else { "{seconds}.{tenths} s" }
   if piece.exposures.any(other => other.aperture != total.aperture) {
     text += " f/{total.aperture.number}"
   }
