@@ -1,5 +1,6 @@
 import test_tabs { css }
 import ../helpers { develop, enter, expose, gray_at, stock }
+import ../saves
 
 with test_tabs
 
@@ -33,4 +34,13 @@ test "a test strip's bands bracket the target, and are written down" {
   expect stock(tab) == "3 of 4 strips, 3 of 3 sheets"
   tab.click("Look at Strip 1")
   expect tab.is_visible("Strip 1, with the lights on")
+}
+
+test "the zoom buttons don't hide the target's shadow" {
+  set_time_limit(2m)
+  tab = enter()
+  tab.store(:local, "course", saves.after(saves.hung(:sheet)))
+  tab.click("Look at Sheet 1")
+  shadow = tab.bounding_boxes(css("figure:last-child .ring"))[2]
+  expect not tab.bounding_box("Zoom in").overlaps(shadow)
 }
