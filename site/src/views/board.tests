@@ -1,4 +1,4 @@
-import test_tabs { css }
+import test_tabs { css, wait }
 import ../helpers { develop, enter, expose, gray_at, stock }
 import ../saves
 
@@ -43,4 +43,28 @@ test "the zoom buttons don't hide the target's shadow" {
   tab.click("Look at Sheet 1")
   shadow = tab.bounding_boxes(css("figure:last-child .ring"))[2]
   expect not tab.bounding_box("Zoom in").overlaps(shadow)
+}
+
+test "no button lies over either picture, at any width" {
+  set_time_limit(2m)
+  (cut, name) = each((paper.Cut.sheet, "Sheet 1"), (paper.Cut.strip(7), "Strip 1"))
+  tab = enter()
+  tab.store(:local, "course", saves.after(saves.hung(cut)))
+  tab.click("Look at {name}")
+  for width in [320, 390, 500, 640, 800, 1280, 1920] {
+    tab.resize(width, 800)
+    wait(100ms)
+    buttons = tab.bounding_boxes(css("button"))
+    for picture in tab.bounding_boxes(css(".pair canvas")) {
+      expect not buttons.any(button => button.overlaps(picture))
+    }
+  }
+
+  // They can still be reached, and zoom both pictures.
+  before = tab.bounding_boxes(css(".pair canvas"))
+  tab.click("Zoom in")
+  wait(1s)
+  for i, picture in tab.bounding_boxes(css(".pair canvas")) {
+    expect (picture.width - 2.0 * before[i].width).abs() < 1.0
+  }
 }
