@@ -175,7 +175,6 @@ pub proof fn verdict_ignores_order(assignment: Assignment, one: Print, other: Pr
   claim assignment.judge(one)
     == Critique { ..assignment.judge(other), bath: critique.judge_bath(one.bath) }
 
-  prove critique.are_lit_alike(one, other)
   prove exact_readings(assignment, Print { ..one, bath: 60 })
     == exact_readings(assignment, Print { ..other, bath: 60 })
 

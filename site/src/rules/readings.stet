@@ -102,6 +102,7 @@ pub proof fn a_fair_bath_changes_little(job: Assignment, print: Print, spot: Spo
   emulsion.a_fair_bath_is_nearly_full(grains, print.bath)
 }
 
+// If only the filters differ from the target's, it's due to them. If only the light does, it isn't.
 pub proof fn only_what_differs_is_at_fault(job: Assignment, print: Print, reading: Reading) {
   spec patch = reading.spot.patch
 
@@ -117,9 +118,7 @@ pub proof fn only_what_differs_is_at_fault(job: Assignment, print: Print, readin
   spec is_unmixed = every exposure in print.paper.exposures { exposure.filter == job.base().filter }
   claim if is_unmixed { not is_due_to_filters(job, print, reading) }
 
+  // The target has one filter, so its own light reads as `wanted` when it's unmixed.
   (filter, clearness) = (job.base().filter, negative.clearness_at(job, patch))
   emulsion.one_filter_strikes_alike(job.target().paper.exposures, filter, patch, clearness)
-  if is_unmixed {
-    emulsion.one_filter_strikes_alike(print.paper.exposures, filter, patch, clearness)
-  }
 }
