@@ -1,5 +1,9 @@
+import test_tabs { css, wait }
+import ../helpers { enter }
 import ../rules/card { Card, Patch }
-import ../rules/enlarger { Exposure, total_light }
+import ../rules/enlarger { Aperture, Exposure, Filter, total_light }
+import ../rules/session { Step }
+import ../saves
 
 fn labels(piece: Paper) -> List<Text> {
   bands.of(piece).map(band => band.totals.map(total => describe(total, piece)).join(", "))
@@ -30,4 +34,26 @@ test "printing at a label's time gives the light at its band's middle, to a tent
       expect (labeled - seconds).abs() < 0.051
     }
   }
+}
+
+// A band hides whatever part of its label doesn't fit.
+fn expect_whole_labels(piece: Paper) {
+  tab = enter()
+  steps = [Step.take_out(piece.cut)] + piece.exposures.map(exposure => Step.expose(exposure))
+  tab.store(:local, "course", saves.after(steps))
+  for width in [360, 1280] {
+    tab.resize(width, 800)
+    wait(100ms)
+    cells = tab.bounding_boxes(css(".tally li"))
+    for i, label in tab.bounding_boxes(css(".tally .label")) {
+      expect label.width <= cells[i].width and label.height <= cells[i].height
+    }
+  }
+}
+
+test "on a phone, a strip with two lens openings and two filters shows its times" with test_tabs {
+  set_time_limit(2m)
+  first = Exposure { aperture: :f5_6, filter: :grade_2, seconds: 14 }
+  second = Exposure { aperture: :f8, filter: :grade_3, seconds: 4, card: Card { reach: 4 } }
+  expect_whole_labels(Paper { cut: :strip(7), exposures: [first, second] })
 }
