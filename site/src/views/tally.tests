@@ -57,3 +57,18 @@ test "on a phone, a strip with two lens openings and two filters shows its times
   second = Exposure { aperture: :f8, filter: :grade_3, seconds: 4, card: Card { reach: 4 } }
   expect_whole_labels(Paper { cut: :strip(7), exposures: [first, second] })
 }
+
+test "every label fits its band, however small that is and however much it has had" with test_tabs {
+  set_time_limit(2m)
+  (across, down, settings) = (each(1, 2, 5), each(2, 20), each(1, 4))
+  cards = List.filled_by(20 / across, i => Card { side: :left, reach: i * across })
+    + List.filled_by(20 / down, i => Card { side: :top, reach: i * down, is_raised: true })
+  exposures = List.filled_by(cards.size, i => Exposure {
+    aperture: Aperture.all[i % settings],
+    filter: Filter.all[i % settings],
+    seconds: 14,
+    card: cards[i],
+  })
+
+  expect_whole_labels(Paper { cut: :sheet, exposures })
+}
