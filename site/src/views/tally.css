@@ -20,17 +20,21 @@ li {
   border-width: 1px 0 0 1px;
 }
 
+/* The type shrinks until the label fits. These are roughly its length and depth in ems. */
 .label {
+  --length: calc(0.56 * var(--letters) + 0.8);
+  --depth: calc(1.65 * var(--lines));
+
   margin-bottom: min(5px, 4cqh);
   padding-inline: 0.4em;
   border-radius: 3px;
   background: #120705d9;
   color: #ffe3d0;
-  font-size: min(0.8rem, 60cqh, 60cqw);
+  font-size: min(0.8rem, 100cqw / var(--length), 100cqh / var(--depth));
   line-height: 1.45;
   white-space: nowrap;
 }
 
 @container (width < 5rem) and (orientation: portrait) {
-  .label { writing-mode: vertical-rl; font-size: min(0.7rem, 60cqw); }
+  .label { writing-mode: vertical-rl; font-size: min(0.7rem, 96cqh / var(--length), 100cqw / var(--depth)); }
 }

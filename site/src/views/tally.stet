@@ -1,5 +1,5 @@
 // Labels that say how much light each band of the paper has had.
-import ../rules/bands { Total }
+import ../rules/bands { Band, Total }
 import ../rules/card { notch_height }
 import ../rules/paper { Paper }
 
@@ -9,17 +9,26 @@ pub view Tally(piece: Paper) {
 
   <ol class="tally" aria-label="Light on each band" style.--rows={piece.cut.rows() / notch_height}>
     for i, band in bands.of(piece) key i {
+      lines = label_of(band, piece)
       <li
         style.grid-column="{band.left + 1} / {band.right + 1}"
         style.grid-row="{band.top - @first_row + 1} / {band.bottom - @first_row + 1}"
       >
-        <div class="label">
-          if band.totals.is_empty() { <div>"0 s"</div> }
-          for j, total in band.totals key j { <div>{describe(total, piece)}</div> }
+        <div
+          class="label"
+          style.--lines={lines.size}
+          style.--letters={lines.map(line => line.size).max()}
+        >
+          for j, line in lines key j { <div>{line}</div> }
         </div>
       </li>
     }
   </ol>
+}
+
+fn label_of(band: Band, piece: Paper) -> List<Text> {
+  if band.totals.is_empty() { return ["0 s"] }
+  band.totals.map(total => describe(total, piece))
 }
 
 // Bands are narrow, so a setting is left out if it was the same throughout.

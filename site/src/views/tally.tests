@@ -6,7 +6,7 @@ import ../rules/session { Step }
 import ../saves
 
 fn labels(piece: Paper) -> List<Text> {
-  bands.of(piece).map(band => band.totals.map(total => describe(total, piece)).join(", "))
+  bands.of(piece).map(band => label_of(band, piece).join(", "))
 }
 
 test "a band in a raised card's soft shadow is labeled with the light that it really had" {
