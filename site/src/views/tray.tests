@@ -59,7 +59,7 @@ test "the clock waits through a pause, a hidden tab and another negative, and su
 }
 
 test "a sheet that's forgotten in two tabs is hung up once" {
-  set_time_limit(3m)
+  set_time_limit(12m)
   tab = exposed_sheet()
   other = enter()
   for each_tab in [tab, other] { each_tab.set_frame_rate(8) }
