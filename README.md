@@ -12,12 +12,26 @@ It's written in Stet, whose pages are experimental, and it has only been tried i
 
 The script in test/ needs Python 3.
 
-## An open question
+## Open questions
 
-Is 9 points the right limit for a match's tones? Without one, errors that were each allowed could
-leave a match 16 points out. Nine is the most that the allowed error in time makes by itself, so it
-only catches prints that also have uneven shading or mixed filters. Such a print that's already on
-the line is judged afresh, and no longer earns its stars. Stars from earlier attempts stay.
+1. **Should a match look like the target all over?** Tones are compared at only three spots.
+   Lighthouse, frame 1, at 16 s and then 4 s with the flat card over the right half, earns three
+   stars with a plain seam, and its left half up to 14 points too dark. A Misty wood can match at 21
+   points out. Applying the 9-point limit to every part would refuse these, and tighten the shading.
+2. **Is 9 points the right limit?** It's the most that the allowed error in time makes by itself, so
+   it only catches prints with uneven shading or mixed filters. Prints on the line are always judged
+   afresh, so a tighter limit takes away their stars. Stars from earlier attempts stay.
+3. **Should an outline compare a part with the target, and not with the midtone?** Mountain lake,
+   frame 1, at 5 s with the target's 10 s burn, has its sky outlined "Too dark", though the cloud is
+   at 6% against the target's 13%. Even a sheet that's still white can get that outline, and one
+   whose midtone had no light gets none. They could instead be left off until the time is right.
+4. **Should a frame that comes round again earn stars?** The fourth attempt has the first frame,
+   whose recipe the student may have been shown. More frames, or no stars then, would stop that.
+5. **What should a print that's both too hard and too soft be told?** It hears only of the larger
+   error. A lake at grade 5, burned in at grade 0, is told to use a lower filter, though its sky is
+   too soft. The debrief could say that the grade is uneven.
+6. **Should a damaged save cost everything?** If any of it can't be read, all four negatives start
+   afresh, with no stars and no message. The page could say so, and keep the other negatives.
 
 ## How to use it
 
@@ -37,12 +51,13 @@ A match earns three stars on the first sheet, two on the second and one on the t
 |-|-|-|
 | Exposures on a patch add together in any order | The light on a patch is the sum of its exposures' light, and any order of them gives the same tone. The quicker code that exposes a whole sheet or strip gives every patch just what that rule does | That time and stops trade exactly, where the card's shadow and a strip fall, and turning the result into pixels |
 | More light never makes a patch paler | Another exposure, a longer time, a wider lens, less of the card or a clearer negative never gives a paler tone, whatever the time in the developer | That light does darken it, as far as black, and that harder filters give more contrast |
-| Nothing shows until the sheet is developed | Every patch is white until it has had over six seconds in the developer. Paper reaches the line only through the tray, with its cut and exposures unchanged. Its time there starts at 0, and never runs backward | That the easel shows only the projected negative, and the pace of the tray's clock |
+| Nothing shows until the sheet is developed | Every patch is white until it has had over six seconds in the developer. Paper reaches the line only through the tray, with its cut and exposures unchanged. Its time there starts at 0, never runs backward, and stands still from Pause until Resume | That the easel shows only the projected negative, the pace of the tray's clock, and that it waits while the tray is out of reach |
 | Each piece comes out of a fixed allowance | The box, the bench and the line always hold three sheets and four strips between them, and all can be used. Only unexposed paper goes back. A step is taken in its own negative's box, and changes no other box and no frame. Starting again gives a full box only along with the next frame, and leaves the other negatives alone | That a reload or a second tab gives none back. A save is checked against the allowance as it's loaded |
+| A tab that's behind spoils no paper | A step, or starting again, goes ahead just when the frame, the line and the paper on the bench are those that it was meant for. Otherwise nothing changes | That the page passes what it's showing, and then catches up |
 | Every target is made with the student's settings | For all twelve targets, following the recipe on one sheet gives that very print, and it's judged a match | That the page's controls can follow all twelve recipes |
-| The blame is fair | A print that had the target's light, by whatever exposures, is never blamed on exposure or contrast. What's found about those two depends on neither the exposures' order nor the time in the developer. A time or a grade is found wrong just when it's beyond its limit. Development is blamed just when it took under 0:50 or over 2:15 | That a straight print that's blamed really differs from the target, and that the recipe still matches with a time that's a little off |
-| A match looks like the target | In the table of tones, any match is within 9 points of the target after 1:00 to 2:00 in the developer, and otherwise within 13. The middle of each part had from two thirds of the target's light to half as much again | That the three spots are a highlight, a midtone and a shadow. Tones elsewhere aren't compared |
-| The debrief points to the right parts | The parts that are found too pale or too dark are all of those whose light, measured against the target's, is beyond the limits, and no others. A pale one really had less than its share, and a dark one more. A match has none. A band is found just when they make one, and it holds no other part | Where a part's middle is, putting the band into words, and drawing and labeling the outlines. That they leave the tones inside alone is checked in screenshots of one print, at two widths |
+| The blame is fair | A print that had the target's light, by whatever exposures, is never blamed on exposure or contrast. One that had the target's amount of it everywhere, through any filters, is never blamed on exposure, and one that had only the target's filter is never blamed on contrast. What's found about those two depends on neither the exposures' order nor the time in the developer. A time or a part's grade is found wrong just when it's beyond its limit. Development is blamed just when it took under 0:50 or over 2:15 | That a straight print that's blamed really differs from the target, that the recipe still matches with a time that's a little off, and which is blamed when small errors of both exposure and filter add up |
+| A match looks like the target at three spots | In the table of tones, any match is within 9 points of the target after 1:00 to 2:00 in the developer, and otherwise within 13. The middle of each part had from two thirds of the target's light to half as much again | That the three spots are a highlight, a midtone and a shadow. Tones elsewhere aren't compared |
+| The debrief points to the right parts | If the midtone had light, the parts that are found too pale or too dark are all of those whose share of the target's light is too far from the midtone's, and no others. A pale one really had less than its share, and a dark one more. A match has none. A band is found just when they make one, and it holds no other part | Where a part's middle is, putting the band into words, and drawing and labeling the outlines. That they leave the tones inside alone is checked in screenshots of one print, at two widths |
 | Stars are earned and kept | The first matching sheet decides an attempt's stars. No step lowers a negative's best, and starting again doesn't change it | Showing them |
 
 The proofs stop at site/src/rules, and cover the calls that return, so they say nothing of a sum too
@@ -57,9 +72,9 @@ and all that the page draws and says are only tested, including the band labels.
 - **A match** has the midtone's light within about a fifth of a stop, the shading within about a
   third, the nearest grade right, and 0:50 to 2:15 in the developer. Small errors can add up, so its
   three measured tones also have to be within 9 points of the target's, when it's fully developed.
-  If only that fails, exposure is blamed, and the debrief names the spot that's furthest out. Any
-  way of getting there counts, such as another lens opening or a mixture of two filters. Bad shading
-  counts as exposure.
+  If only that fails, the debrief names the spot that's furthest out, and blames exposure or
+  contrast, whichever moved it further. Any way of getting there counts, such as another lens
+  opening or a mixture of two filters. Bad shading counts as exposure.
 - **Shading is judged in twentieths** of the sheet each way, at the middle of each part. A part is
   too pale or too dark compared with the midtone, so a wrong time alone makes none so, and none is
   judged if the midtone had no light. Light is rounded down to ten-thousandths of the target's. The
@@ -71,12 +86,17 @@ and all that the page draws and says are only tested, including the band labels.
   that it would hide. Where they leave it no room, only the key names that outline.
 - **Strips get no verdict,** and the target's recipe is shown only after a match or the last sheet.
 - **The card moves between exposures,** in twentieths of the easel, and is put away when the paper
-  is developed. The band labels treat a raised card's soft edge as a sharp one.
-- **The tray's clock** runs about eight times too fast. It waits while the tab is hidden or another
-  negative is open, and the paper is lifted out for you at 4:00.
+  is developed. A band's label gives the time at its middle, where a raised card's soft shadow
+  counts in part. Labels shrink to fit, so on a phone a crowded one is very small.
+- **The tray's clock** runs about eight times too fast. It waits while the tab is hidden, or the
+  lesson or another negative is open, unless a second window shows the tray. A pause is saved, and
+  holds in every window. The paper is lifted out for you at 4:00.
 - **The paper is idealized.** Every filter gives the same middle gray, where real grades 4 and 5
   need more time. There's no reciprocity failure or dry-down, and fixing and washing are left out.
-- **Work is saved in the browser** at every step. A save that breaks the allowance isn't loaded.
+- **Work is saved in the browser** at every step. A save that breaks the allowance isn't loaded. In
+  a tab that slept through another's work, the first click only brings it up to date. A browser
+  that's killed may lose its last minute, and one that can't save says so, and forgets on a reload.
+  Either gives that paper back.
 
 ## The code
 
