@@ -53,7 +53,7 @@ A match earns three stars on the first sheet, two on the second and one on the t
 | More light never makes a patch paler | Another exposure, a longer time, a wider lens, less of the card or a clearer negative never gives a paler tone, whatever the time in the developer | That light does darken it, as far as black, and that harder filters give more contrast |
 | Nothing shows until the sheet is developed | Every patch is white until it has had over six seconds in the developer. Paper reaches the line only through the tray, with its cut and exposures unchanged. Its time there starts at 0, never runs backward, and stands still from Pause until Resume | That the easel shows only the projected negative, the pace of the tray's clock, and that it waits while the tray is out of reach |
 | Each piece comes out of a fixed allowance | The box, the bench and the line always hold three sheets and four strips between them, and all can be used. Only unexposed paper goes back. A step is taken in its own negative's box, and changes no other box and no frame. Starting again gives a full box only along with the next frame, and leaves the other negatives alone | That a reload or a second tab gives none back. A save is checked against the allowance as it's loaded |
-| A tab that's behind spoils no paper | A step, or starting again, goes ahead just when the frame, the line and the paper on the bench are those that it was meant for. Otherwise nothing changes | That the page passes what it's showing, and then catches up |
+| A tab that's behind spoils no paper | A step, or starting again, goes ahead just when the saved paper is found to be what the tab shows. Otherwise nothing changes | Finding that, by the frame, the line and the paper on the bench, and that the page then catches up |
 | Every target is made with the student's settings | For all twelve targets, following the recipe on one sheet gives that very print, and it's judged a match | That the page's controls can follow all twelve recipes |
 | The blame is fair | A print that had the target's light, by whatever exposures, is never blamed on exposure or contrast. One that had the target's amount of it everywhere, through any filters, is never blamed on exposure, and one that had only the target's filter is never blamed on contrast. What's found about those two depends on neither the exposures' order nor the time in the developer. A time or a part's grade is found wrong just when it's beyond its limit. Development is blamed just when it took under 0:50 or over 2:15 | That a straight print that's blamed really differs from the target, that the recipe still matches with a time that's a little off, and which is blamed when small errors of both exposure and filter add up |
 | A match looks like the target at three spots | In the table of tones, any match is within 9 points of the target after 1:00 to 2:00 in the developer, and otherwise within 13. The middle of each part had from two thirds of the target's light to half as much again | That the three spots are a highlight, a midtone and a shadow. Tones elsewhere aren't compared |

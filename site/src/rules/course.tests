@@ -51,3 +51,19 @@ test "a later frame is judged by its own target, and the best attempt's stars ar
     saves.start_again(edit work, :woods)
   }
 }
+
+test "a step that was meant for the last frame is refused, though both boxes are full" {
+  var work = Course()
+  seen = work.attempt(:woods)
+  work.start_again(:woods, seen)
+  expect not work.perform(:woods, seen, :take_out(:sheet))
+}
+
+test "paper can be lifted out just after another window has moved its clock on" {
+  var work = Course()
+  perform_all(edit work, :woods, saves.soaked(:sheet, 60))
+  seen = work.attempt(:woods)
+  perform_all(edit work, :woods, [:soak_until(61)])
+  expect work.perform(:woods, seen, :lift)
+  expect work.attempt(:woods).box.prints.map(print => print.bath) == [61]
+}
