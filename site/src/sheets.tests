@@ -69,3 +69,16 @@ pub fn heavy_lake(seconds: Seconds) -> Sheet {
     Exposure { ..lake_base, seconds, card: held },
   ])
 }
+
+// The three spots are all in the right half, which has only two seconds too long.
+pub fn lighthouse_with_a_seam() -> Sheet {
+  whole = Exposure { aperture: :f8, filter: :grade_2, seconds: 16 }
+  Sheet(:lighthouse, [whole, Exposure { ..whole, seconds: 4, card: Card { side: :right, reach: 10 } }])
+}
+
+pub fn lake_with_a_seam() -> Sheet {
+  Sheet(:lake, [
+    Exposure { ..lake_base, seconds: 11 },
+    Exposure { ..lake_base, seconds: 9, card: Card { side: :bottom, reach: 11 } },
+  ])
+}

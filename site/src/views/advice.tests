@@ -1,3 +1,4 @@
+import ../rules/assignment { Assignment }
 import ../rules/card { Card, Side }
 import ../rules/enlarger { Exposure }
 import ../scenes/scene { Scene }
@@ -56,6 +57,37 @@ test "when small errors add up, the spot that's furthest out is named" {
   expect verdict(found) == "Exposure was to blame."
   expect explain(found, :exposure)
     == "The midtone had about the right amount of light. But small errors add up. Fully developed, the {complaint} light."
+}
+
+test "a print that's far out away from the three spots is told of its worst spot" {
+  (sheet, complaint) = each(
+    (
+      sheets.lighthouse_with_a_seam(),
+      "14 points darker than the target's, so give it a little less",
+    ),
+    (sheets.lake_with_a_seam(), "17 points darker than the target's, so give it a little less"),
+    (burned_lake(60, seconds: 15), "11 points darker than the target's, so give it a little less"),
+    (burned_lake(60, seconds: 6), "11 points paler than the target's, so give it a little more"),
+  )
+
+  found = sheet.job.judge(sheet.print())
+  expect verdict(found) == "Exposure was to blame."
+  expect explain(found, :exposure)
+    == "The midtone had about the right amount of light. But small errors add up. Fully developed, the worst spot is {complaint} light."
+}
+
+test "a print that's at most 9 points out all over is a match" {
+  sheet = each(
+    Sheet(:lighthouse, [Exposure { aperture: :f8, filter: :grade_2, seconds: 16 }]),
+    burned_lake(60, seconds: 7),
+    burned_lake(60, seconds: 14),
+    Sheet {
+      job: Assignment { scene: :woods, frame: :third },
+      exposures: [Exposure { aperture: :f11, filter: :grade_4, seconds: 7 }],
+    },
+  )
+
+  expect verdict(sheet.job.judge(sheet.print())) == "That's a match. Frame it."
 }
 
 test "the right time through the wrong mixture of filters is blamed on contrast" {
