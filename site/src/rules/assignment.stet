@@ -5,6 +5,7 @@ import ./critique { Cause, Critique, FarSpot }
 import ./emulsion { fully_developed }
 import ./enlarger { Aperture, Exposure, Filter, Layer, Seconds, exact_light }
 import ./paper { Paper, Print }
+import ./parts { Part }
 import ./readings { exact_readings }
 import ./session { Session }
 
@@ -137,6 +138,13 @@ pub proof fn a_match_looks_like_the_target(assignment: Assignment, print: Print)
     readings.a_fair_bath_changes_little(assignment, print, spots.midtone)
     readings.a_fair_bath_changes_little(assignment, print, spots.shadow)
   }
+}
+
+// Nor can a fault hide between the three spots.
+pub proof fn a_match_is_close_in_every_part(assignment: Assignment, print: Print, part: Part) {
+  spec given = readings.exact_percent(assignment, Print { ..print, bath: 60 }, part.middle())
+  spec wanted = readings.exact_percent(assignment, assignment.target(), part.middle())
+  claim if assignment.judge(print).is_match() { -9 <= given - wanted <= 9 }
 }
 
 // A student whose time, lens and shading were right is never sent to change them, whichever filters

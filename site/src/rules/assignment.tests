@@ -81,3 +81,17 @@ test "the recipe with another time or lens is a match just when its light is wit
     }
   }
 }
+
+// A second at f/16 is the least light that there is, so these are all the proportions there can be.
+test "the recipe still matches with all its times changed in any one proportion that's allowed" {
+  assignment = Assignment { scene: Scene.all[each(0..4)], frame: Frame.all[each(0..3)] }
+  due = assignment.base().aperture.brightness * assignment.base().seconds
+  for seconds in 1..=2 * due {
+    if not (87 <= 100 * seconds / due <= 115) { continue }
+    exposures = assignment.target().paper.exposures.flat_map(exposure => {
+      List.filled(seconds, Exposure { ..exposure, aperture: :f16, seconds: 1 })
+    })
+
+    expect assignment.judge(sheet(exposures)).is_match()
+  }
+}

@@ -1,5 +1,6 @@
 // The tones of a print and its target, measured at the same spots.
 import ./assignment { Assignment, Spot }
+import ./card { Patch }
 import ./emulsion { Tone, develop, exact_grains, exact_through, fully_developed, struck_through }
 import ./enlarger { exact_light, total_light }
 import ./negative
@@ -16,14 +17,14 @@ pub fn Reading.points_off(self) -> Int {
   (@given - @wanted).abs()
 }
 
-pub spec fn exact_percent(job: Assignment, print: Print, spot: Spot) -> Percent {
-  clearness = negative.clearness_at(job, spot.patch)
-  (develop(exact_grains(print.paper.exposures, spot.patch, clearness), print.bath) + 5) / 10
+pub spec fn exact_percent(job: Assignment, print: Print, patch: Patch) -> Percent {
+  clearness = negative.clearness_at(job, patch)
+  (develop(exact_grains(print.paper.exposures, patch, clearness), print.bath) + 5) / 10
 }
 
 spec fn exact_reading(job: Assignment, print: Print, kind: Str, spot: Spot) -> Reading {
-  wanted = exact_percent(job, job.target(), spot)
-  Reading { kind, spot, given: exact_percent(job, print, spot), wanted }
+  wanted = exact_percent(job, job.target(), spot.patch)
+  Reading { kind, spot, given: exact_percent(job, print, spot.patch), wanted }
 }
 
 pub spec fn exact_readings(job: Assignment, print: Print) -> [Reading] {
@@ -53,7 +54,7 @@ fn read_at(job: Assignment, print: Print, kind: Str, spot: Spot) -> Reading {
 }
 
 fn percent_black(job: Assignment, print: Print, spot: Spot) -> Percent {
-  claim result == exact_percent(job, print, spot)
+  claim result == exact_percent(job, print, spot.patch)
 
   percent_of(print.tone_at(spot.patch, negative.clearness_at(job, spot.patch)))
 }
@@ -95,7 +96,7 @@ pub proof fn a_fair_bath_changes_little(job: Assignment, print: Print, spot: Spo
   require 50 <= print.bath <= 135
 
   spec change =
-    exact_percent(job, print, spot) - exact_percent(job, Print { ..print, bath: 60 }, spot)
+    exact_percent(job, print, spot.patch) - exact_percent(job, Print { ..print, bath: 60 }, spot.patch)
   claim if 60 <= print.bath <= 120 { change == 0 } else { -4 <= change <= 4 }
 
   grains = exact_grains(print.paper.exposures, spot.patch, negative.clearness_at(job, spot.patch))
@@ -106,8 +107,8 @@ pub proof fn a_fair_bath_changes_little(job: Assignment, print: Print, spot: Spo
 pub proof fn only_what_differs_is_at_fault(job: Assignment, print: Print, reading: Reading) {
   spec patch = reading.spot.patch
 
-  require reading.given == exact_percent(job, Print { ..print, bath: 60 }, reading.spot)
-  require reading.wanted == exact_percent(job, job.target(), reading.spot)
+  require reading.given == exact_percent(job, Print { ..print, bath: 60 }, patch)
+  require reading.wanted == exact_percent(job, job.target(), patch)
   require reading.given != reading.wanted
 
   claim if exact_light(print.paper.exposures, patch, :middle)
