@@ -14,23 +14,14 @@ The script in test/ needs Python 3.
 
 ## Open questions
 
-1. **Should a match look like the target all over?** Tones are compared at only three spots.
-   Lighthouse, frame 1, at 16 s and then 4 s with the flat card over the right half, earns three
-   stars with a plain seam, and its left half up to 14 points too dark. A Misty wood can match at 21
-   points out. Applying the 9-point limit to every part would refuse these, and tighten the shading.
-2. **Is 9 points the right limit?** It's the most that the allowed error in time makes by itself, so
-   it only catches prints with uneven shading or mixed filters. Prints on the line are always judged
-   afresh, so a tighter limit takes away their stars. Stars from earlier attempts stay.
-3. **Should an outline compare a part with the target, and not with the midtone?** Mountain lake,
+1. **Should an outline compare a part with the target, and not with the midtone?** Mountain lake,
    frame 1, at 5 s with the target's 10 s burn, has its sky outlined "Too dark", though the cloud is
    at 6% against the target's 13%. Even a sheet that's still white can get that outline, and one
    whose midtone had no light gets none. They could instead be left off until the time is right.
-4. **Should a frame that comes round again earn stars?** The fourth attempt has the first frame,
-   whose recipe the student may have been shown. More frames, or no stars then, would stop that.
-5. **What should a print that's both too hard and too soft be told?** It hears only of the larger
+2. **What should a print that's both too hard and too soft be told?** It hears only of the larger
    error. A lake at grade 5, burned in at grade 0, is told to use a lower filter, though its sky is
    too soft. The debrief could say that the grade is uneven.
-6. **Should a damaged save cost everything?** If any of it can't be read, all four negatives start
+3. **Should a damaged save cost everything?** If any of it can't be read, all four negatives start
    afresh, with no stars and no message. The page could say so, and keep the other negatives.
 
 ## How to use it
@@ -55,8 +46,8 @@ A match earns three stars on the first sheet, two on the second and one on the t
 | Each piece comes out of a fixed allowance | The box, the bench and the line always hold three sheets and four strips between them, and all can be used. Only unexposed paper goes back. A step is taken in its own negative's box, and changes no other box and no frame. Starting again gives a full box only along with the next frame, and leaves the other negatives alone | That a reload or a second tab gives none back. A save is checked against the allowance as it's loaded |
 | A tab that's behind spoils no paper | A step, or starting again, goes ahead just when the saved paper is found to be what the tab shows. Otherwise nothing changes | Finding that, by the frame, the line and the paper on the bench, and that the page then catches up |
 | Every target is made with the student's settings | For all twelve targets, following the recipe on one sheet gives that very print, and it's judged a match | That the page's controls can follow all twelve recipes |
-| The blame is fair | A print that had the target's light, by whatever exposures, is never blamed on exposure or contrast. One that had the target's amount of it everywhere, through any filters, is never blamed on exposure, and one that had only the target's filter is never blamed on contrast. What's found about those two depends on neither the exposures' order nor the time in the developer. A time or a part's grade is found wrong just when it's beyond its limit. Development is blamed just when it took under 0:50 or over 2:15 | That a straight print that's blamed really differs from the target, that the recipe still matches with a time that's a little off, and which is blamed when small errors of both exposure and filter add up |
-| A match looks like the target at three spots | In the table of tones, any match is within 9 points of the target after 1:00 to 2:00 in the developer, and otherwise within 13. The middle of each part had from two thirds of the target's light to half as much again | That the three spots are a highlight, a midtone and a shadow. Tones elsewhere aren't compared |
+| The blame is fair | A print that had the target's light, by whatever exposures, is never blamed on exposure or contrast. One that had the target's amount of it everywhere, through any filters, is never blamed on exposure, and one that had only the target's filter is never blamed on contrast. What's found about those two depends on neither the exposures' order nor the time in the developer. A time or a part's grade is found wrong just when it's beyond its limit. Development is blamed just when it took under 0:50 or over 2:15 | That a straight print that's blamed really differs from the target, that each recipe still matches with all its times changed in any one proportion within the limit, and which is blamed when small errors of both exposure and filter add up |
+| A match looks like the target | Fully developed, any match is within 9 points of the target at the three spots and at the middle of every part. In the table of tones, it's within 9 after 1:00 to 2:00 in the developer, and otherwise within 13. The middle of each part had from two thirds of the target's light to half as much again | That the three spots are a highlight, a midtone and a shadow, where a part's middle is, and which is the worst spot on a tie. Tones elsewhere aren't compared |
 | The debrief points to the right parts | If the midtone had light, the parts that are found too pale or too dark are all of those whose share of the target's light is too far from the midtone's, and no others. A pale one really had less than its share, and a dark one more. A match has none. A band is found just when they make one, and it holds no other part | Where a part's middle is, putting the band into words, and drawing and labeling the outlines. That they leave the tones inside alone is checked in screenshots of one print, at two widths |
 | Stars are earned and kept | The first matching sheet decides an attempt's stars. No step lowers a negative's best, and starting again doesn't change it | Showing them |
 
@@ -68,13 +59,20 @@ and all that the page draws and says are only tested, including the band labels.
 
 - **The allowance is for one attempt at one negative,** as the owner has confirmed. Starting again
   throws away its prints and loads a denser or thinner frame, so that the last time no longer works.
-  Each negative has three frames, which then come round again. Stars are kept.
+  Each negative has three frames, which then come round again and still earn stars, since this is
+  practice. Stars are kept.
 - **A match** has the midtone's light within about a fifth of a stop, the shading within about a
   third, the nearest grade right, and 0:50 to 2:15 in the developer. Small errors can add up, so its
-  three measured tones also have to be within 9 points of the target's, when it's fully developed.
-  If only that fails, the debrief names the spot that's furthest out, and blames exposure or
-  contrast, whichever moved it further. Any way of getting there counts, such as another lens
-  opening or a mixture of two filters. Bad shading counts as exposure.
+  tones also have to be within 9 points of the target's, at the three spots and at the middle of
+  every part. They're read in whole points, as if it were fully developed. A faint seam within that
+  limit can still match. Any way of getting there counts, such as another lens opening or a mixture
+  of two filters. Bad shading counts as exposure.
+- **If only the 9 points fail,** the debrief names whichever of the three spots is furthest out, and
+  blames exposure or contrast, whichever moved it further. If those three pass, it names the "worst
+  spot": the part's middle that's furthest out, and on a tie the topmost, and then the leftmost. A
+  wrong time in the developer is blamed as well, and hides neither.
+- **Prints on the line are judged afresh,** even if a new rule costs them their stars. Stars from
+  earlier attempts stay.
 - **Shading is judged in twentieths** of the sheet each way, at the middle of each part. A part is
   too pale or too dark compared with the midtone, so a wrong time alone makes none so, and none is
   judged if the midtone had no light. Light is rounded down to ten-thousandths of the target's. The

@@ -1,18 +1,25 @@
 // Shaded sheets of frame 1, and a plain model of what's wrong with them, for the debrief's tests.
 import ./rules/assignment { Assignment }
 import ./rules/card { Card, Patch }
+import ./rules/emulsion { BathTime }
 import ./rules/enlarger { Exposure, Seconds, total_light }
-import ./rules/paper { Paper, Print }
+import ./rules/paper { Cut, Paper, Print }
+import ./rules/session { Step }
 import ./scenes/scene { Scene }
 
-pub data Sheet { job: Assignment, exposures: List<Exposure> }
+pub data Sheet { job: Assignment, exposures: List<Exposure>, bath: BathTime = 60 }
 
 pub fn Sheet.new(subject: Scene, exposures: [Exposure]) -> Sheet {
   Sheet { job: Assignment { scene: subject, frame: :first }, exposures }
 }
 
 pub fn Sheet.print(self) -> Print {
-  Print { paper: Paper { cut: :sheet, exposures: @exposures }, bath: 60 }
+  Print { paper: Paper { cut: :sheet, exposures: @exposures }, bath: @bath }
+}
+
+// The steps that take it from the box to the line.
+pub fn Sheet.steps(self, cut: Cut = :sheet) -> List<Step> {
+  [Step.take_out(cut)] + @exposures.map(exposure => Step.expose(exposure)) + [Step.dip, :soak_until(@bath), :lift]
 }
 
 // The column and the row of each twentieth that's "pale", or each that's "dark", a row at a time.

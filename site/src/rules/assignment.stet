@@ -6,7 +6,7 @@ import ./emulsion { fully_developed }
 import ./enlarger { Aperture, Exposure, Filter, Layer, Seconds, exact_light }
 import ./paper { Paper, Print }
 import ./parts { Part }
-import ./readings { exact_readings }
+import ./readings { exact_part_readings, exact_readings }
 import ./session { Session }
 
 // Each scene was shot three times, and each frame is denser or thinner than the others. So a
@@ -48,8 +48,8 @@ pub fn Assignment.target(self) -> Print {
   Print { paper: Paper { cut: :sheet, exposures }, bath: fully_developed }
 }
 
-// A place where the debrief compares a print with its target.
-pub data Spot { subject: Text, patch: Patch }
+// A place where the debrief compares a print with its target. A part's middle has no subject.
+pub data Spot { subject: Text?, patch: Patch }
 pub data Spots { highlight: Spot, midtone: Spot, shadow: Spot }
 
 fn spot(subject: Str, x: card.Column, y: card.Row) -> Spot {
@@ -72,10 +72,15 @@ pub fn Assignment.judge(self, print: Print) -> Critique {
   // All that's proved of `compare` holds here too, since a far spot is all that's added.
   spec compared = critique.compare(print, @target(), @spots().midtone.patch)
   claim result == Critique { ..compared, far_spot: result.far_spot }
+
+  // The three spots come first, so there's a worst spot only when they're all close enough.
+  spec full = Print { ..print, bath: 60 }
   claim if compared.blames(:exposure) or compared.blames(:contrast) {
     result.far_spot is none
   } else {
-    result.far_spot?.reading == readings.far_spot(exact_readings(self, Print { ..print, bath: 60 }))
+    result.far_spot?.reading
+      == (readings.far_spot(exact_readings(self, full))
+        else readings.far_spot(exact_part_readings(self, full)))
   }
 
   // A student who gave the paper the target's light is never sent to change it.
@@ -91,7 +96,13 @@ pub fn Assignment.judge(self, print: Print) -> Critique {
   // Small errors of time, shading and filter can add up. The tones are read as if the print were
   // fully developed, so that the developer's faults are never put down to exposure.
   developed = Print { ..print, bath: fully_developed }
-  reading = readings.far_spot(readings.measure(self, developed)) else return found
+  proof if critique.are_lit_alike(print, @target()) {
+    readings.equal_light_reads_alike(self, developed, @target())
+  }
+
+  furthest = readings.far_spot(readings.measure(self, developed))
+    else readings.far_spot(readings.measure_parts(self, developed))
+  reading = furthest else return found
   cause = if readings.is_due_to_filters(self, print, reading) { Cause.contrast } else { :exposure }
   Critique { ..found, far_spot: FarSpot { reading, cause } }
 }
@@ -145,6 +156,8 @@ pub proof fn a_match_is_close_in_every_part(assignment: Assignment, print: Print
   spec given = readings.exact_percent(assignment, Print { ..print, bath: 60 }, part.middle())
   spec wanted = readings.exact_percent(assignment, assignment.target(), part.middle())
   claim if assignment.judge(print).is_match() { -9 <= given - wanted <= 9 }
+
+  readings.every_part_is_read(assignment, Print { ..print, bath: 60 }, part)
 }
 
 // A student whose time, lens and shading were right is never sent to change them, whichever filters
@@ -183,9 +196,11 @@ pub proof fn verdict_ignores_order(assignment: Assignment, one: Print, other: Pr
   claim assignment.judge(one)
     == Critique { ..assignment.judge(other), bath: critique.judge_bath(one.bath) }
 
-  prove exact_readings(assignment, Print { ..one, bath: 60 })
-    == exact_readings(assignment, Print { ..other, bath: 60 })
-
+  readings.equal_light_reads_alike(
+    assignment,
+    Print { ..one, bath: 60 },
+    Print { ..other, bath: 60 },
+  )
   critique.equal_light_is_judged_alike(
     one,
     other,

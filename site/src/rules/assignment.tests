@@ -95,3 +95,51 @@ test "the recipe still matches with all its times changed in any one proportion 
     expect assignment.judge(sheet(exposures)).is_match()
   }
 }
+
+// The part's middle that's furthest out, and its two tones, if that's over 9 points.
+fn model_worst_spot(assignment: Assignment, exposures: [Exposure]) -> (Patch, Int, Int)? {
+  var worst: (Patch, Int, Int)? = none, most = 9
+  for y in 15..600 by 30 {
+    for x in 22..900 by 45 {
+      patch = Patch { x, y }
+      clearness = negative.clearness_at(assignment, patch)
+      given = (sheet(exposures).tone_at(patch, clearness) + 5) / 10
+      wanted = (assignment.target().tone_at(patch, clearness) + 5) / 10
+      if (given - wanted).abs() <= most { continue }
+      most = (given - wanted).abs()
+      worst = (patch, given, wanted)
+    }
+  }
+
+  worst
+}
+
+test "the worst spot is the first part that's furthest out, when nothing else about the light is wrong" {
+  set_time_limit(2m)
+  assignment = Assignment { scene: Scene.all[each(0..4)], frame: :first }
+  due = assignment.base().aperture.brightness * assignment.base().seconds
+  extra = Exposure { ..assignment.base(), aperture: :f16, seconds: due / 9 }
+  var named = 0
+  for side in card.Side.all {
+    for reach in 1..20 {
+      burn = Exposure { ..extra, seconds: due / 4, card: Card { side, reach } }
+      exposures = assignment.target().paper.exposures + [extra, burn]
+      compared =
+        critique.compare(sheet(exposures), assignment.target(), assignment.spots().midtone.patch)
+      is_otherwise_right = compared.is_match()
+        and readings.measure(assignment, sheet(exposures)).all(reading => reading.points_off() <= 9)
+
+      // A short bath neither hides the worst spot nor moves it.
+      far = assignment.judge(sheet(exposures, bath: 20)).far_spot?.reading
+      if is_otherwise_right {
+        expect far.map(worst => (worst.spot.patch, Int(worst.given), Int(worst.wanted)))
+          == model_worst_spot(assignment, exposures)
+        named += Int(far is not none)
+      } else {
+        expect far?.kind != some(:worst)
+      }
+    }
+  }
+
+  expect named > 0
+}

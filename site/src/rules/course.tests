@@ -1,4 +1,5 @@
 import ../saves { perform_all }
+import ../sheets
 import ./enlarger { Exposure }
 
 const job = Assignment { scene: :woods, frame: :first }
@@ -66,4 +67,23 @@ test "paper can be lifted out just after another window has moved its clock on" 
   perform_all(edit work, :woods, [:soak_until(61)])
   expect work.perform(:woods, seen, :lift)
   expect work.attempt(:woods).box.prints.map(print => print.bath) == [61]
+}
+
+test "a print on the line is judged afresh, and stars from an earlier attempt stay" {
+  seam = sheets.lighthouse_with_a_seam()
+  var work = Course()
+  perform_all(edit work, :lighthouse, seam.steps())
+  expect work.best_stars(:lighthouse) == 0
+
+  perform_all(edit work, :lighthouse, saves.hung(:sheet))
+  for _ in Frame.all { saves.start_again(edit work, :lighthouse) }
+  perform_all(edit work, :lighthouse, seam.steps())
+  expect work.best_stars(:lighthouse) == 2
+}
+
+test "a frame that comes round again still earns stars" {
+  var work = Course()
+  for _ in Frame.all { saves.start_again(edit work, :woods) }
+  make(edit work, :sheet, job.base())
+  expect work.best_stars(:woods) == 3
 }

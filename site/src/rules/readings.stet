@@ -1,15 +1,25 @@
 // The tones of a print and its target, measured at the same spots.
 import ./assignment { Assignment, Spot }
 import ./card { Patch }
+import ./critique
 import ./emulsion { Tone, develop, exact_grains, exact_through, fully_developed, struck_through }
 import ./enlarger { exact_light, total_light }
 import ./negative
 import ./paper { Print }
+import ./parts { Part }
 
 pub type Percent = Int where 0 <= it <= 100
 
+// The middle of each part is read too, but only the worst of those is ever named.
+pub table Kind | label: Str {
+  highlight | "Highlight"
+  midtone | "Midtone"
+  shadow | "Shadow"
+  worst | "Worst spot"
+}
+
 // Both tones are percentages of the paper's deepest black.
-pub data Reading { kind: Text, spot: Spot, given: Percent, wanted: Percent }
+pub data Reading { kind: Kind, spot: Spot, given: Percent, wanted: Percent }
 
 pub fn Reading.points_off(self) -> Int {
   claim result == max(@given - @wanted, @wanted - @given)
@@ -22,16 +32,16 @@ pub spec fn exact_percent(job: Assignment, print: Print, patch: Patch) -> Percen
   (develop(exact_grains(print.paper.exposures, patch, clearness), print.bath) + 5) / 10
 }
 
-spec fn exact_reading(job: Assignment, print: Print, kind: Str, spot: Spot) -> Reading {
+spec fn exact_reading(job: Assignment, print: Print, kind: Kind, spot: Spot) -> Reading {
   wanted = exact_percent(job, job.target(), spot.patch)
   Reading { kind, spot, given: exact_percent(job, print, spot.patch), wanted }
 }
 
 pub spec fn exact_readings(job: Assignment, print: Print) -> [Reading] {
   [
-    exact_reading(job, print, "Highlight", job.spots().highlight),
-    exact_reading(job, print, "Midtone", job.spots().midtone),
-    exact_reading(job, print, "Shadow", job.spots().shadow),
+    exact_reading(job, print, :highlight, job.spots().highlight),
+    exact_reading(job, print, :midtone, job.spots().midtone),
+    exact_reading(job, print, :shadow, job.spots().shadow),
   ]
 }
 
@@ -40,13 +50,26 @@ pub fn measure(job: Assignment, print: Print) -> List<Reading> {
 
   spots = job.spots()
   [
-    read_at(job, print, "Highlight", spots.highlight),
-    read_at(job, print, "Midtone", spots.midtone),
-    read_at(job, print, "Shadow", spots.shadow),
+    read_at(job, print, :highlight, spots.highlight),
+    read_at(job, print, :midtone, spots.midtone),
+    read_at(job, print, :shadow, spots.shadow),
   ]
 }
 
-fn read_at(job: Assignment, print: Print, kind: Str, spot: Spot) -> Reading {
+fn middle_of(part: Part) -> Spot { Spot { subject: none, patch: part.middle() } }
+
+pub spec fn exact_part_readings(job: Assignment, print: Print) -> [Reading] {
+  parts.all.map(part => exact_reading(job, print, :worst, middle_of(part)))
+}
+
+// These go a row at a time, so a tie goes to the topmost, and then the leftmost.
+pub fn measure_parts(job: Assignment, print: Print) -> List<Reading> {
+  claim result == exact_part_readings(job, print)
+
+  parts.all.map(part => read_at(job, print, :worst, middle_of(part)))
+}
+
+fn read_at(job: Assignment, print: Print, kind: Kind, spot: Spot) -> Reading {
   claim result == exact_reading(job, print, kind, spot)
 
   wanted = percent_black(job, job.target(), spot)
@@ -81,7 +104,7 @@ pub fn is_due_to_filters(job: Assignment, print: Print, reading: Reading) -> Boo
 // A time at the very edge of its limit moves a tone by up to this many points.
 const most_points_off = 9
 
-// The reading that's furthest from the target's, if it's too far for a match.
+// The first of the readings that are furthest from the target's, if that's too far for a match.
 pub fn far_spot(readings: [Reading]) -> Reading? {
   claim (result is none) == every reading in readings { reading.points_off() <= 9 }
   claim if result is some(worst) {
@@ -90,6 +113,31 @@ pub fn far_spot(readings: [Reading]) -> Reading? {
 
   worst = try readings.max_by(reading => reading.points_off())
   if worst.points_off() > most_points_off { worst } else { none }
+}
+
+pub proof fn equal_light_reads_alike(job: Assignment, one: Print, other: Print) {
+  require critique.are_lit_alike(one, other) and one.bath == other.bath
+  claim exact_readings(job, one) == exact_readings(job, other)
+  claim exact_part_readings(job, one) == exact_part_readings(job, other)
+
+  map_same(
+    parts.all,
+    part => exact_reading(job, one, :worst, middle_of(part)),
+    part => exact_reading(job, other, :worst, middle_of(part)),
+  )
+}
+
+pub proof fn every_part_is_read(job: Assignment, print: Print, part: Part) {
+  spec gap = exact_percent(job, print, part.middle()) - exact_percent(job, job.target(), part.middle())
+  claim if far_spot(exact_part_readings(job, print)) is some(worst) {
+    -worst.points_off() <= gap <= worst.points_off()
+  } else {
+    -9 <= gap <= 9
+  }
+
+  at = part.row * 20 + part.column
+  prove parts.all[at] == part
+  prove exact_part_readings(job, print)[at] == exact_reading(job, print, :worst, middle_of(part))
 }
 
 pub proof fn a_fair_bath_changes_little(job: Assignment, print: Print, spot: Spot) {

@@ -69,7 +69,7 @@ fn about_far_spot(found: Critique) -> Text {
 
 fn how_far(reading: Reading) -> Text {
   look = if reading.given > reading.wanted { "darker" } else { "paler" }
-  "Fully developed, the {reading.kind.lower_ascii()} is {reading.points_off()} points {look} than the target's"
+  "Fully developed, the {reading.kind.label.lower_ascii()} is {reading.points_off()} points {look} than the target's"
 }
 
 fn about_contrast(found: Critique) -> Text {

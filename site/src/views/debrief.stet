@@ -37,7 +37,8 @@ fn row_of(reading: Reading) -> Row {
     "The same"
   }
 
-  Row { place: "{reading.kind}: {reading.spot.subject}", given, wanted, gap }
+  subject = reading.spot.subject.map(name => ": {name}") else ""
+  Row { place: reading.kind.label + subject, given, wanted, gap }
 }
 
 pub view Tones(print: Print) {
@@ -76,7 +77,7 @@ pub view Rings(print: Print) {
       style.left="{F64(patch.x) * 100.0 / F64(width)}%"
       style.top="{F64(patch.y) * 100.0 / F64(height)}%"
     >
-      <span>{reading.kind}</span>
+      <span>{reading.kind.label}</span>
     </span>
   }
 }
