@@ -69,14 +69,23 @@ pub fn stars_for(job: Assignment, prints: [Print]) -> Stars {
   sheets_in_a_box - wasted
 }
 
+// All that a negative's stars depend on.
+pub data Results { job: Assignment, prints: List<Print>, earlier_stars: Stars }
+
+pub fn Results.best_stars(self) -> Stars { max(@earlier_stars, stars_for(@job, @prints)) }
+
+pub fn Course.results(self, subject: Scene) -> Results {
+  current = @attempt(subject)
+  job = Assignment { scene: subject, frame: current.frame }
+  Results { job, prints: current.box.prints, earlier_stars: current.earlier_stars }
+}
+
 pub fn Course.best_stars(self, subject: Scene) -> Stars {
   spec now = @attempt(subject)
   spec on_the_line = stars_for(Assignment { scene: subject, frame: now.frame }, now.box.prints)
   claim result == max(now.earlier_stars, on_the_line)
 
-  current = @attempt(subject)
-  job = Assignment { scene: subject, frame: current.frame }
-  max(current.earlier_stars, stars_for(job, current.box.prints))
+  @results(subject).best_stars()
 }
 
 // Gives up the attempt that's been `seen`, unless another tab has gone on with it or given it up.

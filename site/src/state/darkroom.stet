@@ -15,10 +15,13 @@ pub live job = Assignment { scene: @subject.value, frame: @attempt.frame }
 pub live box = @attempt.box
 pub live on_easel: Paper? = if @box.bench is :easel(piece) { piece } else { none }
 pub live is_exposed = @on_easel is some(piece) and not piece.exposures.is_empty()
-pub live stars = course.stars_for(@job, @box.prints)
 
-pub live best_stars =
-  Map.of(Scene.all, each_scene => (each_scene, @saved.value.best_stars(each_scene)))
+// Judging a sheet is slow, so the stars follow these, which a tick of the tray's clock leaves alone.
+live prints = @box.prints
+live results = Scene.all.map(each_scene => @saved.value.results(each_scene))
+
+pub live stars = course.stars_for(@job, @prints)
+pub live best_stars = Map.of(@results, earned => (earned.job.scene, earned.best_stars()))
 
 pub live is_out_of_sheets = @box.prints.count(print => print.is_sheet()) == session.sheets_in_a_box
 pub live is_finished = @stars > 0 or @is_out_of_sheets
