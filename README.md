@@ -71,6 +71,8 @@ and all that the page draws and says are only tested, including the band labels.
   blames exposure or contrast, whichever moved it further. If those three pass, it names the "worst
   spot": the part's middle that's furthest out, and on a tie the topmost, and then the leftmost. A
   wrong time in the developer is blamed as well, and hides neither.
+- **A worst spot gets a fourth row** in the table of tones and, with Markings on, a ring on both
+  pictures. Like the other rows, it shows the tone that's on the paper, however that was developed.
 - **Prints on the line are judged afresh,** even if a new rule costs them their stars. Stars from
   earlier attempts stay.
 - **Shading is judged in twentieths** of the sheet each way, at the middle of each part. A part is

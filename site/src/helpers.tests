@@ -1,5 +1,9 @@
 // Steps and questions that the page's tests share.
 import test_tabs { BrowserTab, TestFile, becomes_true, css, open_tab, role, wait }
+import ./rules/paper { Cut }
+import ./saves
+import ./sheets { Sheet }
+import ./views/brief
 
 pub fn enter() -> BrowserTab {
   tab = open_tab("/")
@@ -57,3 +61,26 @@ pub fn download_print(tab: BrowserTab) -> TestFile {
 }
 
 pub fn verdict(tab: BrowserTab) -> Text { tab.texts(css(".board h2")).join("") }
+
+// Hangs these on the line, as saved work, and looks at the first. They're all of one scene.
+pub fn look_at(made: [Sheet], cut: Cut = :sheet) -> BrowserTab {
+  subject = made[0].job.scene
+  steps = made.flat_map(sheet => sheet.steps(cut: cut))
+  tab = enter()
+  choose(tab, brief.title(subject))
+  tab.store(:local, "course", saves.after(steps, subject))
+  tab.click(if cut is :sheet { "Look at Sheet 1" } else { "Look at Strip 1" })
+  wait(1s)
+  tab
+}
+
+// The column and the row of the print's twentieth in which each of these has its middle.
+pub fn places(tab: BrowserTab, target: Str, label: Str = "Your print") -> List<(Int, Int)> {
+  if tab.count(target) == 0 { return [] }
+  picture = tab.bounding_box(role(:img, label))
+  tab.bounding_boxes(target).map(box => {
+    column = (box.x + box.width / 2.0 - picture.x) * 20.0 / picture.width
+    row = (box.y + box.height / 2.0 - picture.y) * 20.0 / picture.height
+    (column.floor().to_int_clamped(), row.floor().to_int_clamped())
+  })
+}

@@ -19,7 +19,9 @@ pub fn Sheet.print(self) -> Print {
 
 // The steps that take it from the box to the line.
 pub fn Sheet.steps(self, cut: Cut = :sheet) -> List<Step> {
-  [Step.take_out(cut)] + @exposures.map(exposure => Step.expose(exposure)) + [Step.dip, :soak_until(@bath), :lift]
+  [Step.take_out(cut)]
+    + @exposures.map(exposure => Step.expose(exposure))
+    + [Step.dip, :soak_until(@bath), :lift]
 }
 
 // The column and the row of each twentieth that's "pale", or each that's "dark", a row at a time.
@@ -80,7 +82,10 @@ pub fn heavy_lake(seconds: Seconds) -> Sheet {
 // The three spots are all in the right half, which has only two seconds too long.
 pub fn lighthouse_with_a_seam() -> Sheet {
   whole = Exposure { aperture: :f8, filter: :grade_2, seconds: 16 }
-  Sheet(:lighthouse, [whole, Exposure { ..whole, seconds: 4, card: Card { side: :right, reach: 10 } }])
+  Sheet(:lighthouse, [
+    whole,
+    Exposure { ..whole, seconds: 4, card: Card { side: :right, reach: 10 } },
+  ])
 }
 
 pub fn lake_with_a_seam() -> Sheet {

@@ -2,6 +2,7 @@
 //
 // Two faults can hide each other, as when an overexposed sheet is snatched from the developer. So
 // each cause is judged by what was done to the paper, and not guessed from the tones.
+import ./assignment { Spot }
 import ./card { Patch }
 import ./emulsion { BathTime }
 import ./enlarger { Exposure, Filter, Layer, exact_light, total_light }
@@ -59,6 +60,11 @@ pub data Critique {
 
 pub fn Critique.light(self) -> Miss { judge_light(@light_percent) }
 
+pub fn Critique.worst_spot(self) -> Spot? {
+  far = try @far_spot
+  if far.reading.kind == :worst { far.reading.spot } else { none }
+}
+
 pub fn Critique.blames(self, cause: Cause) -> Bool {
   if @far_spot?.cause == some(cause) { return true }
   match cause {
@@ -69,7 +75,9 @@ pub fn Critique.blames(self, cause: Cause) -> Bool {
 }
 
 pub fn Critique.is_match(self) -> Bool {
-  claim if result { @too_pale.is_empty() and @too_dark.is_empty() }
+  claim if result {
+    @too_pale.is_empty() and @too_dark.is_empty() and @worst_spot() is none
+  }
 
   not (@blames(:exposure) or @blames(:contrast) or @blames(:development))
 }

@@ -12,10 +12,10 @@ pub type Percent = Int where 0 <= it <= 100
 
 // The middle of each part is read too, but only the worst of those is ever named.
 pub table Kind | label: Str {
-  highlight | "Highlight"
-  midtone | "Midtone"
-  shadow | "Shadow"
-  worst | "Worst spot"
+  highlight    | "Highlight"
+  midtone      | "Midtone"
+  shadow       | "Shadow"
+  worst        | "Worst spot"
 }
 
 // Both tones are percentages of the paper's deepest black.
@@ -54,6 +54,15 @@ pub fn measure(job: Assignment, print: Print) -> List<Reading> {
     read_at(job, print, :midtone, spots.midtone),
     read_at(job, print, :shadow, spots.shadow),
   ]
+}
+
+// The rows of the table of tones, which show the print as it is, however long it was developed.
+pub fn shown(job: Assignment, print: Print, worst_spot: Spot?) -> List<Reading> {
+  claim result.size == if worst_spot is none { 3 } else { 4 }
+
+  var rows = measure(job, print)
+  if worst_spot is some(spot) { rows.push(read_at(job, print, :worst, spot)) }
+  rows
 }
 
 fn middle_of(part: Part) -> Spot { Spot { subject: none, patch: part.middle() } }
@@ -128,7 +137,8 @@ pub proof fn equal_light_reads_alike(job: Assignment, one: Print, other: Print) 
 }
 
 pub proof fn every_part_is_read(job: Assignment, print: Print, part: Part) {
-  spec gap = exact_percent(job, print, part.middle()) - exact_percent(job, job.target(), part.middle())
+  spec gap =
+    exact_percent(job, print, part.middle()) - exact_percent(job, job.target(), part.middle())
   claim if far_spot(exact_part_readings(job, print)) is some(worst) {
     -worst.points_off() <= gap <= worst.points_off()
   } else {
@@ -143,8 +153,8 @@ pub proof fn every_part_is_read(job: Assignment, print: Print, part: Part) {
 pub proof fn a_fair_bath_changes_little(job: Assignment, print: Print, spot: Spot) {
   require 50 <= print.bath <= 135
 
-  spec change =
-    exact_percent(job, print, spot.patch) - exact_percent(job, Print { ..print, bath: 60 }, spot.patch)
+  spec change = exact_percent(job, print, spot.patch)
+    - exact_percent(job, Print { ..print, bath: 60 }, spot.patch)
   claim if 60 <= print.bath <= 120 { change == 0 } else { -4 <= change <= 4 }
 
   grains = exact_grains(print.paper.exposures, spot.patch, negative.clearness_at(job, spot.patch))

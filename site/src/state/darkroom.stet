@@ -16,7 +16,8 @@ pub live box = @attempt.box
 pub live on_easel: Paper? = if @box.bench is :easel(piece) { piece } else { none }
 pub live is_exposed = @on_easel is some(piece) and not piece.exposures.is_empty()
 
-// Judging a sheet is slow, so the stars follow these, which a tick of the tray's clock leaves alone.
+// Judging a sheet is slow, so the stars follow these, which a tick of the tray's clock leaves
+// alone.
 live prints = @box.prints
 live results = Scene.all.map(each_scene => @saved.value.results(each_scene))
 

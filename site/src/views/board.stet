@@ -3,6 +3,7 @@ import icons { Icon }
 import extra/zoomable { Zoom, Zoomable }
 import ../rules/critique { Critique }
 import ../rules/paper { Print }
+import ../rules/readings { Reading }
 import ../state/carrier
 import ../state/darkroom
 import ./advice
@@ -20,6 +21,11 @@ pub view Board(print: Print, name: Str) {
 
   // A strip gets no verdict, since judging one by eye is what the student is here to learn.
   live found: Critique? = if print.is_sheet() { darkroom.job.judge(print) } else { none }
+  live measured: List<Reading> = if @found is some(found) {
+    readings.shown(darkroom.job, print, found.worst_spot())
+  } else {
+    []
+  }
 
   <div class="board">
     <header>
@@ -32,12 +38,12 @@ pub view Board(print: Print, name: Str) {
         <Icon name={icons.lightbulb_off}/>"Back to the enlarger"
       </button>
     </header>
-    <Comparison print={print} found={@found} shows_marks={@shows_marks}/>
+    <Comparison print={print} found={@found} measured={@measured} shows_marks={@shows_marks}/>
     if print.is_sheet() and darkroom.is_finished { <Outcome/> }
     if @found is some(found) { <Causes found={found}/> }
     <div class="notes">
       if print.is_sheet() {
-        <section><h3>"Tones, as a share of full black"</h3><Tones print={print}/></section>
+        <section><h3>"Tones, as a share of full black"</h3><Tones measured={@measured}/></section>
       } else {
         <StripGuide/>
       }
@@ -51,7 +57,7 @@ pub view Board(print: Print, name: Str) {
 }
 
 // The two pictures share one zoom, so that they always show the same part.
-view Comparison(print: Print, found: Critique?, shows_marks: Bool) {
+view Comparison(print: Print, found: Critique?, measured: [Reading], shows_marks: Bool) {
   var zoom = Zoom.new()
 
   <div class="pair" class.strips={not print.is_sheet()}>
@@ -72,7 +78,7 @@ view Comparison(print: Print, found: Critique?, shows_marks: Bool) {
             // These come first, so that no line crosses out another marking.
             if shows_marks and found is some(faults) { <Outlines found={faults}/> }
             if shows_marks { <Tally piece={print.paper}/> }
-            if shows_marks and print.is_sheet() { <Rings print={print}/> }
+            if shows_marks { <Rings measured={measured}/> }
           </div>
         </Zoomable>
       </div>
@@ -85,7 +91,7 @@ view Comparison(print: Print, found: Critique?, shows_marks: Bool) {
         <Zoomable label="Loupe on the target" zoom={edit @zoom} most={4.0}>
           <div class="marked">
             <TargetPicture cut={print.paper.cut}/>
-            if shows_marks and print.is_sheet() { <Rings print={print}/> }
+            if shows_marks { <Rings measured={measured}/> }
           </div>
         </Zoomable>
       </div>

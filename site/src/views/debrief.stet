@@ -3,9 +3,7 @@ import fields
 import extra/data_table
 import ../rules/card { height, width }
 import ../rules/critique { Cause, Critique }
-import ../rules/paper { Print }
 import ../rules/readings { Reading }
-import ../state/darkroom
 import ./advice
 import ./picture { gray_of }
 
@@ -41,11 +39,11 @@ fn row_of(reading: Reading) -> Row {
   Row { place: reading.kind.label + subject, given, wanted, gap }
 }
 
-pub view Tones(print: Print) {
+pub view Tones(measured: [Reading]) {
   live columns = [
     ("place", "Where"), ("given", "Yours"), ("wanted", "Target"), ("gap", "Difference"),
   ].map(((field, label)) => data_table.column(field, label, sortable: false))
-  live rows = readings.measure(darkroom.job, print).map(row_of)
+  live rows = measured.map(row_of)
   live table = data_table.table(@rows, row => row.place, @columns)
 
   <data_table.Table table={@table} label="Tones" cards={false} class="tones">
@@ -67,8 +65,8 @@ view Swatch(percent: Int) {
 }
 
 // Rings round the places where the tones were measured. They lie over a whole sheet.
-pub view Rings(print: Print) {
-  for reading in readings.measure(darkroom.job, print) key reading.kind {
+pub view Rings(measured: [Reading]) {
+  for reading in measured key reading.kind {
     patch = reading.spot.patch
     <span
       class="ring"

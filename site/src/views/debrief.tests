@@ -1,12 +1,13 @@
 import json
 import test_tabs { BrowserTab, css, role, wait }
-import ../helpers { choose, develop, enter, expose, gray_at, print_sheet, verdict }
+import ../helpers { choose, develop, enter, expose, gray_at, look_at, places, print_sheet, verdict }
 import ../rules/assignment { Assignment, Frame }
 import ../rules/card { Patch }
 import ../rules/course { Course }
 import ../rules/negative
 import ../saves
 import ../scenes/scene { Scene }
+import ../sheets { Sheet }
 
 with test_tabs
 
@@ -125,4 +126,45 @@ test "a lake that's pale all over, and paler in the sky, is told both" {
   expect verdict(tab) == "Exposure and contrast were to blame."
   expect complaints(tab)[0].contains("⅓ of a stop too little light")
   expect complaints(tab)[0].contains("the band from 0% to 45% of the way down is too pale")
+}
+
+test "a worst spot gets a fourth row and a ring on both pictures, and the print gets no stars" {
+  set_time_limit(2m)
+  (sheet, row, place) = each(
+    (sheets.lighthouse_with_a_seam(), "Worst spot 59% 45% 14 darker", (3, 0)),
+    (sheets.lake_with_a_seam(), "Worst spot 64% 47% 17 darker", (1, 8)),
+  )
+
+  tab = look_at([sheet])
+  expect verdict(tab) == "Exposure was to blame."
+  expect tab.count(css(".rating")) == 0
+  expect tab.texts(css("tbody tr"))[3..] == [row]
+  for (figure, picture) in [("first", "Your print"), ("last", "The target print")] {
+    rings = css("figure:{figure}-child .ring")
+    expect tab.texts(rings) == ["Highlight", "Midtone", "Shadow", "Worst spot"]
+    expect places(tab, rings, label: picture)[3] == place
+  }
+
+  tab.click("Markings")
+  expect tab.count(css(".ring")) == 0 and tab.count(css("tbody tr")) == 4
+}
+
+test "a match, a print with a plainer fault and one that's out at a spot have no worst spot" {
+  set_time_limit(2m)
+  seam = sheets.lighthouse_with_a_seam()
+  tab = look_at([
+    each(Sheet(:lighthouse, seam.exposures[..1]), sheets.straight_lake(), sheets.heavy_lake(17)),
+  ])
+  expect tab.count(css("tbody tr")) == 3 and tab.count(css(".ring")) == 6
+  expect not tab.is_visible("Worst spot")
+}
+
+test "after a short bath, the worst spot's row has the tone that's on the paper" {
+  set_time_limit(2m)
+  tab = look_at([Sheet { ..sheets.lighthouse_with_a_seam(), bath: 33 }])
+  expect verdict(tab) == "Exposure and development were to blame."
+  expect complaints(tab)[0].contains("Fully developed, the worst spot is 14 points darker")
+
+  // At 0:33, a tone has three quarters of its strength.
+  expect tab.texts(css("tbody tr"))[3] == "Worst spot 44% 45% 1 paler"
 }

@@ -1,42 +1,9 @@
-import test_tabs { BrowserTab, css, role, wait }
-import ../helpers { choose, download_print, enter }
+import test_tabs { BrowserTab, css, wait }
+import ../helpers { download_print, look_at, places }
 import ../rules/card { Card }
-import ../rules/paper { Cut }
-import ../rules/session { Step }
-import ../saves
 import ../sheets { Sheet, block, burned_lake, shaded }
-import ./brief
 
 with test_tabs
-
-// Hangs these on the line, as saved work, and looks at the first. They're all of one scene.
-fn look_at(made: [Sheet], cut: Cut = :sheet) -> BrowserTab {
-  subject = made[0].job.scene
-  var steps = List<Step>()
-  for sheet in made {
-    steps.push(:take_out(cut))
-    for exposure in sheet.exposures { steps.push(:expose(exposure)) }
-    steps.extend([Step.dip, :soak_until(60), :lift])
-  }
-
-  tab = enter()
-  choose(tab, brief.title(subject))
-  tab.store(:local, "course", saves.after(steps, subject))
-  tab.click(if cut is :sheet { "Look at Sheet 1" } else { "Look at Strip 1" })
-  wait(1s)
-  tab
-}
-
-// The column and the row of the print's twentieth in which each of these has its middle.
-fn places(tab: BrowserTab, target: Str) -> List<(Int, Int)> {
-  if tab.count(target) == 0 { return [] }
-  picture = tab.bounding_box(role(:img, "Your print"))
-  tab.bounding_boxes(target).map(box => {
-    column = (box.x + box.width / 2.0 - picture.x) * 20.0 / picture.width
-    row = (box.y + box.height / 2.0 - picture.y) * 20.0 / picture.height
-    (column.floor().to_int_clamped(), row.floor().to_int_clamped())
-  })
-}
 
 // Each label has to be inside an outline of its own kind, and clear of the other markings.
 fn expect_labels(tab: BrowserTab, names: Str) {
