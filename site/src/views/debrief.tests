@@ -168,3 +168,12 @@ test "after a short bath, the worst spot's row has the tone that's on the paper"
   // At 0:33, a tone has three quarters of its strength.
   expect tab.texts(css("tbody tr"))[3] == "Worst spot 44% 45% 1 paler"
 }
+
+test "the lake's Shadow label shows whole on a phone" {
+  set_time_limit(2m)
+  tab = look_at([sheets.burned_lake(60)])
+  tab.resize(360, 800)
+  wait(100ms)
+  label = tab.bounding_box(css("figure:first-child .ring span", text: "Shadow"))
+  expect label.x >= tab.bounding_box(role(:img, "Your print")).x
+}
