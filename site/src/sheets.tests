@@ -94,3 +94,14 @@ pub fn lake_with_a_seam() -> Sheet {
     Exposure { ..lake_base, seconds: 9, card: Card { side: :bottom, reach: 11 } },
   ])
 }
+
+// The recipe and a ninth more, and then a quarter more past the card. Neither is beyond its limit.
+pub fn slightly_heavy(subject: Scene, held: Card) -> Sheet {
+  job = Assignment { scene: subject, frame: :first }
+  due = job.base().aperture.brightness * job.base().seconds
+  extra = Exposure { ..job.base(), aperture: :f16, seconds: due / 9 }
+  Sheet(
+    subject,
+    job.target().paper.exposures + [extra, Exposure { ..extra, seconds: due / 4, card: held }],
+  )
+}

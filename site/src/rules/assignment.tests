@@ -1,3 +1,4 @@
+import ../sheets
 import ./negative
 
 fn tones(assignment: Assignment, print: Print) -> List<Int> {
@@ -117,13 +118,10 @@ fn model_worst_spot(assignment: Assignment, exposures: [Exposure]) -> (Patch, In
 test "the worst spot is the first part that's furthest out, when nothing else about the light is wrong" {
   set_time_limit(2m)
   assignment = Assignment { scene: Scene.all[each(0..4)], frame: :first }
-  due = assignment.base().aperture.brightness * assignment.base().seconds
-  extra = Exposure { ..assignment.base(), aperture: :f16, seconds: due / 9 }
   var named = 0
   for side in card.Side.all {
     for reach in 1..20 {
-      burn = Exposure { ..extra, seconds: due / 4, card: Card { side, reach } }
-      exposures = assignment.target().paper.exposures + [extra, burn]
+      exposures = sheets.slightly_heavy(assignment.scene, Card { side, reach }).exposures
       compared =
         critique.compare(sheet(exposures), assignment.target(), assignment.spots().midtone.patch)
       is_otherwise_right = compared.is_match()

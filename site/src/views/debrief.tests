@@ -2,12 +2,12 @@ import json
 import test_tabs { BrowserTab, css, role, wait }
 import ../helpers { choose, develop, enter, expose, gray_at, look_at, places, print_sheet, verdict }
 import ../rules/assignment { Assignment, Frame }
-import ../rules/card { Patch }
+import ../rules/card { Card, Patch }
 import ../rules/course { Course }
 import ../rules/negative
 import ../saves
 import ../scenes/scene { Scene }
-import ../sheets { Sheet }
+import ../sheets { Sheet, slightly_heavy }
 
 with test_tabs
 
@@ -176,4 +176,39 @@ test "the lake's Shadow label shows whole on a phone" {
   wait(100ms)
   label = tab.bounding_box(css("figure:first-child .ring span", text: "Shadow"))
   expect label.x >= tab.bounding_box(role(:img, "Your print")).x
+}
+
+fn expect_clear_labels(tab: BrowserTab, figure: Str) {
+  picture = tab.bounding_box(css("{figure} canvas"))
+  labels = tab.bounding_boxes(css("{figure} .ring span"))
+  rings = tab.bounding_boxes(css("{figure} .ring"))
+  for label in labels {
+    expect picture.x <= label.x and label.x + label.width <= picture.x + picture.width
+    expect picture.y <= label.y and label.y + label.height <= picture.y + picture.height
+    expect (labels + rings).count(other => other.overlaps(label)) == 1
+  }
+}
+
+test "no ring's label is cut off, or covers a ring or another's label, at any width" {
+  set_time_limit(3m)
+
+  // These worst spots lie in corners, along edges and next to other rings.
+  (sheet, rings) = each(
+    (sheets.burned_lake(60), 3),
+    (sheets.lighthouse_with_a_seam(), 4),
+    (slightly_heavy(:lighthouse, Card { side: :left, reach: 18, is_raised: true }), 4),
+    (slightly_heavy(:woods, Card { side: :right, reach: 18 }), 4),
+    (slightly_heavy(:pears, Card { side: :top, reach: 8, is_raised: true }), 4),
+    (slightly_heavy(:lake, Card { side: :right, reach: 19, is_raised: true }), 4),
+    (slightly_heavy(:lake, Card { side: :left, reach: 19 }), 4),
+  )
+
+  tab = look_at([sheet])
+  expect tab.count(css(".ring span")) == 2 * rings
+  for window_width in [1280, 640, 500, 390, 320] {
+    tab.resize(window_width, 800)
+    wait(100ms)
+    expect_clear_labels(tab, ".pair figure:first-child")
+    expect_clear_labels(tab, ".pair figure:last-child")
+  }
 }
