@@ -47,7 +47,7 @@ A match earns three stars on the first sheet, two on the second and one on the t
 | A tab that's behind spoils no paper | A step, or starting again, goes ahead just when the saved paper is found to be what the tab shows. Otherwise nothing changes | Finding that, by the frame, the line and the paper on the bench, and that the page then catches up |
 | Every target is made with the student's settings | For all twelve targets, following the recipe on one sheet gives that very print, and it's judged a match | That the page's controls can follow all twelve recipes |
 | The blame is fair | A print that had the target's light, by whatever exposures, is never blamed on exposure or contrast. One that had the target's amount of it everywhere, through any filters, is never blamed on exposure, and one that had only the target's filter is never blamed on contrast. What's found about those two depends on neither the exposures' order nor the time in the developer. A time or a part's grade is found wrong just when it's beyond its limit. Development is blamed just when it took under 0:50 or over 2:15 | That a straight print that's blamed really differs from the target, that each recipe still matches with all its times changed in any one proportion within the limit, and which is blamed when small errors of both exposure and filter add up |
-| A match looks like the target | Fully developed, any match is within 9 points of the target at the three spots and at the middle of every part. In the table of tones, it's within 9 after 1:00 to 2:00 in the developer, and otherwise within 13. The middle of each part had from two thirds of the target's light to half as much again | That the three spots are a highlight, a midtone and a shadow, where a part's middle is, and which is the worst spot on a tie. Tones elsewhere aren't compared |
+| A match looks like the target | Fully developed, any match is within 9 points of the target at the three spots and at the middle of every part. In the table of tones, it's within 9 after 1:00 to 2:00 in the developer, and otherwise within 13. The middle of each part had from two thirds of the target's light to half as much again | That the three spots are a highlight, a midtone and a shadow, where a part's middle is, which is the worst spot on a tie, and drawing the rings and their labels. Tones elsewhere aren't compared |
 | The debrief points to the right parts | If the midtone had light, the parts that are found too pale or too dark are all of those whose share of the target's light is too far from the midtone's, and no others. A pale one really had less than its share, and a dark one more. A match has none. A band is found just when they make one, and it holds no other part | Where a part's middle is, putting the band into words, and drawing and labeling the outlines. That they leave the tones inside alone is checked in screenshots of one print, at two widths |
 | Stars are earned and kept | The first matching sheet decides an attempt's stars. No step lowers a negative's best, and starting again doesn't change it | Showing them |
 
@@ -73,6 +73,8 @@ and all that the page draws and says are only tested, including the band labels.
   wrong time in the developer is blamed as well, and hides neither.
 - **A worst spot gets a fourth row** in the table of tones and, with Markings on, a ring on both
   pictures. Like the other rows, it shows the tone that's on the paper, however that was developed.
+- **A ring's label** goes in the nearest place where it's whole, and clear of the rings and the
+  other rings' labels. A stem joins it to its ring. It may still lie over a band's time.
 - **Prints on the line are judged afresh,** even if a new rule costs them their stars. Stars from
   earlier attempts stay.
 - **Shading is judged in twentieths** of the sheet each way, at the middle of each part. A part is

@@ -21,7 +21,7 @@ STEPS = "; ".join([
     "tab.resize(WIDTH, 800)",
     "wait(1s)",
     'tab.screenshot("marked-WIDTH")',
-    'boxes = tab.bounding_boxes(css(".pair figure:first-child :is(canvas, .name, .label, .ring, .ring span)"))',
+    'boxes = tab.bounding_boxes(css(".pair figure:first-child :is(canvas, .name, .label, .ring, .ring > *)"))',
     'tab.click("Markings")',
     "wait(1s)",
     'tab.screenshot("plain-WIDTH")',
