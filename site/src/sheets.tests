@@ -2,7 +2,7 @@
 import ./rules/assignment { Assignment }
 import ./rules/card { Card, Patch }
 import ./rules/emulsion { BathTime }
-import ./rules/enlarger { Exposure, Seconds, total_light }
+import ./rules/enlarger { Exposure, Filter, Seconds, total_light }
 import ./rules/paper { Cut, Paper, Print }
 import ./rules/session { Step }
 import ./scenes/scene { Scene }
@@ -60,6 +60,20 @@ pub fn straight_lake() -> Sheet { Sheet(:lake, [lake_base]) }
 pub fn burned_lake(percent: Int, seconds: Seconds = 10) -> Sheet {
   held = Card { side: :bottom, reach: percent / 5, is_raised: true }
   Sheet(:lake, [lake_base, Exposure { ..lake_base, seconds, card: held }])
+}
+
+// The burn has the card where the target had it.
+pub fn timed_lake(
+  seconds: Seconds,
+  burn: Seconds,
+  filter: Filter = :grade_3,
+  burn_filter: Filter = :grade_3,
+) -> Sheet {
+  held = Card { side: :bottom, reach: 12, is_raised: true }
+  Sheet(:lake, [
+    Exposure { ..lake_base, seconds, filter },
+    Exposure { ..lake_base, seconds: burn, filter: burn_filter, card: held },
+  ])
 }
 
 pub fn pears_with_a_dark_middle() -> Sheet {

@@ -1,7 +1,7 @@
 import test_tabs { BrowserTab, css, wait }
 import ../helpers { download_print, look_at, places }
 import ../rules/card { Card }
-import ../sheets { Sheet, block, burned_lake, shaded }
+import ../sheets { Sheet, block, burned_lake, shaded, timed_lake }
 
 with test_tabs
 
@@ -108,4 +108,22 @@ test "the saved picture gets no outlines" {
   marked = download_print(tab)
   tab.click("Markings")
   expect download_print(tab) == marked
+}
+
+test "an outline says what to do, where another fault hides how its parts look" {
+  set_time_limit(3m)
+  (sheet, fault, label) = each(
+    (timed_lake(5, 10), "dark", "Hold back"),
+    (Sheet(:lake, timed_lake(20, 10).exposures[..1]), "pale", "Burn in"),
+    (timed_lake(10, 20), "dark", "Too dark"),
+    (Sheet { ..timed_lake(10, 20), bath: 20 }, "dark", "Hold back"),
+    (timed_lake(10, 20, filter: :grade_5, burn_filter: :grade_5), "dark", "Hold back"),
+  )
+
+  tab = look_at([sheet])
+  expect places(tab, css(".part.too-{fault}")) == rows(0, 45)
+  expect tab.texts(css(".name")) == [label] and tab.texts(css(".key")) == [label]
+  tab.resize(320, 800)
+  wait(100ms)
+  expect not tab.overflows_horizontally(css(".name"))
 }
