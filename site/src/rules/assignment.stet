@@ -1,7 +1,7 @@
 // What the student is asked to print from each scene, and how its target was made.
 import ../scenes/scene { Scene }
 import ./card { Card, Patch }
-import ./critique { Cause, Critique, FarSpot }
+import ./critique { Cause, Critique, FarSpot, Fault }
 import ./emulsion { fully_developed }
 import ./enlarger { Aperture, Exposure, Filter, Layer, Seconds, exact_light }
 import ./paper { Paper, Print }
@@ -158,6 +158,21 @@ pub proof fn a_match_is_close_in_every_part(assignment: Assignment, print: Print
   claim if assignment.judge(print).is_match() { -9 <= given - wanted <= 9 }
 
   readings.every_part_is_read(assignment, Print { ..print, bath: 60 }, part)
+}
+
+// A part that's labeled too pale had less light than the target's, and one that's too dark had
+// more.
+pub proof fn a_label_agrees_with_the_light(
+  assignment: Assignment,
+  print: Print,
+  fault: Fault,
+  part: Part,
+) {
+  spec found = assignment.judge(print)
+  spec given = exact_light(print.paper.exposures, part.middle(), :middle)
+  spec wanted = exact_light(assignment.target().paper.exposures, part.middle(), :middle)
+  claim if fault.parts_in(found).has(part) and fault.label() == "Too pale" { given < wanted }
+  claim if fault.parts_in(found).has(part) and fault.label() == "Too dark" { given > wanted }
 }
 
 // A student whose time, lens and shading were right is never sent to change them, whichever filters

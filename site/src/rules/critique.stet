@@ -82,6 +82,17 @@ pub fn Critique.is_match(self) -> Bool {
   not (@blames(:exposure) or @blames(:contrast) or @blames(:development))
 }
 
+// The two kinds of outline.
+pub type Fault = pale | dark
+
+pub fn Fault.parts_in(self, found: Critique) -> [Part] {
+  if self == :pale { found.too_pale } else { found.too_dark }
+}
+
+pub fn Fault.label(self) -> Text {
+  if self == :pale { "Too pale" } else { "Too dark" }
+}
+
 // Whether every patch of the two had the same light, by whatever exposures, and in whatever order.
 pub spec fn are_lit_alike(one: Print, other: Print) -> Bool {
   every patch: Patch {

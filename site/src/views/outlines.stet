@@ -1,18 +1,9 @@
 // Outlines round the parts of a sheet that are too pale or too dark.
 import browser
 import ../rules/card { notches }
-import ../rules/critique { Critique }
+import ../rules/critique { Critique, Fault }
 import ../rules/parts { Part }
 import ../rules/tags
-
-table Fault | label: Str {
-  pale      | "Too pale"
-  dark      | "Too dark"
-}
-
-fn Fault.parts_in(self, found: Critique) -> [Part] {
-  if self == :pale { found.too_pale } else { found.too_dark }
-}
 
 // This lies over a whole sheet, and shares its parent with the other markings.
 pub view Outlines(found: Critique) {
@@ -46,7 +37,7 @@ pub view Outlines(found: Critique) {
           class="name too-{fault.name}"
           style.grid-area="{tag.row + 1} / {tag.column + 1} / span 1 / span {tags.span}"
         >
-          {fault.label}
+          {fault.label()}
         </span>
       }
     }
@@ -81,6 +72,6 @@ fn notches_round(start: F64, length: F64, whole: F64) -> (Int, Int) {
 pub view OutlineKey(found: Critique) {
   for fault in Fault.all {
     if fault.parts_in(found).is_empty() { continue }
-    <span class="key too-{fault.name}">{fault.label}</span>
+    <span class="key too-{fault.name}">{fault.label()}</span>
   }
 }
