@@ -14,14 +14,10 @@ The script in test/ needs Python 3.
 
 ## Open questions
 
-1. **Should an outline compare a part with the target, and not with the midtone?** Mountain lake,
-   frame 1, at 5 s with the target's 10 s burn, has its sky outlined "Too dark", though the cloud is
-   at 6% against the target's 13%. Even a sheet that's still white can get that outline, and one
-   whose midtone had no light gets none. They could instead be left off until the time is right.
-2. **What should a print that's both too hard and too soft be told?** It hears only of the larger
+1. **What should a print that's both too hard and too soft be told?** It hears only of the larger
    error. A lake at grade 5, burned in at grade 0, is told to use a lower filter, though its sky is
    too soft. The debrief could say that the grade is uneven.
-3. **Should a damaged save cost everything?** If any of it can't be read, all four negatives start
+2. **Should a damaged save cost everything?** If any of it can't be read, all four negatives start
    afresh, with no stars and no message. The page could say so, and keep the other negatives.
 
 ## How to use it
@@ -32,7 +28,7 @@ The script in test/ needs Python 3.
    against the target by eye.
 4. **Take a sheet,** and print it. The debrief compares a highlight, a midtone and a shadow with the
    target's, and says whether exposure, contrast or development was to blame. With Markings on,
-   any parts that the card left too pale or too dark are outlined.
+   any parts that had too small or too large a share of the light are outlined.
 
 A match earns three stars on the first sheet, two on the second and one on the third.
 
@@ -48,7 +44,7 @@ A match earns three stars on the first sheet, two on the second and one on the t
 | Every target is made with the student's settings | For all twelve targets, following the recipe on one sheet gives that very print, and it's judged a match | That the page's controls can follow all twelve recipes |
 | The blame is fair | A print that had the target's light, by whatever exposures, is never blamed on exposure or contrast. One that had the target's amount of it everywhere, through any filters, is never blamed on exposure, and one that had only the target's filter is never blamed on contrast. What's found about those two depends on neither the exposures' order nor the time in the developer. A time or a part's grade is found wrong just when it's beyond its limit. Development is blamed just when it took under 0:50 or over 2:15 | That a straight print that's blamed really differs from the target, that each recipe still matches with all its times changed in any one proportion within the limit, and which is blamed when small errors of both exposure and filter add up |
 | A match looks like the target | Fully developed, any match is within 9 points of the target at the three spots and at the middle of every part. In the table of tones, it's within 9 after 1:00 to 2:00 in the developer, and otherwise within 13. The middle of each part had from two thirds of the target's light to half as much again | That the three spots are a highlight, a midtone and a shadow, where a part's middle is, which is the worst spot on a tie, and drawing the rings and their labels. Tones elsewhere aren't compared |
-| The debrief points to the right parts | If the midtone had light, the parts that are found too pale or too dark are all of those whose share of the target's light is too far from the midtone's, and no others. A pale one really had less than its share, and a dark one more. A match has none. A band is found just when they make one, and it holds no other part | Where a part's middle is, putting the band into words, and drawing and labeling the outlines. That they leave the tones inside alone is checked in screenshots of one print, at two widths |
+| The debrief points to the right parts | If the midtone had light, the parts that are found too pale or too dark are all of those whose share of the target's light is too far from the midtone's, and no others. A pale one really had less than its share, and a dark one more. One that's labeled "Too pale" had less light at its middle than the target's, and one that's labeled "Too dark" had more. A match has none. A band is found just when they make one, and it holds no other part | Where a part's middle is, putting the band into words, which pair of labels a print gets, and drawing the outlines and their labels. That they leave the tones inside alone is checked in screenshots of one print, at two widths |
 | Stars are earned and kept | The first matching sheet decides an attempt's stars. No step lowers a negative's best, and starting again doesn't change it | Showing them |
 
 The proofs stop at site/src/rules, and cover the calls that return, so they say nothing of a sum too
@@ -86,6 +82,9 @@ and all that the page draws and says are only tested, including the band labels.
   solid yellow if they're too dark, with a key above it. Strips and the saved picture get none.
 - **Each outline has a label,** which keeps clear of the other markings, and goes beside an area
   that it would hide. Where they leave it no room, only the key names that outline.
+- **The labels and the key read "Too pale" and "Too dark"** only when the midtone had about the right
+  light, and neither contrast nor development is blamed. Otherwise they read "Burn in" and "Hold
+  back", which the lesson explains.
 - **Strips get no verdict,** and the target's recipe is shown only after a match or the last sheet.
 - **The card moves between exposures,** in twentieths of the easel, and is put away when the paper
   is developed. A band's label gives the time at its middle, where a raised card's soft shadow

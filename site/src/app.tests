@@ -24,6 +24,8 @@ test "a newcomer is talked through a strip, and can make it with the keys in the
   tab.click("Take a strip")
   tab.click("How it works")
   expect tab.is_visible("Slide the card in")
+  expect tab.has_text(css("dialog"), "To burn in a part, give it a larger share of the light")
+  expect tab.has_text(css("dialog"), "To hold it back, give it a smaller share")
   tab.press("e")
   tab.click("Close")
   tab.press("d")

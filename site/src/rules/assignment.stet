@@ -171,8 +171,16 @@ pub proof fn a_label_agrees_with_the_light(
   spec found = assignment.judge(print)
   spec given = exact_light(print.paper.exposures, part.middle(), :middle)
   spec wanted = exact_light(assignment.target().paper.exposures, part.middle(), :middle)
-  claim if fault.parts_in(found).has(part) and fault.label() == "Too pale" { given < wanted }
-  claim if fault.parts_in(found).has(part) and fault.label() == "Too dark" { given > wanted }
+  claim if fault.parts_in(found).has(part) and fault.label(found) == "Too pale" { given < wanted }
+  claim if fault.parts_in(found).has(part) and fault.label(found) == "Too dark" { given > wanted }
+
+  the_target_is_lit_all_over(assignment, part.middle())
+  critique.a_right_time_keeps_shading_true(
+    print,
+    assignment.target(),
+    assignment.spots().midtone.patch,
+    part,
+  )
 }
 
 // A student whose time, lens and shading were right is never sent to change them, whichever filters

@@ -89,8 +89,15 @@ pub fn Fault.parts_in(self, found: Critique) -> [Part] {
   if self == :pale { found.too_pale } else { found.too_dark }
 }
 
-pub fn Fault.label(self) -> Text {
-  if self == :pale { "Too pale" } else { "Too dark" }
+// Parts are compared with the midtone. With any other fault, one that had more than its share may
+// still look paler than the target's, so its label says what to do and not how it looks.
+pub fn Fault.label(self, found: Critique) -> Text {
+  is_only_fault =
+    found.light() == :right and not found.blames(:contrast) and not found.blames(:development)
+  match self {
+    :pale => if is_only_fault { "Too pale" } else { "Burn in" }
+    :dark => if is_only_fault { "Too dark" } else { "Hold back" }
+  }
 }
 
 // Whether every patch of the two had the same light, by whatever exposures, and in whatever order.

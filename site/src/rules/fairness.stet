@@ -49,6 +49,27 @@ pub proof fn advice_is_never_backward(print: Print, target: Print, midtone: Patc
   percent_is_within(exact_ratio(print, target, part.middle()), exact_ratio(print, target, midtone))
 }
 
+// If the midtone's light is about right, that's less or more than the target's light too.
+pub proof fn a_right_time_keeps_shading_true(
+  print: Print,
+  target: Print,
+  midtone: Patch,
+  part: Part,
+) {
+  require light_on(target, part.middle()) > 0
+
+  spec found = compare(print, target, midtone)
+  spec given = light_on(print, part.middle())
+  spec wanted = light_on(target, part.middle())
+  claim if found.light() == :right and found.too_pale.has(part) { given < wanted }
+  claim if found.light() == :right and found.too_dark.has(part) { given > wanted }
+
+  ratio = exact_ratio(print, target, part.middle())
+  percent_is_within(ratio, exact_ratio(print, target, midtone))
+  prove if ratio < 10_000 { given < wanted }
+  prove if ratio > 10_000 { given > wanted }
+}
+
 // Each part of a match had between two thirds of the target's light and half as much again.
 pub proof fn no_part_of_a_match_is_far_out(
   print: Print,

@@ -22,6 +22,10 @@ const lessons = [
     "Slide it between exposures to try several times on one strip. Raise it to shade part of a print without leaving a line.",
   ),
   (
+    "Burn in, or hold back.",
+    "To burn in a part, give it a larger share of the light, with the card over the rest. To hold it back, give it a smaller share, with the card over it for some of the time.",
+  ),
+  (
     "The developer needs its minute.",
     "Lift a print early and its blacks are weak. Leave it past two minutes and its whites start to fog.",
   ),

@@ -18,7 +18,7 @@
 .part.top { border-top: var(--line); }
 .part.bottom { border-bottom: var(--line); }
 
-.name { display: grid; place-content: center; background: var(--ink); color: #120705; font-size: min(0.8rem, 3.2cqw); line-height: 1; white-space: nowrap; }
+.name { display: grid; place-content: center; background: var(--ink); color: #120705; font-size: min(0.8rem, 3cqw); line-height: 1; white-space: nowrap; }
 
 .key { display: flex; align-items: center; gap: 0.4em; padding-inline: 0.4em; border-radius: 3px; background: #1c1917; color: var(--ink); letter-spacing: 0; text-transform: none; white-space: nowrap; }
 .key::before { content: ""; width: 1.3em; border-top: var(--line); }

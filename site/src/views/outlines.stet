@@ -37,7 +37,7 @@ pub view Outlines(found: Critique) {
           class="name too-{fault.name}"
           style.grid-area="{tag.row + 1} / {tag.column + 1} / span 1 / span {tags.span}"
         >
-          {fault.label()}
+          {fault.label(found)}
         </span>
       }
     }
@@ -72,6 +72,6 @@ fn notches_round(start: F64, length: F64, whole: F64) -> (Int, Int) {
 pub view OutlineKey(found: Critique) {
   for fault in Fault.all {
     if fault.parts_in(found).is_empty() { continue }
-    <span class="key too-{fault.name}">{fault.label()}</span>
+    <span class="key too-{fault.name}">{fault.label(found)}</span>
   }
 }

@@ -127,3 +127,13 @@ test "an outline says what to do, where another fault hides how its parts look" 
   wait(100ms)
   expect not tab.overflows_horizontally(css(".name"))
 }
+
+test "a sheet that's still white is neither too pale nor too dark, and its key fits a phone" {
+  set_time_limit(2m)
+  tab = look_at([Sheet { ..burned_lake(30, seconds: 5), bath: 6 }])
+  tab.resize(320, 800)
+  wait(100ms)
+  expect tab.texts(css(".name")) == ["Burn in", "Hold back"]
+  expect tab.texts(css(".key")) == ["Burn in", "Hold back"]
+  expect not tab.overflows_horizontally(css("html"))
+}
