@@ -2,7 +2,7 @@ import ../rules/assignment { Assignment }
 import ../rules/card { Card, Side }
 import ../rules/enlarger { Exposure }
 import ../scenes/scene { Scene }
-import ../sheets { Sheet, block, burned_lake, shaded }
+import ../sheets { Sheet, block, burned_lake, shaded, timed_lake }
 
 const less = "Give that a smaller share of the light."
 const more = "Give that a larger share of the light."
@@ -141,4 +141,27 @@ test "wherever several cards lay, a place is named just when it's all that's wro
   cards: List<Card>,
 ) {
   expect_true_complaint(shaded(subject, cards))
+}
+
+fn uneven(softest: Str, hardest: Str) -> Text {
+  "The grade is uneven. The softest part is {softest}, and the hardest is {hardest}. Use one filter for every exposure."
+}
+
+test "a burn through another filter makes the grade uneven, and one through the same doesn't" {
+  (sheet, complaint) = each(
+    (timed_lake(10, 10, burn_filter: :grade_0), uneven("2 grades too soft", "right")),
+    (
+      timed_lake(10, 14, filter: :grade_5, burn_filter: :grade_0),
+      uneven("1 grade too soft", "2 grades too hard"),
+    ),
+    (timed_lake(10, 10, burn_filter: :grade_5), uneven("right", "1 grade too hard")),
+    (
+      timed_lake(10, 10, filter: :grade_5, burn_filter: :grade_5),
+      "Too hard by 2 grades, which bleaches the highlights and blocks the shadows. Use a lower filter.",
+    ),
+  )
+
+  found = sheet.job.judge(sheet.print())
+  expect verdict(found) == "Contrast was to blame."
+  expect explain(found, :contrast) == complaint
 }
