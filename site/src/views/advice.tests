@@ -1,6 +1,6 @@
 import ../rules/assignment { Assignment }
-import ../rules/card { Card, Side }
-import ../rules/enlarger { Exposure }
+import ../rules/card { Card, Patch, Side }
+import ../rules/enlarger { Exposure, Filter, total_light }
 import ../scenes/scene { Scene }
 import ../sheets { Sheet, block, burned_lake, shaded, timed_lake }
 
@@ -164,4 +164,46 @@ test "a burn through another filter makes the grade uneven, and one through the 
   found = sheet.job.judge(sheet.print())
   expect verdict(found) == "Contrast was to blame."
   expect explain(found, :contrast) == complaint
+}
+
+// How many grades too hard each lit part is. The limits lie halfway between neighboring filters.
+fn model_grade_errors(sheet: Sheet) -> List<Int> {
+  block(0, 20, 0, 20).filter_map(((column, row)) => {
+    middle = Patch { x: column * 45 + 22, y: row * 30 + 15 }
+    slow = total_light(sheet.exposures, middle, :slow)
+    if slow == 0 { return none }
+    stagger = 100 * total_light(sheet.exposures, middle, :fast) / slow
+    [1489, 824, 486, 301, 165].count(limit => stagger < limit) - sheet.job.base().filter.grade
+  })
+}
+
+fn model_grade_text(error: Int) -> Text {
+  if error == 0 { return "right" }
+  gap: Text = if error.abs() == 1 { "1 grade" } else { "{error.abs()} grades" }
+  if error < 0 { "{gap} too soft" } else { "{gap} too hard" }
+}
+
+fn expect_true_grade(sheet: Sheet) {
+  errors = model_grade_errors(sheet).sorted()
+  said = explain(sheet.job.judge(sheet.print()), :contrast)
+  if Set.of(errors).size > 1 {
+    expect said == uneven(model_grade_text(errors[0]), model_grade_text(errors[errors.size - 1]))
+  } else {
+    expect not said.contains("uneven")
+    expect said.contains("Use a higher filter") == errors.any(error => error < 0)
+    expect said.contains("Use a lower filter") == errors.any(error => error > 0)
+  }
+}
+
+test "whatever the exposures, what's said of the grade is true of every lit part" (
+  subject: Scene,
+  exposures: List<Exposure>,
+) {
+  expect_true_grade(Sheet(subject, exposures))
+}
+
+test "parts that had no light don't make a grade uneven" {
+  held = Card { side: :top, reach: each(10, 20) }
+  exposure = Exposure { aperture: :f8, filter: Filter.all[each(0..6)], seconds: 10, card: held }
+  expect_true_grade(Sheet(:lake, [exposure]))
 }
