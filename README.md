@@ -14,10 +14,7 @@ The script in test/ needs Python 3.
 
 ## Open questions
 
-1. **What should a print that's both too hard and too soft be told?** It hears only of the larger
-   error. A lake at grade 5, burned in at grade 0, is told to use a lower filter, though its sky is
-   too soft. The debrief could say that the grade is uneven.
-2. **Should a damaged save cost everything?** If any of it can't be read, all four negatives start
+1. **Should a damaged save cost everything?** If any of it can't be read, all four negatives start
    afresh, with no stars and no message. The page could say so, and keep the other negatives.
 
 ## How to use it
@@ -42,7 +39,7 @@ A match earns three stars on the first sheet, two on the second and one on the t
 | Each piece comes out of a fixed allowance | The box, the bench and the line always hold three sheets and four strips between them, and all can be used. Only unexposed paper goes back. A step is taken in its own negative's box, and changes no other box and no frame. Starting again gives a full box only along with the next frame, and leaves the other negatives alone | That a reload or a second tab gives none back. A save is checked against the allowance as it's loaded |
 | A tab that's behind spoils no paper | A step, or starting again, goes ahead just when the saved paper is found to be what the tab shows. Otherwise nothing changes | Finding that, by the frame, the line and the paper on the bench, and that the page then catches up |
 | Every target is made with the student's settings | For all twelve targets, following the recipe on one sheet gives that very print, and it's judged a match | That the page's controls can follow all twelve recipes |
-| The blame is fair | A print that had the target's light, by whatever exposures, is never blamed on exposure or contrast. One that had the target's amount of it everywhere, through any filters, is never blamed on exposure, and one that had only the target's filter is never blamed on contrast. What's found about those two depends on neither the exposures' order nor the time in the developer. A time or a part's grade is found wrong just when it's beyond its limit. Development is blamed just when it took under 0:50 or over 2:15 | That a straight print that's blamed really differs from the target, that each recipe still matches with all its times changed in any one proportion within the limit, and which is blamed when small errors of both exposure and filter add up |
+| The blame is fair | A print that had the target's light, by whatever exposures, is never blamed on exposure or contrast. One that had the target's amount of it everywhere, through any filters, is never blamed on exposure, and one that had only the target's filter is never blamed on contrast. What's found about those two depends on neither the exposures' order nor the time in the developer. A time or a part's grade is found wrong just when it's beyond its limit. The softest and the hardest grades that are found are those of lit parts, and no lit part is beyond them. Development is blamed just when it took under 0:50 or over 2:15 | That a straight print that's blamed really differs from the target, that each recipe still matches with all its times changed in any one proportion within the limit, and which is blamed when small errors of both exposure and filter add up |
 | A match looks like the target | Fully developed, any match is within 9 points of the target at the three spots and at the middle of every part. In the table of tones, it's within 9 after 1:00 to 2:00 in the developer, and otherwise within 13. The middle of each part had from two thirds of the target's light to half as much again | That the three spots are a highlight, a midtone and a shadow, where a part's middle is, which is the worst spot on a tie, and drawing the rings and their labels. Tones elsewhere aren't compared |
 | The debrief points to the right parts | If the midtone had light, the parts that are found too pale or too dark are all of those whose share of the target's light is too far from the midtone's, and no others. A pale one really had less than its share, and a dark one more. One that's labeled "Too pale" had less light at its middle than the target's, and one that's labeled "Too dark" had more. A match has none. A band is found just when they make one, and it holds no other part | Where a part's middle is, putting the band into words, which pair of labels a print gets, and drawing the outlines and their labels. That they leave the tones inside alone is checked in screenshots of one print, at two widths |
 | Stars are earned and kept | The first matching sheet decides an attempt's stars. No step lowers a negative's best, and starting again doesn't change it | Showing them |
@@ -73,6 +70,8 @@ and all that the page draws and says are only tested, including the band labels.
   other rings' labels. A stem joins it to its ring. It may still lie over a band's time.
 - **Prints on the line are judged afresh,** even if a new rule costs them their stars. Stars from
   earlier attempts stay.
+- **A grade is uneven** when the lit parts don't all have the same nearest grade. The debrief then
+  gives the softest and the hardest, and says to use one filter. A part with no light has no grade.
 - **Shading is judged in twentieths** of the sheet each way, at the middle of each part. A part is
   too pale or too dark compared with the midtone, so a wrong time alone makes none so, and none is
   judged if the midtone had no light. Light is rounded down to ten-thousandths of the target's. The

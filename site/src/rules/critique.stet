@@ -45,14 +45,16 @@ pub table judge_bath(seconds: BathTime) -> Miss {
 // whichever of exposure and contrast moved it further.
 pub data FarSpot { reading: Reading, cause: Cause } where cause != :development
 
+// How many grades too hard the softest and the hardest lit parts are. Too soft is negative.
+pub data GradeErrors { softest: Int, hardest: Int }
+
 pub data Critique {
   // The light that the midtone had, as a percentage of the target's.
   light_percent: Int,
   // Where the card left too little or too much light, once that percentage is allowed for.
   too_pale: List<Part>,
   too_dark: List<Part>,
-  // This is negative if the print is softer than the target.
-  grades_harder: Int,
+  grades: GradeErrors,
   bath: Miss,
   // Finding this takes the negative, so that's left to `Assignment.judge`.
   far_spot: FarSpot? = none,
@@ -69,7 +71,7 @@ pub fn Critique.blames(self, cause: Cause) -> Bool {
   if @far_spot?.cause == some(cause) { return true }
   match cause {
     :exposure => @light() != :right or not @too_pale.is_empty() or not @too_dark.is_empty()
-    :contrast => @grades_harder != 0
+    :contrast => @grades.softest != 0 or @grades.hardest != 0
     :development => @bath != :right
   }
 }
@@ -119,6 +121,7 @@ pub fn compare(print: Print, target: Print, midtone: Patch) -> Critique {
 
   claim result.blames(:contrast) == any part: Part { grade_error(print, target, part) != 0 }
   claim result.blames(:development) == (print.bath < 50 or print.bath > 135)
+  claim result.grades.are_those_of(print, target)
 
   // The time is wrong just when the midtone's light is out by more than about a fifth of a stop.
   spec at_midtone = exact_ratio(print, target, midtone)
@@ -142,7 +145,7 @@ pub fn compare(print: Print, target: Print, midtone: Patch) -> Critique {
     light_percent: overall / 100,
     too_pale: badly_shaded(print, target, overall, :too_little),
     too_dark: badly_shaded(print, target, overall, :too_much),
-    grades_harder: worst_grade_error(print, target),
+    grades: grade_errors(print, target),
     bath: judge_bath(print.bath),
   }
 }
@@ -206,33 +209,42 @@ spec fn exact_grade(exposures: [Exposure], patch: Patch) -> Int? {
   [1489, 824, 486, 301, 165].count(limit => stagger < limit)
 }
 
-// The first of the largest errors among the first `count` parts.
-spec fn worst_among(print: Print, target: Print, count: Int) -> Int {
-  require 0 <= count <= parts.all.size
-
-  if count == 0 { return 0 }
-  earlier = worst_among(print, target, count - 1)
-  latest = grade_error(print, target, parts.all[count - 1])
-  if latest.abs() > earlier.abs() { latest } else { earlier }
+spec fn is_lit(print: Print, target: Print, part: Part) -> Bool {
+  exact_grade(print.paper.exposures, part.middle()) is not none
+    and exact_grade(target.paper.exposures, part.middle()) is not none
 }
 
-fn worst_grade_error(print: Print, target: Print) -> Int {
-  claim result == worst_among(print, target, parts.all.size)
-  claim (result == 0) == every part in parts.all { grade_error(print, target, part) == 0 }
-  claim if are_lit_alike(print, target) { result == 0 }
+// Each is some lit part's error, and every lit part's lies between them. With no light, both are 0.
+spec fn GradeErrors.are_those_of(self, print: Print, target: Print) -> Bool {
+  if every part: Part { not is_lit(print, target, part) } { return @softest == 0 and @hardest == 0 }
 
-  var worst = 0
-  for done, part in parts.all {
-    invariant worst == worst_among(print, target, done)
-    invariant (worst == 0) == every i in 0..done { grade_error(print, target, parts.all[i]) == 0 }
+  (any part: Part {
+    is_lit(print, target, part) and grade_error(print, target, part) == @softest
+  })
+    and (any part: Part {
+      is_lit(print, target, part) and grade_error(print, target, part) == @hardest
+    })
+    and every part: Part {
+      not is_lit(print, target, part) or @softest <= grade_error(print, target, part) <= @hardest
+    }
+}
 
-    patch = part.middle()
-    given = grade_at(print.paper.exposures, patch) else continue
-    wanted = grade_at(target.paper.exposures, patch) else continue
-    if (given - wanted).abs() > worst.abs() { worst = given - wanted }
-  }
+fn grade_errors(print: Print, target: Print) -> GradeErrors {
+  claim result.are_those_of(print, target)
+  claim if are_lit_alike(print, target) { result.softest == 0 and result.hardest == 0 }
 
-  worst
+  proof parts.none_is_left_out()
+  errors = parts.all.filter_map(part => grades_too_hard(print, target, part))
+  GradeErrors { softest: errors.min() else 0, hardest: errors.max() else 0 }
+}
+
+fn grades_too_hard(print: Print, target: Print, part: Part) -> Int? {
+  claim (result is not none) == is_lit(print, target, part)
+  claim (result else 0) == grade_error(print, target, part)
+
+  given = try grade_at(print.paper.exposures, part.middle())
+  wanted = try grade_at(target.paper.exposures, part.middle())
+  given - wanted
 }
 
 // The one grade that's most like the mixture of filters that a patch had, if it had any light.

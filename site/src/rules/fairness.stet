@@ -25,8 +25,9 @@ pub proof fn equal_light_is_judged_alike(one: Print, other: Print, target: Print
     }
   }
 
-  prove every count in 0..=parts.all.size {
-    worst_among(one, target, count) == worst_among(other, target, count)
+  prove every part: Part {
+    is_lit(one, target, part) == is_lit(other, target, part)
+      and grade_error(one, target, part) == grade_error(other, target, part)
   }
 }
 

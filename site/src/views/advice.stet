@@ -77,17 +77,27 @@ fn about_contrast(found: Critique) -> Text {
     return "These filters don't mix to quite the right grade. {how_far(far.reading)}, so try a single filter."
   }
 
-  grades_harder = found.grades_harder
-  gap = grades_harder.abs().with_noun("grade", "grades")
-  if grades_harder < 0 {
+  (softest, hardest) = (found.grades.softest, found.grades.hardest)
+  if softest != hardest {
+    return "The grade is uneven. The softest part is {grade_text(softest)}, and the hardest is {grade_text(hardest)}. Use one filter for every exposure."
+  }
+
+  gap = hardest.abs().with_noun("grade", "grades")
+  if hardest < 0 {
     return "Too soft by {gap}, which grays the highlights and weakens the shadows. Use a higher filter."
   }
 
-  if grades_harder > 0 {
+  if hardest > 0 {
     return "Too hard by {gap}, which bleaches the highlights and blocks the shadows. Use a lower filter."
   }
 
   "Nothing here calls for a harder or a softer filter."
+}
+
+fn grade_text(grades_harder: Int) -> Text {
+  if grades_harder == 0 { return "right" }
+  gap = grades_harder.abs().with_noun("grade", "grades")
+  if grades_harder < 0 { "{gap} too soft" } else { "{gap} too hard" }
 }
 
 table about_bath(miss: critique.Miss) -> Str {
