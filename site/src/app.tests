@@ -1,5 +1,6 @@
-import test_tabs { css, wait }
-import ./helpers { choose, enter, gray_at, print_sheet }
+import test_tabs { BrowserTab, css, open_blank_tab, wait }
+import ./helpers { choose, enter, gray_at, print_sheet, stock }
+import ./saves
 
 with test_tabs
 
@@ -58,4 +59,41 @@ test "fumbling in the dark breaks nothing" {
   tab = enter()
   tab.click("Take a strip")
   tab.run_random_steps(60)
+}
+
+const lost_work = "Your saved work couldn't be read, so you're starting afresh."
+
+// The lighthouse has been matched on the first sheet.
+fn good_save() -> Text { saves.after(saves.hung(:sheet)) }
+
+fn open_on(save: Str?) -> BrowserTab {
+  tab = open_blank_tab()
+  tab.store(:local, "course", save)
+  tab.visit("/")
+  wait(100ms)
+  tab
+}
+
+test "a save that can't be read is reported, until work is next saved" {
+  set_time_limit(2m)
+  good = good_save()
+  tab = open_on(
+    each(Text(good.first_bytes(good.size / 2)), good.replace(`"sheets_left":2`, `"sheets_left":3`))
+  )
+  expect tab.is_visible(lost_work)
+  expect stock(tab) == "4 of 4 strips, 3 of 3 sheets" and tab.count(css(".rating")) == 0
+
+  // None of these saves any work.
+  tab.click("Grade 4")
+  choose(tab, "Three pears")
+  expect tab.is_visible(lost_work)
+  tab.reload()
+  wait(100ms)
+  expect tab.is_visible(lost_work)
+
+  tab.click("Take a strip")
+  expect not tab.is_visible(lost_work)
+  tab.reload()
+  wait(100ms)
+  expect not tab.is_visible(lost_work) and stock(tab) == "3 of 4 strips, 3 of 3 sheets"
 }
