@@ -1,5 +1,7 @@
+import json
 import test_tabs { BrowserTab, css, open_blank_tab, wait }
 import ./helpers { choose, enter, gray_at, print_sheet, stock }
+import ./rules/course { Course }
 import ./saves
 
 with test_tabs
@@ -96,4 +98,29 @@ test "a save that can't be read is reported, until work is next saved" {
   tab.reload()
   wait(100ms)
   expect not tab.is_visible(lost_work) and stock(tab) == "3 of 4 strips, 3 of 3 sheets"
+}
+
+test "however a save is damaged, the page says so just when it can't be read" {
+  set_time_limit(3m)
+  good = good_save()
+  tab = open_on(none)
+  expect not tab.is_visible(lost_work)
+
+  var damaged: List<Text> = ["null", "[]", good.replace("lighthouse", "harbor")]
+  for at in 0..good.size by 23 {
+    damaged.push(good[..at])
+    damaged.push(good[..at] + good[at + 1..])
+  }
+
+  for save in damaged {
+    tab.store(:local, "course", save)
+    expect tab.is_visible(lost_work) == (json.try_decode<Course>(save) is none)
+    tab.store(:local, "course", none)
+    expect not tab.is_visible(lost_work)
+  }
+
+  tab.store(:local, "course", good)
+  tab.reload()
+  wait(100ms)
+  expect not tab.is_visible(lost_work) and tab.texts(css(".rating")) == ["★★★"]
 }
