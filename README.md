@@ -12,11 +12,6 @@ It's written in Stet, whose pages are experimental, and it has only been tried i
 
 The script in test/ needs Python 3.
 
-## Open questions
-
-1. **Should a damaged save cost everything?** If any of it can't be read, all four negatives start
-   afresh, with no stars and no message. The page could say so, and keep the other negatives.
-
 ## How to use it
 
 1. **Take a strip,** and set the time, the lens opening and the contrast filter.
@@ -93,10 +88,11 @@ and all that the page draws and says are only tested, including the band labels.
   holds in every window. The paper is lifted out for you at 4:00.
 - **The paper is idealized.** Every filter gives the same middle gray, where real grades 4 and 5
   need more time. There's no reciprocity failure or dry-down, and fixing and washing are left out.
-- **Work is saved in the browser** at every step. A save that breaks the allowance isn't loaded. In
-  a tab that slept through another's work, the first click only brings it up to date. A browser
-  that's killed may lose its last minute, and one that can't save says so, and forgets on a reload.
-  Either gives that paper back.
+- **Work is saved in the browser** at every step. In a tab that slept through another's work, the
+  first click only brings it up to date. A browser that's killed may lose its last minute, and one
+  that can't save says so, and forgets on a reload. Either gives that paper back.
+- **A save that can't be read,** or that breaks the allowance, isn't loaded. All four negatives start
+  afresh, and the page says so until work is next saved. A tab that was already open keeps its work.
 
 ## The code
 

@@ -13,6 +13,7 @@
 header { display: flex; flex-wrap: wrap; align-items: center; gap: 0.25rem 2rem; margin-bottom: 1.25rem; }
 h1 { font-size: 1.45rem; }
 header :global([role="tablist"]) { flex: 1; }
+.lost { position: sticky; top: 0.5rem; z-index: 5; margin-bottom: 1rem; }
 .loading { padding: 30vh 0; color: var(--muted-foreground); text-align: center; }
 
 @media (max-width: 60rem) {

@@ -48,6 +48,11 @@ view Page() {
       <Help/>
     </header>
     <main>
+      if darkroom.has_lost_work {
+        <p class="alert warning lost" role="alert">
+          "Your saved work couldn't be read, so you're starting afresh."
+        </p>
+      }
       <tabs.Panel id="negatives">
         if not carrier.is_ready {
           <p class="loading" role="status">"Dusting the negative…"</p>

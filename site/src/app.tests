@@ -124,3 +124,23 @@ test "however a save is damaged, the page says so just when it can't be read" {
   wait(100ms)
   expect not tab.is_visible(lost_work) and tab.texts(css(".rating")) == ["★★★"]
 }
+
+test "a tab that still has the work doesn't say that it's lost, and saves it again" {
+  set_time_limit(2m)
+  tab = open_on(good_save())
+  tab.store(:local, "course", "damaged")
+  expect not tab.is_visible(lost_work) and tab.texts(css(".rating")) == ["★★★"]
+  tab.click("Take a strip")
+  tab.reload()
+  wait(100ms)
+  expect stock(tab) == "3 of 4 strips, 2 of 3 sheets"
+}
+
+test "the report stays in view down a phone's page, and through a save that fails" {
+  set_time_limit(2m)
+  tab = open_on("damaged")
+  tab.resize(360, 700)
+  tab.set_storage_full(true)
+  for control in ["Take a strip", "Raise it for a soft edge"] { tab.click(control) }
+  expect tab.bounding_box(css("h1")).y < -200.0 and tab.bounding_box(css(".lost")).y >= 0.0
+}

@@ -11,6 +11,9 @@ live saved = storage.slot("course", Course())
 live subject = storage.slot("scene", Scene.lighthouse, area: :session)
 pub live attempt = @saved.value.attempt(@subject.value)
 
+// A tab that had read the save before it was damaged still has the work, and will save it again.
+pub live has_lost_work = @saved.is_unreadable and (@saved.found is none or @saved.has_failed)
+
 pub live job = Assignment { scene: @subject.value, frame: @attempt.frame }
 pub live box = @attempt.box
 pub live on_easel: Paper? = if @box.bench is :easel(piece) { piece } else { none }
