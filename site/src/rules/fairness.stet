@@ -67,8 +67,6 @@ pub proof fn a_right_time_keeps_shading_true(
 
   ratio = exact_ratio(print, target, part.middle())
   percent_is_within(ratio, exact_ratio(print, target, midtone))
-  prove if ratio < 10_000 { given < wanted }
-  prove if ratio > 10_000 { given > wanted }
 }
 
 // Each part of a match had between two thirds of the target's light and half as much again.
@@ -152,4 +150,10 @@ pub proof fn the_same_amount_is_the_right_exposure(print: Print, target: Print, 
   claim not compare(print, target, midtone).blames(:exposure)
 
   prove every patch: Patch { exact_ratio(print, target, patch) == 10_000 }
+
+  // So no part's share differs from the midtone's.
+  found = compare(print, target, midtone)
+  prove every part: Part {
+    not found.too_pale.has(part) and not found.too_dark.has(part)
+  }
 }
