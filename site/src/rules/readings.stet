@@ -59,6 +59,8 @@ pub fn measure(job: Assignment, print: Print) -> List<Reading> {
 // The rows of the table of tones, which show the print as it is, however long it was developed.
 pub fn shown(job: Assignment, print: Print, worst_spot: Spot?) -> List<Reading> {
   claim result.size == if worst_spot is none { 3 } else { 4 }
+  claim result[..3] == exact_readings(job, print)
+  claim if worst_spot is some(spot) { result[3] == exact_reading(job, print, :worst, spot) }
 
   var rows = measure(job, print)
   if worst_spot is some(spot) { rows.push(read_at(job, print, :worst, spot)) }

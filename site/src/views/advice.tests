@@ -103,6 +103,15 @@ test "the right time through the wrong mixture of filters is blamed on contrast"
     == "These filters don't mix to quite the right grade. Fully developed, the highlight is 10 points darker than the target's, so try a single filter."
 }
 
+test "a worst spot that's due to the filters is blamed on contrast" {
+  soft = Exposure { aperture: :f8, filter: :grade_0, seconds: 10 }
+  sheet = Sheet(:lighthouse, [soft, Exposure { ..soft, filter: :grade_5, seconds: 4 }])
+  found = sheet.job.judge(sheet.print())
+  expect verdict(found) == "Contrast was to blame."
+  expect explain(found, :contrast)
+    == "These filters don't mix to quite the right grade. Fully developed, the worst spot is 10 points darker than the target's, so try a single filter."
+}
+
 // Tries every band that there is.
 fn model_place(faulty: [(Int, Int)]) -> Text {
   for from in 0..20 {
