@@ -1,8 +1,9 @@
 # First Darkroom Print
 
 A web page on which photography students work from test strips to a finished black-and-white print,
-on a simulated enlarger, before they waste real paper. There are four negatives: one to time, a flat
-one, a harsh one, and one whose sky has to be burned in. The page draws them all itself.
+on a simulated enlarger, before they waste real paper. There are five negatives: one to time, a flat
+one, a harsh one, one whose sky has to be burned in, and one to dodge and burn with a wand and a
+hole. The page draws them all itself.
 
 It's written in Stet, whose pages are experimental, and it has only been tried in Chromium.
 
@@ -23,6 +24,25 @@ The script in test/ needs Python 3.
    any parts that had too small or too large a share of the light are outlined.
 
 A match earns three stars on the first sheet, two on the second and one on the third.
+
+## The wand and the hole
+
+Each exposure uses one tool: the card, the wand, which is a disk, or the hole in a board.
+
+- **A round tool's center** lies at any twentieth across and down. Its radius is 15%, 20% or 25% of
+  the sheet's height. Each tool keeps its own place and size through a reload, nothing moves while
+  the lamp is on, and developing goes back to the card, put away.
+- **Its edge is soft.** The wand passes half the light at its rim, none at 7.5% of the sheet's height
+  inside it, and all as far outside. The hole passes just what the wand would stop, so one of each
+  makes an unshaded exposure. A larger hole or a smaller wand never makes a patch paler.
+- **A band's label** counts the wand's time in full, and the hole's not at all. Each center that was
+  used, if it's on the paper, gets one label with all the time that it really had.
+- **On Owl and moon,** each subject is read in the part whose top left corner is the center of its
+  tool in the target. Each that's outlined gets a sentence, in place of the usual words on shading.
+  There, and on any print made with a round tool, the debrief says to check each tool's place and
+  size, and not the card's edge.
+- **Work that was saved before there were round tools** opens with the same prints, verdicts and
+  stars.
 
 ## The rules that it keeps
 
@@ -91,7 +111,7 @@ and all that the page draws and says are only tested, including the band labels.
 - **Work is saved in the browser** at every step. In a tab that slept through another's work, the
   first click only brings it up to date. A browser that's killed may lose its last minute, and one
   that can't save says so, and forgets on a reload. Either gives that paper back.
-- **A save that can't be read,** or that breaks the allowance, isn't loaded. All four negatives start
+- **A save that can't be read,** or that breaks the allowance, isn't loaded. All five negatives start
   afresh, and the page says so until work is next saved. A tab that was already open keeps its work.
 
 ## The code
