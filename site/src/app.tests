@@ -76,6 +76,30 @@ fn open_on(save: Str?) -> BrowserTab {
   tab
 }
 
+test "work and dials that were saved while the card was the only tool are all still there" {
+  set_time_limit(2m)
+  tab = open_on(saves.before_round_tools)
+  card_over_left = `"card":{"side":"left","reach":10,"is_raised":false}`
+  tab.store(
+    :session,
+    "dials",
+    `{"aperture":"f8","filter":"grade_3","seconds":7,` + card_over_left + "}",
+  )
+  tab.reload()
+  choose(tab, "Mountain lake")
+  expect not tab.is_visible(lost_work) and tab.texts(css(".rating")) == List.filled(4, "★★★")
+  expect tab.texts(css(".tally li")) == ["0 s", "10 s"]
+
+  // The next step saves it all in today's form.
+  tab.click("Expose 7 s")
+  tab.reload()
+  wait(100ms)
+  expect tab.texts(css(".tally li")) == ["0 s", "7 s", "10 s", "17 s"]
+  tab.click("Look at Sheet 1")
+  expect helpers.verdict(tab) == "That's a match. Frame it."
+  expect tab.is_visible("10 s at f/8, grade 3, raised card over the bottom 60%")
+}
+
 test "a save that can't be read is reported, until work is next saved" {
   set_time_limit(2m)
   good = good_save()

@@ -12,7 +12,7 @@ pub fn enter() -> BrowserTab {
 }
 
 pub fn choose(tab: BrowserTab, title: Str) {
-  tab.click(role(:tab, title))
+  tab.click(css("[role=tab]", showing: title))
   wait(100ms)
 }
 

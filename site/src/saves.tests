@@ -35,3 +35,7 @@ pub fn soaked(cut: Cut, bath: BathTime) -> List<Step> {
 }
 
 pub fn hung(cut: Cut) -> List<Step> { soaked(cut, 60) + [Step.lift] }
+
+// The page wrote this while the card was its only tool. All four of its negatives have three stars,
+// and a lake sheet on the easel has had 10 s with the card over the top quarter.
+pub const before_round_tools: Str = embed "old_save.json"

@@ -49,7 +49,7 @@ pub fn block(left: Int, right: Int, top: Int, bottom: Int) -> List<(Int, Int)> {
 // Each card is held for the whole of the time that the target's midtone had.
 pub fn shaded(subject: Scene, cards: [Card]) -> Sheet {
   base = Assignment { scene: subject, frame: :first }.base()
-  Sheet(subject, cards.map(held => Exposure { ..base, card: held }))
+  Sheet(subject, cards.map(held => Exposure { ..base, tool: :card(held) }))
 }
 
 const lake_base = Exposure { aperture: :f8, filter: :grade_3, seconds: 10 }
@@ -59,7 +59,7 @@ pub fn straight_lake() -> Sheet { Sheet(:lake, [lake_base]) }
 // The sky is burned in, with the raised card over the bottom `percent`.
 pub fn burned_lake(percent: Int, seconds: Seconds = 10) -> Sheet {
   held = Card { side: :bottom, reach: percent / 5, is_raised: true }
-  Sheet(:lake, [lake_base, Exposure { ..lake_base, seconds, card: held }])
+  Sheet(:lake, [lake_base, Exposure { ..lake_base, seconds, tool: :card(held) }])
 }
 
 // The burn has the card where the target had it.
@@ -72,7 +72,7 @@ pub fn timed_lake(
   held = Card { side: :bottom, reach: 12, is_raised: true }
   Sheet(:lake, [
     Exposure { ..lake_base, seconds, filter },
-    Exposure { ..lake_base, seconds: burn, filter: burn_filter, card: held },
+    Exposure { ..lake_base, seconds: burn, filter: burn_filter, tool: :card(held) },
   ])
 }
 
@@ -89,7 +89,7 @@ pub fn heavy_lake(seconds: Seconds) -> Sheet {
   held = Card { side: :bottom, reach: 14, is_raised: true }
   Sheet(:lake, [
     Exposure { ..lake_base, seconds: 11 },
-    Exposure { ..lake_base, seconds, card: held },
+    Exposure { ..lake_base, seconds, tool: :card(held) },
   ])
 }
 
@@ -98,14 +98,14 @@ pub fn lighthouse_with_a_seam() -> Sheet {
   whole = Exposure { aperture: :f8, filter: :grade_2, seconds: 16 }
   Sheet(:lighthouse, [
     whole,
-    Exposure { ..whole, seconds: 4, card: Card { side: :right, reach: 10 } },
+    Exposure { ..whole, seconds: 4, tool: :card(Card { side: :right, reach: 10 }) },
   ])
 }
 
 pub fn lake_with_a_seam() -> Sheet {
   Sheet(:lake, [
     Exposure { ..lake_base, seconds: 11 },
-    Exposure { ..lake_base, seconds: 9, card: Card { side: :bottom, reach: 11 } },
+    Exposure { ..lake_base, seconds: 9, tool: :card(Card { side: :bottom, reach: 11 }) },
   ])
 }
 
@@ -116,6 +116,7 @@ pub fn slightly_heavy(subject: Scene, held: Card) -> Sheet {
   extra = Exposure { ..job.base(), aperture: :f16, seconds: due / 9 }
   Sheet(
     subject,
-    job.target().paper.exposures + [extra, Exposure { ..extra, seconds: due / 4, card: held }],
+    job.target().paper.exposures
+      + [extra, Exposure { ..extra, seconds: due / 4, tool: :card(held) }],
   )
 }

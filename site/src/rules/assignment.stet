@@ -42,7 +42,10 @@ pub fn Assignment.base(self) -> Exposure {
 pub fn Assignment.target(self) -> Print {
   var exposures: List<Exposure> = [@base()]
   if @scene == :lake {
-    exposures.push(Exposure { ..@base(), card: Card { side: :bottom, reach: 12, is_raised: true } })
+    exposures.push(Exposure {
+      ..@base(),
+      tool: :card(Card { side: :bottom, reach: 12, is_raised: true }),
+    })
   }
 
   Print { paper: Paper { cut: :sheet, exposures }, bath: fully_developed }

@@ -49,12 +49,20 @@ test "errors that are each within their limit can't add up to a match that looks
     (
       Scene.lake,
       lake,
-      Exposure { ..lake, seconds: 17, card: Card { side: :bottom, reach: 14, is_raised: true } },
+      Exposure {
+        ..lake,
+        seconds: 17,
+        tool: :card(Card { side: :bottom, reach: 14, is_raised: true }),
+      },
     ),
     (
       Scene.woods,
       woods,
-      Exposure { ..woods, seconds: 6, card: Card { side: :left, reach: 5, is_raised: true } },
+      Exposure {
+        ..woods,
+        seconds: 6,
+        tool: :card(Card { side: :left, reach: 5, is_raised: true }),
+      },
     ),
     (Scene.lighthouse, lighthouse, Exposure { ..lighthouse, filter: :grade_5, seconds: 4 }),
   )

@@ -28,8 +28,9 @@ pub fn of(piece: Paper) -> List<Band> {
 
 // The notches from `first` to `last` at which the paper ends, or the card's edge has been.
 fn edges(exposures: [Exposure], is_sideways: Bool, first: Int, last: Int) -> List<Int> {
-  cards =
-    exposures.map(exposure => exposure.card).filter(held => held.side.is_sideways == is_sideways)
+  cards = exposures
+    .filter_map(exposure => exposure.tool.as_card())
+    .filter(held => held.side.is_sideways == is_sideways)
   List.filled_by(last - first + 1, i => first + i).filter(notch => {
     notch == first or notch == last or cards.any(held => edge_of(held) == notch)
   })
@@ -42,7 +43,7 @@ fn edge_of(held: Card) -> Int {
 fn totals_at(exposures: [Exposure], patch: Patch) -> List<Total> {
   var shares = Map<(Aperture, Filter), Int>()
   for exposure in exposures {
-    share = exposure.card.share_at(patch)
+    share = exposure.tool.share_at(patch)
     if share > 0 {
       shares.get_or_insert((exposure.aperture, exposure.filter), 0) += exposure.seconds * share
     }

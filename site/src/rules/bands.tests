@@ -9,15 +9,20 @@ fn outline(piece: Paper) -> List<(Int, Int, Int, Int, Int)> {
 }
 
 test "cards from two sides make a grid" {
-  from_right = Exposure { ..flash, card: Card { side: :right, reach: 5 } }
-  from_top = Exposure { ..flash, seconds: 7, card: Card { side: :top, reach: 8, is_raised: true } }
+  from_right = Exposure { ..flash, tool: :card(Card { side: :right, reach: 5 }) }
+  from_top = Exposure {
+    ..flash,
+    seconds: 7,
+    tool: :card(Card { side: :top, reach: 8, is_raised: true }),
+  }
+
   expect outline(Paper { cut: :sheet, exposures: [from_right, from_top] })
     == [(0, 15, 0, 8, 40), (15, 20, 0, 8, 0), (0, 15, 8, 20, 110), (15, 20, 8, 20, 70)]
 }
 
 test "an edge that misses a strip doesn't divide it" {
-  clear_of_it = Exposure { ..flash, card: Card { side: :top, reach: 3 } }
-  over_it = Exposure { ..flash, seconds: 9, card: Card { side: :bottom, reach: 15 } }
+  clear_of_it = Exposure { ..flash, tool: :card(Card { side: :top, reach: 3 }) }
+  over_it = Exposure { ..flash, seconds: 9, tool: :card(Card { side: :bottom, reach: 15 }) }
   expect outline(Paper { cut: :strip(7), exposures: [clear_of_it, over_it] })
     == [(0, 20, 7, 13, 40)]
 }
@@ -27,9 +32,8 @@ test "each part of the paper is in one band, whose label adds up to its light" (
   exposures: List<Exposure>,
 ) {
   // Under a flat card, a band has the same light all over. views/tally.tests has raised ones.
-  sharp = exposures.map(exposure => Exposure {
-    ..exposure,
-    card: Card { ..exposure.card, is_raised: false },
+  sharp = exposures.map(exposure => match exposure.tool {
+    :card(held) => Exposure { ..exposure, tool: :card(Card { ..held, is_raised: false }) }
   })
 
   found = of(Paper { cut, exposures: sharp })

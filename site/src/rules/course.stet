@@ -17,7 +17,7 @@ fn Attempt.has_same_paper(self, other: Attempt) -> Bool {
 }
 
 pub type Course { attempts: Map<Scene, Attempt> }
-pub Course is Json
+pub Course is Json { is_saved = true }
 
 pub fn Course.new() -> Course { Course { attempts: Map() } }
 

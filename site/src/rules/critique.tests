@@ -4,7 +4,8 @@ import ./paper { Paper }
 
 const midtone = Patch { x: 450, y: 500 }
 const base = Exposure { aperture: :f8, filter: :grade_2, seconds: 16 }
-const sky_burn = Exposure { ..base, card: Card { side: :bottom, reach: 12, is_raised: true } }
+const over_land = Card { side: :bottom, reach: 12, is_raised: true }
+const sky_burn = Exposure { ..base, tool: :card(over_land) }
 
 fn sheet(exposures: [Exposure], bath: BathTime = 60) -> Print {
   Print { paper: Paper { cut: :sheet, exposures }, bath }
@@ -43,14 +44,14 @@ test "snatching an overexposed sheet from the developer is two faults" {
 test "a blank sheet is blamed on exposure alone" { expect blamed(sheet([])) == [:exposure] }
 
 test "a soft half and a hard half don't average out" {
-  soft = Exposure { ..base, filter: :grade_0, card: Card { side: :left, reach: 10 } }
-  hard = Exposure { ..base, filter: :grade_5, card: Card { side: :right, reach: 10 } }
+  soft = Exposure { ..base, filter: :grade_0, tool: :card(Card { side: :left, reach: 10 }) }
+  hard = Exposure { ..base, filter: :grade_5, tool: :card(Card { side: :right, reach: 10 }) }
   expect blamed(sheet([soft, hard])) == [:contrast]
 }
 
 test "the narrowest band is found, on the side where it lies" (side: Side) {
   half = Exposure { ..base, seconds: 8 }
-  print = sheet([half, Exposure { ..half, card: Card { side, reach: 1 } }])
+  print = sheet([half, Exposure { ..half, tool: :card(Card { side, reach: 1 }) }])
   critique = compare(print, sheet([base]), midtone)
   band = parts.all.filter(part => match side {
     :left => part.column == 0
@@ -68,9 +69,9 @@ test "a sky has to be burned in, with a soft edge near the right place" {
   expect compare(sheet([base]), sheet(target), midtone).too_pale == sky
   expect compare(sheet(target), sheet([base]), midtone).too_dark == sky
 
-  near = Exposure { ..base, card: Card { ..sky_burn.card, reach: each(11, 13) } }
+  near = Exposure { ..base, tool: :card(Card { ..over_land, reach: each(11, 13) }) }
   expect blamed(sheet([near, base]), target).is_empty()
 
-  sharp = Exposure { ..base, card: Card { ..sky_burn.card, is_raised: false } }
+  sharp = Exposure { ..base, tool: :card(Card { ..over_land, is_raised: false }) }
   expect blamed(sheet([base, sharp]), target) == [:exposure]
 }

@@ -1,6 +1,7 @@
 // The enlarger's settings, and the light that they send to the paper.
 import json { Json }
 import ./card { Card, Patch }
+import ./tool { Tool }
 
 pub const longest_time = 60
 
@@ -41,11 +42,32 @@ fn Filter.effect_on(self, layer: Layer) -> Amount {
 }
 
 // One run of the enlarger's timer.
-pub data Exposure { aperture: Aperture, filter: Filter, seconds: Seconds, card: Card = Card {} }
-pub Exposure is Json
+pub data Exposure {
+  aperture: Aperture,
+  filter: Filter,
+  seconds: Seconds,
+  tool: Tool = :card(Card {}),
+}
+
+pub Exposure is Json {
+  version = 2
+
+  fn upgrade(take old: ExposureV1) -> Exposure {
+    Exposure {
+      aperture: old.aperture,
+      filter: old.filter,
+      seconds: old.seconds,
+      tool: :card(old.card),
+    }
+  }
+}
+
+// This is how an exposure was saved while the card was the only tool.
+data ExposureV1 { aperture: Aperture, filter: Filter, seconds: Seconds, card: Card = Card {} }
+pub ExposureV1 is Json
 
 pub fn Exposure.light_at(self, patch: Patch, layer: Layer) -> Amount {
-  @aperture.brightness * @filter.effect_on(layer) * @seconds * @card.share_at(patch)
+  @aperture.brightness * @filter.effect_on(layer) * @seconds * @tool.share_at(patch)
 }
 
 // Claims use this sum, which can't overflow.
@@ -87,9 +109,9 @@ pub proof fn one_filter_keeps_its_balance(exposures: [Exposure], filter: Filter,
   claim 100 * exact_light(exposures, patch, :slow) == middle * filter.on_slow
 }
 
-// An exposure counts wherever the card lets any of it through, and nowhere else.
-pub proof fn only_the_card_stops_light(exposure: Exposure, patch: Patch, layer: Layer) {
-  claim (exposure.light_at(patch, layer) == 0) == (exposure.card.share_at(patch) == 0)
+// An exposure counts wherever its tool lets any of it through, and nowhere else.
+pub proof fn only_the_tool_stops_light(exposure: Exposure, patch: Patch, layer: Layer) {
+  claim (exposure.light_at(patch, layer) == 0) == (exposure.tool.share_at(patch) == 0)
 }
 
 // Whether it differs only by a longer time, a wider lens or a card that's been drawn back.
@@ -97,8 +119,7 @@ pub spec fn Exposure.is_at_least(self, other: Exposure) -> Bool {
   @filter == other.filter
     and @seconds >= other.seconds
     and Int(@aperture) <= Int(other.aperture)
-    and @card.reach <= other.card.reach
-    and @card == Card { ..other.card, reach: @card.reach }
+    and @tool.is_as_open_as(other.tool)
 }
 
 pub proof fn stronger_settings_give_more_light(
@@ -111,7 +132,7 @@ pub proof fn stronger_settings_give_more_light(
   claim weaker.light_at(patch, layer) <= stronger.light_at(patch, layer)
 
   effect = weaker.filter.effect_on(layer)
-  prove weaker.card.share_at(patch) <= stronger.card.share_at(patch)
+  prove weaker.tool.share_at(patch) <= stronger.tool.share_at(patch)
   prove weaker.aperture.brightness <= stronger.aperture.brightness
   prove weaker.aperture.brightness * effect <= stronger.aperture.brightness * effect
   prove weaker.aperture.brightness * effect * weaker.seconds

@@ -32,8 +32,8 @@ pub fn image(piece: Paper, film: [Clearness]) -> List<u16> {
   claim result.size == width * piece.cut.rows()
   claim every i, grains in result { grains == struck_at(piece, film, i) }
 
-  sideways = piece.exposures.filter(exposure => exposure.card.side.is_sideways)
-  upright = piece.exposures.filter(exposure => not exposure.card.side.is_sideways)
+  sideways = piece.exposures.filter(exposure => exposure.tool.is_sideways())
+  upright = piece.exposures.filter(exposure => not exposure.tool.is_sideways())
   columns = List.filled_by(width, x => light_at(sideways, Patch { x, y: 0 }))
   var struck = List.filled(width * piece.cut.rows(), u16(0))
   for line in 0..piece.cut.rows() {
@@ -67,8 +67,8 @@ pub fn image(piece: Paper, film: [Clearness]) -> List<u16> {
 }
 
 proof fn row_and_column_add_up(exposures: [Exposure], x: card.Column, y: card.Row, layer: Layer) {
-  spec sideways = exposures.filter(exposure => exposure.card.side.is_sideways)
-  spec upright = exposures.filter(exposure => not exposure.card.side.is_sideways)
+  spec sideways = exposures.filter(exposure => exposure.tool.is_sideways())
+  spec upright = exposures.filter(exposure => not exposure.tool.is_sideways())
   claim exact_light(exposures, Patch { x, y }, layer)
     == exact_light(sideways, Patch { x, y: 0 }, layer)
       + exact_light(upright, Patch { x: 0, y }, layer)

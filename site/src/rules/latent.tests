@@ -7,10 +7,18 @@ test "every patch gets what the emulsion's own rule gives it" {
     cut: each(Cut.sheet, Cut.strip(14)),
     exposures: [
       base,
-      Exposure { ..base, filter: :grade_0, card: Card { side: :left, reach: 5 } },
-      Exposure { ..base, seconds: 7, card: Card { side: :right, reach: 8, is_raised: true } },
-      Exposure { ..base, filter: :grade_5, card: Card { side: :top, reach: 15, is_raised: true } },
-      Exposure { ..base, aperture: :f4, card: Card { side: :bottom, reach: 2 } },
+      Exposure { ..base, filter: :grade_0, tool: :card(Card { side: :left, reach: 5 }) },
+      Exposure {
+        ..base,
+        seconds: 7,
+        tool: :card(Card { side: :right, reach: 8, is_raised: true }),
+      },
+      Exposure {
+        ..base,
+        filter: :grade_5,
+        tool: :card(Card { side: :top, reach: 15, is_raised: true }),
+      },
+      Exposure { ..base, aperture: :f4, tool: :card(Card { side: :bottom, reach: 2 }) },
     ],
   }
 

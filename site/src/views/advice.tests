@@ -37,7 +37,12 @@ test "a card within a notch of the target's gets no complaint" {
 
 test "when small errors add up, the spot that's furthest out is named" {
   base = Exposure { aperture: :f8, filter: :grade_2, seconds: 10 }
-  dodged = Exposure { ..base, seconds: 3, card: Card { side: :right, reach: 8, is_raised: true } }
+  dodged = Exposure {
+    ..base,
+    seconds: 3,
+    tool: :card(Card { side: :right, reach: 8, is_raised: true }),
+  }
+
   (sheet, complaint) = each(
     (
       sheets.heavy_lake(17),
@@ -94,8 +99,12 @@ test "the right time through the wrong mixture of filters is blamed on contrast"
   soft = Exposure { aperture: :f8, filter: :grade_0, seconds: 5 }
   hard = Exposure { ..soft, filter: :grade_5 }
   held = Card { side: :bottom, reach: 12, is_raised: true }
-  sheet =
-    Sheet(:lake, [soft, hard, Exposure { ..soft, card: held }, Exposure { ..hard, card: held }])
+  sheet = Sheet(:lake, [
+    soft,
+    hard,
+    Exposure { ..soft, tool: :card(held) },
+    Exposure { ..hard, tool: :card(held) },
+  ])
   found = sheet.job.judge(sheet.print())
   expect verdict(found) == "Contrast was to blame."
   expect explain(found, :exposure) == "The midtone had about the right amount of light."
@@ -213,6 +222,12 @@ test "whatever the exposures, what's said of the grade is true of every lit part
 
 test "parts that had no light don't make a grade uneven" {
   held = Card { side: :top, reach: each(10, 20) }
-  exposure = Exposure { aperture: :f8, filter: Filter.all[each(0..6)], seconds: 10, card: held }
+  exposure = Exposure {
+    aperture: :f8,
+    filter: Filter.all[each(0..6)],
+    seconds: 10,
+    tool: :card(held),
+  }
+
   expect_true_grade(Sheet(:lake, [exposure]))
 }

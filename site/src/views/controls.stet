@@ -1,10 +1,10 @@
 // The controls for the enlarger and the card.
 import icons { Icon }
 import ../rules/card { Card, Side, notches }
-import ../rules/enlarger { Aperture, Exposure, Filter, longest_time }
+import ../rules/enlarger { Aperture, Filter, longest_time }
 import ../rules/paper { lowest_strip }
 import ../state/darkroom
-import ../state/dials
+import ../state/dials { Dials }
 
 pub view Controls() {
   <fieldset class="controls" aria-label="Enlarger" disabled={dials.is_lit}>
@@ -61,7 +61,7 @@ view Lens() {
         <button
           aria-label="f/{aperture.number}"
           aria-pressed={aperture == dials.setting.aperture}
-          on.click={dials.set(Exposure { ..dials.setting, aperture })}
+          on.click={dials.set(Dials { ..dials.setting, aperture })}
         >
           <svg viewBox="-12 -12 24 24" aria-hidden="true">
             <circle r="11.5" fill="#000" stroke="#fff4"/>
@@ -93,7 +93,7 @@ view Filters() {
         <button
           aria-label="Grade {filter.grade}"
           aria-pressed={filter == dials.setting.filter}
-          on.click={dials.set(Exposure { ..dials.setting, filter })}
+          on.click={dials.set(Dials { ..dials.setting, filter })}
         >
           <span class="gel" style.background-color={tint(filter)}></span>
           "{filter.grade}"

@@ -11,10 +11,10 @@ fn labels(piece: Paper) -> List<Text> {
 
 test "a band in a raised card's soft shadow is labeled with the light that it really had" {
   base = Exposure { aperture: :f8, filter: :grade_3, seconds: 12 }
-  burn = Exposure { ..base, card: Card { side: :top, reach: 9, is_raised: true } }
+  burn = Exposure { ..base, tool: :card(Card { side: :top, reach: 9, is_raised: true }) }
   expect labels(Paper { cut: :strip(7), exposures: [base, burn] }) == ["16 s", "22 s"]
 
-  edge = Exposure { ..base, card: Card { side: :left, reach: 1, is_raised: true } }
+  edge = Exposure { ..base, tool: :card(Card { side: :left, reach: 1, is_raised: true }) }
   expect labels(Paper { cut: :strip(7), exposures: [edge] }) == ["4.5 s", "12 s"]
 }
 
@@ -26,7 +26,7 @@ test "printing at a label's time gives the light at its band's middle, to a tent
     for exposure in piece.exposures {
       setting = (exposure.aperture, exposure.filter)
       alike = piece.exposures.filter(other => (other.aperture, other.filter) == setting)
-      a_second = Exposure { ..exposure, seconds: 1, card: Card {} }.light_at(middle, :middle)
+      a_second = Exposure { ..exposure, seconds: 1, tool: :card(Card {}) }.light_at(middle, :middle)
       seconds = F64(total_light(alike, middle, :middle)) / F64(a_second)
       lines = band.totals.filter(total => (total.aperture, total.filter) == setting)
       labeled =
@@ -54,7 +54,7 @@ fn expect_whole_labels(piece: Paper) {
 test "on a phone, a strip with two lens openings and two filters shows its times" with test_tabs {
   set_time_limit(2m)
   first = Exposure { aperture: :f5_6, filter: :grade_2, seconds: 14 }
-  second = Exposure { aperture: :f8, filter: :grade_3, seconds: 4, card: Card { reach: 4 } }
+  second = Exposure { aperture: :f8, filter: :grade_3, seconds: 4, tool: :card(Card { reach: 4 }) }
   expect_whole_labels(Paper { cut: :strip(7), exposures: [first, second] })
 }
 
@@ -67,7 +67,7 @@ test "every label fits its band, however small that is and however much it has h
     aperture: Aperture.all[i % settings],
     filter: Filter.all[i % settings],
     seconds: 14,
-    card: cards[i],
+    tool: :card(cards[i]),
   })
 
   expect_whole_labels(Paper { cut: :sheet, exposures })

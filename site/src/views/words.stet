@@ -14,7 +14,7 @@ pub fn print_name(prints: [Print], index: Int) -> Text {
 }
 
 pub fn exposure_text(exposure: Exposure) -> Text {
-  held = exposure.card
+  :card(held) = exposure.tool
   light = "{exposure.seconds} s at f/{exposure.aperture.number}, grade {exposure.filter.grade}"
   if held.reach == 0 { return light }
   kind = if held.is_raised { "raised card" } else { "card" }
