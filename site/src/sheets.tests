@@ -5,6 +5,7 @@ import ./rules/emulsion { BathTime }
 import ./rules/enlarger { Exposure, Filter, Seconds, total_light }
 import ./rules/paper { Cut, Paper, Print }
 import ./rules/session { Step }
+import ./rules/tool { Center, Circle, Radius }
 import ./scenes/scene { Scene }
 
 pub data Sheet { job: Assignment, exposures: List<Exposure>, bath: BathTime = 60 }
@@ -119,4 +120,16 @@ pub fn slightly_heavy(subject: Scene, held: Card) -> Sheet {
     job.target().paper.exposures
       + [extra, Exposure { ..extra, seconds: due / 4, tool: :card(held) }],
   )
+}
+
+// Its place is in percent.
+pub fn circle(radius: Radius, across: Int, down: Int) -> Circle {
+  Circle { center: Center { across: across / 5, down: down / 5 }, radius }
+}
+
+// What a band's label counts: the wand's exposures in full, and the hole's not at all.
+pub fn away_from_circles(exposures: [Exposure]) -> List<Exposure> {
+  exposures.filter(exposure => exposure.tool is not :hole(_)).map(exposure => {
+    Exposure { ..exposure, tool: :card(exposure.tool.as_card() else Card {}) }
+  })
 }

@@ -4,7 +4,8 @@ import ./enlarger { Aperture, Exposure, Filter }
 import ./paper { Paper }
 
 // All the time that a band's middle has had at one lens opening and one filter, in tenths of a
-// second. Time in a raised card's soft shadow counts in part.
+// second. Time in a raised card's soft shadow counts in part. It's the time away from the round
+// tools, so the wand's counts in full, and the hole's not at all.
 pub data Total { aperture: Aperture, filter: Filter, tenths: Int }
 
 // Its edges are in notches from the easel's top left corner.
@@ -43,7 +44,7 @@ fn edge_of(held: Card) -> Int {
 fn totals_at(exposures: [Exposure], patch: Patch) -> List<Total> {
   var shares = Map<(Aperture, Filter), Int>()
   for exposure in exposures {
-    share = exposure.tool.share_at(patch)
+    share = exposure.tool.share_away(patch)
     if share > 0 {
       shares.get_or_insert((exposure.aperture, exposure.filter), 0) += exposure.seconds * share
     }

@@ -1,3 +1,4 @@
+import ../sheets { away_from_circles }
 import ./parts
 
 const flash = Exposure { aperture: :f8, filter: :grade_2, seconds: 4 }
@@ -34,6 +35,7 @@ test "each part of the paper is in one band, whose label adds up to its light" (
   // Under a flat card, a band has the same light all over. views/tally.tests has raised ones.
   sharp = exposures.map(exposure => match exposure.tool {
     :card(held) => Exposure { ..exposure, tool: :card(Card { ..held, is_raised: false }) }
+    else => exposure
   })
 
   found = of(Paper { cut, exposures: sharp })
@@ -52,6 +54,7 @@ test "each part of the paper is in one band, whose label adds up to its light" (
     band = holders.first() else continue
     labeled =
       band.totals.sum(total => total.aperture.brightness * total.filter.on_fast * total.tenths)
-    expect labeled * card.unshaded == 10 * enlarger.total_light(sharp, patch, :fast)
+    expect labeled * card.unshaded
+      == 10 * enlarger.total_light(away_from_circles(sharp), patch, :fast)
   }
 }

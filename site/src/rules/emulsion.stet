@@ -195,7 +195,8 @@ pub proof fn another_exposure_is_never_paler(
   more_light_is_never_paler(earlier, all, patch, clearness, clearness, seconds)
 }
 
-// A longer time, a wider lens or less of the card, in any one of a print's exposures.
+// A longer time, a wider lens, less of the card, a smaller wand or a larger hole, in any one of a
+// print's exposures.
 pub proof fn a_stronger_exposure_is_never_paler(
   less: [Exposure],
   more: [Exposure],

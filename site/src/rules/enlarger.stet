@@ -1,7 +1,7 @@
 // The enlarger's settings, and the light that they send to the paper.
 import json { Json }
 import ./card { Card, Patch }
-import ./tool { Tool }
+import ./tool { Circle, Tool }
 
 pub const longest_time = 60
 
@@ -114,7 +114,14 @@ pub proof fn only_the_tool_stops_light(exposure: Exposure, patch: Patch, layer: 
   claim (exposure.light_at(patch, layer) == 0) == (exposure.tool.share_at(patch) == 0)
 }
 
-// Whether it differs only by a longer time, a wider lens or a card that's been drawn back.
+// The hole passes just what the wand would stop.
+pub proof fn wand_and_hole_make_a_whole(base: Exposure, disk: Circle, patch: Patch, layer: Layer) {
+  claim Exposure { ..base, tool: :wand(disk) }.light_at(patch, layer)
+      + Exposure { ..base, tool: :hole(disk) }.light_at(patch, layer)
+    == Exposure { ..base, tool: :card(Card {}) }.light_at(patch, layer)
+}
+
+// Whether it differs only by a longer time, a wider lens or a tool that's more open.
 pub spec fn Exposure.is_at_least(self, other: Exposure) -> Bool {
   @filter == other.filter
     and @seconds >= other.seconds

@@ -1,17 +1,39 @@
 // The invisible picture that light leaves on a whole piece of paper.
 import ./card { Patch, height, width }
 import ./emulsion { Clearness, exact_grains, struck_in_layer }
-import ./enlarger { Exposure, Layer, exact_light, total_light }
+import ./enlarger { Exposure, Layer, exact_light }
 import ./paper { Paper }
 
-data Light { fast: Int, middle: Int, slow: Int }
+data Light { fast: Int = 0, middle: Int = 0, slow: Int = 0 }
 
+const darkness = Light {}
+
+// A tool's shadow is worked out once for all three layers.
 fn light_at(exposures: [Exposure], patch: Patch) -> Light {
-  Light {
-    fast: total_light(exposures, patch, :fast),
-    middle: total_light(exposures, patch, :middle),
-    slow: total_light(exposures, patch, :slow),
+  claim result.is_from(exposures, patch)
+
+  var light = Light {}
+  for i, exposure in exposures {
+    invariant light.is_from(exposures[..i], patch)
+
+    amount = exposure.aperture.brightness * exposure.seconds * exposure.tool.share_at(patch)
+    light.fast += amount * exposure.filter.on_fast
+    light.middle += amount * 100
+    light.slow += amount * exposure.filter.on_slow
   }
+
+  light
+}
+
+spec fn Light.is_from(self, exposures: [Exposure], patch: Patch) -> Bool {
+  @fast == exact_light(exposures, patch, :fast)
+    and @middle == exact_light(exposures, patch, :middle)
+    and @slow == exact_light(exposures, patch, :slow)
+}
+
+// Whether it gives the whole of a row the same light.
+fn is_level(exposure: Exposure, y: card.Row) -> Bool {
+  not exposure.tool.is_sideways() and not exposure.tool.crosses(y)
 }
 
 spec fn struck_at(piece: Paper, film: [Clearness], index: Int) -> Int {
@@ -24,7 +46,8 @@ spec fn struck_at(piece: Paper, film: [Clearness], index: Int) -> Int {
 // The number of struck grains in each patch of the paper, a row at a time.
 //
 // A card's shadow varies either across the easel or down it, and never both ways. So the exposures
-// are added up once for each column and each row, and not for each patch.
+// are added up once for each column and each row, and not for each patch. That goes for a round
+// tool too, except in the rows that it crosses.
 pub fn image(piece: Paper, film: [Clearness]) -> List<u16> {
   require film.size == width * height
 
@@ -33,14 +56,15 @@ pub fn image(piece: Paper, film: [Clearness]) -> List<u16> {
   claim every i, grains in result { grains == struck_at(piece, film, i) }
 
   sideways = piece.exposures.filter(exposure => exposure.tool.is_sideways())
-  upright = piece.exposures.filter(exposure => not exposure.tool.is_sideways())
   columns = List.filled_by(width, x => light_at(sideways, Patch { x, y: 0 }))
   var struck = List.filled(width * piece.cut.rows(), u16(0))
   for line in 0..piece.cut.rows() {
     invariant every i in 0..line * width { struck[i] == struck_at(piece, film, i) }
 
     y = piece.cut.top() + line
-    row = light_at(upright, Patch { x: 0, y })
+    round = piece.exposures.filter(exposure => exposure.tool.crosses(y))
+    level = piece.exposures.filter(exposure => is_level(exposure, y))
+    row = light_at(level, Patch { x: 0, y })
     for x, column in columns {
       invariant every i in 0..line * width + x { struck[i] == struck_at(piece, film, i) }
 
@@ -48,14 +72,15 @@ pub fn image(piece: Paper, film: [Clearness]) -> List<u16> {
       proof row_and_column_add_up(piece.exposures, x, y, :middle)
       proof row_and_column_add_up(piece.exposures, x, y, :slow)
       clearness = film[y * width + x]
-      fast = struck_in_layer(row.fast + column.fast, clearness)
-      middle = struck_in_layer(row.middle + column.middle, clearness)
-      slow = struck_in_layer(row.slow + column.slow, clearness)
+      spot = if round.is_empty() { darkness } else { light_at(round, Patch { x, y }) }
+      fast = struck_in_layer(row.fast + column.fast + spot.fast, clearness)
+      middle = struck_in_layer(row.middle + column.middle + spot.middle, clearness)
+      slow = struck_in_layer(row.slow + column.slow + spot.slow, clearness)
       spec patch = Patch { x, y }
-      prove column == light_at(sideways, Patch { x, y: 0 })
-      prove row.fast + column.fast == exact_light(piece.exposures, patch, :fast)
-      prove row.middle + column.middle == exact_light(piece.exposures, patch, :middle)
-      prove row.slow + column.slow == exact_light(piece.exposures, patch, :slow)
+      prove column.is_from(sideways, Patch { x, y: 0 })
+      prove row.fast + column.fast + spot.fast == exact_light(piece.exposures, patch, :fast)
+      prove row.middle + column.middle + spot.middle == exact_light(piece.exposures, patch, :middle)
+      prove row.slow + column.slow + spot.slow == exact_light(piece.exposures, patch, :slow)
       prove (line * width + x) % width == x and (line * width + x) / width == line
       prove fast + middle + slow == exact_grains(piece.exposures, patch, clearness)
       prove fast + middle + slow == struck_at(piece, film, line * width + x)
@@ -68,8 +93,10 @@ pub fn image(piece: Paper, film: [Clearness]) -> List<u16> {
 
 proof fn row_and_column_add_up(exposures: [Exposure], x: card.Column, y: card.Row, layer: Layer) {
   spec sideways = exposures.filter(exposure => exposure.tool.is_sideways())
-  spec upright = exposures.filter(exposure => not exposure.tool.is_sideways())
+  spec round = exposures.filter(exposure => exposure.tool.crosses(y))
+  spec level = exposures.filter(exposure => is_level(exposure, y))
   claim exact_light(exposures, Patch { x, y }, layer)
     == exact_light(sideways, Patch { x, y: 0 }, layer)
-      + exact_light(upright, Patch { x: 0, y }, layer)
+      + exact_light(level, Patch { x: 0, y }, layer)
+      + exact_light(round, Patch { x, y }, layer)
 }

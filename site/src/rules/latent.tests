@@ -1,5 +1,10 @@
+import ../sheets { circle }
 import ./card { Card }
 import ./paper { Cut }
+
+fn speckled_film() -> List<Clearness> {
+  List.filled_by(width * height, i => u16(200 + i * 37 % 4001))
+}
 
 test "every patch gets what the emulsion's own rule gives it" {
   base = Exposure { aperture: :f8, filter: :grade_2, seconds: 3 }
@@ -19,10 +24,13 @@ test "every patch gets what the emulsion's own rule gives it" {
         tool: :card(Card { side: :top, reach: 15, is_raised: true }),
       },
       Exposure { ..base, aperture: :f4, tool: :card(Card { side: :bottom, reach: 2 }) },
+      Exposure { ..base, seconds: 5, tool: :wand(circle(:large, 30, 55)) },
+      Exposure { ..base, filter: :grade_4, tool: :hole(circle(:small, 40, 70)) },
+      Exposure { ..base, aperture: :f4, tool: :hole(circle(:medium, 100, 100)) },
     ],
   }
 
-  film = List.filled_by(width * height, i => u16(200 + i * 37 % 4001))
+  film = speckled_film()
   struck = image(piece, film)
   expect struck.size == width * piece.cut.rows()
   for i in 0..struck.size by 7 {
@@ -30,4 +38,16 @@ test "every patch gets what the emulsion's own rule gives it" {
     expect struck[i]
       == emulsion.struck_grains(piece.exposures, patch, film[patch.y * width + patch.x])
   }
+}
+
+test "a wand and a hole in one place print just as one unshaded exposure does" {
+  base = Exposure { aperture: :f8, filter: :grade_2, seconds: 14 }
+  disk = circle(:large, 50, 50)
+  pair: List<Exposure> = [
+    Exposure { ..base, tool: :wand(disk) },
+    Exposure { ..base, tool: :hole(disk) },
+  ]
+  film = speckled_film()
+  expect image(Paper { cut: :sheet, exposures: pair }, film)
+    == image(Paper { cut: :sheet, exposures: [base] }, film)
 }

@@ -4,6 +4,7 @@ import ../rules/card { Card, Patch }
 import ../rules/enlarger { Aperture, Exposure, Filter, total_light }
 import ../rules/session { Step }
 import ../saves
+import ../sheets { away_from_circles }
 
 fn labels(piece: Paper) -> List<Text> {
   bands.of(piece).map(band => label_of(band, piece).join(", "))
@@ -27,7 +28,7 @@ test "printing at a label's time gives the light at its band's middle, to a tent
       setting = (exposure.aperture, exposure.filter)
       alike = piece.exposures.filter(other => (other.aperture, other.filter) == setting)
       a_second = Exposure { ..exposure, seconds: 1, tool: :card(Card {}) }.light_at(middle, :middle)
-      seconds = F64(total_light(alike, middle, :middle)) / F64(a_second)
+      seconds = F64(total_light(away_from_circles(alike), middle, :middle)) / F64(a_second)
       lines = band.totals.filter(total => (total.aperture, total.filter) == setting)
       labeled =
         lines.sum(total => describe(total, piece).cut(' ').0.to_float() else panic("no time"))
