@@ -29,6 +29,8 @@ test "a newcomer is talked through a strip, and can make it with the keys in the
   expect tab.is_visible("Slide the card in")
   expect tab.has_text(css("dialog"), "To burn in a part, give it a larger share of the light")
   expect tab.has_text(css("dialog"), "To hold it back, give it a smaller share")
+  expect tab.has_text(css("dialog"), "Time with the wand still exposes the rest of the sheet")
+  expect tab.has_text(css("dialog"), "The hole burns one in. Its board covers everything else")
   tab.press("e")
   tab.click("Close")
   tab.press("d")
@@ -59,7 +61,7 @@ test "both rooms fit a phone" {
 test "fumbling in the dark breaks nothing" {
   set_time_limit(5m)
   tab = enter()
-  tab.click("Take a strip")
+  for control in ["Take a strip", each("Card", "Wand")] { tab.click(control) }
   tab.run_random_steps(60)
 }
 
@@ -98,6 +100,9 @@ test "work and dials that were saved while the card was the only tool are all st
   tab.click("Look at Sheet 1")
   expect helpers.verdict(tab) == "That's a match. Frame it."
   expect tab.is_visible("10 s at f/8, grade 3, raised card over the bottom 60%")
+
+  for control in ["Back to the enlarger", "Wand", "Expose 7 s"] { tab.click(control) }
+  expect tab.texts(css(".tally li")) == ["7 s", "14 s", "17 s", "24 s"]
 }
 
 test "a save that can't be read is reported, until work is next saved" {

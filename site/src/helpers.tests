@@ -30,6 +30,13 @@ pub fn expose(tab: BrowserTab, seconds: Int) {
   wait(3s)
 }
 
+// Takes up "Wand" or "Hole". Its place is in percent.
+pub fn hold(tab: BrowserTab, tool: Str, size: Str, across: Int, down: Int) {
+  for control in [tool, size] { tab.click(control) }
+  tab.type("Across", "{across / 5}")
+  tab.type("Down", "{down / 5}")
+}
+
 // Waits until the tray's clock shows a time such as "1:00".
 pub fn soak_until(tab: BrowserTab, time: Str) {
   expect becomes_true(40s, () => tab.texts(role(:timer)) == [time])

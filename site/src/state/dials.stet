@@ -1,15 +1,42 @@
-// How the enlarger and the card are set, and whether the lamp is on.
+// How the enlarger and the tools are set, and whether the lamp is on.
 import json { Json }
 import storage
 import ../rules/card { Card }
 import ../rules/enlarger { Aperture, Exposure, Filter, Seconds }
+import ../rules/tool { Center, Circle, Tool }
 import ./darkroom
 
-pub data Dials { aperture: Aperture, filter: Filter, seconds: Seconds, card: Card = Card {} }
+pub table Choice | label: Str {
+  card           | "Card"
+  wand           | "Wand"
+  hole           | "Hole"
+}
+
+const first_circle = Circle { center: Center { across: 10, down: 10 }, radius: :medium }
+
+// Each tool stays as it was left while another is chosen.
+pub data Dials {
+  aperture: Aperture,
+  filter: Filter,
+  seconds: Seconds,
+  chosen: Choice = :card,
+  card: Card = Card {},
+  wand: Circle = first_circle,
+  hole: Circle = first_circle,
+}
+
 pub Dials is Json
 
+pub fn Dials.tool(self) -> Tool {
+  match @chosen {
+    :card => :card(@card)
+    :wand => :wand(@wand)
+    :hole => :hole(@hole)
+  }
+}
+
 fn Dials.exposure(self) -> Exposure {
-  Exposure { aperture: @aperture, filter: @filter, seconds: @seconds, tool: :card(@card) }
+  Exposure { aperture: @aperture, filter: @filter, seconds: @seconds, tool: @tool() }
 }
 
 live saved =
@@ -29,7 +56,21 @@ pub fn set(next: Dials) {
   if not @is_lit and next != @setting { @saved.set(next) }
 }
 
-pub fn set_card(next: Card) { set(Dials { ..@setting, card: next }) }
+// Only the chosen tool moves, since the others are out of sight.
+pub fn set_card(next: Card) {
+  if @setting.chosen == :card { set(Dials { ..@setting, card: next }) }
+}
+
+pub fn set_circle(next: Circle) {
+  if @setting.chosen == :wand { set(Dials { ..@setting, wand: next }) }
+  if @setting.chosen == :hole { set(Dials { ..@setting, hole: next }) }
+}
+
+pub fn move_circle(across: Int, down: Int) {
+  held = @setting.tool().circle() else return
+  center = Center { across: across.clamp(0, card.notches), down: down.clamp(0, card.notches) }
+  set_circle(Circle { ..held, center })
+}
 
 pub fn slide_card(reach: Int) {
   set_card(Card { ..@setting.card, reach: reach.clamp(0, card.notches) })
@@ -63,7 +104,7 @@ task switch_off_between_negatives {
   @countdown = none
 }
 
-// The card is put away too, or it would shade the next piece by accident.
+// This goes back to the card, put away, or a tool would shade the next piece by accident.
 pub fn develop() {
-  if @can_develop and darkroom.perform(:dip) { set_card(Card {}) }
+  if @can_develop and darkroom.perform(:dip) { set(Dials { ..@setting, chosen: :card, card: Card {} }) }
 }

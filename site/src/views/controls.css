@@ -30,3 +30,5 @@ input[type="range"] { width: 100%; margin: 0; }
 .choices button[aria-pressed="true"] { background: #6b2d12; box-shadow: inset 0 0 0 2px var(--safelight); }
 .choices svg, .gel { width: 22px; height: 22px; }
 .gel { border-radius: 3px; }
+.place { display: flex; align-items: center; }
+.place input { flex: 0 0 calc(100% - 3.75rem); margin-left: auto; }

@@ -1,17 +1,20 @@
-// The controls for the enlarger and the card.
+// The controls for the enlarger and the tools.
 import icons { Icon }
-import ../rules/card { Card, Side, notches }
+import ../rules/card { Card, Side, notches, percent_at }
 import ../rules/enlarger { Aperture, Filter, longest_time }
 import ../rules/paper { lowest_strip }
+import ../rules/tool { Circle, Radius }
 import ../state/darkroom
-import ../state/dials { Dials }
+import ../state/dials { Choice, Dials }
+import ./words
 
 pub view Controls() {
   <fieldset class="controls" aria-label="Enlarger" disabled={dials.is_lit}>
     <Timer/>
     <Lens/>
     <Filters/>
-    <CardControls/>
+    <Tools/>
+    if dials.setting.tool().circle() is some(held) { <CircleControls held={held}/> } else { <CardControls/> }
     if darkroom.on_easel?.cut is some(:strip(place)) {
       <label>
         "Where the strip lies, top to bottom"
@@ -102,6 +105,56 @@ view Filters() {
     </div>
     <small>"Grade 0 is the softest, and 5 the hardest."</small>
   </fieldset>
+}
+
+view Tools() {
+  <fieldset>
+    <legend>"Tool"</legend>
+    <div class="choices">
+      for chosen in Choice.all {
+        <button
+          aria-pressed={chosen == dials.setting.chosen}
+          on.click={dials.set(Dials { ..dials.setting, chosen })}
+        >
+          {chosen.label}
+        </button>
+      }
+    </div>
+  </fieldset>
+}
+
+view CircleControls(held: Circle) {
+  (across, down) = (held.center.across, held.center.down)
+
+  <fieldset>
+    <legend>"At {words.place_text(held.center)}"</legend>
+    <div class="choices">
+      for radius in Radius.all {
+        <button
+          aria-pressed={radius == held.radius}
+          on.click={dials.set_circle(Circle { ..held, radius })}
+        >
+          {radius.label}
+        </button>
+      }
+    </div>
+    <PlaceSlider label="Across" notch={across} on.move={dials.move_circle(value, down)}/>
+    <PlaceSlider label="Down" notch={down} on.move={dials.move_circle(across, value)}/>
+  </fieldset>
+}
+
+view PlaceSlider(label: Str, notch: card.Notch, on.move: Int) {
+  <label class="place">
+    {label}
+    <input
+      type="range"
+      aria-valuetext="{percent_at(notch)}%"
+      min="0"
+      max={notches}
+      value={Int(notch)}
+      on.input={on.move(value)}
+    />
+  </label>
 }
 
 view CardControls() {

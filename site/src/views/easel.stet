@@ -6,6 +6,7 @@ import ../state/darkroom
 import ../state/dials
 import ./controls { tint }
 import ./picture { NegativePicture }
+import ./round_tool { RoundTool }
 import ./sliding_card { SlidingCard }
 import ./tally { Tally }
 
@@ -19,7 +20,11 @@ pub view Easel() {
     <div class="window">
       if darkroom.on_easel is some(piece) { <Placed piece={piece} class="paper"/> }
       <div class="beam"><NegativePicture film={carrier.film}/></div>
-      <SlidingCard/>
+      if dials.setting.tool().circle() is some(held) {
+        <RoundTool key={dials.setting.chosen} held={held}/>
+      } else {
+        <SlidingCard/>
+      }
       if darkroom.on_easel is some(piece) and darkroom.is_exposed {
         <Placed piece={piece}><Tally piece={piece}/></Placed>
       }

@@ -26,6 +26,14 @@ const lessons = [
     "To burn in a part, give it a larger share of the light, with the card over the rest. To hold it back, give it a smaller share, with the card over it for some of the time.",
   ),
   (
+    "The wand dodges one spot.",
+    "Its soft, round shadow keeps a dark subject lighter. Time with the wand still exposes the rest of the sheet, so take that time off the unshaded exposure.",
+  ),
+  (
+    "The hole burns one in.",
+    "Its board covers everything else, so only that spot gets the extra time. Drag either tool on the easel, or move it with its sliders or the arrow keys.",
+  ),
+  (
     "The developer needs its minute.",
     "Lift a print early and its blacks are weak. Leave it past two minutes and its whites start to fog.",
   ),
