@@ -1,14 +1,15 @@
 // The card's edges divide a piece of paper into bands, each of which has had its own light.
-import ./card { Card, Patch, notch_height, notch_width, notches, unshaded }
+import ./card { Card, Patch, Share, notch_height, notch_width, notches, unshaded, width }
 import ./enlarger { Aperture, Exposure, Filter }
 import ./paper { Paper }
+import ./tool { Center, Tool }
 
-// All the time that a band's middle has had at one lens opening and one filter, in tenths of a
-// second. Time in a raised card's soft shadow counts in part. It's the time away from the round
-// tools, so the wand's counts in full, and the hole's not at all.
+// All the time that a place has had at one lens opening and one filter, in tenths of a second. Time
+// in a soft shadow counts in part.
 pub data Total { aperture: Aperture, filter: Filter, tenths: Int }
 
-// Its edges are in notches from the easel's top left corner.
+// Its edges are in notches from the easel's top left corner. Its totals are for its middle, away
+// from the round tools, so the wand's time counts in full, and the hole's not at all.
 pub data Band { left: Int, right: Int, top: Int, bottom: Int, totals: List<Total> }
 
 pub fn of(piece: Paper) -> List<Band> {
@@ -20,7 +21,8 @@ pub fn of(piece: Paper) -> List<Band> {
     for column in 1..across.size {
       (left, right, top, bottom) = (across[column - 1], across[column], down[row - 1], down[row])
       middle = Patch { x: (left + right) * notch_width / 2, y: (top + bottom) * notch_height / 2 }
-      found.push(Band { left, right, top, bottom, totals: totals_at(piece.exposures, middle) })
+      totals = add_up(piece.exposures, held => held.share_away(middle))
+      found.push(Band { left, right, top, bottom, totals })
     }
   }
 
@@ -41,10 +43,23 @@ fn edge_of(held: Card) -> Int {
   if held.side is :left | :top { held.reach } else { notches - held.reach }
 }
 
-fn totals_at(exposures: [Exposure], patch: Patch) -> List<Total> {
+// Each place on the paper or its edge where a round tool has been centered, once.
+pub fn centers(piece: Paper) -> List<Center> {
+  used = Set.of(piece.exposures.filter_map(exposure => exposure.tool.circle()?.center))
+  used.keys().filter(center => 0 <= center.y() - piece.cut.top() <= piece.cut.rows())
+}
+
+// All that a center really had. One on the right or the bottom edge is read just inside it.
+pub fn totals_at(piece: Paper, center: Center) -> List<Total> {
+  last_row = piece.cut.top() + piece.cut.rows() - 1
+  patch = Patch { x: min(center.x(), width - 1), y: min(center.y(), last_row) }
+  add_up(piece.exposures, held => held.share_at(patch))
+}
+
+fn add_up(exposures: [Exposure], share_past: fn(Tool) -> Share) -> List<Total> {
   var shares = Map<(Aperture, Filter), Int>()
   for exposure in exposures {
-    share = exposure.tool.share_away(patch)
+    share = share_past(exposure.tool)
     if share > 0 {
       shares.get_or_insert((exposure.aperture, exposure.filter), 0) += exposure.seconds * share
     }

@@ -3,24 +3,36 @@ import ./card { Patch, height, width }
 
 // These are in patches, on the narrowest picture. On a wider one, debrief.css draws them smaller.
 const ring_radius = 30
-pub const label_width = 184
-pub const label_height = 44
+const label_width = 184
+const label_height = 44
 
 pub data Area { left: Int, top: Int, right: Int, bottom: Int }
 
-fn Area.is_clear_of(self, other: Area) -> Bool {
+pub fn Area.is_clear_of(self, other: Area) -> Bool {
   @right <= other.left or other.right <= @left or @bottom <= other.top or other.bottom <= @top
 }
 
-fn ring_at(center: Patch) -> Area {
-  (x, y) = (center.x, center.y)
-  Area {
-    left: x - ring_radius,
-    top: y - ring_radius,
-    right: x + ring_radius,
-    bottom: y + ring_radius,
-  }
+// How many patches it shares with each of the others, all told.
+pub fn Area.overlap(self, others: [Area]) -> Int {
+  others.sum(other => {
+    across = min(@right, other.right) - max(@left, other.left)
+    down = min(@bottom, other.bottom) - max(@top, other.top)
+    max(across, 0) * max(down, 0)
+  })
 }
+
+pub fn Area.nearest_to(self, x: Int, y: Int) -> (Int, Int) {
+  (x.clamp(@left, @right), y.clamp(@top, @bottom))
+}
+
+pub fn square(x: Int, y: Int, reach: Int) -> Area {
+  Area { left: x - reach, top: y - reach, right: x + reach, bottom: y + reach }
+}
+
+fn ring_at(center: Patch) -> Area { square(center.x, center.y, ring_radius) }
+
+// All that these rings and their labels cover.
+pub fn covered(centers: [Patch]) -> List<Area> { centers.map(ring_at) + place_labels(centers) }
 
 // One that would hang over the picture's edge is moved in.
 fn label_near(x: Int, y: Int) -> Area {

@@ -4,6 +4,7 @@ import extra/zoomable { Zoom, Zoomable }
 import ../rules/critique { Critique }
 import ../rules/paper { Print }
 import ../rules/readings { Reading }
+import ../rules/rings
 import ../state/carrier
 import ../state/darkroom
 import ./advice
@@ -77,7 +78,7 @@ view Comparison(print: Print, found: Critique?, measured: [Reading], shows_marks
             />
             // These come first, so that no line crosses out another marking.
             if shows_marks and found is some(faults) { <Outlines found={faults}/> }
-            if shows_marks { <Tally piece={print.paper}/> }
+            if shows_marks { <Tally piece={print.paper} taken={rings.covered(measured.map(reading => reading.spot.patch))}/> }
             if shows_marks { <Rings measured={measured}/> }
           </div>
         </Zoomable>

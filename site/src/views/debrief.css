@@ -8,15 +8,11 @@
 .percent { display: inline-block; min-width: 2.4em; }
 .swatch { display: inline-block; width: 1.15rem; height: 1.15rem; border: 1px solid #0005; vertical-align: middle; }
 
-.ring { position: absolute; width: 16px; height: 16px; border: 2px solid var(--safelight); border-radius: 50%; box-shadow: 0 0 0 1px #000a; translate: -50% -50%; }
-.ring > * { position: absolute; top: 50%; left: 50%; }
-.ring i { height: 2px; margin-top: -1px; padding-left: 7px; background: var(--safelight) content-box; transform-origin: left; }
-
 /* rules/rings.stet leaves room for a label in type of 3.3cqw, so it mustn't be any larger. */
-.ring span { padding: 0 0.35em; border-radius: 3px; background: var(--safelight); color: #210b03; font-size: min(0.68rem, 3.3cqw); line-height: 1.4; white-space: nowrap; }
+.ring { --diameter: 16px; --ink: var(--safelight); --label: var(--safelight); color: #210b03; font-size: min(0.68rem, 3.3cqw); }
 
 @media (max-width: 30rem) {
   .tones :global(:is(th, td)) { padding-inline: 0.3rem; font-size: 0.78rem; white-space: normal; }
   .tones :global(td:has(span)) { white-space: nowrap; }
-  .ring span { font-size: min(0.55rem, 3.3cqw); }
+  .ring { font-size: min(0.55rem, 3.3cqw); }
 }

@@ -1,11 +1,11 @@
 // What the student is told about a finished sheet.
 import fields
 import extra/data_table
-import ../rules/card { height, width }
 import ../rules/critique { Cause, Critique }
 import ../rules/readings { Reading }
-import ../rules/rings { Area, label_height, label_width }
+import ../rules/rings
 import ./advice
+import ./callout { Callout }
 import ./picture { gray_of }
 
 pub view Causes(found: Critique) {
@@ -69,29 +69,10 @@ view Swatch(percent: Int) {
 pub view Rings(measured: [Reading]) {
   live rooms = rings.place_labels(measured.map(reading => reading.spot.patch))
 
-  for i, reading in measured key reading.kind { <Ring reading={reading} room={@rooms[i]}/> }
-}
-
-// A stem runs to the nearest point of the label's room. A smaller label keeps to that point.
-view Ring(reading: Reading, room: Area) {
-  patch = reading.spot.patch
-  (x, y) = (patch.x.clamp(room.left, room.right), patch.y.clamp(room.top, room.bottom))
-  (across, down) = (percent_of(x - patch.x, width), percent_of(y - patch.y, width))
-
-  <span
-    class="ring"
-    aria-hidden="true"
-    style.left="{percent_of(patch.x, width)}%"
-    style.top="{percent_of(patch.y, height)}%"
-  >
-    <i style.width="{across.hypot(down)}cqw" style.rotate="{down.atan2(across)}rad"></i>
-    <span
-      style.margin="{down}cqw 0 0 {across}cqw"
-      style.translate="{percent_of(room.left - x, label_width)}% {percent_of(room.top - y, label_height)}%"
-    >
+  for i, reading in measured key reading.kind {
+    patch = reading.spot.patch
+    <Callout class="ring" aria-hidden="true" x={patch.x} y={patch.y} room={@rooms[i]}>
       {reading.kind.label}
-    </span>
-  </span>
+    </Callout>
+  }
 }
-
-fn percent_of(length: Int, whole: Int) -> F64 { F64(length) * 100.0 / F64(whole) }

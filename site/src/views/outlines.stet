@@ -44,12 +44,12 @@ pub view Outlines(found: Critique) {
   </div>
 }
 
-// The parts that a band's label, a ring or a ring's label touches.
+// The parts that a band's label touches, or a ring, a tool's center or one of their labels.
 fn under_other_markings(overlay: HTMLElement) -> List<Part> {
   parent = overlay.parent_element else return []
   sheet = overlay.get_bounding_client_rect()
   var touched = List<Part>()
-  for marking in parent.query_selector_all(".tally .label, .ring, .ring span") {
+  for marking in parent.query_selector_all(".tally .label, .callout, .callout span") {
     box = marking.get_bounding_client_rect()
     (left, right) = notches_round(box.x - sheet.x, box.width, sheet.width)
     (top, bottom) = notches_round(box.y - sheet.y, box.height, sheet.height)

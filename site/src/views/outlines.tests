@@ -14,7 +14,7 @@ fn expect_labels(tab: BrowserTab, names: Str) {
   }
 
   if names.is_empty() { return }
-  others = tab.bounding_boxes(css(".label, .ring, .ring span"))
+  others = tab.bounding_boxes(css(".label, .callout, .callout span"))
   for label in tab.bounding_boxes(css(".name")) {
     expect not others.any(other => other.overlaps(label))
   }

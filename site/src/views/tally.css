@@ -20,6 +20,9 @@ li {
   border-width: 1px 0 0 1px;
 }
 
+.at-top { align-items: flex-start; }
+.at-top .label { margin: min(5px, 4cqh) 0 0; }
+
 /* The type shrinks until the label fits. These are roughly its length and depth in ems. */
 .label {
   --length: calc(0.56 * var(--letters) + 0.8);
@@ -38,3 +41,6 @@ li {
 @container (width < 5rem) and (orientation: portrait) {
   .label { writing-mode: vertical-rl; font-size: min(0.7rem, 96cqh / var(--length), 100cqw / var(--depth)); }
 }
+
+/* rules/labels.stet leaves room for these labels and the bands', so they mustn't be any larger. */
+.center { --diameter: 11px; --ink: #ffe3d0; --label: #120705d9; color: #ffe3d0; font-size: min(0.8rem, var(--type)); pointer-events: none; }

@@ -1,13 +1,13 @@
-import test_tabs { css, wait }
-import ../helpers { enter }
+import test_tabs { BoundingBox, BrowserTab, css, wait }
+import ../helpers { enter, look_at, places }
 import ../rules/card { Card, Patch }
 import ../rules/enlarger { Aperture, Exposure, Filter, total_light }
 import ../rules/session { Step }
 import ../saves
-import ../sheets { away_from_circles }
+import ../sheets { Sheet, away_from_circles, circle }
 
 fn labels(piece: Paper) -> List<Text> {
-  bands.of(piece).map(band => label_of(band, piece).join(", "))
+  bands.of(piece).map(band => label_of(band.totals, piece).join(", "))
 }
 
 test "a band in a raised card's soft shadow is labeled with the light that it really had" {
@@ -72,4 +72,92 @@ test "every label fits its band, however small that is and however much it has h
   })
 
   expect_whole_labels(Paper { cut: :sheet, exposures })
+}
+
+const flash = Exposure { aperture: :f8, filter: :grade_2, seconds: 14 }
+
+fn center_labels(piece: Paper) -> List<Text> {
+  bands.centers(piece).map(center => label_of(bands.totals_at(piece, center), piece).join(", "))
+}
+
+test "a center has one label with all that it really had, if it's on the paper or its edge" {
+  exposures: List<Exposure> = [
+    Exposure { ..flash, tool: :wand(circle(:small, 50, 35)) },
+    Exposure { ..flash, seconds: 3, tool: :hole(circle(:large, 50, 35)) },
+    Exposure { ..flash, seconds: 5, tool: :hole(circle(:small, 60, 35)) },
+    Exposure { ..flash, seconds: 2, tool: :hole(circle(:small, 100, 65)) },
+    Exposure { ..flash, seconds: 1, tool: :wand(circle(:small, 0, 70)) },
+  ]
+
+  // The first two centers are each on the rim of the other's small tool.
+  expect center_labels(Paper { cut: :sheet, exposures }) == ["6.5 s", "16 s", "17 s", "14 s"]
+  expect center_labels(Paper { cut: :strip(7), exposures }) == ["6.5 s", "16 s", "17 s"]
+  expect labels(Paper { cut: :sheet, exposures }) == ["15 s"]
+  expect center_labels(Paper { cut: :sheet, exposures: exposures[..1] }) == ["0 s"]
+}
+
+fn is_inside(inner: BoundingBox, outer: BoundingBox) -> Bool {
+  outer.x <= inner.x
+    and inner.x + inner.width <= outer.x + outer.width
+    and outer.y <= inner.y
+    and inner.y + inner.height <= outer.y + outer.height
+}
+
+// `paper` is the picture that they lie on.
+fn expect_clear_centers(tab: BrowserTab, paper_box: Str) {
+  for width in [1280, 640, 390, 320] {
+    tab.resize(width, 800)
+    wait(100ms)
+    markings = tab.bounding_boxes(css(".label, .name, .callout, .callout span"))
+    for label in tab.bounding_boxes(css(".center span")) {
+      expect is_inside(label, tab.bounding_box(paper_box))
+      expect markings.count(other => other.overlaps(label)) == 1
+    }
+
+    for mark in tab.bounding_boxes(css(".center")) {
+      expect not tab.bounding_boxes(css(".label, .name")).any(label => label.overlaps(mark))
+    }
+  }
+}
+
+test "a hole in the corner outlines seven parts, and its label shows whole" with test_tabs {
+  set_time_limit(2m)
+  tab = look_at([
+    Sheet(:lighthouse, [flash, Exposure { ..flash, tool: :hole(circle(:small, 0, 0)) }]),
+  ])
+  expect places(tab, css(".part.too-dark"))
+    == [(0, 0), (1, 0), (0, 1), (1, 1), (0, 2), (1, 2), (0, 3)]
+  expect tab.texts(css(".name")) == ["Too dark"] and tab.count(css(".too-pale")) == 0
+  expect tab.has_text(css(".blamed p"), "parts of the print are too dark")
+  expect tab.texts(css(".tally li, .center")) == ["14 s", "28 s"]
+  expect_clear_centers(tab, css("canvas[aria-label='Your print']"))
+  tab.click("Markings")
+  expect tab.count(css(".center")) == 0
+}
+
+test "centers' labels are whole and clear, on the board and on the easel" with test_tabs {
+  set_time_limit(2m)
+
+  // These lie on the sheet's label, by a ring, side by side, and on edges.
+  (cut, spots) = each(
+    (paper.Cut.sheet, [(50, 95), (55, 30), (100, 100), (20, 50), (25, 50)]),
+    (paper.Cut.strip(7), [(50, 60), (0, 35), (100, 65), (20, 50), (80, 45)]),
+  )
+
+  wands =
+    spots.map(((across, down)) => Exposure { ..flash, tool: :wand(circle(:small, across, down)) })
+  sheet = Sheet(:lighthouse, wands)
+  tab = look_at([sheet], cut: cut)
+  expect tab.count(css(".center")) == 5
+  expect_clear_centers(tab, css("canvas[aria-label='Your print']"))
+
+  tab.store(:local, "course", saves.after(sheet.steps(cut: cut)[..6]))
+  wait(1s)
+  expect_clear_centers(tab, css(".easel .paper"))
+  easel = tab.bounding_box(css(".track"))
+  for i, mark in tab.bounding_boxes(css(".center")) {
+    expect (mark.x + mark.width / 2.0 - easel.x - easel.width * F64(spots[i].0) / 100.0).abs() < 1.0
+    expect (mark.y + mark.height / 2.0 - easel.y - easel.height * F64(spots[i].1) / 100.0).abs()
+      < 1.0
+  }
 }
