@@ -16,13 +16,18 @@ header :global([role="tablist"]) { flex: 1; }
 .lost { position: sticky; top: 0.5rem; z-index: 5; margin-bottom: 1rem; }
 .loading { padding: 30vh 0; color: var(--muted-foreground); text-align: center; }
 
-@media (max-width: 60rem) {
+@media (max-width: 76rem) {
   header { column-gap: 0; justify-content: space-between; }
   h1 { font-size: 1.2rem; }
   header :global([role="tablist"]) { order: 1; flex-basis: 100%; }
 }
 
+/* Five titles don't fit side by side with their stars, and on a phone they wrap too. */
+@media (max-width: 50rem) {
+  header :global([role="tablist"]) { justify-content: space-between; gap: 0.4rem; }
+  header :global([role="tab"]) { flex-direction: column; justify-content: start; gap: 0; height: auto; }
+}
+
 @media (max-width: 34rem) {
-  header :global([role="tablist"]) { justify-content: space-between; gap: 0; }
-  header :global([role="tab"]) { flex-direction: column; gap: 0; font-size: 0.8rem; }
+  header :global([role="tab"]) { flex: 0 1 auto; font-size: 0.8rem; line-height: 1.25; white-space: normal; }
 }

@@ -3,6 +3,7 @@ import test_tabs { BrowserTab, css, open_blank_tab, wait }
 import ./helpers { choose, enter, gray_at, print_sheet, stock }
 import ./rules/course { Course }
 import ./saves
+import ./sheets
 
 with test_tabs
 
@@ -56,6 +57,21 @@ test "both rooms fit a phone" {
   expect not tab.overflows_horizontally(css("html"))
   print_sheet(tab, 14, time: "0:06")
   expect not tab.overflows_horizontally(css("html"))
+}
+
+test "all five tabs show whole at any width, with their stars" {
+  set_time_limit(2m)
+  var work = json.decode<Course>(saves.before_round_tools)
+  saves.perform_all(edit work, :owl, sheets.timed_owl(8, 8, 16).steps())
+  tab = open_on(json.encode(work))
+  expect tab.count(css(".rating")) == 5
+  for width in [320, 360, 390, 545, 700, 801, 961, 1100, 1217] {
+    tab.resize(width, 800)
+    expect not tab.overflows_horizontally(css("[role=tablist]"))
+    expect not tab.overflows_horizontally(css("html"))
+    boxes = tab.bounding_boxes(css("[role=tab]"))
+    expect boxes.all(box => boxes.count(other => other.overlaps(box)) == 1)
+  }
 }
 
 test "fumbling in the dark breaks nothing" {

@@ -5,7 +5,7 @@ import ./rules/emulsion { BathTime }
 import ./rules/enlarger { Exposure, Filter, Seconds, total_light }
 import ./rules/paper { Cut, Paper, Print }
 import ./rules/session { Step }
-import ./rules/tool { Center, Circle, Radius }
+import ./rules/tool { Center, Circle, Radius, Tool }
 import ./scenes/scene { Scene }
 
 pub data Sheet { job: Assignment, exposures: List<Exposure>, bath: BathTime = 60 }
@@ -113,7 +113,7 @@ pub fn lake_with_a_seam() -> Sheet {
 // The recipe and a ninth more, and then a quarter more past the card. Neither is beyond its limit.
 pub fn slightly_heavy(subject: Scene, held: Card) -> Sheet {
   job = Assignment { scene: subject, frame: :first }
-  due = job.base().aperture.brightness * job.base().seconds
+  due = total_light(job.target().paper.exposures, job.spots().midtone.patch, :middle) / (100 * 180)
   extra = Exposure { ..job.base(), aperture: :f16, seconds: due / 9 }
   Sheet(
     subject,
@@ -132,4 +132,21 @@ pub fn away_from_circles(exposures: [Exposure]) -> List<Exposure> {
   exposures.filter(exposure => exposure.tool is not :hole(_)).map(exposure => {
     Exposure { ..exposure, tool: :card(exposure.tool.as_card() else Card {}) }
   })
+}
+
+pub const owl_base = Exposure { aperture: :f8, filter: :grade_1, seconds: 8 }
+
+// The tools have the target's places and sizes. One whose time is 0 isn't used.
+pub fn timed_owl(unshaded: Int, wand: Int, hole: Int) -> Sheet {
+  timed: List<(Int, Tool)> = [
+    (unshaded, :card(Card {})),
+    (wand, :wand(circle(:medium, 30, 55))),
+    (hole, :hole(circle(:small, 75, 30))),
+  ]
+
+  Sheet(:owl, timed.filter_map(((time, held)) => Exposure {
+    ..owl_base,
+    seconds: try Seconds.of(time),
+    tool: held,
+  }))
 }

@@ -8,6 +8,7 @@ import ./paper { Paper, Print }
 import ./parts { Part }
 import ./readings { exact_part_readings, exact_readings }
 import ./session { Session }
+import ./tool { Center, Circle }
 
 // Each scene was shot three times, and each frame is denser or thinner than the others. So a
 // student who starts again can't just copy the time that worked before.
@@ -31,6 +32,7 @@ table settings(scene: Scene) -> (Aperture, Filter, [Seconds; 3]) {
   :woods      => (:f11, :grade_4, [12, 18, 8])
   :pears      => (:f5_6, :grade_0, [18, 11, 26])
   :lake       => (:f8, :grade_3, [10, 21, 15])
+  :owl        => (:f8, :grade_1, [8, 12, 5])
 }
 
 // The exposure that the whole of the target had.
@@ -39,6 +41,9 @@ pub fn Assignment.base(self) -> Exposure {
   Exposure { aperture, filter, seconds: times[Int(@frame)] }
 }
 
+pub const on_the_owl = Circle { center: Center { across: 6, down: 11 }, radius: :medium }
+pub const on_the_moon = Circle { center: Center { across: 15, down: 6 }, radius: :small }
+
 pub fn Assignment.target(self) -> Print {
   var exposures: List<Exposure> = [@base()]
   if @scene == :lake {
@@ -46,6 +51,11 @@ pub fn Assignment.target(self) -> Print {
       ..@base(),
       tool: :card(Card { side: :bottom, reach: 12, is_raised: true }),
     })
+  }
+
+  if @scene == :owl {
+    exposures.push(Exposure { ..@base(), tool: :wand(on_the_owl) })
+    exposures.push(Exposure { ..@base(), seconds: 2 * @base().seconds, tool: :hole(on_the_moon) })
   }
 
   Print { paper: Paper { cut: :sheet, exposures }, bath: fully_developed }
@@ -66,6 +76,7 @@ pub fn Assignment.spots(self) -> Spots {
     :pears =>
       (spot("Pale pear", 215, 387), spot("Sunlit wall", 764, 56), spot("Dark wall", 272, 90))
     :lake => (spot("Cloud", 293, 71), spot("Water", 842, 508), spot("Pines", 49, 418))
+    :owl => (spot("Moon", 706, 214), spot("Sky", 470, 180), spot("Trunk", 44, 380))
   }
 
   Spots { highlight, midtone, shadow }

@@ -9,19 +9,19 @@ fn tones(assignment: Assignment, print: Print) -> List<Int> {
 }
 
 test "each target has detail in its highlight and its shadow" {
-  assignment = Assignment { scene: Scene.all[each(0..4)], frame: Frame.all[each(0..3)] }
+  assignment = Assignment { scene: Scene.all[each(0..5)], frame: Frame.all[each(0..3)] }
   found = tones(assignment, assignment.target())
   expect 30 < found[0] < 200 and 400 < found[1] < 600 and 800 < found[2] < 970
 }
 
 test "the time for one frame doesn't suit the next" {
-  assignment = Assignment { scene: Scene.all[each(0..4)], frame: Frame.all[each(0..3)] }
+  assignment = Assignment { scene: Scene.all[each(0..5)], frame: Frame.all[each(0..3)] }
   next = Assignment { ..assignment, frame: assignment.frame.next() }
   expect next.judge(assignment.target()).blames(:exposure)
 }
 
 test "a straight print that matches looks like the target, and one that's blamed doesn't" {
-  assignment = Assignment { scene: Scene.all[each(0..4)], frame: Frame.all[each(0..3)] }
+  assignment = Assignment { scene: Scene.all[each(0..5)], frame: Frame.all[each(0..3)] }
   filter = Filter.all[each(0..6)]
   wanted = tones(assignment, assignment.target())
   for seconds in 1..=60 {
@@ -76,14 +76,22 @@ test "errors that are each within their limit can't add up to a match that looks
   expect Cause.all.filter(cause => assignment.judge(print).blames(cause)) == [culprit]
 }
 
+// The recipe, with the moon's double time as two exposures, so that all the times are the same.
+fn in_base_times(assignment: Assignment) -> List<Exposure> {
+  seconds = assignment.base().seconds
+  assignment.target().paper.exposures.flat_map(exposure => {
+    List.filled(exposure.seconds / seconds, Exposure { ..exposure, seconds })
+  })
+}
+
 test "the recipe with another time or lens is a match just when its light is within a fifth of a stop" {
-  assignment = Assignment { scene: Scene.all[each(0..4)], frame: Frame.all[each(0..3)] }
+  assignment = Assignment { scene: Scene.all[each(0..5)], frame: Frame.all[each(0..3)] }
   base = assignment.base()
   for aperture in Aperture.all {
     for seconds in 1..=60 {
       percent = 100 * aperture.brightness * seconds / (base.aperture.brightness * base.seconds)
-      exposures = assignment.target().paper.exposures
-        .map(exposure => Exposure { ..exposure, aperture, seconds })
+      exposures =
+        in_base_times(assignment).map(exposure => Exposure { ..exposure, aperture, seconds })
       for bath in [50, 135] {
         expect assignment.judge(sheet(exposures, bath)).is_match() == (87 <= percent <= 115)
       }
@@ -93,11 +101,11 @@ test "the recipe with another time or lens is a match just when its light is wit
 
 // A second at f/16 is the least light that there is, so these are all the proportions there can be.
 test "the recipe still matches with all its times changed in any one proportion that's allowed" {
-  assignment = Assignment { scene: Scene.all[each(0..4)], frame: Frame.all[each(0..3)] }
+  assignment = Assignment { scene: Scene.all[each(0..5)], frame: Frame.all[each(0..3)] }
   due = assignment.base().aperture.brightness * assignment.base().seconds
   for seconds in 1..=2 * due {
     if not (87 <= 100 * seconds / due <= 115) { continue }
-    exposures = assignment.target().paper.exposures.flat_map(exposure => {
+    exposures = in_base_times(assignment).flat_map(exposure => {
       List.filled(seconds, Exposure { ..exposure, aperture: :f16, seconds: 1 })
     })
 
@@ -125,7 +133,7 @@ fn model_worst_spot(assignment: Assignment, exposures: [Exposure]) -> (Patch, In
 
 test "the worst spot is the first part that's furthest out, when nothing else about the light is wrong" {
   set_time_limit(2m)
-  assignment = Assignment { scene: Scene.all[each(0..4)], frame: :first }
+  assignment = Assignment { scene: Scene.all[each(0..5)], frame: :first }
   var named = 0
   for side in card.Side.all {
     for reach in 1..20 {
@@ -148,4 +156,24 @@ test "the worst spot is the first part that's furthest out, when nothing else ab
   }
 
   expect named > 0
+}
+
+test "printed straight, the owl is lost in shadow and the moon is nearly blank" {
+  (straight, job) = (sheets.timed_owl(16, 0, 0).print(), Assignment { scene: :owl, frame: :first })
+  for (part, low, high) in [
+    (Part { column: 6, row: 11 }, 880, 1000),
+    (Part { column: 15, row: 6 }, 0, 80),
+  ] {
+    clearness = negative.clearness_at(job, part.middle())
+    tone = straight.tone_at(part.middle(), clearness)
+    expect low <= tone <= high
+    expect (tone - job.target().tone_at(part.middle(), clearness)).abs() > 100
+  }
+}
+
+test "the owl's midtone is clear of both tools, at any size" (radius: tool.Radius) {
+  midtone = Assignment { scene: :owl, frame: :first }.spots().midtone.patch
+  for disk in [on_the_owl, on_the_moon] {
+    expect tool.Tool.wand(Circle { ..disk, radius }).share_at(midtone) == card.unshaded
+  }
 }

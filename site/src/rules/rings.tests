@@ -22,7 +22,7 @@ fn overlaps(one: Area, other: Area) -> Bool {
 }
 
 test "wherever the worst spot is, every label is whole and clear" {
-  spots = three_spots(Scene.all[each(0..4)])
+  spots = three_spots(Scene.all[each(0..5)])
   for part in parts.all {
     centers = spots + [part.middle()]
     labels = place_labels(centers)

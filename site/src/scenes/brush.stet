@@ -59,3 +59,17 @@ pub fn clouds(sky: F64, x: F64, altitude: F64) -> F64 {
   sunward = bulk - noise(across - 0.04, away - 0.07, octaves: 3)
   mix(sky, (0.8 + sunward * 0.8 - bulk * 0.2).clamp(0.45, 0.97), ramp(-0.04, 0.26, bulk))
 }
+
+// A row of pines, where `rise` is the height above their feet.
+pub fn pines(x: F64, rise: F64, spacing: F64, tallest: F64) -> F64 {
+  var nearest = rise - tallest * 0.15
+  for neighbor in -1..=1 {
+    plot = (x / spacing).floor() + F64(neighbor)
+    trunk = (plot + 0.5 + (plot * 9.1).sin() * 0.3) * spacing
+    below_tip = tallest * (0.8 + (plot * plot * 3.7).sin() * 0.2) - rise
+    tiers = 0.17 + 0.07 * (below_tip / 7.0 + plot * 0.37).floor_mod(1.0)
+    nearest = min(nearest, (x - trunk).abs() - below_tip * tiers)
+  }
+
+  nearest
+}

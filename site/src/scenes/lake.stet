@@ -1,5 +1,5 @@
 // Mountains and pines, mirrored in a lake under a tall sky.
-import ./brush { box, clouds, crag_light, crags, mix, noise, oval, paint, ramp }
+import ./brush { box, clouds, crag_light, crags, mix, noise, oval, paint, pines, ramp }
 
 const shore = 432.0
 
@@ -40,20 +40,6 @@ fn mountain(x: F64, y: F64) -> F64 {
   snow = ramp(14.0, -14.0, y - 425.0 + crags(across, down) * 170.0 + patches * 36.0)
   surface = mix(mix(0.14, 0.42, light) + patches * 0.07, mix(0.42, 0.94, light), snow)
   mix(surface, 0.68, ramp(335.0, shore - 8.0, y))
-}
-
-// A row of pines, where `rise` is the height above their feet.
-fn pines(x: F64, rise: F64, spacing: F64, tallest: F64) -> F64 {
-  var nearest = rise - tallest * 0.15
-  for neighbor in -1..=1 {
-    plot = (x / spacing).floor() + F64(neighbor)
-    trunk = (plot + 0.5 + (plot * 9.1).sin() * 0.3) * spacing
-    below_tip = tallest * (0.8 + (plot * plot * 3.7).sin() * 0.2) - rise
-    tiers = 0.17 + 0.07 * (below_tip / 7.0 + plot * 0.37).floor_mod(1.0)
-    nearest = min(nearest, (x - trunk).abs() - below_tip * tiers)
-  }
-
-  nearest
 }
 
 fn water(x: F64, y: F64) -> F64 {

@@ -106,5 +106,7 @@ task switch_off_between_negatives {
 
 // This goes back to the card, put away, or a tool would shade the next piece by accident.
 pub fn develop() {
-  if @can_develop and darkroom.perform(:dip) { set(Dials { ..@setting, chosen: :card, card: Card {} }) }
+  if @can_develop and darkroom.perform(:dip) {
+    set(Dials { ..@setting, chosen: :card, card: Card {} })
+  }
 }

@@ -78,7 +78,12 @@ view Comparison(print: Print, found: Critique?, measured: [Reading], shows_marks
             />
             // These come first, so that no line crosses out another marking.
             if shows_marks and found is some(faults) { <Outlines found={faults}/> }
-            if shows_marks { <Tally piece={print.paper} taken={rings.covered(measured.map(reading => reading.spot.patch))}/> }
+            if shows_marks {
+              <Tally
+                piece={print.paper}
+                taken={rings.covered(measured.map(reading => reading.spot.patch))}
+              />
+            }
             if shows_marks { <Rings measured={measured}/> }
           </div>
         </Zoomable>

@@ -14,7 +14,11 @@ pub view Controls() {
     <Lens/>
     <Filters/>
     <Tools/>
-    if dials.setting.tool().circle() is some(held) { <CircleControls held={held}/> } else { <CardControls/> }
+    if dials.setting.tool().circle() is some(held) {
+      <CircleControls held={held}/>
+    } else {
+      <CardControls/>
+    }
     if darkroom.on_easel?.cut is some(:strip(place)) {
       <label>
         "Where the strip lies, top to bottom"

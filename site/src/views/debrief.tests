@@ -27,6 +27,7 @@ test "each target can be made with the page's own controls, and is drawn by the 
     (Scene.woods, "Misty wood", "f/11", 4, [12, 18, 8]),
     (Scene.pears, "Three pears", "f/5.6", 0, [18, 11, 26]),
     (Scene.lake, "Mountain lake", "f/8", 3, [10, 21, 15]),
+    (Scene.owl, "Owl and moon", "f/8", 1, [8, 12, 5]),
   )
 
   restarts = each(0..3)
@@ -41,13 +42,19 @@ test "each target can be made with the page's own controls, and is drawn by the 
   for control in ["Take a sheet", lens, "Grade {grade}"] { tab.click(control) }
   expose(tab, times[restarts])
   if subject == :lake { burn_in_the_sky(tab, times[restarts], 12) }
+  if subject == :owl {
+    helpers.hold(tab, "Wand", "Medium", 30, 55)
+    expose(tab, times[restarts])
+    helpers.hold(tab, "Hole", "Small", 75, 30)
+    expose(tab, [16, 24, 10][restarts])
+  }
 
   develop(tab)
   expect verdict(tab) == "That's a match. Frame it."
   expect tab.count(css("td", text: "The same")) == 3
 
   job = Assignment { scene: subject, frame: Frame.all[restarts] }
-  for (x, y) in [(400, 40), (400, 240), (400, 560), (0, 599), (899, 0)] {
+  for (x, y) in [(400, 40), (400, 240), (400, 560), (0, 599), (899, 0), (270, 330), (765, 180)] {
     patch = Patch { x, y }
     gray = 250 - job.target().tone_at(patch, negative.clearness_at(job, patch)) * 242 / 1000
     expect gray_at(tab, "Your print", F64(x), F64(y)) == gray
@@ -195,6 +202,7 @@ test "no ring's label is cut off, or covers a ring or another's label, at any wi
   // These worst spots lie in corners, along edges and next to other rings.
   (sheet, rings) = each(
     (sheets.burned_lake(60), 3),
+    (sheets.timed_owl(8, 8, 16), 3),
     (sheets.lighthouse_with_a_seam(), 4),
     (slightly_heavy(:lighthouse, Card { side: :left, reach: 18, is_raised: true }), 4),
     (slightly_heavy(:woods, Card { side: :right, reach: 18 }), 4),

@@ -17,7 +17,7 @@ pub view Outcome() {
       <Rating stars={darkroom.stars}/>
       <p>
         "You matched the target on sheet {sheets_in_a_box - darkroom.stars + 1}."
-        if @unmatched is none { " That's all four negatives. You're ready for real paper." }
+        if @unmatched is none { " That's all five negatives. You're ready for real paper." }
       </p>
       <button on.click={await save_print()}><Icon name={icons.download}/>"Save this print"</button>
       <StartAgain/>

@@ -1,5 +1,6 @@
 import test_tabs { css, wait }
-import ../helpers { download_print, enter, print_sheet, stock }
+import ../helpers { choose, develop, download_print, enter, expose, hold, print_sheet, stock }
+import ../saves
 
 with test_tabs
 
@@ -57,4 +58,34 @@ test "a tab leaves the board for good when another starts again" {
   wait(100ms)
   print_sheet(other, 2, time: "0:06")
   expect other.is_visible("Back to the enlarger") and not tab.is_visible("Back to the enlarger")
+}
+
+test "someone who had matched four negatives is led to the owl, and is praised only after it" {
+  set_time_limit(3m)
+  tab = enter()
+  tab.store(:local, "course", saves.before_round_tools)
+  tab.click("Look at Sheet 1")
+  expect tab.texts(css(".outcome p")) == ["You matched the target on sheet 1."]
+  tab.click("Next negative")
+  wait(100ms)
+  expect tab.is_visible("Dodge and burn") and stock(tab) == "4 of 4 strips, 3 of 3 sheets"
+
+  for control in ["Take a sheet", "Grade 1"] { tab.click(control) }
+  hold(tab, "Hole", "Small", 75, 30)
+  expose(tab, 16)
+  tab.click("Card")
+  expose(tab, 8)
+  hold(tab, "Wand", "Medium", 30, 55)
+  expose(tab, 8)
+  develop(tab)
+  expect tab.texts(css(".outcome p")) == [
+    "You matched the target on sheet 1. That's all five negatives. You're ready for real paper.",
+  ]
+  expect tab.texts(css(".outcome .rating")) == ["★★★"] and not tab.is_visible("Next negative")
+  expect tab.texts(css(".tally li, .center")) == ["16 s", "32 s", "8 s"]
+
+  (plain, bath) = ("8 s at f/8, grade 1", "1:00 in the developer")
+  wand = "8 s at f/8, grade 1, medium wand at 30% across and 55% down"
+  hole = "16 s at f/8, grade 1, small hole at 75% across and 30% down"
+  expect tab.texts(css(".recipe li")) == [hole, plain, wand, bath, plain, wand, hole, bath]
 }

@@ -1,7 +1,10 @@
 import test_tabs { BoundingBox, BrowserTab, css, wait }
 import ../helpers { enter, look_at, places }
+import ../rules/assignment { Assignment }
 import ../rules/card { Card, Patch }
 import ../rules/enlarger { Aperture, Exposure, Filter, total_light }
+import ../rules/latent
+import ../rules/negative
 import ../rules/session { Step }
 import ../saves
 import ../sheets { Sheet, away_from_circles, circle }
@@ -160,4 +163,31 @@ test "centers' labels are whole and clear, on the board and on the easel" with t
     expect (mark.y + mark.height / 2.0 - easel.y - easel.height * F64(spots[i].1) / 100.0).abs()
       < 1.0
   }
+}
+
+test "other tools can make the owl's very target, and two on one center share a label" {
+  base = sheets.owl_base
+  piece = Paper {
+    cut: :sheet,
+    exposures: [
+      Exposure { ..base, seconds: 16, tool: :wand(circle(:medium, 30, 55)) },
+      Exposure { ..base, tool: :hole(circle(:medium, 30, 55)) },
+      Exposure { ..base, aperture: :f5_6, tool: :hole(circle(:small, 75, 30)) },
+    ],
+  }
+
+  job = Assignment { scene: :owl, frame: :first }
+  film = negative.draw(job)
+  expect latent.image(piece, film) == latent.image(job.target().paper, film)
+  expect labels(piece) == ["16 s f/8"]
+    and center_labels(piece) == ["8 s f/8", "16 s f/8, 8 s f/5.6"]
+}
+
+test "a strip across the moon has the target's tones, and no label for the owl" {
+  sheet = sheets.timed_owl(8, 8, 16)
+  strip = Paper { cut: :strip(3), exposures: sheet.exposures }
+  film = negative.draw(sheet.job)
+  expect latent.image(strip, film)
+    == latent.image(sheet.job.target().paper, film)[90 * 900..270 * 900]
+  expect labels(strip) == ["16 s"] and center_labels(strip) == ["32 s"]
 }
