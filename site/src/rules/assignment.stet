@@ -1,14 +1,14 @@
 // What the student is asked to print from each scene, and how its target was made.
 import ../scenes/scene { Scene }
 import ./card { Card, Patch }
-import ./critique { Cause, Critique, FarSpot, Fault }
+import ./critique { Cause, Critique, FarSpot, Fault, SubjectFault }
 import ./emulsion { fully_developed }
 import ./enlarger { Aperture, Exposure, Filter, Layer, Seconds, exact_light }
 import ./paper { Paper, Print }
-import ./parts { Part }
+import ./parts { Part, Twentieth }
 import ./readings { exact_part_readings, exact_readings }
 import ./session { Session }
-import ./tool { Center, Circle }
+import ./tool { Center, Circle, Radius }
 
 // Each scene was shot three times, and each frame is denser or thinner than the others. So a
 // student who starts again can't just copy the time that worked before.
@@ -41,8 +41,18 @@ pub fn Assignment.base(self) -> Exposure {
   Exposure { aperture, filter, seconds: times[Int(@frame)] }
 }
 
-pub const on_the_owl = Circle { center: Center { across: 6, down: 11 }, radius: :medium }
-pub const on_the_moon = Circle { center: Center { across: 15, down: 6 }, radius: :small }
+// What the round tools are for in Owl and moon, and where its target had them.
+pub table Subject | across: Twentieth | down: Twentieth | radius: Radius {
+  owl             | 6                 | 11              | :medium
+  moon            | 15                | 6               | :small
+}
+
+fn Subject.circle(self) -> Circle {
+  Circle { center: Center { across: @across, down: @down }, radius: @radius }
+}
+
+// It's read in the part whose top left corner is its tool's center.
+fn Subject.part(self) -> Part { Part { column: @across, row: @down } }
 
 pub fn Assignment.target(self) -> Print {
   var exposures: List<Exposure> = [@base()]
@@ -54,8 +64,12 @@ pub fn Assignment.target(self) -> Print {
   }
 
   if @scene == :owl {
-    exposures.push(Exposure { ..@base(), tool: :wand(on_the_owl) })
-    exposures.push(Exposure { ..@base(), seconds: 2 * @base().seconds, tool: :hole(on_the_moon) })
+    exposures.push(Exposure { ..@base(), tool: :wand(Subject.owl.circle()) })
+    exposures.push(Exposure {
+      ..@base(),
+      seconds: 2 * @base().seconds,
+      tool: :hole(Subject.moon.circle()),
+    })
   }
 
   Print { paper: Paper { cut: :sheet, exposures }, bath: fully_developed }
@@ -83,9 +97,11 @@ pub fn Assignment.spots(self) -> Spots {
 }
 
 pub fn Assignment.judge(self, print: Print) -> Critique {
-  // All that's proved of `compare` holds here too, since a far spot is all that's added.
+  // All that's proved of `compare` holds here too, since none of its findings is changed.
   spec compared = critique.compare(print, @target(), @spots().midtone.patch)
-  claim result == Critique { ..compared, far_spot: result.far_spot }
+  claim compared == Critique { ..result, far_spot: none, subjects: [], has_round_tools: false }
+  claim result.subjects == @subject_faults(print)
+  claim result.has_round_tools == (@scene == :owl or print.has_round_tools())
 
   // The three spots come first, so there's a worst spot only when they're all close enough.
   spec full = Print { ..print, bath: 60 }
@@ -104,7 +120,12 @@ pub fn Assignment.judge(self, print: Print) -> Critique {
 
   claim result.blames(:development) == (print.bath < 50 or print.bath > 135)
 
-  found = critique.compare(print, @target(), @spots().midtone.patch)
+  found = Critique {
+    ..critique.compare(print, @target(), @spots().midtone.patch),
+    subjects: @subject_faults(print),
+    has_round_tools: print.has_round_tools() or @target().has_round_tools(),
+  }
+
   if found.blames(:exposure) or found.blames(:contrast) { return found }
 
   // Small errors of time, shading and filter can add up. The tones are read as if the print were
@@ -119,6 +140,14 @@ pub fn Assignment.judge(self, print: Print) -> Critique {
   reading = furthest else return found
   cause = if readings.is_due_to_filters(self, print, reading) { Cause.contrast } else { :exposure }
   Critique { ..found, far_spot: FarSpot { reading, cause } }
+}
+
+fn Assignment.subject_faults(self, print: Print) -> List<SubjectFault> {
+  if @scene != :owl { return [] }
+  Subject.all.filter_map(subject => {
+    percent = try critique.wrong_share(print, @target(), @spots().midtone.patch, subject.part())
+    SubjectFault { subject, percent }
+  })
 }
 
 // A student who follows the target's recipe, with one sheet from a new box, gets that very print.

@@ -173,7 +173,7 @@ test "printed straight, the owl is lost in shadow and the moon is nearly blank" 
 
 test "the owl's midtone is clear of both tools, at any size" (radius: tool.Radius) {
   midtone = Assignment { scene: :owl, frame: :first }.spots().midtone.patch
-  for disk in [on_the_owl, on_the_moon] {
-    expect tool.Tool.wand(Circle { ..disk, radius }).share_at(midtone) == card.unshaded
+  for subject in Subject.all {
+    expect tool.Tool.wand(Circle { ..subject.circle(), radius }).share_at(midtone) == card.unshaded
   }
 }

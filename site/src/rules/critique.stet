@@ -2,7 +2,7 @@
 //
 // Two faults can hide each other, as when an overexposed sheet is snatched from the developer. So
 // each cause is judged by what was done to the paper, and not guessed from the tones.
-import ./assignment { Spot }
+import ./assignment { Spot, Subject }
 import ./card { Patch }
 import ./emulsion { BathTime }
 import ./enlarger { Exposure, Filter, Layer, exact_light, total_light }
@@ -45,19 +45,25 @@ pub table judge_bath(seconds: BathTime) -> Miss {
 // whichever of exposure and contrast moved it further.
 pub data FarSpot { reading: Reading, cause: Cause } where cause != :development
 
+// A subject that's outlined, and its light as a percentage of its share.
+pub data SubjectFault { subject: Subject, percent: Int }
+
 // How many grades too hard the softest and the hardest lit parts are. Too soft is negative.
 pub data GradeErrors { softest: Int, hardest: Int }
 
 pub data Critique {
   // The light that the midtone had, as a percentage of the target's.
   light_percent: Int,
-  // Where the card left too little or too much light, once that percentage is allowed for.
+  // Where the tools left too little or too much light, once that percentage is allowed for.
   too_pale: List<Part>,
   too_dark: List<Part>,
   grades: GradeErrors,
   bath: Miss,
-  // Finding this takes the negative, so that's left to `Assignment.judge`.
+  // Finding these takes the negative, so that's left to `Assignment.judge`.
   far_spot: FarSpot? = none,
+  subjects: List<SubjectFault> = [],
+  // Whether the print or its target was made with a wand or a hole.
+  has_round_tools: Bool = false,
 }
 
 pub fn Critique.light(self) -> Miss { judge_light(@light_percent) }
@@ -168,6 +174,21 @@ fn light_ratio(print: Print, target: Print, patch: Patch) -> Int {
   given = total_light(print.paper.exposures, patch, :middle)
   wanted = total_light(target.paper.exposures, patch, :middle)
   if given == wanted { 10_000 } else { 10_000 * given / max(wanted, 1) }
+}
+
+// A part's light as a percentage of its share, if that's far enough out for it to be outlined.
+pub fn wrong_share(print: Print, target: Print, midtone: Patch, part: Part) -> Int? {
+  spec found = compare(print, target, midtone)
+  claim (result is some(percent) and percent < 100) == found.too_pale.has(part)
+  claim (result is some(percent) and percent >= 100) == found.too_dark.has(part)
+  claim if result is some(percent) {
+    percent == 100 * exact_ratio(print, target, part.middle()) / exact_ratio(print, target, midtone)
+  }
+
+  overall = light_ratio(print, target, midtone)
+  if overall == 0 { return none }
+  percent = 100 * light_ratio(print, target, part.middle()) / overall
+  if judge_shading(percent) == :right { none } else { percent }
 }
 
 spec fn shading_of(print: Print, target: Print, overall: Int, part: Part) -> Miss {

@@ -32,3 +32,7 @@ pub fn Print.is_sheet(self) -> Bool { @paper.cut is :sheet }
 pub fn Print.tone_at(self, patch: Patch, clearness: Clearness) -> Tone {
   emulsion.tone(@paper.exposures, patch, clearness, @bath)
 }
+
+pub fn Print.has_round_tools(self) -> Bool {
+  @paper.exposures.any(exposure => exposure.tool is not :card(_))
+}

@@ -1,6 +1,7 @@
 // The debrief's findings, in words.
+import ../rules/assignment { Subject }
 import ../rules/card { percent_at }
-import ../rules/critique { Cause, Critique }
+import ../rules/critique { Cause, Critique, SubjectFault }
 import ../rules/parts { Part }
 import ../rules/readings { Reading }
 
@@ -21,8 +22,11 @@ pub fn explain(found: Critique, cause: Cause) -> Text {
   }
 }
 
+// Under this percentage, a number of stops wouldn't help.
+const hardly_any = 5
+
 fn about_light(found: Critique) -> Text {
-  if found.light_percent < 5 {
+  if found.light_percent < hardly_any {
     return "Hardly any light reached the midtone. Check the card and the lens."
   }
 
@@ -46,13 +50,38 @@ expect [86, 116, 63, 200, 250, 25].map(stops_text)
   == ["⅓ of a stop", "⅓ of a stop", "⅔ of a stop", "1 stop", "1⅓ stops", "2 stops"]
 
 fn about_shading(found: Critique) -> Text {
+  if not found.subjects.is_empty() { return found.subjects.map(about_subject).join("") }
+  remedy = if found.has_round_tools {
+    "Check each tool's place and size."
+  } else {
+    "Check where the card's edge lay, and raise the card to soften it."
+  }
+
   match (found.too_pale, found.too_dark) {
     ([], []) => ""
     (pale, []) =>
       " Compared with it, {subject_and_verb(pale)} too pale. Give that a larger share of the light."
     ([], dark) => " Compared with it, {subject_and_verb(dark)} too dark. Give that a smaller share of the light."
-    else => " Compared with it, some areas are too pale and others too dark. Check where the card's edge lay, and raise the card to soften it."
+    else => " Compared with it, some areas are too pale and others too dark. {remedy}"
   }
+}
+
+fn about_subject(fault: SubjectFault) -> Text {
+  is_pale = fault.percent < 100
+  amount: Text = if fault.percent < hardly_any {
+    "hardly any"
+  } else {
+    "about {stops_text(fault.percent)} too {if is_pale { "little" } else { "much" }}"
+  }
+
+  " Compared with the midtone, the {fault.subject.name} had {amount} light, so {remedy_for(fault.subject, is_pale)}."
+}
+
+table remedy_for(subject: Subject, is_pale: Bool) -> Str {
+  :owl  | false => "hold it back more"
+  :owl  | true  => "hold it back less"
+  :moon | true  => "burn it in more"
+  :moon | false => "burn it in less"
 }
 
 fn subject_and_verb(faulty: [Part]) -> Text {

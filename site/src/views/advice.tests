@@ -2,7 +2,7 @@ import ../rules/assignment { Assignment }
 import ../rules/card { Card, Patch, Side }
 import ../rules/enlarger { Exposure, Filter, total_light }
 import ../scenes/scene { Scene }
-import ../sheets { Sheet, block, burned_lake, shaded, timed_lake }
+import ../sheets { Sheet, block, burned_lake, circle, owl_base, shaded, timed_lake, timed_owl }
 
 const less = "Give that a smaller share of the light."
 const more = "Give that a larger share of the light."
@@ -121,6 +121,113 @@ test "a worst spot that's due to the filters is blamed on contrast" {
     == "These filters don't mix to quite the right grade. Fully developed, the worst spot is 10 points darker than the target's, so try a single filter."
 }
 
+const right_light = "The midtone had about the right amount of light."
+
+test "the owl and the moon each get a sentence if they're outlined, and the owl's comes first" {
+  cases: List<(Sheet, List<Text>)> = [
+    (
+      timed_owl(16, 0, 0),
+      [
+        "owl had about 1 stop too much light, so hold it back more",
+        "moon had about 1 stop too little light, so burn it in more",
+      ],
+    ),
+    (
+      timed_owl(5, 11, 48),
+      [
+        "owl had about ⅔ of a stop too little light, so hold it back less",
+        "moon had about 1 stop too much light, so burn it in less",
+      ],
+    ),
+    (timed_owl(0, 16, 16), ["owl had hardly any light, so hold it back less"]),
+    (timed_owl(8, 8, 4), ["moon had about ⅔ of a stop too little light, so burn it in more"]),
+  ]
+
+  for (sheet, complaints) in cases {
+    found = sheet.job.judge(sheet.print())
+    expect verdict(found) == "Exposure was to blame."
+    expect explain(found, :exposure)
+      == right_light + complaints.map(said => " Compared with the midtone, the {said}.").join("")
+  }
+}
+
+test "a subject had hardly any light just when it had under 5% of its share" {
+  said = [4, 5].map(percent => about_subject(SubjectFault { subject: :moon, percent }))
+  expect said == [
+    " Compared with the midtone, the moon had hardly any light, so burn it in more.",
+    " Compared with the midtone, the moon had about 4⅓ stops too little light, so burn it in more.",
+  ]
+}
+
+test "neither subject is named when all the times are doubled, or the midtone had no light" {
+  (sheet, complaint) = each(
+    (
+      timed_owl(16, 16, 32),
+      "The midtone had about 1 stop too much light. Halving the time takes off a stop.",
+    ),
+    (timed_owl(0, 0, 16), "Hardly any light reached the midtone. Check the card and the lens."),
+  )
+
+  found = sheet.job.judge(sheet.print())
+  expect explain(found, :exposure) == complaint
+  expect found.too_pale.is_empty() and found.too_dark.is_empty()
+}
+
+fn owl_burned_by(burn: Exposure) -> Sheet { Sheet(:owl, timed_owl(8, 8, 0).exposures + [burn]) }
+
+test "with a round tool, or on the owl's negative, it's the tools that are to be checked" {
+  base = Exposure { aperture: :f8, filter: :grade_2, seconds: 14 }
+  half = Exposure { ..base, seconds: 7 }
+  sheet = each(
+    owl_burned_by(Exposure { ..owl_base, seconds: 16, tool: :hole(circle(:small, 75, 20)) }),
+    Sheet(:lighthouse, [
+      Exposure { ..base, tool: :wand(circle(:small, 10, 10)) },
+      Exposure { ..half, tool: :hole(circle(:small, 90, 90)) },
+    ]),
+    // The card alone gives the owl and the moon their times.
+    Sheet(:owl, [
+      owl_base,
+      Exposure { ..owl_base, tool: :card(Card { side: :left, reach: 8 }) },
+      Exposure { ..owl_base, seconds: 16, tool: :card(Card { side: :left, reach: 14 }) },
+    ]),
+  )
+
+  expect explain(sheet.job.judge(sheet.print()), :exposure)
+    == "{right_light} Compared with it, some areas are too pale and others too dark. Check each tool's place and size."
+}
+
+test "a moon that's burned in through a hard filter is blamed on contrast alone" {
+  sheet = owl_burned_by(Exposure {
+    ..owl_base,
+    filter: :grade_5,
+    seconds: 16,
+    tool: :hole(circle(:small, 75, 30)),
+  })
+
+  found = sheet.job.judge(sheet.print())
+  expect verdict(found) == "Contrast was to blame."
+  expect explain(found, :contrast) == uneven("right", "2 grades too hard")
+}
+
+test "whatever the exposures, a subject is named just when its part is outlined, with the cure" (
+  subject: Scene,
+  exposures: List<Exposure>,
+) {
+  for sheet in [Sheet(:owl, exposures), Sheet(subject, exposures)] {
+    said = explain(sheet.job.judge(sheet.print()), :exposure)
+    for (fault, part, cure) in [
+      ("dark", (6, 11), "hold it back more"),
+      ("pale", (6, 11), "hold it back less"),
+      ("pale", (15, 6), "burn it in more"),
+      ("dark", (15, 6), "burn it in less"),
+    ] {
+      expect said.contains(cure) == (sheet.job.scene == :owl and sheet.parts_too(fault).has(part))
+    }
+
+    expect not (said.contains("Compared with the midtone") and said.contains("Compared with it"))
+  }
+}
+
 // Tries every band that there is.
 fn model_place(faulty: [(Int, Int)]) -> Text {
   for from in 0..20 {
@@ -141,11 +248,15 @@ fn expect_true_complaint(sheet: Sheet) {
     (true, true) => ""
     (false, true) => "{model_place(pale)} too pale. {more}"
     (true, false) => "{model_place(dark)} too dark. {less}"
+    (false, false) if sheet.job.scene == :owl =>
+      "some areas are too pale and others too dark. Check each tool's place and size."
     (false, false) => both
   }
 
+  // An owl or a moon that's outlined takes the place of these words.
+  has_subject = sheet.job.scene == :owl and (pale + dark).any(part => part is (6, 11) | (15, 6))
   said = explain(sheet.job.judge(sheet.print()), :exposure)
-  expect (said.cut_text(" Compared with it, ").1 else "") == wanted
+  expect (said.cut_text(" Compared with it, ").1 else "") == if has_subject { "" } else { wanted }
 }
 
 test "wherever one card lay, a place is named just when it's all that's wrong" {

@@ -137,3 +137,21 @@ test "a sheet that's still white is neither too pale nor too dark, and its key f
   expect tab.texts(css(".key")) == ["Burn in", "Hold back"]
   expect not tab.overflows_horizontally(css("html"))
 }
+
+test "printed straight, the owl is outlined as too dark and the moon as too pale" {
+  set_time_limit(2m)
+  sheet = sheets.timed_owl(16, 0, 0)
+  tab = look_at([sheet])
+  (pale, dark) = (places(tab, css(".part.too-pale")), places(tab, css(".part.too-dark")))
+  expect pale == sheet.parts_too("pale") and pale.has((15, 6))
+  expect dark == sheet.parts_too("dark") and dark.has((6, 11))
+  expect tab.texts(css(".blamed p")) == [
+    "The midtone had about the right amount of light. Compared with the midtone, the owl had about 1 stop too much light, so hold it back more. Compared with the midtone, the moon had about 1 stop too little light, so burn it in more.",
+  ]
+
+  for width in [1280, 390, 320] {
+    tab.resize(width, 800)
+    wait(100ms)
+    expect tab.texts(css(".name")) == ["Too pale", "Too dark"]
+  }
+}
