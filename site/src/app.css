@@ -25,7 +25,7 @@ header :global([role="tablist"]) { flex: 1; }
 /* Five titles don't fit side by side with their stars, and on a phone they wrap too. */
 @media (max-width: 50rem) {
   header :global([role="tablist"]) { justify-content: space-between; gap: 0.4rem; }
-  header :global([role="tab"]) { flex-direction: column; justify-content: start; gap: 0; height: auto; }
+  header :global([role="tab"]) { flex-direction: column; justify-content: start; gap: 0; height: auto; padding-block: 0.45rem; }
 }
 
 @media (max-width: 34rem) {

@@ -31,7 +31,7 @@
   translate: -50% -50%;
 }
 
-/* It lies toward the middle of the easel, so it's whole wherever the tool is. */
+/* It lies outside the rim, toward the middle of the easel, so it's whole wherever the tool is. */
 .grip {
   position: absolute;
   top: 100%;
@@ -44,7 +44,7 @@
   font-weight: 600;
   line-height: max(3.6cqw, 1.3em);
   white-space: nowrap;
-  translate: calc(-1 * var(--across)) -50%;
+  translate: calc(-1 * var(--across)) 0;
 }
 
-.low .grip { top: 0; }
+.low .grip { top: auto; bottom: 100%; }
