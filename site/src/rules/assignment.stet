@@ -226,6 +226,41 @@ pub proof fn a_label_agrees_with_the_light(
   )
 }
 
+// The owl or the moon is named just when its part is outlined, and never on another negative. One
+// that's said to have had too little light really had less than its share, and otherwise more.
+pub proof fn a_subject_is_named_fairly(assignment: Assignment, print: Print, subject: Subject) {
+  spec found = assignment.judge(print)
+  spec part = if subject == :owl {
+    Part { column: 6, row: 11 }
+  } else {
+    Part { column: 15, row: 6 }
+  }
+
+  spec is_too_little = any fault in found.subjects {
+    fault.subject == subject and fault.percent < 100
+  }
+
+  spec is_too_much = any fault in found.subjects {
+    fault.subject == subject and fault.percent >= 100
+  }
+
+  claim is_too_little == (assignment.scene == :owl and found.too_pale.has(part))
+  claim is_too_much == (assignment.scene == :owl and found.too_dark.has(part))
+
+  spec target = assignment.target().paper.exposures
+  spec midtone = assignment.spots().midtone.patch
+  spec given = exact_light(print.paper.exposures, part.middle(), :middle)
+    * exact_light(target, midtone, :middle)
+  spec due = exact_light(print.paper.exposures, midtone, :middle)
+    * exact_light(target, part.middle(), :middle)
+  claim if is_too_little { given < due }
+  claim if is_too_much { given > due }
+
+  the_target_is_lit_all_over(assignment, midtone)
+  the_target_is_lit_all_over(assignment, part.middle())
+  critique.advice_is_never_backward(print, assignment.target(), midtone, part)
+}
+
 // A student whose time, lens and shading were right is never sent to change them, whichever filters
 // they used. Those all act alike on the middle layer.
 pub proof fn filters_are_never_blamed_on_exposure(assignment: Assignment, print: Print) {
@@ -273,4 +308,13 @@ pub proof fn verdict_ignores_order(assignment: Assignment, one: Print, other: Pr
     assignment.target(),
     assignment.spots().midtone.patch,
   )
+
+  prove one.has_round_tools() == other.has_round_tools()
+  (target, midtone) = (assignment.target(), assignment.spots().midtone.patch)
+  prove every part: Part {
+    critique.wrong_share(one, target, midtone, part)
+      == critique.wrong_share(other, target, midtone, part)
+  }
+
+  prove assignment.subject_faults(one) == assignment.subject_faults(other)
 }

@@ -2,8 +2,9 @@
 //
 // Each layer of a patch holds grains of differing sensitivity. A grain that has had enough light
 // is struck. That can't be seen until the developer turns the struck grains into black silver.
-import ./card { Patch, unshaded }
+import ./card { Card, Patch, unshaded }
 import ./enlarger { Amount, Aperture, Exposure, Filter, Layer, exact_light, total_light }
+import ./tool { Circle }
 
 const grains_per_layer = 255
 pub const grains_per_patch = 3 * grains_per_layer
@@ -134,6 +135,33 @@ pub proof fn tone_ignores_order(
 ) {
   require is_permutation(one, other)
   claim tone(one, patch, clearness, seconds) == tone(other, patch, clearness, seconds)
+}
+
+// Wherever they come among a print's exposures, a wand and a hole in one place print just as one
+// unshaded exposure does.
+pub proof fn wand_and_hole_print_as_one(
+  paired: [Exposure],
+  whole: [Exposure],
+  others: [Exposure],
+  base: Exposure,
+  disk: Circle,
+  patch: Patch,
+  clearness: Clearness,
+  seconds: BathTime,
+) {
+  spec wand = Exposure { ..base, tool: :wand(disk) }
+  spec hole = Exposure { ..base, tool: :hole(disk) }
+
+  require is_permutation(paired, others + [wand, hole])
+  require whole == others + [Exposure { ..base, tool: :card(Card {}) }]
+
+  claim tone(paired, patch, clearness, seconds) == tone(whole, patch, clearness, seconds)
+
+  prove every layer: Layer {
+    exact_light(paired, patch, layer) == exact_light(whole, patch, layer)
+  } by {
+    enlarger.wand_and_hole_make_a_whole(base, disk, patch, layer)
+  }
 }
 
 // This holds however the extra light came: by more time, a wider lens or a clearer negative.

@@ -3,6 +3,7 @@ import ./card { Patch, height, width }
 import ./emulsion { Clearness, exact_grains, struck_in_layer }
 import ./enlarger { Exposure, Layer, exact_light }
 import ./paper { Paper }
+import ./tool
 
 data Light { fast: Int = 0, middle: Int = 0, slow: Int = 0 }
 
@@ -99,4 +100,13 @@ proof fn row_and_column_add_up(exposures: [Exposure], x: card.Column, y: card.Ro
     == exact_light(sideways, Patch { x, y: 0 }, layer)
       + exact_light(level, Patch { x: 0, y }, layer)
       + exact_light(round, Patch { x, y }, layer)
+
+  prove every exposure in exposures {
+    (not exposure.tool.is_sideways()
+        or exposure.light_at(Patch { x, y }, layer) == exposure.light_at(Patch { x, y: 0 }, layer))
+      and (not is_level(exposure, y)
+        or exposure.light_at(Patch { x, y }, layer) == exposure.light_at(Patch { x: 0, y }, layer))
+  } by {
+    tool.where_a_shadow_is_even(exposure.tool, x, y)
+  }
 }

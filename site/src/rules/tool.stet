@@ -67,6 +67,25 @@ pub fn Tool.crosses(self, y: Row) -> Bool {
   @circle() is some(disk) and (y - disk.center.y()).abs() < disk.radius.patches + softness
 }
 
+pub proof fn where_a_shadow_is_even(held: Tool, x: card.Column, y: Row) {
+  spec share = held.share_at(Patch { x, y })
+  claim if held.is_sideways() { share == held.share_at(Patch { x, y: 0 }) }
+  claim if not held.is_sideways() and not held.crosses(y) {
+    share == held.share_at(Patch { x: 0, y })
+  }
+}
+
+// It's dark inside its soft edge, half lit at its rim, and casts no shadow beyond.
+pub proof fn a_wand_shades_only_its_disk(disk: Circle, patch: Patch) {
+  spec x = patch.x - 45 * disk.center.across
+  spec y = patch.y - 30 * disk.center.down
+  spec rim = 90 + 30 * Int(disk.radius)
+  spec share = Tool.wand(disk).share_at(patch)
+  claim if x * x + y * y <= (rim - 45) * (rim - 45) { share == 0 }
+  claim if x * x + y * y == rim * rim { share == 90 }
+  claim if x * x + y * y >= (rim + 45) * (rim + 45) { share == 180 }
+}
+
 // Whether it differs only by a card that's been drawn back, a smaller wand or a larger hole.
 pub spec fn Tool.is_as_open_as(self, other: Tool) -> Bool {
   match (self, other) {
