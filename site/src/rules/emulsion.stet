@@ -159,8 +159,6 @@ pub proof fn wand_and_hole_print_as_one(
 
   prove every layer: Layer {
     exact_light(paired, patch, layer) == exact_light(whole, patch, layer)
-  } by {
-    enlarger.wand_and_hole_make_a_whole(base, disk, patch, layer)
   }
 }
 

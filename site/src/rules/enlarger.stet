@@ -141,7 +141,6 @@ pub proof fn stronger_settings_give_more_light(
   effect = weaker.filter.effect_on(layer)
   prove weaker.tool.share_at(patch) <= stronger.tool.share_at(patch)
   prove weaker.aperture.brightness <= stronger.aperture.brightness
-  prove weaker.aperture.brightness * effect <= stronger.aperture.brightness * effect
   prove weaker.aperture.brightness * effect * weaker.seconds
     <= stronger.aperture.brightness * effect * stronger.seconds
 }

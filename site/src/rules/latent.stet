@@ -14,9 +14,7 @@ fn light_at(exposures: [Exposure], patch: Patch) -> Light {
   claim result.is_from(exposures, patch)
 
   var light = Light {}
-  for i, exposure in exposures {
-    invariant light.is_from(exposures[..i], patch)
-
+  for exposure in exposures {
     amount = exposure.aperture.brightness * exposure.seconds * exposure.tool.share_at(patch)
     light.fast += amount * exposure.filter.on_fast
     light.middle += amount * 100
