@@ -67,19 +67,14 @@ pub fn image(piece: Paper, film: [Clearness]) -> List<u16> {
     for x, column in columns {
       invariant every i in 0..line * width + x { struck[i] == struck_at(piece, film, i) }
 
-      proof row_and_column_add_up(piece.exposures, x, y, :fast)
-      proof row_and_column_add_up(piece.exposures, x, y, :middle)
-      proof row_and_column_add_up(piece.exposures, x, y, :slow)
       clearness = film[y * width + x]
       spot = if round.is_empty() { darkness } else { light_at(round, Patch { x, y }) }
       fast = struck_in_layer(row.fast + column.fast + spot.fast, clearness)
       middle = struck_in_layer(row.middle + column.middle + spot.middle, clearness)
       slow = struck_in_layer(row.slow + column.slow + spot.slow, clearness)
       spec patch = Patch { x, y }
-      prove column.is_from(sideways, Patch { x, y: 0 })
-      prove row.fast + column.fast + spot.fast == exact_light(piece.exposures, patch, :fast)
-      prove row.middle + column.middle + spot.middle == exact_light(piece.exposures, patch, :middle)
-      prove row.slow + column.slow + spot.slow == exact_light(piece.exposures, patch, :slow)
+
+      proof lights_add_up(piece.exposures, patch, row, column, spot)
       prove (line * width + x) % width == x and (line * width + x) / width == line
       prove fast + middle + slow == exact_grains(piece.exposures, patch, clearness)
       prove fast + middle + slow == struck_at(piece, film, line * width + x)
@@ -88,6 +83,30 @@ pub fn image(piece: Paper, film: [Clearness]) -> List<u16> {
   }
 
   struck
+}
+
+proof fn lights_add_up(
+  exposures: [Exposure],
+  patch: Patch,
+  row: Light,
+  column: Light,
+  spot: Light,
+) {
+  spec sideways = exposures.filter(exposure => exposure.tool.is_sideways())
+  spec round = exposures.filter(exposure => exposure.tool.crosses(patch.y))
+  spec level = exposures.filter(exposure => is_level(exposure, patch.y))
+
+  require column.is_from(sideways, Patch { x: patch.x, y: 0 })
+  require row.is_from(level, Patch { x: 0, y: patch.y })
+  require spot.is_from(round, patch)
+
+  claim row.fast + column.fast + spot.fast == exact_light(exposures, patch, :fast)
+  claim row.middle + column.middle + spot.middle == exact_light(exposures, patch, :middle)
+  claim row.slow + column.slow + spot.slow == exact_light(exposures, patch, :slow)
+
+  row_and_column_add_up(exposures, patch.x, patch.y, :fast)
+  row_and_column_add_up(exposures, patch.x, patch.y, :middle)
+  row_and_column_add_up(exposures, patch.x, patch.y, :slow)
 }
 
 proof fn row_and_column_add_up(exposures: [Exposure], x: card.Column, y: card.Row, layer: Layer) {
