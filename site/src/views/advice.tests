@@ -1,6 +1,7 @@
 import ../rules/assignment { Assignment }
 import ../rules/card { Card, Patch, Side }
 import ../rules/enlarger { Exposure, Filter, total_light }
+import ../rules/tool { Tool }
 import ../scenes/scene { Scene }
 import ../sheets { Sheet, block, burned_lake, circle, owl_base, shaded, timed_lake, timed_owl }
 
@@ -84,6 +85,15 @@ test "a print that's far out away from the three spots is told of its worst spot
 test "a print that's at most 9 points out all over is a match" {
   sheet = each(
     Sheet(:lighthouse, [Exposure { aperture: :f8, filter: :grade_2, seconds: 16 }]),
+    Sheet(
+      :lighthouse,
+      [Tool.wand(circle(:large, 50, 50)), :hole(circle(:large, 50, 50))].map(held => Exposure {
+        aperture: :f8,
+        filter: :grade_2,
+        seconds: 14,
+        tool: held,
+      }),
+    ),
     burned_lake(60, seconds: 7),
     burned_lake(60, seconds: 14),
     Sheet {
