@@ -19,9 +19,10 @@ The script in test/ needs Python 3.
 2. **Expose** it, drag the card over part of it, and expose it again, to make bands.
 3. **Develop** it, and lift it out between 1:00 and 2:00. The lights come on, and you judge it
    against the target by eye.
-4. **Take a sheet,** and print it. The debrief compares a highlight, a midtone and a shadow with the
-   target's, and says whether exposure, contrast or development was to blame. With Markings on,
-   any parts that had too small or too large a share of the light are outlined.
+4. **Take a sheet,** and print it, shading it with the card, the wand or the hole if it needs that.
+   The debrief compares a highlight, a midtone and a shadow with the target's, and says whether
+   exposure, contrast or development was to blame. With Markings on, any parts that had too small or
+   too large a share of the light are outlined.
 
 A match earns three stars on the first sheet, two on the second and one on the third.
 
@@ -49,19 +50,22 @@ Each exposure uses one tool: the card, the wand, which is a disk, or the hole in
 | Rule | Proved | Only tested |
 |-|-|-|
 | Exposures on a patch add together in any order | The light on a patch is the sum of its exposures' light, and any order of them gives the same tone. The quicker code that exposes a whole sheet or strip gives every patch just what that rule does | That time and stops trade exactly, where the card's shadow and a strip fall, and turning the result into pixels |
-| More light never makes a patch paler | Another exposure, a longer time, a wider lens, less of the card or a clearer negative never gives a paler tone, whatever the time in the developer | That light does darken it, as far as black, and that harder filters give more contrast |
+| More light never makes a patch paler | Another exposure, a longer time, a wider lens, less of the card, a smaller wand, a larger hole or a clearer negative never gives a paler tone, whatever the time in the developer | That light does darken it, as far as black, and that harder filters give more contrast |
+| A wand and a hole make an unshaded exposure | With the same place, size and settings, the two give every patch the light and the tone that one unshaded exposure would, among any other exposures. The wand passes no light inside its soft edge, half at its rim and all beyond | That the edge changes evenly in between, to within a 180th of the light, and moving the tools and drawing them on the easel |
 | Nothing shows until the sheet is developed | Every patch is white until it has had over six seconds in the developer. Paper reaches the line only through the tray, with its cut and exposures unchanged. Its time there starts at 0, never runs backward, and stands still from Pause until Resume | That the easel shows only the projected negative, the pace of the tray's clock, and that it waits while the tray is out of reach |
 | Each piece comes out of a fixed allowance | The box, the bench and the line always hold three sheets and four strips between them, and all can be used. Only unexposed paper goes back. A step is taken in its own negative's box, and changes no other box and no frame. Starting again gives a full box only along with the next frame, and leaves the other negatives alone | That a reload or a second tab gives none back. A save is checked against the allowance as it's loaded |
 | A tab that's behind spoils no paper | A step, or starting again, goes ahead just when the saved paper is found to be what the tab shows. Otherwise nothing changes | Finding that, by the frame, the line and the paper on the bench, and that the page then catches up |
-| Every target is made with the student's settings | For all twelve targets, following the recipe on one sheet gives that very print, and it's judged a match | That the page's controls can follow all twelve recipes |
+| Every target is made with the student's settings | For all fifteen targets, following the recipe on one sheet gives that very print, and it's judged a match | That the page's controls can follow all fifteen recipes |
 | The blame is fair | A print that had the target's light, by whatever exposures, is never blamed on exposure or contrast. One that had the target's amount of it everywhere, through any filters, is never blamed on exposure, and one that had only the target's filter is never blamed on contrast. What's found about those two depends on neither the exposures' order nor the time in the developer. A time or a part's grade is found wrong just when it's beyond its limit. The softest and the hardest grades that are found are those of lit parts, and no lit part is beyond them. Development is blamed just when it took under 0:50 or over 2:15 | That a straight print that's blamed really differs from the target, that each recipe still matches with all its times changed in any one proportion within the limit, and which is blamed when small errors of both exposure and filter add up |
 | A match looks like the target | Fully developed, any match is within 9 points of the target at the three spots and at the middle of every part. In the table of tones, it's within 9 after 1:00 to 2:00 in the developer, and otherwise within 13. The middle of each part had from two thirds of the target's light to half as much again | That the three spots are a highlight, a midtone and a shadow, where a part's middle is, which is the worst spot on a tie, and drawing the rings and their labels. Tones elsewhere aren't compared |
 | The debrief points to the right parts | If the midtone had light, the parts that are found too pale or too dark are all of those whose share of the target's light is too far from the midtone's, and no others. A pale one really had less than its share, and a dark one more. One that's labeled "Too pale" had less light at its middle than the target's, and one that's labeled "Too dark" had more. A match has none. A band is found just when they make one, and it holds no other part | Where a part's middle is, putting the band into words, which pair of labels a print gets, and drawing the outlines and their labels. That they leave the tones inside alone is checked in screenshots of one print, at two widths |
+| The owl and the moon get fair advice | Each is found at fault just when its part is one that's outlined, and never on another negative. One that's found to have had too little light really had less than its share, and otherwise more | Putting that into words and stops, and when the debrief says to check the tools |
 | Stars are earned and kept | The first matching sheet decides an attempt's stars. No step lowers a negative's best, and starting again doesn't change it | Showing them |
 
 The proofs stop at site/src/rules, and cover the calls that return, so they say nothing of a sum too
 large for 64 bits. They take each negative as it's painted. Which steps the controls send, saving,
-and all that the page draws and says are only tested, including the band labels.
+and all that the page draws and says are only tested, including the labels with times and opening
+an older save.
 
 ## Choices that the brief left open
 
@@ -103,6 +107,14 @@ and all that the page draws and says are only tested, including the band labels.
 - **The card moves between exposures,** in twentieths of the easel, and is put away when the paper
   is developed. A band's label gives the time at its middle, where a raised card's soft shadow
   counts in part. Labels shrink to fit, so on a phone a crowded one is very small.
+- **A round tool** starts at medium size in the middle of the easel. It moves by a drag, by its two
+  sliders, or by the arrow keys once the easel has the focus. The card's keys do nothing while it's
+  chosen. The negative shows faintly through its shadow until the lamp is on, so that it can be aimed.
+- **A center on the paper's edge** counts as on the paper. On the right or the bottom edge, it's read
+  just inside.
+- **A center's label** has a stem to a small circle. It's always whole, and takes the nearby place
+  that hides least of the other centers and markings. A band's label moves to the top of its band if
+  that keeps a center in view. The rings' labels stay where they are, and may lie over a center.
 - **The tray's clock** runs about eight times too fast. It waits while the tab is hidden, or the
   lesson or another negative is open, unless a second window shows the tray. A pause is saved, and
   holds in every window. The paper is lifted out for you at 4:00.
@@ -113,6 +125,7 @@ and all that the page draws and says are only tested, including the band labels.
   that can't save says so, and forgets on a reload. Either gives that paper back.
 - **A save that can't be read,** or that breaks the allowance, isn't loaded. All five negatives start
   afresh, and the page says so until work is next saved. A tab that was already open keeps its work.
+  The page as it was before the round tools can't read what this one saves.
 
 ## The code
 
@@ -122,4 +135,5 @@ paints the photographs, state/ holds what the page remembers, and views/ draws i
 The page uses Stet's look, tabs, dialog, shortcuts, icons, data_table and zoomable. It leaves out
 tooltips and toasts, since its hints should stay in view, on a touch screen too. The card isn't
 panes' divider, which is a thin line that moves by pixels, since the card is held anywhere and stops
-at notches.
+at notches. The round tools don't use extra/gestures, which pans and zooms by pixels, for the same
+reason.
