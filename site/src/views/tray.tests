@@ -146,7 +146,7 @@ test "the arrow keys get past a negative that has paper in the tray" {
   set_time_limit(2m)
   tab = strip_in_the_tray(20)
   tab.focus(role(:tab, "Lighthouse"))
-  for (key, title) in [("right", "Misty wood"), ("left", "Lighthouse"), ("left", "Mountain lake")] {
+  for (key, title) in [("right", "Misty wood"), ("left", "Lighthouse"), ("left", "Owl and moon")] {
     tab.press(key)
     wait(100ms)
     expect tab.is_focused(role(:tab, title))
