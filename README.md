@@ -13,6 +13,13 @@ It's written in Stet, whose pages are experimental, and it has only been tried i
 
 The script in test/ needs Python 3.
 
+## An open question
+
+The ticket for Print again says that a piece on the easel is put back in the box first. But only
+unexposed paper goes back, or the allowance would mean nothing. So a blank piece is put back, and an
+exposed one turns the button off until it has been developed. Should the student be able to throw it
+away instead? It would then count as used.
+
 ## How to use it
 
 1. **Take a strip,** and set the time, the lens opening and the contrast filter.
@@ -44,6 +51,22 @@ Each exposure uses one tool: the card, the wand, which is a disk, or the hole in
   size, and not the card's edge.
 - **Work that was saved before there were round tools** opens with the same prints, verdicts and
   stars.
+
+## Printing again
+
+Every sheet on the viewing board has Print again, under its debrief. Strips don't.
+
+- **The choice** runs from 1 stop less to 1 stop more, in thirds. It starts at Same light whenever a
+  sheet is opened.
+- **A new sheet comes out of the box,** and lies on the easel with that print's exposures already
+  made, in their order. The controls stay as they were. From there on it's like any other sheet.
+- **Each exposure keeps its lens, filter and tool.** Its time is multiplied by 2 to the power of the
+  stops, and rounded to the nearest second, halves up. A time over 60 s becomes 60 s and the rest.
+  So a very short time may not change at all.
+- **A blank piece on the easel goes back in the box first,** even if it's the last sheet, which is
+  then the one that's used.
+- **The button is off, and says why,** when there's no sheet to use, the piece on the easel has been
+  exposed, or another window has paper in the developer.
 
 ## The rules that it keeps
 
