@@ -27,7 +27,7 @@ const hardly_any = 5
 
 fn about_light(found: Critique) -> Text {
   if found.light_percent < hardly_any {
-    return "Hardly any light reached the midtone. Check the card and the lens."
+    return "Hardly any light reached the midtone. Check the tool and the lens."
   }
 
   gap = stops_text(found.light_percent)

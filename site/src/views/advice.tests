@@ -175,7 +175,7 @@ test "neither subject is named when all the times are doubled, or the midtone ha
       timed_owl(16, 16, 32),
       "The midtone had about 1 stop too much light. Halving the time takes off a stop.",
     ),
-    (timed_owl(0, 0, 16), "Hardly any light reached the midtone. Check the card and the lens."),
+    (timed_owl(0, 0, 16), "Hardly any light reached the midtone. Check the tool and the lens."),
   )
 
   found = sheet.job.judge(sheet.print())

@@ -23,5 +23,5 @@ table at_the_easel(is_sheet: Bool, exposures: Int) -> Str {
   false | 1..=4 => "Nothing shows yet. Drag the card over a little more of the strip, and expose again. The light adds up wherever the card isn't."
   false | _     => "That's plenty to compare. Develop the strip to see what you've got."
   true  | 0     => "This sheet counts. Check the time, the lens and the filter, and then expose it."
-  true  | _     => "Nothing shows yet. Develop it now, or shade part with the card and give the rest more light."
+  true  | _     => "Nothing shows yet. Develop it now, or shade part of it and give the rest more light."
 }

@@ -220,3 +220,18 @@ test "no ring's label is cut off, or covers a ring or another's label, at any wi
     expect_clear_labels(tab, ".pair figure:last-child")
   }
 }
+
+test "a sheet that had only the hole isn't told about the card" {
+  set_time_limit(2m)
+  tab = enter()
+  choose(tab, "Owl and moon")
+  tab.click("Take a sheet")
+  helpers.hold(tab, "Hole", "Small", 75, 30)
+  expose(tab, 16)
+  expect tab.texts(css(".coach"))
+    == ["Nothing shows yet. Develop it now, or shade part of it and give the rest more light."]
+
+  develop(tab)
+  expect complaints(tab)[0]
+    .starts_with("Hardly any light reached the midtone. Check the tool and the lens.")
+}
