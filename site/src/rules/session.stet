@@ -3,6 +3,7 @@ import json { Json }
 import ./emulsion { BathTime }
 import ./enlarger { Exposure }
 import ./paper { Cut, Paper, Print, StripPlace }
+import ./reprint { Adjustment }
 
 pub const sheets_in_a_box = 3
 pub const strips_in_a_box = 4
@@ -52,6 +53,8 @@ pub type Step =
   | pause
   | resume
   | lift
+  // The number is the print's place on the line.
+  | print_again(Int, Adjustment)
 
 pub fn Session.can_take_out(self, cut: Cut) -> Bool {
   // The whole allowance can be used.
@@ -60,6 +63,27 @@ pub fn Session.can_take_out(self, cut: Cut) -> Bool {
   claim if cut is :strip(_) { result == (@bench is :clear and @prints.size - sheets < 4) }
 
   @bench is :clear and (if cut is :sheet { @sheets_left } else { @strips_left }) > 0
+}
+
+pub type Obstacle = no_sheets | exposed_paper | paper_in_tray
+
+// What keeps a sheet from being printed again just now, if anything does.
+pub fn Session.obstacle_to_reprinting(self) -> Obstacle? {
+  // The whole allowance can be used this way too, so long as no work is in the way.
+  spec is_free = @bench is :clear or (@bench is :easel(lying) and lying.exposures.is_empty())
+  claim (result is none) == (is_free and @prints.count(print => print.is_sheet()) < 3)
+
+  match @bench {
+    :easel(piece) if piece == Paper { cut: :sheet } => none
+    _ if @sheets_left == 0 => :no_sheets
+    :easel(piece) if not piece.exposures.is_empty() => :exposed_paper
+    :tray(_) => :paper_in_tray
+    else => none
+  }
+}
+
+fn Session.can_print_again(self, index: Int) -> Bool {
+  0 <= index < @prints.size and @prints[index].is_sheet() and @obstacle_to_reprinting() is none
 }
 
 // A step that can't be taken now does nothing, since it may come from a second click or another
@@ -105,19 +129,32 @@ pub fn Session.perform(edit self, step: Step) {
       old @is_paused
     }
 
-  // No other step moves, wipes or loses exposed paper, or gives blank paper light or developer.
+  // Printing again lays a sheet on the easel that has had the old one's exposures, adjusted, and no
+  // others. If it can't, not even a blank piece is moved.
+  spec is_reprint = step is :print_again(place, _) and old @can_print_again(place)
+  claim if step is :print_again(index, adjustment) {
+    if is_reprint {
+      @bench is :easel(after)
+        and after.cut is :sheet
+        and after.exposures == adjustment.applied_to(old @prints[index].paper.exposures)
+    } else {
+      identical(self, old self)
+    }
+  }
+
+  // No other step gives blank paper light or developer. Only exposing and dipping do anything to
+  // exposed paper, so it's never moved, wiped or lost.
   claim if step is not :expose(_) | :dip and old @bench is :easel(before) {
     if before.exposures.is_empty() {
-      @bench is :clear or (@bench is :easel(after) and after.exposures.is_empty())
+      is_reprint or @bench is :clear or (@bench is :easel(after) and after.exposures.is_empty())
     } else {
       identical(self, old self)
     }
   }
 
   // Nothing happens on a clear bench until paper is taken out.
-  claim if old @bench is :clear and not (step is :take_out(cut) and old @can_take_out(cut)) {
-    identical(self, old self)
-  }
+  spec takes_paper = is_reprint or (step is :take_out(wanted) and old @can_take_out(wanted))
+  claim if old @bench is :clear and not takes_paper { identical(self, old self) }
 
   // The only way onto the line is through the tray, and what hangs there never changes.
   claim if step is :lift and old @bench is :tray(print) {
@@ -135,6 +172,7 @@ pub fn Session.perform(edit self, step: Step) {
     :soak_until(seconds) => @soak_until(seconds)
     :pause | :resume => if @bench is :tray(_) { @is_paused = step is :pause }
     :lift => @lift()
+    :print_again(index, adjustment) => @print_again(index, adjustment)
   }
 }
 
@@ -168,4 +206,12 @@ fn Session.lift(edit self) {
   @prints.push(print)
   @bench = :clear
   @is_paused = false
+}
+
+fn Session.print_again(edit self, index: Int, adjustment: Adjustment) {
+  if not @can_print_again(index) { return }
+  exposures = adjustment.applied_to(@prints[index].paper.exposures)
+  @put_back()
+  @sheets_left -= 1
+  @bench = :easel(Paper { cut: :sheet, exposures })
 }

@@ -62,3 +62,45 @@ test "a save that says nothing of a pause is read as running" {
   saved = `{"sheets_left":3,"strips_left":4,"bench":"clear","prints":[]}`
   expect json.try_decode<Session>(saved)?.is_paused == some(false)
 }
+
+const one_sheet: List<Step> = [:take_out(:sheet), :expose(flash), :dip, :soak_until(70), :lift]
+
+test "a sheet that's printed again is just as if it had been exposed by hand" {
+  longer = Exposure { ..flash, seconds: 8 }
+  expect after(one_sheet + [Step.print_again(0, :stop_more)])
+    == after(one_sheet + [Step.take_out(:sheet), :expose(longer)])
+}
+
+test "printing again first puts back a blank piece, even the last sheet" {
+  (earlier, cut, sheets_left) = each(
+    (one_sheet, Cut.strip(7), 1),
+    (one_sheet, Cut.sheet, 1),
+    (one_sheet + one_sheet, Cut.sheet, 0),
+  )
+
+  session = after(earlier + [Step.take_out(cut), :print_again(0, :same)])
+  expect session.bench == :easel(Paper { cut: :sheet, exposures: [flash] })
+  expect (session.sheets_left, session.strips_left) == (sheets_left, 4)
+}
+
+test "printing again changes nothing if there's no sheet for it, or work is on the bench" {
+  cases: List<(List<Step>, Obstacle)> = [
+    ([:take_out(:strip(7)), :expose(flash)], :exposed_paper),
+    ([:take_out(:sheet), :expose(flash)], :exposed_paper),
+    ([:print_again(0, :stop_less)], :exposed_paper),
+    ([:take_out(:strip(7)), :expose(flash), :dip], :paper_in_tray),
+    (one_sheet + one_sheet, :no_sheets),
+    (one_sheet + one_sheet + [Step.take_out(:strip(7))], :no_sheets),
+    (one_sheet + [Step.take_out(:sheet), :expose(flash)], :no_sheets),
+  ]
+
+  for (steps, obstacle) in cases {
+    expect after(one_sheet + steps).obstacle_to_reprinting() == some(obstacle)
+    expect after(one_sheet + steps + [Step.print_again(0, :same)]) == after(one_sheet + steps)
+  }
+}
+
+test "only a sheet that's on the line can be printed again" {
+  steps = one_sheet + [Step.take_out(:strip(7)), :expose(flash), :dip, :lift]
+  expect after(steps + [Step.print_again(each(-1, 1, 2), :same)]) == after(steps)
+}
