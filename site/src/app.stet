@@ -57,7 +57,12 @@ view Page() {
         if not carrier.is_ready {
           <p class="loading" role="status">"Dusting the negative…"</p>
         } else if @shown is some(index) {
-          <Board key={index} print={@prints[index]} name={print_name(@prints, index)}/>
+          <Board
+            key={index}
+            index={index}
+            print={@prints[index]}
+            name={print_name(@prints, index)}
+          />
         } else {
           <Workroom/>
         }

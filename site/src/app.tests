@@ -32,6 +32,7 @@ test "a newcomer is talked through a strip, and can make it with the keys in the
   expect tab.has_text(css("dialog"), "To hold it back, give it a smaller share")
   expect tab.has_text(css("dialog"), "Time with the wand still exposes the rest of the sheet")
   expect tab.has_text(css("dialog"), "The hole burns one in. Its board covers everything else")
+  expect tab.has_text(css("dialog"), "Print again gives a new sheet all of an old one's exposures")
   tab.press("e")
   tab.click("Close")
   tab.press("d")

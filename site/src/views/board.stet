@@ -14,10 +14,12 @@ import ./line { DryingLine }
 import ./outcome { Outcome }
 import ./outlines { OutlineKey, Outlines }
 import ./picture { PrintPicture }
+import ./print_again { PrintAgain }
 import ./tally { Tally }
 import ./words
 
-pub view Board(print: Print, name: Str) {
+// `index` is the print's place on the line.
+pub view Board(index: Int, print: Print, name: Str) {
   var shows_marks = true
 
   // A strip gets no verdict, since judging one by eye is what the student is here to learn.
@@ -42,6 +44,7 @@ pub view Board(print: Print, name: Str) {
     <Comparison print={print} found={@found} measured={@measured} shows_marks={@shows_marks}/>
     if print.is_sheet() and darkroom.is_finished { <Outcome/> }
     if @found is some(found) { <Causes found={found}/> }
+    if print.is_sheet() { <PrintAgain index={index}/> }
     <div class="notes">
       if print.is_sheet() {
         <section><h3>"Tones, as a share of full black"</h3><Tones measured={@measured}/></section>

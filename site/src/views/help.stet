@@ -37,6 +37,10 @@ const lessons = [
     "The developer needs its minute.",
     "Lift a print early and its blacks are weak. Leave it past two minutes and its whites start to fog.",
   ),
+  (
+    "Print it again, lighter or darker.",
+    "On the viewing board, Print again gives a new sheet all of an old one's exposures, with the same light or up to a stop less or more.",
+  ),
 ]
 
 pub var is_open = false

@@ -18,6 +18,9 @@
 .actions { display: grid; grid-template-columns: repeat(4, 1fr); gap: 0.5rem; }
 .actions :global(button) { min-height: 2.75rem; }
 
+/* Stet keeps the second half of a double click from a button, but not from what's dragged. */
+.arriving :global(:is(.easel, input)) { pointer-events: none; }
+
 @container (width < 35rem) {
   .actions { grid-template-columns: 1fr 1fr; }
 }

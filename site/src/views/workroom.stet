@@ -7,13 +7,14 @@ import ./coach
 import ./controls { Controls }
 import ./easel { Easel }
 import ./line { DryingLine }
+import ./print_again
 import ./supplies { PaperButtons, Supplies }
 import ./tray { Tray }
 
 pub view Workroom() {
-  <div class="workroom">
+  <div class="workroom" class.arriving={print_again.is_arriving}>
     <aside class="wall" aria-label="Assignment"><Brief/><Supplies/></aside>
-    <section class="bench" aria-label="Bench">
+    <section id="bench" class="bench" aria-label="Bench" tabindex="-1">
       <p class="coach" role="status">{coach.next_step(darkroom.box, darkroom.stars > 0)}</p>
       if darkroom.box.bench is :tray(print) {
         <Tray print={print}/>
