@@ -77,6 +77,7 @@ Every sheet on the viewing board has Print again, under its debrief. Strips don'
 | A wand and a hole make an unshaded exposure | With the same place, size and settings, the two give every patch the light and the tone that one unshaded exposure would, among any other exposures. The wand passes no light inside its soft edge, half at its rim and all beyond | That the edge changes evenly in between, to within a 180th of the light, and moving the tools and drawing them on the easel |
 | Nothing shows until the sheet is developed | Every patch is white until it has had over six seconds in the developer. Paper reaches the line only through the tray, with its cut and exposures unchanged. Its time there starts at 0, never runs backward, and stands still from Pause until Resume | That the easel shows only the projected negative, the pace of the tray's clock, and that it waits while the tray is out of reach |
 | Each piece comes out of a fixed allowance | The box, the bench and the line always hold three sheets and four strips between them, and all can be used. Only unexposed paper goes back. A step is taken in its own negative's box, and changes no other box and no frame. Starting again gives a full box only along with the next frame, and leaves the other negatives alone | That a reload or a second tab gives none back. A save is checked against the allowance as it's loaded |
+| A sheet that's printed again moves the right way | Developed alike, it has exactly the old one's tones at Same light, is nowhere paler with more light, and nowhere darker with less. Each time is the nearest second to the exact one, is split only over 60 s, and keeps its lens, filter and tool. It goes ahead just when one of the three sheets is still unused and the bench is clear or has a blank piece. Otherwise nothing changes. No print on the line ever changes, and nor does the frame that it's judged by | That every exposure is repeated, in its order, that the page sends the sheet and the choice that it shows, the reason that it gives for a refusal, and that the controls stay as they were |
 | A tab that's behind spoils no paper | A step, or starting again, goes ahead just when the saved paper is found to be what the tab shows. Otherwise nothing changes | Finding that, by the frame, the line and the paper on the bench, and that the page then catches up |
 | Every target is made with the student's settings | For all fifteen targets, following the recipe on one sheet gives that very print, and it's judged a match | That the page's controls can follow all fifteen recipes |
 | The blame is fair | A print that had the target's light, by whatever exposures, is never blamed on exposure or contrast. One that had the target's amount of it everywhere, through any filters, is never blamed on exposure, and one that had only the target's filter is never blamed on contrast. What's found about those two depends on neither the exposures' order nor the time in the developer. A time or a part's grade is found wrong just when it's beyond its limit. The softest and the hardest grades that are found are those of lit parts, and no lit part is beyond them. Development is blamed just when it took under 0:50 or over 2:15 | That a straight print that's blamed really differs from the target, that each recipe still matches with all its times changed in any one proportion within the limit, and which is blamed when small errors of both exposure and filter add up |
@@ -138,6 +139,9 @@ an older save.
 - **A center's label** has a stem to a small circle. It's always whole, and takes the nearby place
   that hides least of the other centers and markings. A band's label moves to the top of its band if
   that keeps a center in view. The rings' labels stay where they are, and may lie over a center.
+- **Print again brings the easel into view,** and gives the bench the focus. For half a second the
+  easel and the sliders take no press, so that a double tap can't move them. It's still offered
+  after a match, while there's paper.
 - **The tray's clock** runs about eight times too fast. It waits while the tab is hidden, or the
   lesson or another negative is open, unless a second window shows the tray. A pause is saved, and
   holds in every window. The paper is lifted out for you at 4:00.
@@ -159,4 +163,5 @@ The page uses Stet's look, tabs, dialog, shortcuts, icons, data_table and zoomab
 tooltips and toasts, since its hints should stay in view, on a touch screen too. The card isn't
 panes' divider, which is a thin line that moves by pixels, since the card is held anywhere and stops
 at notches. The round tools don't use extra/gestures, which pans and zooms by pixels, for the same
-reason.
+reason. Print again's choice is the browser's own select, and not one from menus or combobox, since
+its seven options are plain words.
