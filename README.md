@@ -70,26 +70,34 @@ Every sheet on the viewing board has Print again, under its debrief. Strips don'
 
 ## The rules that it keeps
 
+Tones are in *points*, from 0 for white to 100 for full black. A *patch* is one pixel of the paper.
+For judging, a sheet is divided into 20 by 20 *parts*, each read at its middle. The *three spots* are
+the highlight, the midtone and the shadow that the debrief compares.
+
+The proofs cover the rules in site/src/rules. These gaps apply to every row below:
+
+- **The page itself is only tested.** That's what each control does, all that's drawn and said, the
+  tray's clock, and saving and loading.
+- **Two windows that save at the same moment aren't covered.** One can undo the other's step, even
+  on another negative. REVIEWS.md has a case.
+- **The proofs take each negative as it's painted,** and don't rule out a crash, such as from a sum
+  that's too large.
+
 | Rule | Proved | Only tested |
 |-|-|-|
-| Exposures on a patch add together in any order | The light on a patch is the sum of its exposures' light, and any order of them gives the same tone. The quicker code that exposes a whole sheet or strip gives every patch just what that rule does | That time and stops trade exactly, where the card's shadow and a strip fall, and turning the result into pixels |
-| More light never makes a patch paler | Another exposure, a longer time, a wider lens, less of the card, a smaller wand, a larger hole or a clearer negative never gives a paler tone, whatever the time in the developer | That light does darken it, as far as black, and that harder filters give more contrast |
-| A wand and a hole make an unshaded exposure | With the same place, size and settings, the two give every patch the light and the tone that one unshaded exposure would, among any other exposures. The wand passes no light inside its soft edge, half at its rim and all beyond | That the edge changes evenly in between, to within a 180th of the light, and moving the tools and drawing them on the easel |
-| Nothing shows until the sheet is developed | Every patch is white until it has had over six seconds in the developer. Paper reaches the line only through the tray, with its cut and exposures unchanged. Its time there starts at 0, never runs backward, and stands still from Pause until Resume | That the easel shows only the projected negative, the pace of the tray's clock, and that it waits while the tray is out of reach |
-| Each piece comes out of a fixed allowance | The box, the bench and the line always hold three sheets and four strips between them, and all can be used. Only unexposed paper goes back. A step is taken in its own negative's box, and changes no other box and no frame. Starting again gives a full box only along with the next frame, and leaves the other negatives alone | That a reload or a second tab gives none back. A save is checked against the allowance as it's loaded |
-| A sheet that's printed again moves the right way | Developed alike, it has exactly the old one's tones at Same light, is nowhere paler with more light, and nowhere darker with less. Each time is the nearest second to the exact one, is split only over 60 s, and keeps its lens, filter and tool. It goes ahead just when one of the three sheets is still unused and the bench is clear or has a blank piece. Otherwise nothing changes. No print on the line ever changes, and nor does the frame that it's judged by | That every exposure is repeated, in its order, that the page sends the sheet and the choice that it shows, the reason that it gives for a refusal, and that the controls stay as they were |
-| A tab that's behind spoils no paper | A step, or starting again, goes ahead just when the saved paper is found to be what the tab shows. Otherwise nothing changes | Finding that, by the frame, the line and the paper on the bench, and that the page then catches up |
+| Exposures add together in any order | The light on a patch is the sum of its exposures' light, and any order gives the same tone. That holds for every patch of a sheet or a strip | That time and stops trade exactly, and where the card's shadow and a strip fall |
+| More light never makes a patch paler | Developed alike, it's never paler for another exposure, a longer time, a wider lens, less of the card, a smaller wand, a larger hole or a clearer negative | That light does darken it, as far as black, and that harder filters give more contrast |
+| A wand and a hole make an unshaded exposure | With the same place, size and settings, the two give every patch the tone that one unshaded exposure would. The wand passes no light inside its soft edge, half at its rim and all beyond | That the edge fades evenly in between |
+| Nothing shows until the sheet is developed | Paper is white until it has had over six seconds in the developer. It reaches the line only through the tray, with its exposures unchanged. Its time there starts at 0, never runs backward, and stands still during a pause | |
+| Each piece comes out of a fixed allowance | Each negative has three sheets and four strips, used or not, and all can be used. Only unexposed paper goes back. Starting again gives a full box only along with the next frame. Work on one negative leaves the others alone | That a reload or a second tab gives none back |
+| A sheet that's printed again moves the right way | Developed alike, it has exactly the old one's tones at Same light, is nowhere paler with more light, and nowhere darker with less. A new time is worked out to the nearest second, is split only over 60 s, and keeps its lens, filter and tool. Printing again never changes a print on the line, exposed paper or the frame | That every exposure is repeated with its new time, in order. That it goes ahead whenever it should, and never for a strip |
+| A tab that's behind spoils no paper | Once a tab is found to be behind the saved work, its step changes nothing, and it can't start again | Finding that it's behind, and catching up |
 | Every target is made with the student's settings | For all fifteen targets, following the recipe on one sheet gives that very print, and it's judged a match | That the page's controls can follow all fifteen recipes |
-| The blame is fair | A print that had the target's light, by whatever exposures, is never blamed on exposure or contrast. One that had the target's amount of it everywhere, through any filters, is never blamed on exposure, and one that had only the target's filter is never blamed on contrast. What's found about those two depends on neither the exposures' order nor the time in the developer. A time or a part's grade is found wrong just when it's beyond its limit. The softest and the hardest grades that are found are those of lit parts, and no lit part is beyond them. Development is blamed just when it took under 0:50 or over 2:15 | That a straight print that's blamed really differs from the target, that each recipe still matches with all its times changed in any one proportion within the limit, and which is blamed when small errors of both exposure and filter add up |
-| A match looks like the target | Fully developed, any match is within 9 points of the target at the three spots and at the middle of every part. In the table of tones, it's within 9 after 1:00 to 2:00 in the developer, and otherwise within 13. The middle of each part had from two thirds of the target's light to half as much again | That the three spots are a highlight, a midtone and a shadow, where a part's middle is, which is the worst spot on a tie, and drawing the rings and their labels. Tones elsewhere aren't compared |
-| The debrief points to the right parts | If the midtone had light, the parts that are found too pale or too dark are all of those whose share of the target's light is too far from the midtone's, and no others. A pale one really had less than its share, and a dark one more. One that's labeled "Too pale" had less light at its middle than the target's, and one that's labeled "Too dark" had more. A match has none. A band is found just when they make one, and it holds no other part | Where a part's middle is, putting the band into words, which pair of labels a print gets, and drawing the outlines and their labels. That they leave the tones inside alone is checked in screenshots of one print, at two widths |
-| The owl and the moon get fair advice | Each is found at fault just when its part is one that's outlined, and never on another negative. One that's found to have had too little light really had less than its share, and otherwise more | Putting that into words and stops, and when the debrief says to check the tools |
-| Stars are earned and kept | The first matching sheet decides an attempt's stars. No step lowers a negative's best, and starting again doesn't change it | Showing them |
-
-The proofs stop at site/src/rules, and cover the calls that return, so they say nothing of a sum too
-large for 64 bits. They take each negative as it's painted. Which steps the controls send, saving,
-and all that the page draws and says are only tested, including the labels with times and opening
-an older save.
+| The blame is fair | Exposure is never blamed if the whole print had the target's amount of light, through any filters. Contrast is never blamed if it had only the target's filter, or exactly the target's light. Neither blame depends on the exposures' order or the time in the developer. The midtone's light, or a part's grade, is found wrong just when it's beyond its limit. The softest and the hardest grades are found correctly. Development is blamed just when it took under 0:50 or over 2:15 | That an unshaded print that's blamed really differs from the target. That a recipe still matches with all its times a little longer or shorter. Which is blamed when small errors of both exposure and filter add up |
+| A match looks like the target | Fully developed, a match is within 9 points of the target at the three spots and at the middle of every part. It can be further out in between. The table of tones is within 9 after 1:00 to 2:00 in the developer, and otherwise within 13. Each part had from two thirds of the target's light to half as much again | That the three spots really are a highlight, a midtone and a shadow, where a part's middle is, and which is the worst spot on a tie |
+| The debrief points to the right parts | If the midtone had light, a part is found too pale or too dark just when, compared with the midtone, it had too little light or too much. One that's labeled "Too pale" really had less light than the target's, and one that's labeled "Too dark" had more. A match has none. A band that's found holds just those parts | When the debrief names a band, and when the labels read "Burn in" and "Hold back" instead. That the outlines leave the tones inside them alone, on one print at two widths |
+| The owl and the moon get fair advice | Each is found at fault just when its part is outlined, and never on another negative. One that's found to have had too little light really had less than its share, compared with the midtone, and one with too much had more | By how many stops, and when the debrief says to check the tools |
+| Stars are earned and kept | The first matching sheet decides an attempt's stars. No step lowers a negative's best, and starting again doesn't change it | |
 
 ## Choices that the brief left open
 
