@@ -57,3 +57,72 @@ These follow the rules as they're written, but could cost a student a sheet or a
    came back with no stars, and that sheet in the tray at 0:21. README.md warns of this.
 7. **An exposed piece on the easel turns Print again off,** where the ticket puts "a piece" back.
    That's the open question at the top of README.md.
+
+## 2027-01-08, a second look, at baf6e64
+
+The code is as it was for the review above, so that one's bug still stands.
+
+### What was tried
+
+The released page was driven in headless Chromium, where the first review hadn't looked.
+
+- **Strips and labels:** 60 random sets of exposures, each on a strip and on a sheet. Every pixel of
+  a strip was compared with the sheet's, 497 labels with a separate model, and the table of tones
+  with the canvas.
+- **All fifteen recipes,** by the page's controls, with Start again between them. Each gave the
+  target's very pixels.
+- **The debrief** on mixed filters, on the edges of the time in the developer, on the lake's card,
+  and on tools of the wrong size.
+- **Hands:** keys along with the controls, drags during the lamp and off the easel, scrolling by
+  touch, the loupe through a resize, and Save this print.
+- **Getting the work back:** Back and Forward, a hidden tab, blocked storage, Start again and the
+  lift at 4:00 in two windows, and a tab of the page from before the round tools. That tab couldn't
+  overwrite the newer save.
+- **Loading:** a missing worker or Wasm file, a subfolder, a host that goes away, quick changes of
+  negative, and a processor six times slower. Also widths from 320 pixels, and forced colors.
+
+One small bug was found.
+
+### Bug: after an exposure by the E key, the slider that was in use stops answering the keys
+
+**Input.** On Lighthouse, at the starting 4 s:
+
+1. Take a strip, expose it, and Tab to the card's slider.
+2. Press the right arrow four times, press E, and wait for the lamp to go off.
+3. Do step 2 three more times.
+
+**The right answer.** The card covers 80%, and there are five bands, from "4 s" to "20 s". The lesson
+offers E for exposing, and the student never left the slider. The Expose button and a round tool on
+the easel both keep the focus through an exposure.
+
+**What it did.** The first E left nothing with the focus, and the focus didn't come back with the
+lamp off. The later arrows did nothing, though E still exposed. The card stayed at 20%, and the strip
+was spent on two bands, "4 s" and "20 s". It happens every time, and also from the time's slider, a
+round tool's slider and a filter's button.
+
+### For the owner to decide
+
+These break no written rule. The numbers go on from the list above.
+
+8. **On a phone, a scroll that starts on a slider changes it.** At 390 pixels, a swipe straight up
+   from the time's track scrolled the page, and also turned 4 s into 43 s. The card went from 0% to
+   70% that way, and the strip and the wand moved too. Chromium does this to any slider, but here
+   they fill the width, and the student scrolls over them to get back to Expose.
+9. **With two filters, the closer print can be the one that fails.** On Lighthouse at f/8, 7 s at
+   grade 2 and 7 s at grade 3 is within 4 points at every pixel, and is "Too hard by 1 grade". But
+   8 s at grade 0 and 6 s at grade 5 is up to 9 points out, and matches. With 7 s of each of those,
+   the debrief says that it "bleaches the highlights", while its table has the highlight "3 darker".
+10. **A tool that's only the wrong size gets no word about its size.** The owl's recipe with the large
+    wand gets "parts of the print are too pale. Give that a larger share of the light." The small
+    wand and the medium hole get the opposite. "Check each tool's place and size" takes both faults
+    at once, though README.md reads as if it were always said.
+11. **The page doesn't open from a file.** SPEC.md says "with no server", but the released index.html
+    then shows only "This page doesn't run from a file. Put it on a web server." Any host of static
+    files will do, as README.md says.
+12. **It overwrites whatever else the same site has saved as "course".** With "PHOTO-101" stored under
+    that name, the page said that the student's work couldn't be read, and its first step replaced
+    the value. That matters if it shares an address with a school's other pages.
+13. **In forced colors, as in Windows' high contrast, the card can't be seen.** Only its grip shows,
+    so the covered part of the easel looks like the rest. The swatches in the table are all white.
+14. **The card's keys don't work where a bracket needs Option,** as on a German Mac. A simulated
+    Option-6, which types "]" there, did nothing.
