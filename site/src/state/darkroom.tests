@@ -1,4 +1,5 @@
-import test_tabs { css, role, wait }
+import json
+import test_tabs { BrowserTab, css, open_tab, role, wait }
 import ../helpers { enter }
 import ../saves { exposed, hung, soaked }
 
@@ -43,4 +44,44 @@ test "in a tab that's behind, a click only brings the page up to date" {
   for control in clicks { tab.click(control) }
   expect tab.stored(:local, "course") == some(saves.after(newest))
   expect tab.screen() != before and tab.count(css(".lit, .board")) == 0
+}
+
+// A browser has no lock on its storage, so a window can save without having heard of another's
+// latest save. Two browsers stand for two such windows. The first shows the Lighthouse.
+fn windows_apart(work: Course, title: Str) -> (BrowserTab, BrowserTab) {
+  (tray, other) = (open_tab("/", browser: "apart"), enter())
+  helpers.choose(other, title)
+  for tab in [tray, other] {
+    tab.set_frame_rate(8)
+    tab.store(:local, "course", json.encode(work))
+  }
+
+  (tray, other)
+}
+
+// All that the tray's window has saved since `work` lands on top of what the other has.
+fn land_saves(work: Course, tray: BrowserTab, other: BrowserTab) {
+  for key in tray.stored_keys(:local) {
+    text = tray.stored(:local, key)
+    if text != some(json.encode(work)) { other.store(:local, key, text) }
+  }
+
+  tray.close()
+  other.reload()
+  wait(100ms)
+}
+
+test "an exposure stays on the paper, though another window's tray ticks at that moment" {
+  set_time_limit(2m)
+  var work = Course()
+  saves.perform_all(edit work, :lighthouse, soaked(:sheet, 20))
+  saves.perform_all(edit work, :woods, exposed(:sheet))
+  (tray, other) = windows_apart(work, "Misty wood")
+  other.click("Expose 4 s")
+  helpers.soak_until(tray, "0:23")
+  land_saves(work, tray, other)
+  expect other.texts(css(".tally li")) == ["18 s"]
+
+  helpers.choose(other, "Lighthouse")
+  expect other.texts(role(:timer))[0] >= "0:23"
 }
