@@ -43,6 +43,11 @@ pub fn Course.perform(edit self, subject: Scene, seen: Attempt, step: Step) -> B
 
   claim every other: Scene { other == subject or @attempt(other) == old @attempt(other) }
 
+  // The lamp comes on for an exposure that's taken, so its light has to be on the paper.
+  claim if result and step is :expose(exposure) and seen.box.bench is :easel(piece) {
+    @attempt(subject).box.bench is :easel(after) and after.exposures == piece.exposures + [exposure]
+  }
+
   // Experimenting with the paper that's left never costs a star.
   claim if (old self).best_stars(subject) returns had and @best_stars(subject) returns has {
     has >= had

@@ -2,6 +2,7 @@ import json
 import test_tabs { BrowserTab, css, open_tab, role, wait }
 import ../helpers { enter }
 import ../saves { exposed, hung, soaked }
+import ../views/brief
 
 with test_tabs
 
@@ -30,13 +31,14 @@ test "in a tab that's behind, a click only brings the page up to date" {
   cases: List<(List<Step>, List<Step>, List<Text>)> = [
     (blank, exposed(strip), ["Expose 4 s"]),
     (blank, hung(strip) + blank, ["Expose 4 s"]),
+    (exposed(strip), soaked(strip, 10) + [Step.pause], ["Expose 4 s"]),
     (blank, [:take_out(:sheet)], ["Put it back unused"]),
     (exposed(strip), hung(strip) + blank, ["Develop"]),
     (soaked(strip, 60), hung(strip) + soaked(strip, 10), ["Lift it out"]),
     (hung(strip), hung(strip) + hung(:sheet), ["Start again", "Load another frame"]),
   ]
 
-  (shown, newest, clicks) = cases[each(0..6)]
+  (shown, newest, clicks) = cases[each(0..7)]
   tab = enter()
   tab.store(:local, "course", saves.after(shown))
   before = tab.screen()
@@ -44,6 +46,9 @@ test "in a tab that's behind, a click only brings the page up to date" {
   for control in clicks { tab.click(control) }
   expect tab.stored(:local, "course") == some(saves.after(newest))
   expect tab.screen() != before and tab.count(css(".lit, .board")) == 0
+
+  // The controls would be locked if the timer were running.
+  expect tab.is_enabled("f/4")
 }
 
 // A browser has no lock on its storage, so a window can save without having heard of another's
@@ -84,4 +89,36 @@ test "an exposure stays on the paper, though another window's tray ticks at that
 
   helpers.choose(other, "Lighthouse")
   expect other.texts(role(:timer))[0] >= "0:23"
+}
+
+// Where each piece of paper is and what it has had, and whether the tray is paused.
+fn whereabouts(tab: BrowserTab) -> List<Text> {
+  tab.texts(css(".wall h3, .stock, .tally li, .tongs button, .hung"))
+}
+
+test "a running tray undoes no step on any negative, even as it lifts the paper out at 4:00" {
+  set_time_limit(3m)
+  cases: List<(Scene, List<Step>, List<Text>)> = [
+    (:lighthouse, [], ["Pause"]),
+    (:lighthouse, [], ["Lift it out", "Back to the enlarger", "Take a strip", "Expose 4 s"]),
+    (:woods, [], ["Take a sheet", "Expose 4 s"]),
+    (:woods, [:take_out(:sheet)], ["Put it back unused"]),
+    (:woods, soaked(:sheet, 60), ["Pause"]),
+    (:woods, soaked(:sheet, 60), ["Lift it out", "Back to the enlarger"]),
+    (:woods, hung(:sheet), ["Start again", "Load another frame"]),
+  ]
+
+  (negative, steps, clicks) = cases[each(0..7)]
+  var work = Course()
+  saves.perform_all(edit work, :lighthouse, soaked(:sheet, each(20, 238)))
+  saves.perform_all(edit work, negative, steps)
+  (tray, other) = windows_apart(work, brief.title(negative))
+  before = whereabouts(other)
+  for control in clicks { other.click(control) }
+  wait(1s)
+  after = whereabouts(other)
+  expect after != before
+
+  land_saves(work, tray, other)
+  expect whereabouts(other) == after
 }
