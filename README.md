@@ -10,8 +10,9 @@ It's written in Stet, whose pages are experimental, and it has only been tried i
     stet run --watch    # serves the page
     stet release        # writes it to site/dist, for any host of static files
     stet prove --thorough && stet test --thorough --scripts
+    slow/two_windows.py # tries two real windows at once, for about eight minutes
 
-The script in test/ needs Python 3.
+The scripts in test/ and slow/ need Python 3.
 
 ## An open question
 
@@ -78,8 +79,8 @@ The proofs cover the rules in site/src/rules. These gaps apply to every row belo
 
 - **The page itself is only tested.** That's what each control does, all that's drawn and said, the
   tray's clock, and saving and loading.
-- **Two windows that save at the same moment aren't covered.** One can undo the other's step, even
-  on another negative. REVIEWS.md has a case.
+- **Two presses within milliseconds, in different windows, can clash.** One can undo the other, even
+  on another negative.
 - **The proofs take each negative as it's painted,** and don't rule out a crash, such as from a sum
   that's too large.
 
@@ -92,6 +93,7 @@ The proofs cover the rules in site/src/rules. These gaps apply to every row belo
 | Each piece comes out of a fixed allowance | Each negative has three sheets and four strips, used or not, and all can be used. Only unexposed paper goes back. Starting again gives a full box only along with the next frame. Work on one negative leaves the others alone | That a reload or a second tab gives none back |
 | A sheet that's printed again moves the right way | Developed alike, it has exactly the old one's tones at Same light, is nowhere paler with more light, and nowhere darker with less. A new time is worked out to the nearest second, is split only over 60 s, and keeps its lens, filter and tool. Printing again never changes a print on the line, exposed paper or the frame | That every exposure is repeated with its new time, in order. That it goes ahead whenever it should, and never for a strip |
 | A tab that's behind spoils no paper | Once a tab is found to be behind the saved work, its step changes nothing, and it can't start again | Finding that it's behind, and catching up |
+| A running tray undoes no step | A tick saves nothing but a clock. A clock gives its paper the time that it has counted, and lifts it out just when that has passed 4:00. It does nothing during a pause, to paper that's out of the tray, or to another negative. An exposure that's taken is added to the paper that the student saw on the easel | That each piece has its own clock, saved apart from the work. That steps outlast a tick or a lift at 4:00 in another window |
 | Every target is made with the student's settings | For all fifteen targets, following the recipe on one sheet gives that very print, and it's judged a match | That the page's controls can follow all fifteen recipes |
 | The blame is fair | Exposure is never blamed if the whole print had the target's amount of light, through any filters. Contrast is never blamed if it had only the target's filter, or exactly the target's light. Neither blame depends on the exposures' order or the time in the developer. The midtone's light, or a part's grade, is found wrong just when it's beyond its limit. The softest and the hardest grades are found correctly. Development is blamed just when it took under 0:50 or over 2:15 | That an unshaded print that's blamed really differs from the target. That a recipe still matches with all its times a little longer or shorter. Which is blamed when small errors of both exposure and filter add up |
 | A match looks like the target | Fully developed, a match is within 9 points of the target at the three spots and at the middle of every part. It can be further out in between. The table of tones is within 9 after 1:00 to 2:00 in the developer, and otherwise within 13. Each part had from two thirds of the target's light to half as much again | That the three spots really are a highlight, a midtone and a shadow, where a part's middle is, and which is the worst spot on a tie |
@@ -155,9 +157,10 @@ The proofs cover the rules in site/src/rules. These gaps apply to every row belo
   holds in every window. The paper is lifted out for you at 4:00.
 - **The paper is idealized.** Every filter gives the same middle gray, where real grades 4 and 5
   need more time. There's no reciprocity failure or dry-down, and fixing and washing are left out.
-- **Work is saved in the browser** at every step. In a tab that slept through another's work, the
-  first click only brings it up to date. A browser that's killed may lose its last minute, and one
-  that can't save says so, and forgets on a reload. Either gives that paper back.
+- **Work is saved in the browser** at every step, and a tray's clock by itself at every tick. In a
+  tab that slept through another's work, the first click only brings it up to date. A browser that's
+  killed may lose its last minute, and one that can't save says so, and forgets on a reload. Either
+  gives that paper back.
 - **A save that can't be read,** or that breaks the allowance, isn't loaded. All five negatives start
   afresh, and the page says so until work is next saved. A tab that was already open keeps its work.
   The page as it was before the round tools can't read what this one saves.

@@ -2,14 +2,20 @@
 // nor gives back paper.
 import storage
 import ../rules/assignment { Assignment }
-import ../rules/course { Attempt, Course }
+import ../rules/course { Attempt, Clocks, Course }
 import ../rules/paper { Paper }
 import ../rules/session { Step }
 import ../scenes/scene { Scene }
+import ./clocks
 
 live saved = storage.slot("course", Course())
 live subject = storage.slot("scene", Scene.lighthouse, area: :session)
-pub live attempt = @saved.value.attempt(@subject.value)
+pub live attempt = attempt_now(@saved.value, @subject.value, clocks.all)
+
+fn attempt_now(take work: Course, current: Scene, counted: Clocks) -> Attempt {
+  work.follow_clock(current, counted)
+  work.attempt(current)
+}
 
 // A tab that had read the save before it was damaged still has the work, and will save it again.
 pub live has_lost_work = @saved.is_unreadable and (@saved.found is none or @saved.has_failed)
@@ -46,7 +52,34 @@ pub fn choose(chosen: Scene) { @subject.set(chosen) }
 // Returns false if this tab had missed another's steps. It then only catches up.
 pub fn perform(step: Step) -> Bool {
   (current, seen) = (@subject.value, @attempt)
-  @saved.change(work => work.perform(current, seen, step))
+  counted = latest_clocks()
+  is_taken = @saved.change(work => {
+    work.follow_clock(current, counted)
+    work.perform(current, seen, step)
+  })
+
+  // The work now has the tray's time, and a frame that comes round again mustn't find it.
+  if is_taken { clocks.remove("{current.name}/") }
+  is_taken
+}
+
+fn latest_clocks() -> Clocks {
+  clocks.read_again()
+  clocks.all
+}
+
+// Moves the tray's clock on by a second. A tab that had missed another's steps only catches up.
+pub fn tick() {
+  // Nobody has pressed anything, so nothing may be saved but the clock.
+  claim never uses Storage.set except [clocks.set]
+
+  seen = @attempt
+  @saved.read_again()
+  clocks.read_again()
+  if @attempt != seen { return }
+  :tray(print) = @box.bench else return
+  clocks.set(@saved.value.clock_name(@subject.value), print.bath + 1)
+  if @box.bench is :clear { @inspected = @box.prints.size - 1 }
 }
 
 pub fn lift() {
@@ -55,5 +88,9 @@ pub fn lift() {
 }
 
 pub fn start_again(abandoned: Scene, seen: Attempt) {
-  @saved.change(work => work.start_again(abandoned, seen))
+  counted = latest_clocks()
+  @saved.change(work => {
+    work.follow_clock(abandoned, counted)
+    work.start_again(abandoned, seen)
+  })
 }

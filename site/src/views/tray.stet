@@ -20,17 +20,13 @@ pub view Tray(print: Print) {
   task soak {
     // The lesson covers the tray, so the student couldn't lift the paper out.
     run while not @is_paused and not help.is_open
-    restart on print.bath
+    restart on darkroom.attempt
 
     await sleep(tick)
 
     // A hidden tab gets no frames, so looking away doesn't ruin a print.
     _ = await Window.next_frame()
-    if print.bath < longest_bath {
-      _ = darkroom.perform(:soak_until(print.bath + 1))
-    } else {
-      darkroom.lift()
-    }
+    darkroom.tick()
   }
 
   <div class="tray">

@@ -21,6 +21,17 @@ fn strip_in_the_tray(bath: emulsion.BathTime) -> test_tabs.BrowserTab {
   tab
 }
 
+// Puts the tray's clock back to where the saved work has it.
+fn wind_back(tab: test_tabs.BrowserTab) {
+  for key in tab.stored_keys(:local) {
+    if key != "course" { tab.store(:local, key, none) }
+  }
+}
+
+fn all_saved(tab: test_tabs.BrowserTab) -> List<Text?> {
+  tab.stored_keys(:local).map(key => tab.stored(:local, key))
+}
+
 test "the sheet goes in blank, and the picture comes up over a minute" {
   set_time_limit(2m)
   tab = exposed_sheet()
@@ -70,6 +81,56 @@ test "a sheet that's forgotten in two tabs is hung up once" {
   expect tab.texts(css(".hung")) == ["Sheet 1"] and other.texts(css(".hung")) == ["Sheet 1"]
 }
 
+test "a sheet that was lifted out at 4:00 stays on the line through a reload and the next step" {
+  set_time_limit(3m)
+  tab = enter()
+  tab.store(:local, "course", saves.after(saves.soaked(:sheet, 238)))
+  wait(1s)
+  expect tab.is_visible("4:00 in the developer")
+  tab.reload()
+  wait(100ms)
+  expect tab.texts(css(".hung")) == ["Sheet 1"]
+
+  (clicks, hung, paper) = each(
+    (List.filled(1, "Take a sheet"), 1, "4 of 4 strips, 1 of 3 sheets"),
+    (["Start again", "Load another frame"], 0, "4 of 4 strips, 3 of 3 sheets"),
+  )
+
+  for control in clicks { tab.click(control) }
+  tab.reload()
+  wait(100ms)
+  expect tab.count(css(".hung")) == hung and helpers.stock(tab) == paper
+}
+
+test "a clock that's left over from lost work gives a new sheet none of its time" {
+  set_time_limit(2m)
+  tab = strip_in_the_tray(70)
+  soak_until(tab, "1:12")
+  tab.store(:local, "course", none)
+  tab.click("Take a sheet")
+  expose(tab, 14)
+  tab.click("Develop")
+  expect tab.texts(role(:timer)) == ["0:00"]
+}
+
+test "the clock runs, and keeps its time, in a browser that can't save" {
+  set_time_limit(3m)
+  tab = enter()
+  tab.set_frame_rate(8)
+  tab.set_storage_full(true)
+  tab.click("Take a sheet")
+  expose(tab, 14)
+  tab.click("Develop")
+  soak_until(tab, "0:10")
+  tab.hide()
+  tab.show()
+  choose(tab, "Three pears")
+  tab.click("Take a strip")
+  choose(tab, "Lighthouse")
+  tab.click("Lift it out")
+  expect tab.is_visible("0:10 in the developer")
+}
+
 test "a pause holds through a second window, another negative and a reload" {
   set_time_limit(3m)
   tab = strip_in_the_tray(70)
@@ -102,15 +163,15 @@ test "the clock waits while the lesson is open" {
 test "whichever button puts the tray out of reach, its clock waits" {
   set_time_limit(5m)
   tab = strip_in_the_tray(70)
-  start = tab.stored(:local, "course")
   var ways_out = 0
   for label in tab.texts(css("button:enabled:not(.controls *, .tongs *)")) {
-    tab.store(:local, "course", start)
+    wind_back(tab)
+    start = all_saved(tab)
     tab.click(css("button", text: label))
     if tab.is_visible(role(:dialog)) or not tab.is_visible(role(:timer)) {
       ways_out += 1
       wait(1s)
-      expect tab.stored(:local, "course") == start
+      expect all_saved(tab) == start
     }
 
     tab.press("escape")
@@ -133,9 +194,8 @@ test "a key that's meant for Pause doesn't lift the paper out" {
 test "as the clock runs, the focus stays on whichever control has it" {
   set_time_limit(5m)
   tab = strip_in_the_tray(4)
-  start = tab.stored(:local, "course")
   for control in ["Pause", "How it works", role(:tab, "Lighthouse"), "Seconds", "f/4", "Grade 0"] {
-    tab.store(:local, "course", start)
+    wind_back(tab)
     tab.focus(control)
     soak_until(tab, "0:07")
     expect tab.is_focused(control)
