@@ -2,18 +2,23 @@ import test_tabs { BrowserTab, css, open_blank_tab, wait }
 
 with test_tabs
 
-// A strip is on the easel, and the slider is in the middle of the screen.
-fn phone_at(tool: Str, slider: Str) -> BrowserTab {
+const strip_slider = "Where the strip lies, top to bottom"
+
+// A strip is on the easel.
+fn phone(tool: Str) -> BrowserTab {
   tab = open_blank_tab()
   tab.add_touch_screen()
   tab.resize(390, 500)
   tab.visit("/")
   wait(100ms)
   for control in ["Take a strip", tool] { tab.click(control) }
+  tab
+}
+
+fn bring_to_the_middle(tab: BrowserTab, slider: Str) {
   tab.hover(slider)
   tab.scroll_by(slider, 0.0, tab.bounding_box(slider).y - 250.0)
-  wait(1s)
-  tab
+  wait(500ms)
 }
 
 // Puts a finger on a slider, `percent` of the way along.
@@ -30,7 +35,8 @@ fn slide(tab: BrowserTab, slider: Str, percent: Int, drop: Int = 0) {
 
 test "a swipe that begins on the time's slider scrolls the page, and leaves the time alone" {
   set_time_limit(2m)
-  tab = phone_at("Card", "Seconds")
+  tab = phone("Card")
+  bring_to_the_middle(tab, "Seconds")
   top = tab.bounding_box(css("h1")).y
   touch(tab, "Seconds", 70)
   slide(tab, "Seconds", 70, drop: each(120, -120))
@@ -45,7 +51,8 @@ test "a swipe that begins on the time's slider scrolls the page, and leaves the 
 
 test "a tap sets a slider, and a sideways drag follows the finger" {
   set_time_limit(2m)
-  tab = phone_at("Card", "Seconds")
+  tab = phone("Card")
+  bring_to_the_middle(tab, "Seconds")
   touch(tab, "Seconds", 70)
   tab.finger_up()
   expect tab.is_visible("Expose 43 s") and tab.value("Seconds") == "43"
@@ -59,4 +66,53 @@ test "a tap sets a slider, and a sideways drag follows the finger" {
 
   tab.finger_up()
   expect tab.is_visible("Expose 55 s") and tab.value("Seconds") == "55"
+}
+
+// All that the page shows, which includes each slider's value, and all that it has saved.
+fn everything(tab: BrowserTab) -> (Text, Text?, Text?) {
+  (tab.screen(), tab.stored(:local, "course"), tab.stored(:session, "dials"))
+}
+
+test "a scroll from any slider changes nothing, even for a moment, but a tap there does" {
+  set_time_limit(3m)
+  (tool, sliders) = each(
+    ("Card", List.filled(1, "Slide the card")),
+    ("Wand", ["Across", "Down"]),
+    ("Hole", ["Across", "Down"]),
+  )
+
+  tab = phone(tool)
+  expect tab.count(css("input[type=range]")) == sliders.size + 2
+  for slider in sliders + ["Seconds", strip_slider] {
+    before = everything(tab)
+    for (from, to, drop) in [(70, 70, 120), (70, 70, -120), (20, 35, 120), (90, 80, -120)] {
+      bring_to_the_middle(tab, slider)
+      top = tab.bounding_box(css("h1")).y
+      touch(tab, slider, from)
+      expect everything(tab) == before
+      slide(tab, slider, to, drop: drop)
+      tab.finger_up()
+      expect (tab.bounding_box(css("h1")).y - top).abs() > 50.0 and everything(tab) == before
+    }
+
+    bring_to_the_middle(tab, slider)
+    touch(tab, slider, 70)
+    tab.finger_up()
+    expect everything(tab) != before
+  }
+}
+
+test "a drag that's interrupted puts the slider back, and it then answers keys and the mouse" {
+  set_time_limit(2m)
+  tab = phone("Card")
+  bring_to_the_middle(tab, "Seconds")
+  touch(tab, "Seconds", 50)
+  slide(tab, "Seconds", 25)
+  tab.cancel_touch()
+  expect tab.is_visible("Expose 4 s") and tab.value("Seconds") == "4"
+
+  tab.press_in("Seconds", "right")
+  expect tab.is_visible("Expose 5 s")
+  tab.click("Seconds")
+  expect tab.is_visible("Expose 31 s")
 }
