@@ -33,16 +33,20 @@ class Browser:
         if session:
             message["sessionId"] = session
         self.process.stdin.write(json.dumps(message).encode() + b"\0")
+        reply = self.receive(lambda it: it.get("id") == self.calls)
+        assert "result" in reply, reply
+        return reply["result"]
+
+    def receive(self, is_wanted):
         while True:
             while b"\0" not in self.unread:
                 received = self.process.stdout.read(65536)
                 assert received, "Chromium has stopped"
                 self.unread += received
             text, self.unread = self.unread.split(b"\0", 1)
-            reply = json.loads(text)
-            if reply.get("id") == self.calls:
-                assert "result" in reply, reply
-                return reply["result"]
+            message = json.loads(text)
+            if is_wanted(message):
+                return message
 
     def close(self):
         self.call("Browser.close")
@@ -51,10 +55,12 @@ class Browser:
 
 class Window:
     def __init__(self, browser, address):
-        target = browser.call("Target.createTarget", url=address, newWindow=True)
+        target = browser.call("Target.createTarget", url="about:blank", newWindow=True)
         session = browser.call("Target.attachToTarget", flatten=True, **target)["sessionId"]
+        self.browser, self.address = browser, address
         self.call = functools.partial(browser.call, session=session)
-        self.wait_for(".bench")
+        self.call("Page.enable")
+        self.reload()
 
     def run(self, script):
         reply = self.call("Runtime.evaluate", expression=script, returnByValue=True)
@@ -80,7 +86,8 @@ class Window:
         self.wait_for(".easel:not(.lit)")
 
     def reload(self):
-        self.run("document.body.replaceChildren(); location.reload()")
+        self.call("Page.navigate", url=self.address)
+        self.browser.receive(lambda it: it.get("method") == "Page.loadEventFired")
         self.wait_for(".bench")
 
 
