@@ -144,6 +144,8 @@ The proofs cover the rules in site/src/rules. These gaps apply to every row belo
 - **A round tool** starts at medium size in the middle of the easel. It moves by a drag, by its two
   sliders, or by the arrow keys once the easel has the focus. The card's keys do nothing while it's
   chosen. The negative shows faintly through its shadow until the lamp is on, so that it can be aimed.
+- **A finger sets a slider** by a tap, or once it has gone 10 pixels sideways. One that scrolls the
+  page changes nothing, and a drag that's interrupted is undone.
 - **A center on the paper's edge** counts as on the paper. On the right or the bottom edge, it's read
   just inside.
 - **A center's label** has a stem to a small circle. It's always whole, and takes the nearby place
@@ -175,4 +177,5 @@ tooltips and toasts, since its hints should stay in view, on a touch screen too.
 panes' divider, which is a thin line that moves by pixels, since the card is held anywhere and stops
 at notches. The round tools don't use extra/gestures, which pans and zooms by pixels, for the same
 reason. Print again's choice is the browser's own select, and not one from menus or combobox, since
-its seven options are plain words.
+its seven options are plain words. The sliders are the browser's own too, since range_slider has two
+thumbs.

@@ -1,7 +1,6 @@
 fieldset { display: grid; gap: 0.5rem; min-width: 0; margin: 0; padding: 0; border: 0; }
 legend { margin-bottom: 0.5rem; padding: 0; }
 small { color: var(--muted-foreground); }
-input[type="range"] { width: 100%; margin: 0; }
 
 .controls {
   grid-area: controls;
@@ -31,4 +30,4 @@ input[type="range"] { width: 100%; margin: 0; }
 .choices svg, .gel { width: 22px; height: 22px; }
 .gel { border-radius: 3px; }
 .place { display: flex; align-items: center; }
-.place input { flex: 0 0 calc(100% - 3.75rem); margin-left: auto; }
+.place :global(input) { flex: 0 0 calc(100% - 3.75rem); margin-left: auto; }

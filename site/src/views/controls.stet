@@ -6,6 +6,7 @@ import ../rules/paper { lowest_strip }
 import ../rules/tool { Circle, Radius }
 import ../state/darkroom
 import ../state/dials { Choice, Dials }
+import ./slider { Slider }
 import ./words
 
 pub view Controls() {
@@ -22,13 +23,12 @@ pub view Controls() {
     if darkroom.on_easel?.cut is some(:strip(place)) {
       <label>
         "Where the strip lies, top to bottom"
-        <input
-          type="range"
+        <Slider
           min="0"
           max={lowest_strip}
           disabled={darkroom.is_exposed}
-          value={place}
-          on.input={_ = darkroom.perform(:move_strip(value))}
+          position={place}
+          on.move={_ = darkroom.perform(:move_strip(value))}
         />
       </label>
     }
@@ -49,13 +49,12 @@ view Timer() {
         <Icon name={icons.plus}/>
       </button>
     </div>
-    <input
-      type="range"
+    <Slider
       aria-label="Seconds"
       min="1"
       max={longest_time}
-      value={@seconds}
-      on.input={dials.set_time(value)}
+      position={@seconds}
+      on.move={dials.set_time(value)}
     />
   </fieldset>
 }
@@ -150,13 +149,12 @@ view CircleControls(held: Circle) {
 view PlaceSlider(label: Str, notch: card.Notch, on.move: Int) {
   <label class="place">
     {label}
-    <input
-      type="range"
+    <Slider
       aria-valuetext="{percent_at(notch)}%"
       min="0"
       max={notches}
-      value={Int(notch)}
-      on.input={on.move(value)}
+      position={Int(notch)}
+      on.move={on.move(value)}
     />
   </label>
 }
@@ -174,14 +172,13 @@ view CardControls() {
         </button>
       }
     </div>
-    <input
-      type="range"
+    <Slider
       aria-label="Slide the card"
       aria-valuetext={@covered}
       min="0"
       max={notches}
-      value={Int(@held.reach)}
-      on.input={dials.slide_card(value)}
+      position={Int(@held.reach)}
+      on.move={dials.slide_card(value)}
     />
     <label>
       <input

@@ -15,9 +15,10 @@ fn phone(tool: Str) -> BrowserTab {
   tab
 }
 
-fn bring_to_the_middle(tab: BrowserTab, slider: Str) {
+// This leaves room to scroll either way, even from the last slider on the page.
+fn bring_into_reach(tab: BrowserTab, slider: Str) {
   tab.hover(slider)
-  tab.scroll_by(slider, 0.0, tab.bounding_box(slider).y - 250.0)
+  tab.scroll_by(slider, 0.0, tab.bounding_box(slider).y - 390.0)
   wait(500ms)
 }
 
@@ -36,10 +37,10 @@ fn slide(tab: BrowserTab, slider: Str, percent: Int, drop: Int = 0) {
 test "a swipe that begins on the time's slider scrolls the page, and leaves the time alone" {
   set_time_limit(2m)
   tab = phone("Card")
-  bring_to_the_middle(tab, "Seconds")
+  bring_into_reach(tab, "Seconds")
   top = tab.bounding_box(css("h1")).y
   touch(tab, "Seconds", 70)
-  slide(tab, "Seconds", 70, drop: each(120, -120))
+  slide(tab, "Seconds", 70, drop: each(90, -90))
   tab.finger_up()
   expect (tab.bounding_box(css("h1")).y - top).abs() > 50.0
   for _ in 0..2 {
@@ -52,7 +53,7 @@ test "a swipe that begins on the time's slider scrolls the page, and leaves the 
 test "a tap sets a slider, and a sideways drag follows the finger" {
   set_time_limit(2m)
   tab = phone("Card")
-  bring_to_the_middle(tab, "Seconds")
+  bring_into_reach(tab, "Seconds")
   touch(tab, "Seconds", 70)
   tab.finger_up()
   expect tab.is_visible("Expose 43 s") and tab.value("Seconds") == "43"
@@ -85,8 +86,8 @@ test "a scroll from any slider changes nothing, even for a moment, but a tap the
   expect tab.count(css("input[type=range]")) == sliders.size + 2
   for slider in sliders + ["Seconds", strip_slider] {
     before = everything(tab)
-    for (from, to, drop) in [(70, 70, 120), (70, 70, -120), (20, 35, 120), (90, 80, -120)] {
-      bring_to_the_middle(tab, slider)
+    for (from, to, drop) in [(70, 70, 90), (70, 70, -90), (20, 35, 90), (90, 80, -90)] {
+      bring_into_reach(tab, slider)
       top = tab.bounding_box(css("h1")).y
       touch(tab, slider, from)
       expect everything(tab) == before
@@ -95,7 +96,7 @@ test "a scroll from any slider changes nothing, even for a moment, but a tap the
       expect (tab.bounding_box(css("h1")).y - top).abs() > 50.0 and everything(tab) == before
     }
 
-    bring_to_the_middle(tab, slider)
+    bring_into_reach(tab, slider)
     touch(tab, slider, 70)
     tab.finger_up()
     expect everything(tab) != before
@@ -105,7 +106,7 @@ test "a scroll from any slider changes nothing, even for a moment, but a tap the
 test "a drag that's interrupted puts the slider back, and it then answers keys and the mouse" {
   set_time_limit(2m)
   tab = phone("Card")
-  bring_to_the_middle(tab, "Seconds")
+  bring_into_reach(tab, "Seconds")
   touch(tab, "Seconds", 50)
   slide(tab, "Seconds", 25)
   tab.cancel_touch()
