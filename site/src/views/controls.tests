@@ -1,4 +1,5 @@
 import test_tabs { BrowserTab, css, open_blank_tab, wait }
+import ../helpers { enter }
 
 with test_tabs
 
@@ -116,4 +117,23 @@ test "a drag that's interrupted puts the slider back, and it then answers keys a
   expect tab.is_visible("Expose 5 s")
   tab.click("Seconds")
   expect tab.is_visible("Expose 31 s")
+}
+
+test "five bands can be made with the arrow keys and E, without leaving the card's slider" {
+  set_time_limit(2m)
+  tab = enter()
+  for control in ["Take a strip", "Expose 4 s"] { tab.click(control) }
+  wait(1s)
+  for _ in 0..40 {
+    if not tab.is_focused("Slide the card") { tab.press("tab") }
+  }
+
+  for _ in 0..4 {
+    // The last arrow comes while the lamp is on.
+    for key in ["right", "right", "right", "right", "e", "right"] { tab.press(key) }
+    wait(1s)
+  }
+
+  expect tab.is_visible("Card, covering 80% from the")
+  expect tab.texts(css(".tally li")) == ["4 s", "8 s", "12 s", "16 s", "20 s"]
 }
