@@ -137,3 +137,63 @@ test "five bands can be made with the arrow keys and E, without leaving the card
   expect tab.is_visible("Card, covering 80% from the")
   expect tab.texts(css(".tally li")) == ["4 s", "8 s", "12 s", "16 s", "20 s"]
 }
+
+const stops = ":is(.controls, .actions) :is(button, input):enabled"
+
+test "whichever control has the focus keeps it through an exposure, and no key moves it meanwhile" {
+  set_time_limit(5m)
+  tab = enter()
+  tab.set_frame_rate(8)
+  for control in ["Take a strip", each("Card", "Wand")] { tab.click(control) }
+
+  // The strip's slider comes first, since the first exposure locks it for good.
+  tab.press_in(strip_slider, "e")
+  wait(1s)
+  expect tab.is_focused(strip_slider)
+  tab.press("right")
+  expect tab.value(strip_slider) == "7"
+
+  controls = tab.screen().cut_text("Time").1
+  tab.focus("Expose 4 s")
+  var visited = 0
+  while tab.count(css("{stops}:focus")) == 1 {
+    focused = tab.name_of(css(":focus"))
+    for key in ["e", "right", "down", "home", "space"] { tab.press(key) }
+    wait(1s)
+    expect tab.count(css(":focus")) == 1 and tab.name_of(css(":focus")) == focused
+    expect tab.screen().cut_text("Time").1 == controls
+    visited += 1
+    tab.press("tab")
+  }
+
+  expect visited == tab.count(css(stops))
+}
+
+test "a focus that's moved while the lamp is on stays where it was put" {
+  set_time_limit(2m)
+  tab = enter()
+  tab.click("Take a strip")
+  tab.press_in("Seconds", "e")
+  tab.focus("How it works")
+  wait(1s)
+  expect tab.is_focused("How it works")
+
+  tab.press_in("Seconds", "e")
+  tab.click(css("h1"))
+  wait(1s)
+  expect not tab.is_focused("Seconds")
+}
+
+test "a slider that's being dragged stands still while the lamp is on" {
+  set_time_limit(2m)
+  tab = enter()
+  tab.click("Take a strip")
+  tab.hover("Slide the card")
+  tab.pointer_down()
+  tab.press("e")
+  tab.point_at(css(".controls"), 5.0, 5.0)
+  expect tab.value("Slide the card") == "10"
+  tab.pointer_up()
+  wait(1s)
+  expect tab.value("Slide the card") == "10" and tab.texts(css(".tally li")) == ["0 s", "4 s"]
+}
