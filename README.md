@@ -144,6 +144,8 @@ The proofs cover the rules in site/src/rules. These gaps apply to every row belo
 - **A round tool** starts at medium size in the middle of the easel. It moves by a drag, by its two
   sliders, or by the arrow keys once the easel has the focus. The card's keys do nothing while it's
   chosen. The negative shows faintly through its shadow until the lamp is on, so that it can be aimed.
+- **A locked control keeps the focus,** and Tab still reaches it. That goes for all of them while the
+  lamp is on, and for the strip's slider once the strip has been exposed.
 - **A finger sets a slider** by a tap, or once it has gone 10 pixels sideways. One that scrolls the
   page changes nothing, and a drag that's interrupted is undone.
 - **A center on the paper's edge** counts as on the paper. On the right or the bottom edge, it's read

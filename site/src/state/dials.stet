@@ -49,7 +49,7 @@ pub var countdown: Int? = none
 
 pub live is_lit = @countdown is not none
 pub live can_expose = darkroom.on_easel is not none and not @is_lit
-pub live can_develop = darkroom.is_exposed and not @is_lit
+live can_develop = darkroom.is_exposed and not @is_lit
 
 // Nothing moves while the lamp is on, so what the easel shows is what the paper gets.
 pub fn set(next: Dials) {

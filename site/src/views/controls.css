@@ -1,6 +1,6 @@
 fieldset { display: grid; gap: 0.5rem; min-width: 0; margin: 0; padding: 0; border: 0; }
 legend { margin-bottom: 0.5rem; padding: 0; }
-small { color: var(--muted-foreground); }
+small, label:has(> :global([aria-disabled="true"])) { color: var(--muted-foreground); }
 
 .controls {
   grid-area: controls;

@@ -1,4 +1,5 @@
-// The controls for the enlarger and the tools.
+// The controls for the enlarger and the tools. None is ever `disabled`, which would take the focus
+// from it. While one is locked it only says so, and the dials or the paper refuse the change.
 import icons { Icon }
 import ../rules/card { Card, Side, notches, percent_at }
 import ../rules/enlarger { Aperture, Filter, longest_time }
@@ -10,7 +11,7 @@ import ./slider { Slider }
 import ./words
 
 pub view Controls() {
-  <fieldset class="controls" aria-label="Enlarger" disabled={dials.is_lit}>
+  <fieldset class="controls" aria-label="Enlarger">
     <Timer/>
     <Lens/>
     <Filters/>
@@ -26,7 +27,7 @@ pub view Controls() {
         <Slider
           min="0"
           max={lowest_strip}
-          disabled={darkroom.is_exposed}
+          aria-disabled={darkroom.is_exposed}
           position={place}
           on.move={_ = darkroom.perform(:move_strip(value))}
         />
@@ -35,24 +36,29 @@ pub view Controls() {
   </fieldset>
 }
 
+view DialButton(children: view(), ...button) {
+  <button aria-disabled={dials.is_lit} ...>children()</button>
+}
+
 view Timer() {
   live seconds = Int(dials.setting.seconds)
 
   <fieldset>
     <legend>"Time"</legend>
     <div class="timer">
-      <button class="icon" aria-label="A second less" on.click={dials.set_time(@seconds - 1)}>
+      <DialButton class="icon" aria-label="A second less" on.click={dials.set_time(@seconds - 1)}>
         <Icon name={icons.minus}/>
-      </button>
+      </DialButton>
       <span class="digits">"{dials.countdown else @seconds}" <small>" s"</small></span>
-      <button class="icon" aria-label="A second more" on.click={dials.set_time(@seconds + 1)}>
+      <DialButton class="icon" aria-label="A second more" on.click={dials.set_time(@seconds + 1)}>
         <Icon name={icons.plus}/>
-      </button>
+      </DialButton>
     </div>
     <Slider
       aria-label="Seconds"
       min="1"
       max={longest_time}
+      aria-disabled={dials.is_lit}
       position={@seconds}
       on.move={dials.set_time(value)}
     />
@@ -64,7 +70,7 @@ view Lens() {
     <legend>"Lens opening"</legend>
     <div class="choices">
       for aperture in Aperture.all {
-        <button
+        <DialButton
           aria-label="f/{aperture.number}"
           aria-pressed={aperture == dials.setting.aperture}
           on.click={dials.set(Dials { ..dials.setting, aperture })}
@@ -74,7 +80,7 @@ view Lens() {
             <circle r={F64(aperture.brightness).sqrt() * 1.75} fill="#ffd9b8"/>
           </svg>
           {aperture.number}
-        </button>
+        </DialButton>
       }
     </div>
     <small>"Each step to the right halves the light."</small>
@@ -96,14 +102,14 @@ view Filters() {
     <legend>"Contrast filter"</legend>
     <div class="choices">
       for filter in Filter.all {
-        <button
+        <DialButton
           aria-label="Grade {filter.grade}"
           aria-pressed={filter == dials.setting.filter}
           on.click={dials.set(Dials { ..dials.setting, filter })}
         >
           <span class="gel" style.background-color={tint(filter)}></span>
           "{filter.grade}"
-        </button>
+        </DialButton>
       }
     </div>
     <small>"Grade 0 is the softest, and 5 the hardest."</small>
@@ -115,12 +121,12 @@ view Tools() {
     <legend>"Tool"</legend>
     <div class="choices">
       for chosen in Choice.all {
-        <button
+        <DialButton
           aria-pressed={chosen == dials.setting.chosen}
           on.click={dials.set(Dials { ..dials.setting, chosen })}
         >
           {chosen.label}
-        </button>
+        </DialButton>
       }
     </div>
   </fieldset>
@@ -133,12 +139,12 @@ view CircleControls(held: Circle) {
     <legend>"At {words.place_text(held.center)}"</legend>
     <div class="choices">
       for radius in Radius.all {
-        <button
+        <DialButton
           aria-pressed={radius == held.radius}
           on.click={dials.set_circle(Circle { ..held, radius })}
         >
           {radius.label}
-        </button>
+        </DialButton>
       }
     </div>
     <PlaceSlider label="Across" notch={across} on.move={dials.move_circle(value, down)}/>
@@ -153,6 +159,7 @@ view PlaceSlider(label: Str, notch: card.Notch, on.move: Int) {
       aria-valuetext="{percent_at(notch)}%"
       min="0"
       max={notches}
+      aria-disabled={dials.is_lit}
       position={Int(notch)}
       on.move={on.move(value)}
     />
@@ -167,9 +174,12 @@ view CardControls() {
     <legend>"Card, covering {@covered} from the"</legend>
     <div class="choices">
       for side in Side.all {
-        <button aria-pressed={side == @held.side} on.click={dials.set_card(Card { ..@held, side })}>
+        <DialButton
+          aria-pressed={side == @held.side}
+          on.click={dials.set_card(Card { ..@held, side })}
+        >
           {side.label}
-        </button>
+        </DialButton>
       }
     </div>
     <Slider
@@ -177,6 +187,7 @@ view CardControls() {
       aria-valuetext={@covered}
       min="0"
       max={notches}
+      aria-disabled={dials.is_lit}
       position={Int(@held.reach)}
       on.move={dials.slide_card(value)}
     />
@@ -184,6 +195,7 @@ view CardControls() {
       <input
         type="checkbox"
         role="switch"
+        aria-disabled={dials.is_lit}
         checked={@held.is_raised}
         on.change={dials.set_card(Card { ..@held, is_raised: checked })}
       />

@@ -29,7 +29,7 @@ pub view Workroom() {
 }
 
 view EaselButtons() {
-  // This isn't disabled while the lamp is on, since it would lose the focus between bands.
+  // Neither is `disabled` while the lamp is on, since it would lose the focus between bands.
   <button
     class.primary={darkroom.on_easel is not none}
     disabled={darkroom.on_easel is none}
@@ -37,7 +37,7 @@ view EaselButtons() {
   >
     <Icon name={icons.lightbulb}/>"Expose {dials.setting.seconds} s"
   </button>
-  <button disabled={not dials.can_develop} on.click={dials.develop()}>
+  <button disabled={not darkroom.is_exposed} aria-disabled={dials.is_lit} on.click={dials.develop()}>
     <Icon name={icons.flask_conical}/>"Develop"
   </button>
 }
