@@ -135,13 +135,24 @@ pub fn away_from_circles(exposures: [Exposure]) -> List<Exposure> {
 }
 
 pub const owl_base = Exposure { aperture: :f8, filter: :grade_1, seconds: 8 }
+const owl_wand = circle(:medium, 30, 55)
+const owl_hole = circle(:small, 75, 30)
+
+// The owl's recipe, with the tools wherever these have them.
+pub fn owl_with(wand: Circle = owl_wand, hole: Circle = owl_hole) -> Sheet {
+  Sheet(:owl, [
+    owl_base,
+    Exposure { ..owl_base, tool: :wand(wand) },
+    Exposure { ..owl_base, seconds: 16, tool: :hole(hole) },
+  ])
+}
 
 // The tools have the target's places and sizes. One whose time is 0 isn't used.
 pub fn timed_owl(unshaded: Int, wand: Int, hole: Int) -> Sheet {
   timed: List<(Int, Tool)> = [
     (unshaded, :card(Card {})),
-    (wand, :wand(circle(:medium, 30, 55))),
-    (hole, :hole(circle(:small, 75, 30))),
+    (wand, :wand(owl_wand)),
+    (hole, :hole(owl_hole)),
   ]
 
   Sheet(:owl, timed.filter_map(((time, held)) => Exposure {

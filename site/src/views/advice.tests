@@ -206,6 +206,37 @@ test "with a round tool, or on the owl's negative, it's the tools that are to be
     == "{right_light} Compared with it, some areas are too pale and others too dark. Check each tool's place and size."
 }
 
+fn under_a_tool(miss: Str) -> Text {
+  "The midtone had too {miss} light only because a round tool lay over it. Check each tool's place and size before you change a time."
+}
+
+const lighthouse_base = Exposure { aperture: :f8, filter: :grade_2, seconds: 14 }
+const over_the_sky = circle(:small, 50, 40)
+
+fn lighthouse_with(tools: [Tool]) -> Sheet {
+  Sheet(:lighthouse, tools.map(held => Exposure { ..lighthouse_base, tool: held }))
+}
+
+test "a round tool that's all that spoiled the midtone is all that's spoken of" {
+  (sheet, miss) = each(
+    (sheets.owl_with(wand: circle(:medium, 50, 50)), "little"),
+    (sheets.owl_with(hole: circle(:medium, 50, 50)), "much"),
+    (lighthouse_with([:card(Card {}), :hole(over_the_sky)]), "much"),
+    (lighthouse_with([:wand(circle(:medium, 50, 30))]), "little"),
+  )
+
+  found = sheet.job.judge(sheet.print())
+  expect verdict(found) == "Exposure was to blame."
+  expect explain(found, :exposure) == under_a_tool(miss)
+  expect found.too_pale.is_empty() and found.too_dark.is_empty()
+}
+
+test "a wand and a hole that make up for each other over the midtone are a match" {
+  sheet = lighthouse_with([:hole(over_the_sky), :wand(over_the_sky)])
+  found = sheet.job.judge(sheet.print())
+  expect verdict(found) == "That's a match. Frame it." and explain(found, :exposure) == right_light
+}
+
 test "a moon that's burned in through a hard filter is blamed on contrast alone" {
   sheet = owl_burned_by(Exposure {
     ..owl_base,

@@ -155,3 +155,13 @@ test "printed straight, the owl is outlined as too dark and the moon as too pale
     expect tab.texts(css(".name")) == ["Too pale", "Too dark"]
   }
 }
+
+test "an owl with the wand left where it starts has its rings and its table, but no outlines" {
+  set_time_limit(2m)
+  tab = look_at([sheets.owl_with(wand: sheets.circle(:medium, 50, 50))])
+  expect tab.count(css(".part, .name, .key")) == 0 and tab.count(css(".ring")) == 6
+  expect tab.texts(css("td:nth-child(2) .percent")) == ["10%", "45%", "91%"]
+  expect tab.texts(css(".blamed p")) == [
+    "The midtone had too little light only because a round tool lay over it. Check each tool's place and size before you change a time.",
+  ]
+}
