@@ -261,6 +261,21 @@ pub proof fn a_subject_is_named_fairly(assignment: Assignment, print: Print, sub
   critique.advice_is_never_backward(print, assignment.target(), midtone, part)
 }
 
+// A student whose times would have given the midtone the target's light, but for a round tool's
+// place or size, is never told that other parts were wrong compared with a midtone that it spoiled.
+pub proof fn nothing_is_measured_by_a_spoiled_midtone(assignment: Assignment, print: Print) {
+  spec midtone = assignment.spots().midtone.patch
+  require enlarger.exact_light_away(print.paper.exposures, midtone)
+    == exact_light(assignment.target().paper.exposures, midtone, :middle)
+
+  spec found = assignment.judge(print)
+  claim if found.light() != :right {
+    found.too_pale.is_empty() and found.too_dark.is_empty() and found.subjects.is_empty()
+  }
+
+  the_target_is_lit_all_over(assignment, midtone)
+}
+
 // A student whose time, lens and shading were right is never sent to change them, whichever filters
 // they used. Those all act alike on the middle layer.
 pub proof fn filters_are_never_blamed_on_exposure(assignment: Assignment, print: Print) {

@@ -77,6 +77,15 @@ pub spec fn exact_light(exposures: [Exposure], patch: Patch, layer: Layer) -> In
   exposures.sum(exposure => exposure.light_at(patch, layer))
 }
 
+// A patch's light on the middle layer, if the wand's time counted in full and the hole's not at all.
+pub spec fn exact_light_away(exposures: [Exposure], patch: Patch) -> Int {
+  exposures.sum(exposure => match exposure.tool {
+    :card(_) => exposure.light_at(patch, :middle)
+    :wand(_) => Exposure { ..exposure, tool: :card(Card {}) }.light_at(patch, :middle)
+    :hole(_) => 0
+  })
+}
+
 // All the light that was sent toward one layer of a patch, before the negative dimmed it.
 pub fn total_light(exposures: [Exposure], patch: Patch, layer: Layer) -> Amount {
   claim result == exact_light(exposures, patch, layer)

@@ -1,7 +1,7 @@
 import ../rules/assignment { Assignment }
 import ../rules/card { Card, Patch, Side }
-import ../rules/enlarger { Exposure, Filter, total_light }
-import ../rules/tool { Tool }
+import ../rules/enlarger { Exposure, Filter, Seconds, total_light }
+import ../rules/tool { Circle, Tool }
 import ../scenes/scene { Scene }
 import ../sheets { Sheet, block, burned_lake, circle, owl_base, shaded, timed_lake, timed_owl }
 
@@ -229,6 +229,45 @@ test "a round tool that's all that spoiled the midtone is all that's spoken of" 
   expect verdict(found) == "Exposure was to blame."
   expect explain(found, :exposure) == under_a_tool(miss)
   expect found.too_pale.is_empty() and found.too_dark.is_empty()
+}
+
+fn is_within_the_limit(exposures: [Exposure], job: Assignment) -> Bool {
+  midtone = job.spots().midtone.patch
+  given = total_light(exposures, midtone, :middle)
+  wanted = total_light(job.target().paper.exposures, midtone, :middle)
+  87 * wanted <= 100 * given < 116 * wanted
+}
+
+test "wherever the round tools lay, a time is to be changed just when it would be wrong anyway" (
+  job: Assignment,
+  wand: Circle,
+  hole: Circle,
+  burn: Seconds,
+) {
+  // The wand's time is taken off the recipe's first exposure, give or take up to two seconds.
+  recipe = job.target().paper.exposures
+  dodge = job.base().seconds / 2
+  for extra in -2..=2 {
+    exposures = recipe[1..] + [
+      Exposure { ..job.base(), seconds: job.base().seconds - dodge + extra },
+      Exposure { ..job.base(), seconds: dodge, tool: :wand(wand) },
+      Exposure { ..job.base(), seconds: burn, tool: :hole(hole) },
+    ]
+
+    sheet = Sheet { job, exposures }
+    found = job.judge(sheet.print())
+    said = explain(found, :exposure)
+    if is_within_the_limit(exposures, job) {
+      expect said.starts_with(right_light)
+    } else if is_within_the_limit(sheets.away_from_circles(exposures), job) {
+      expect said == under_a_tool(if found.light_percent < 100 { "little" } else { "much" })
+      expect found.blames(:exposure) and found.too_pale.is_empty() and found.too_dark.is_empty()
+    } else {
+      expect said.contains("the time") and not said.contains("only because")
+      expect found.too_pale.size == sheet.parts_too("pale").size
+      expect found.too_dark.size == sheet.parts_too("dark").size
+    }
+  }
 }
 
 test "a wand and a hole that make up for each other over the midtone are a match" {
