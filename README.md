@@ -50,6 +50,12 @@ Each exposure uses one tool: the card, the wand, which is a disk, or the hole in
   tool in the target. Each that's outlined gets a sentence, in place of the usual words on shading.
   There, and on any print made with a round tool, the debrief says to check each tool's place and
   size, and not the card's edge.
+- **A round tool over the midtone** is all that the debrief says of exposure, if the midtone's light
+  is wrong, but would be within its limit with the wand's time counted in full and the hole's not at
+  all. That limit is 87% to 115% of the target's light, in whole percents rounded down. Such a print
+  gets no outlines and no key, and keeps its rings and its table. If the midtone would be wrong
+  anyway, this rule doesn't apply, so the debrief measures the light that it really had, tool and
+  all, and outlines parts against that.
 - **Work that was saved before there were round tools** opens with the same prints, verdicts and
   stars.
 
@@ -97,8 +103,9 @@ The proofs cover the rules in site/src/rules. These gaps apply to every row belo
 | Every target is made with the student's settings | For all fifteen targets, following the recipe on one sheet gives that very print, and it's judged a match | That the page's controls can follow all fifteen recipes |
 | The blame is fair | Exposure is never blamed if the whole print had the target's amount of light, through any filters. Contrast is never blamed if it had only the target's filter, or exactly the target's light. Neither blame depends on the exposures' order or the time in the developer. The midtone's light, or a part's grade, is found wrong just when it's beyond its limit. The softest and the hardest grades are found correctly. Development is blamed just when it took under 0:50 or over 2:15 | That an unshaded print that's blamed really differs from the target. That a recipe still matches with all its times a little longer or shorter. Which is blamed when small errors of both exposure and filter add up |
 | A match looks like the target | Fully developed, a match is within 9 points of the target at the three spots and at the middle of every part. It can be further out in between. The table of tones is within 9 after 1:00 to 2:00 in the developer, and otherwise within 13. Each part had from two thirds of the target's light to half as much again | That the three spots really are a highlight, a midtone and a shadow, where a part's middle is, and which is the worst spot on a tie |
-| The debrief points to the right parts | If the midtone had light, a part is found too pale or too dark just when, compared with the midtone, it had too little light or too much. One that's labeled "Too pale" really had less light than the target's, and one that's labeled "Too dark" had more. A match has none. A band that's found holds just those parts | When the debrief names a band, and when the labels read "Burn in" and "Hold back" instead. That the outlines leave the tones inside them alone, on one print at two widths |
+| The debrief points to the right parts | If the midtone had light, and wasn't spoiled by a round tool alone, a part is found too pale or too dark just when, compared with the midtone, it had too little light or too much. One that's labeled "Too pale" really had less light than the target's, and one that's labeled "Too dark" had more. A match has none. A band that's found holds just those parts | When the debrief names a band, and when the labels read "Burn in" and "Hold back" instead. That the outlines leave the tones inside them alone, on one print at two widths |
 | The owl and the moon get fair advice | Each is found at fault just when its part is outlined, and never on another negative. One that's found to have had too little light really had less than its share, compared with the midtone, and one with too much had more | By how many stops, and when the debrief says to check the tools |
+| A round tool over the midtone isn't taken for a wrong time | It's found just when the midtone's light is beyond its limit, and wouldn't be with the wand counted in full and the hole not at all. No part or subject is then found at fault, and exposure is still blamed | The words, and that the rings and the table stay |
 | Stars are earned and kept | The first matching sheet decides an attempt's stars. No step lowers a negative's best, and starting again doesn't change it | |
 
 ## Choices that the brief left open

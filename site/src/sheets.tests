@@ -28,12 +28,19 @@ pub fn Sheet.steps(self, cut: Cut = :sheet) -> List<Step> {
 // The column and the row of each twentieth that's "pale", or each that's "dark", a row at a time.
 pub fn Sheet.parts_too(self, fault: Str) -> List<(Int, Int)> {
   midtone = @light_against_target(@job.spots().midtone.patch)
-  if midtone == 0 { return [] }
+  if midtone == 0 or @is_midtone_under_tool() { return [] }
   block(0, 20, 0, 20).filter(((column, row)) => {
     middle = Patch { x: column * 45 + 22, y: row * 30 + 15 }
     percent = 100 * @light_against_target(middle) / midtone
     if fault == "pale" { percent < 78 } else { percent > 128 }
   })
+}
+
+fn Sheet.is_midtone_under_tool(self) -> Bool {
+  away = Sheet { ..self, exposures: away_from_circles(@exposures) }
+  midtone = @job.spots().midtone.patch
+  not (8700 <= @light_against_target(midtone) < 11_600)
+    and 8700 <= away.light_against_target(midtone) < 11_600
 }
 
 fn Sheet.light_against_target(self, patch: Patch) -> Int {

@@ -97,10 +97,25 @@ pub fn Assignment.spots(self) -> Spots {
 }
 
 pub fn Assignment.judge(self, print: Print) -> Critique {
-  // All that's proved of `compare` holds here too, since none of its findings is changed.
+  // All that's proved of `compare` holds here too, since none of its findings is changed. But no
+  // part is judged against a midtone that only a round tool spoiled.
   spec compared = critique.compare(print, @target(), @spots().midtone.patch)
-  claim compared == Critique { ..result, far_spot: none, subjects: [], has_round_tools: false }
-  claim result.subjects == @subject_faults(print)
+  spec is_spoiled = critique.is_under_tool(print, @target(), @spots().midtone.patch)
+  claim result.is_midtone_under_tool == is_spoiled
+  claim result.light_percent == compared.light_percent
+    and result.grades == compared.grades
+    and result.bath == compared.bath
+  claim if is_spoiled {
+    result.too_pale.is_empty() and result.too_dark.is_empty() and result.subjects.is_empty()
+  } else {
+    result.too_pale == compared.too_pale
+      and result.too_dark == compared.too_dark
+      and result.subjects == @subject_faults(print)
+  }
+
+  // That lets nothing off the blame, since the midtone's light is wrong anyway.
+  claim every cause: Cause { not compared.blames(cause) or result.blames(cause) }
+
   claim result.has_round_tools == (@scene == :owl or print.has_round_tools())
 
   // The three spots come first, so there's a worst spot only when they're all close enough.
@@ -124,6 +139,16 @@ pub fn Assignment.judge(self, print: Print) -> Critique {
     ..critique.compare(print, @target(), @spots().midtone.patch),
     subjects: @subject_faults(print),
     has_round_tools: print.has_round_tools() or @target().has_round_tools(),
+  }
+
+  if critique.is_under_tool(print, @target(), @spots().midtone.patch) {
+    return Critique {
+      ..found,
+      too_pale: [],
+      too_dark: [],
+      subjects: [],
+      is_midtone_under_tool: true,
+    }
   }
 
   if found.blames(:exposure) or found.blames(:contrast) { return found }
@@ -265,6 +290,7 @@ pub proof fn a_subject_is_named_fairly(assignment: Assignment, print: Print, sub
 // place or size, is never told that other parts were wrong compared with a midtone that it spoiled.
 pub proof fn nothing_is_measured_by_a_spoiled_midtone(assignment: Assignment, print: Print) {
   spec midtone = assignment.spots().midtone.patch
+
   require enlarger.exact_light_away(print.paper.exposures, midtone)
     == exact_light(assignment.target().paper.exposures, midtone, :middle)
 
@@ -331,5 +357,9 @@ pub proof fn verdict_ignores_order(assignment: Assignment, one: Print, other: Pr
       == critique.wrong_share(other, target, midtone, part)
   }
 
+  prove enlarger.exact_light_away(one.paper.exposures, midtone)
+    == enlarger.exact_light_away(other.paper.exposures, midtone)
+  prove critique.is_under_tool(one, target, midtone)
+    == critique.is_under_tool(other, target, midtone)
   prove assignment.subject_faults(one) == assignment.subject_faults(other)
 }

@@ -83,7 +83,8 @@ pub fn Course.follow_clock(edit self, subject: Scene, clocks: Clocks) {
   claim if before.box.bench is :tray(print) and not before.box.is_paused {
     now = @attempt(subject)
     if counted > 240 {
-      now.box.bench is :clear and now.box.prints == before.box.prints + [Print { ..print, bath: 240 }]
+      now.box.bench is :clear
+        and now.box.prints == before.box.prints + [Print { ..print, bath: 240 }]
     } else {
       now.box.bench == :tray(Print { ..print, bath: max(print.bath, counted) })
         and now.box.prints == before.box.prints

@@ -64,6 +64,8 @@ pub data Critique {
   subjects: List<SubjectFault> = [],
   // Whether the print or its target was made with a wand or a hole.
   has_round_tools: Bool = false,
+  // Whether the midtone's light is wrong only because one of those lay over it.
+  is_midtone_under_tool: Bool = false,
 }
 
 pub fn Critique.light(self) -> Miss { judge_light(@light_percent) }
@@ -174,6 +176,19 @@ fn light_ratio(print: Print, target: Print, patch: Patch) -> Int {
   given = total_light(print.paper.exposures, patch, :middle)
   wanted = total_light(target.paper.exposures, patch, :middle)
   if given == wanted { 10_000 } else { 10_000 * given / max(wanted, 1) }
+}
+
+// Whether the midtone's light is wrong, but wouldn't be if it were clear of the round tools.
+pub fn is_under_tool(print: Print, target: Print, midtone: Patch) -> Bool {
+  spec away = enlarger.exact_light_away(print.paper.exposures, midtone)
+  spec due = max(exact_light(target.paper.exposures, midtone, :middle), 1)
+  claim result
+    == (compare(print, target, midtone).light() != :right and 87 * due <= 100 * away < 116 * due)
+
+  given = enlarger.total_light_away(print.paper.exposures, midtone)
+  wanted = total_light(target.paper.exposures, midtone, :middle)
+  judge_light(light_ratio(print, target, midtone) / 100) != :right
+    and judge_light(100 * given / max(wanted, 1)) == :right
 }
 
 // A part's light as a percentage of its share, if that's far enough out for it to be outlined.

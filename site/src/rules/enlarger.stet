@@ -1,6 +1,6 @@
 // The enlarger's settings, and the light that they send to the paper.
 import json { Json }
-import ./card { Card, Patch }
+import ./card { Card, Patch, Share }
 import ./tool { Circle, Tool }
 
 pub const longest_time = 60
@@ -67,7 +67,11 @@ data ExposureV1 { aperture: Aperture, filter: Filter, seconds: Seconds, card: Ca
 pub ExposureV1 is Json
 
 pub fn Exposure.light_at(self, patch: Patch, layer: Layer) -> Amount {
-  @aperture.brightness * @filter.effect_on(layer) * @seconds * @tool.share_at(patch)
+  @light_past(@tool.share_at(patch), layer)
+}
+
+fn Exposure.light_past(self, share: Share, layer: Layer) -> Amount {
+  @aperture.brightness * @filter.effect_on(layer) * @seconds * share
 }
 
 // Claims use this sum, which can't overflow.
@@ -77,7 +81,8 @@ pub spec fn exact_light(exposures: [Exposure], patch: Patch, layer: Layer) -> In
   exposures.sum(exposure => exposure.light_at(patch, layer))
 }
 
-// A patch's light on the middle layer, if the wand's time counted in full and the hole's not at all.
+// A patch's light on the middle layer, if the wand's time counted in full and the hole's not at
+// all.
 pub spec fn exact_light_away(exposures: [Exposure], patch: Patch) -> Int {
   exposures.sum(exposure => match exposure.tool {
     :card(_) => exposure.light_at(patch, :middle)
@@ -91,6 +96,13 @@ pub fn total_light(exposures: [Exposure], patch: Patch, layer: Layer) -> Amount 
   claim result == exact_light(exposures, patch, layer)
 
   exposures.sum(exposure => exposure.light_at(patch, layer))
+}
+
+// What the middle layer of a patch would have had, well away from the round tools' circles.
+pub fn total_light_away(exposures: [Exposure], patch: Patch) -> Amount {
+  claim result == exact_light_away(exposures, patch)
+
+  exposures.sum(exposure => exposure.light_past(exposure.tool.share_away(patch), :middle))
 }
 
 pub proof fn exposures_add(

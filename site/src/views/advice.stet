@@ -26,6 +26,11 @@ pub fn explain(found: Critique, cause: Cause) -> Text {
 const hardly_any = 5
 
 fn about_light(found: Critique) -> Text {
+  if found.is_midtone_under_tool {
+    amount = if found.light() == :too_little { "little" } else { "much" }
+    return "The midtone had too {amount} light only because a round tool lay over it. Check each tool's place and size before you change a time."
+  }
+
   if found.light_percent < hardly_any {
     return "Hardly any light reached the midtone. Check the tool and the lens."
   }

@@ -37,7 +37,11 @@ view EaselButtons() {
   >
     <Icon name={icons.lightbulb}/>"Expose {dials.setting.seconds} s"
   </button>
-  <button disabled={not darkroom.is_exposed} aria-disabled={dials.is_lit} on.click={dials.develop()}>
+  <button
+    disabled={not darkroom.is_exposed}
+    aria-disabled={dials.is_lit}
+    on.click={dials.develop()}
+  >
     <Icon name={icons.flask_conical}/>"Develop"
   </button>
 }
