@@ -7,6 +7,7 @@ import ../sheets { Sheet, block, burned_lake, circle, owl_base, shaded, timed_la
 
 const less = "Give that a smaller share of the light."
 const more = "Give that a larger share of the light."
+const check_tools = "Check each tool's place and size."
 const both = "some areas are too pale and others too dark. Check where the card's edge lay, and raise the card to soften it."
 
 test "bad shading is placed where it lies, or not at all" {
@@ -150,6 +151,7 @@ test "the owl and the moon each get a sentence if they're outlined, and the owl'
       ],
     ),
     (timed_owl(0, 16, 16), ["owl had hardly any light, so hold it back less"]),
+    (timed_owl(8, 8, 8), ["moon had about ⅓ of a stop too little light, so burn it in more"]),
     (timed_owl(8, 8, 4), ["moon had about ⅔ of a stop too little light, so burn it in more"]),
   ]
 
@@ -229,6 +231,25 @@ test "a round tool that's all that spoiled the midtone is all that's spoken of" 
   expect verdict(found) == "Exposure was to blame."
   expect explain(found, :exposure) == under_a_tool(miss)
   expect found.too_pale.is_empty() and found.too_dark.is_empty()
+}
+
+test "a tool that's only the wrong size gets a word about its size" {
+  (sheet, complaint) = each(
+    (sheets.owl_with(hole: circle(:medium, 75, 30)), "dark. {less}"),
+    (sheets.owl_with(wand: circle(:small, 30, 55)), "dark. {less}"),
+    (sheets.owl_with(wand: circle(:large, 30, 55)), "pale. {more}"),
+  )
+
+  expect explain(sheet.job.judge(sheet.print()), :exposure)
+    == "{right_light} Compared with it, parts of the print are too {complaint} {check_tools}"
+}
+
+test "a midtone that would be wrong without the hole over it keeps its outline and its stops" {
+  sheet = lighthouse_with([:card(Card {}), :card(Card {}), :hole(over_the_sky)])
+  found = sheet.job.judge(sheet.print())
+  expect not found.too_pale.is_empty()
+  expect explain(found, :exposure)
+    == "The midtone had about 1⅔ stops too much light. Halving the time takes off a stop. Compared with it, parts of the print are too pale. {more} {check_tools}"
 }
 
 fn is_within_the_limit(exposures: [Exposure], job: Assignment) -> Bool {
