@@ -345,12 +345,13 @@ fn model_place(faulty: [(Int, Int)]) -> Text {
 
 fn expect_true_complaint(sheet: Sheet) {
   (pale, dark) = (sheet.parts_too("pale"), sheet.parts_too("dark"))
+  has_tools = sheet.job.scene == :owl or sheet.exposures.any(it => it.tool is :wand(_) | :hole(_))
+  reminder: Text = if has_tools { " {check_tools}" } else { "" }
   wanted: Text = match (pale.is_empty(), dark.is_empty()) {
     (true, true) => ""
-    (false, true) => "{model_place(pale)} too pale. {more}"
-    (true, false) => "{model_place(dark)} too dark. {less}"
-    (false, false) if sheet.job.scene == :owl =>
-      "some areas are too pale and others too dark. Check each tool's place and size."
+    (false, true) => "{model_place(pale)} too pale. {more}{reminder}"
+    (true, false) => "{model_place(dark)} too dark. {less}{reminder}"
+    (false, false) if has_tools => "some areas are too pale and others too dark. {check_tools}"
     (false, false) => both
   }
 
@@ -371,6 +372,19 @@ test "wherever several cards lay, a place is named just when it's all that's wro
   cards: List<Card>,
 ) {
   expect_true_complaint(shaded(subject, cards))
+}
+
+test "whatever round tool is added to a recipe, any words on shading end with the tools" (
+  job: Assignment,
+  disk: Circle,
+  seconds: Seconds,
+) {
+  recipe = job.target().paper.exposures
+  burn = Exposure { ..job.base(), seconds, tool: :hole(disk) }
+  dodge = Exposure { ..job.base(), tool: :wand(disk) }
+  for exposures in [recipe + [burn], recipe[1..] + [dodge], recipe + [dodge]] {
+    expect_true_complaint(Sheet { job, exposures })
+  }
 }
 
 fn uneven(softest: Str, hardest: Str) -> Text {
