@@ -48,8 +48,8 @@ Each exposure uses one tool: the card, the wand, which is a disk, or the hole in
   used, if it's on the paper, gets one label with all the time that it really had.
 - **On Owl and moon,** each subject is read in the part whose top left corner is the center of its
   tool in the target. Each that's outlined gets a sentence, in place of the usual words on shading.
-  There, and on any print made with a round tool, the debrief says to check each tool's place and
-  size, and not the card's edge.
+  There, and on any print made with a round tool, those usual words always end by saying to check
+  each tool's place and size, and never the card's edge.
 - **A round tool over the midtone** is all that the debrief says of exposure, if the midtone's light
   is wrong, but would be within its limit with the wand's time counted in full and the hole's not at
   all. That limit is 87% to 115% of the target's light, in whole percents rounded down. Such a print

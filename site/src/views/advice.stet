@@ -56,19 +56,22 @@ expect [86, 116, 63, 200, 250, 25].map(stops_text)
 
 fn about_shading(found: Critique) -> Text {
   if not found.subjects.is_empty() { return found.subjects.map(about_subject).join("") }
-  remedy = if found.has_round_tools {
-    "Check each tool's place and size."
-  } else {
-    "Check where the card's edge lay, and raise the card to soften it."
+  complaint: Text = match (found.too_pale, found.too_dark) {
+    ([], []) => return ""
+    (pale, []) => "{subject_and_verb(pale)} too pale. Give that a larger share of the light."
+    ([], dark) => "{subject_and_verb(dark)} too dark. Give that a smaller share of the light."
+    else => "some areas are too pale and others too dark."
   }
 
-  match (found.too_pale, found.too_dark) {
-    ([], []) => ""
-    (pale, []) =>
-      " Compared with it, {subject_and_verb(pale)} too pale. Give that a larger share of the light."
-    ([], dark) => " Compared with it, {subject_and_verb(dark)} too dark. Give that a smaller share of the light."
-    else => " Compared with it, some areas are too pale and others too dark. {remedy}"
+  remedy = if found.has_round_tools {
+    " Check each tool's place and size."
+  } else if not found.too_pale.is_empty() and not found.too_dark.is_empty() {
+    " Check where the card's edge lay, and raise the card to soften it."
+  } else {
+    ""
   }
+
+  " Compared with it, {complaint}{remedy}"
 }
 
 fn about_subject(fault: SubjectFault) -> Text {
