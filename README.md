@@ -14,13 +14,6 @@ It's written in Stet, whose pages are experimental, and it has only been tried i
 
 The scripts in test/ and slow/ need Python 3.
 
-## An open question
-
-The ticket for Print again says that a piece on the easel is put back in the box first. But only
-unexposed paper goes back, or the allowance would mean nothing. So a blank piece is put back, and an
-exposed one turns the button off until it has been developed. Should the student be able to throw it
-away instead? It would then count as used.
-
 ## How to use it
 
 1. **Take a strip,** and set the time, the lens opening and the contrast filter.
@@ -114,6 +107,9 @@ The proofs cover the rules in site/src/rules. These gaps apply to every row belo
   throws away its prints and loads a denser or thinner frame, so that the last time no longer works.
   Each negative has three frames, which then come round again and still earn stars, since this is
   practice. Stars are kept.
+- **Exposed paper can't be thrown away,** and has to be developed first, as the owner has confirmed.
+- **Any host of static files counts as "no server",** as the owner has confirmed. The page doesn't
+  open from a file.
 - **A match** has the midtone's light within about a fifth of a stop, the shading within about a
   third, the nearest grade right, and 0:50 to 2:15 in the developer. Small errors can add up, so its
   tones also have to be within 9 points of the target's, at the three spots and at the middle of
