@@ -74,10 +74,11 @@ Tones are in *points*, from 0 for white to 100 for full black. A *patch* is one 
 For judging, a sheet is divided into 20 by 20 *parts*, each read at its middle. The *three spots* are
 the highlight, the midtone and the shadow that the debrief compares.
 
-The proofs cover the rules in site/src/rules. These gaps apply to every row below:
+The proofs cover the rules in site/src/rules, and what a tick of the tray's clock may save. These
+gaps apply to every row below:
 
-- **The page itself is only tested.** That's what each control does, all that's drawn and said, the
-  tray's clock, and saving and loading.
+- **The rest of the page is only tested.** That's what each control does, all that's drawn and said,
+  the tray's clock, and saving and loading.
 - **Two presses within milliseconds, in different windows, can clash.** One can undo the other, even
   on another negative.
 - **The proofs take each negative as it's painted,** and don't rule out a crash, such as from a sum

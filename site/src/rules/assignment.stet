@@ -357,8 +357,6 @@ pub proof fn verdict_ignores_order(assignment: Assignment, one: Print, other: Pr
       == critique.wrong_share(other, target, midtone, part)
   }
 
-  prove enlarger.exact_light_away(one.paper.exposures, midtone)
-    == enlarger.exact_light_away(other.paper.exposures, midtone)
   prove critique.is_under_tool(one, target, midtone)
     == critique.is_under_tool(other, target, midtone)
   prove assignment.subject_faults(one) == assignment.subject_faults(other)
