@@ -104,6 +104,16 @@ test "a scroll from any slider changes nothing, even for a moment, but a tap the
   }
 }
 
+test "a swipe that the browser doesn't take for a scroll is still no tap" {
+  set_time_limit(2m)
+  tab = phone("Card")
+  bring_into_reach(tab, "Seconds")
+  touch(tab, "Seconds", 70)
+  slide(tab, "Seconds", 70, drop: 13)
+  tab.finger_up()
+  expect tab.is_visible("Expose 4 s") and tab.value("Seconds") == "4"
+}
+
 test "a drag that's interrupted puts the slider back, and it then answers keys and the mouse" {
   set_time_limit(2m)
   tab = phone("Card")

@@ -1,7 +1,7 @@
 // A slider that a scrolling finger leaves alone. The browser's own jumps to a finger as it lands.
 
-// A finger that has gone this many pixels sideways is dragging.
-const drag_distance = 10.0
+// A finger that has gone more than this many pixels isn't tapping.
+const tap_distance = 10.0
 
 // `wanted` is what the browser would have set the slider to.
 data Touch { x: F64, y: F64, first: Int, wanted: Int, is_dragging: Bool = false }
@@ -20,7 +20,7 @@ pub view Slider(position: Int, on.move: Int, ...input) {
   fn follow(event: PointerEvent) {
     if edit @touch is some(touch) {
       (across, down) = ((event.client_x - touch.x).abs(), (event.client_y - touch.y).abs())
-      if across > max(down, drag_distance) { touch.is_dragging = true }
+      if across > max(down, tap_distance) { touch.is_dragging = true }
     }
   }
 
@@ -32,10 +32,10 @@ pub view Slider(position: Int, on.move: Int, ...input) {
     }
   }
 
-  // A finger that's lifted without having dragged or scrolled was a tap.
-  fn lift() {
+  fn lift(event: PointerEvent) {
     ended = @touch.take() else return
-    if not ended.is_dragging and ended.wanted != ended.first { on.move(ended.wanted) }
+    is_tap = not ended.is_dragging and (event.client_y - ended.y).abs() <= tap_distance
+    if is_tap and ended.wanted != ended.first { on.move(ended.wanted) }
   }
 
   // The browser has taken the finger over to scroll, and may go on proposing until it's lifted.
@@ -52,7 +52,7 @@ pub view Slider(position: Int, on.move: Int, ...input) {
     on.pointerdown={land(event)}
     on.pointermove={follow(event)}
     on.input={propose(value)}
-    on.pointerup={lift()}
+    on.pointerup={lift(event)}
     on.pointercancel={cancel()}
     on.touchend={@touch = none}
     on.touchcancel={@touch = none}
