@@ -457,3 +457,37 @@ test "parts that had no light don't make a grade uneven" {
 
   expect_true_grade(Sheet(:lake, [exposure]))
 }
+
+const hardly_any_light = "Hardly any light reached the midtone. Check the tool and the lens."
+
+fn under_the_wand(seconds: Seconds) -> Exposure {
+  Exposure { ..lighthouse_base, seconds, tool: :wand(circle(:medium, 50, 30)) }
+}
+
+test "a wand over the midtone is named just while the time is within its limit" {
+  (seconds, complaint) = each(
+    (12, Text(hardly_any_light)),
+    (13, under_a_tool("little")),
+    (16, under_a_tool("little")),
+    (17, Text(hardly_any_light)),
+  )
+
+  sheet = Sheet(:lighthouse, [under_the_wand(seconds)])
+  found = sheet.job.judge(sheet.print())
+  expect explain(found, :exposure) == complaint
+  expect found.too_pale.is_empty() and found.too_dark.is_empty()
+}
+
+test "the verdict names every cause, even when a round tool lay over the midtone" {
+  all_three = "Exposure, contrast and development were all to blame."
+  (exposure, bath, blame) = each(
+    (Exposure { ..lighthouse_base, seconds: 28 }, 30, all_three),
+    (under_the_wand(14), 30, all_three),
+    (lighthouse_base, 140, "Contrast and development were to blame."),
+  )
+
+  sheet = Sheet { ..Sheet(:lighthouse, [Exposure { ..exposure, filter: :grade_4 }]), bath }
+  found = sheet.job.judge(sheet.print())
+  expect verdict(found) == blame
+  expect (explain(found, :exposure) == under_a_tool("little")) == (exposure.tool is :wand(_))
+}

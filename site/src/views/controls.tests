@@ -1,4 +1,4 @@
-import test_tabs { BrowserTab, css, open_blank_tab, wait }
+import test_tabs { BrowserTab, css, open_blank_tab, role, wait }
 import ../helpers { enter }
 
 with test_tabs
@@ -206,4 +206,22 @@ test "a slider that's being dragged stands still while the lamp is on" {
   tab.pointer_up()
   wait(1s)
   expect tab.value("Slide the card") == "10" and tab.texts(css(".tally li")) == ["0 s", "4 s"]
+}
+
+test "the time and the card stop at the ends of their ranges" {
+  set_time_limit(2m)
+  tab = enter()
+  for (seconds, button) in [("1", "A second less"), ("60", "A second more")] {
+    tab.type("Seconds", seconds)
+    tab.click(button)
+    expect tab.texts(css(".digits")) == ["{seconds} s"]
+  }
+
+  for (reach, key, percent) in [("0", "[", 0), ("20", "]", 100)] {
+    tab.type("Slide the card", reach)
+    tab.press(key)
+    expect tab.is_visible("Card, covering {percent}% from the")
+  }
+
+  expect tab.count(role(:alert)) == 0
 }

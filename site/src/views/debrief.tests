@@ -4,6 +4,7 @@ import ../helpers { choose, develop, enter, expose, gray_at, look_at, places, pr
 import ../rules/assignment { Assignment, Frame }
 import ../rules/card { Card, Patch }
 import ../rules/course { Course }
+import ../rules/enlarger { Exposure, Filter, Seconds }
 import ../rules/negative
 import ../saves
 import ../scenes/scene { Scene }
@@ -234,4 +235,24 @@ test "a sheet that had only the hole isn't told about the card" {
   develop(tab)
   expect complaints(tab)[0]
     .starts_with("Hardly any light reached the midtone. Check the tool and the lens.")
+}
+
+test "a mixture of filters is judged by its nearest grade, so the closer print can fail" {
+  set_time_limit(2m)
+  cases: List<(List<(Seconds, Filter)>, Text, List<Text>, List<Text>)> = [
+    (
+      [(7, :grade_2), (7, :grade_3)],
+      "Contrast was to blame.",
+      ["Too hard by 1 grade"],
+      ["9%", "47%", "91%"],
+    ),
+    ([(8, :grade_0), (6, :grade_5)], "That's a match. Frame it.", [], ["17%", "50%", "94%"]),
+  ]
+
+  (mixture, blame, openings, tones) = cases[each(0..2)]
+  exposures = mixture.map(((seconds, filter)) => Exposure { aperture: :f8, filter, seconds })
+  tab = look_at([Sheet(:lighthouse, exposures)])
+  expect verdict(tab) == blame
+  expect complaints(tab).map(said => Text(said.cut(',').0)) == openings
+  expect tab.texts(css("td:nth-child(2) .percent")) == tones
 }

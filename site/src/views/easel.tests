@@ -1,4 +1,4 @@
-import test_tabs { css, wait }
+import test_tabs { BrowserTab, css, wait }
 import ../helpers { choose, enter, expose, gray_at, stock }
 
 with test_tabs
@@ -135,4 +135,42 @@ test "the strip, the card and the bands are drawn where the light falls" {
   expect (tab.bounding_boxes(css(".tally li"))[1].x - edge).abs() < 1.0
   expect tab.texts(css(".tally li")) == ["4 s", "0 s"]
   expect tab.count(css(".strip.spent")) == 1 and tab.count(css(".sheet.spent")) == 0
+}
+
+// What the controls say of the place of the card, or of the wand if that's chosen.
+fn tool_place(tab: BrowserTab) -> Text { tab.texts(css("legend"))[4] }
+
+test "the right mouse button moves neither the card nor the wand" {
+  set_time_limit(2m)
+  tab = enter()
+  tab.click(each("Card", "Wand"))
+  before = tool_place(tab)
+  easel = tab.bounding_box(css(".window"))
+  tab.point_at(css(".window"), easel.width * 0.9, easel.height * 0.2)
+  tab.right_click(css(".window"))
+  expect tool_place(tab) == before
+
+  tab.pointer_down()
+  expect tool_place(tab) != before
+}
+
+test "a second finger neither moves the card or the wand, nor ends the first one's drag" {
+  set_time_limit(2m)
+  (tool, midway, at_last) = each(
+    ("Card", "Card, covering 30% from the", "Card, covering 20% from the"),
+    ("Wand", "At 30% across and 50% down", "At 20% across and 50% down"),
+  )
+
+  tab = enter()
+  tab.click(tool)
+  easel = tab.bounding_box(css(".window"))
+  tab.finger_down(css(".window"), easel.width * 0.5, easel.height * 0.5)
+  tab.finger_move(css(".window"), easel.width * 0.3, easel.height * 0.5)
+  expect tool_place(tab) == midway
+  tab.finger_down(css(".window"), easel.width * 0.9, easel.height * 0.2, finger: 2)
+  tab.finger_up(finger: 2)
+  expect tool_place(tab) == midway
+  tab.finger_move(css(".window"), easel.width * 0.2, easel.height * 0.5)
+  tab.finger_up()
+  expect tool_place(tab) == at_last
 }

@@ -224,3 +224,49 @@ test "after Develop, Enter lifts the paper out, but not before the picture begin
   tab.press("enter")
   expect tab.is_visible("0:12 in the developer")
 }
+
+test "a sheet that was lifted out at 4:00 can be printed again, and the new one's clock is at 0:00" {
+  set_time_limit(6m)
+  tab = exposed_sheet()
+  tab.set_frame_rate(8)
+  tab.click("Develop")
+  wait(70s)
+  expect tab.is_visible("4:00 in the developer")
+  expect helpers.verdict(tab) == "Development was to blame."
+
+  tab.click("Print again")
+  expect helpers.stock(tab) == "4 of 4 strips, 1 of 3 sheets"
+  expect tab.texts(css(".tally li")) == ["14 s"] and tab.texts(css(".hung")) == ["Sheet 1"]
+  wait(1s)
+  tab.click("Develop")
+  expect tab.texts(role(:timer)) == ["0:00"]
+  soak_until(tab, "0:01")
+}
+
+// The saved work has the first sheet in the tray at 0:23, and its clock has this count.
+fn open_with_clock(count: Str) -> test_tabs.BrowserTab {
+  tab = test_tabs.open_blank_tab()
+  tab.store(:local, "course", saves.after(saves.soaked(:sheet, 23)))
+  tab.store(:local, "tray/lighthouse/1/0", count)
+  tab.visit("/")
+  wait(100ms)
+  tab
+}
+
+test "a clock that's ahead of the saved work runs on from its own time" {
+  set_time_limit(2m)
+  tab = open_with_clock("67")
+  expect tab.texts(role(:timer)) == ["1:07"]
+  soak_until(tab, "1:10")
+  expect tab.stored(:local, "tray/lighthouse/1/0") == some("70")
+  tab.click("Lift it out")
+  expect helpers.verdict(tab) == "That's a match. Frame it."
+  expect tab.texts(css(".outcome .rating")) == ["★★★"]
+}
+
+test "a clock that was saved past 4:00 has its sheet on the line" {
+  set_time_limit(2m)
+  tab = open_with_clock("241")
+  tab.click("Look at Sheet 1")
+  expect tab.is_visible("4:00 in the developer")
+}
