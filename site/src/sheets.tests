@@ -1,6 +1,7 @@
 // Shaded sheets of frame 1, and a plain model of what's wrong with them, for the debrief's tests.
 import ./rules/assignment { Assignment }
 import ./rules/card { Card, Patch }
+import ./rules/critique { Critique }
 import ./rules/emulsion { BathTime }
 import ./rules/enlarger { Exposure, Filter, Seconds, total_light }
 import ./rules/paper { Cut, Paper, Print }
@@ -17,6 +18,8 @@ pub fn Sheet.new(subject: Scene, exposures: [Exposure]) -> Sheet {
 pub fn Sheet.print(self) -> Print {
   Print { paper: Paper { cut: :sheet, exposures: @exposures }, bath: @bath }
 }
+
+pub fn Sheet.judged(self) -> Critique { critique.judge(@job, @print()) }
 
 // The steps that take it from the box to the line.
 pub fn Sheet.steps(self, cut: Cut = :sheet) -> List<Step> {

@@ -1,5 +1,7 @@
 import ../sheets
+import ./critique { Cause }
 import ./negative
+import ./readings
 
 fn tones(assignment: Assignment, print: Print) -> List<Int> {
   spots = assignment.spots()
@@ -17,7 +19,7 @@ test "each target has detail in its highlight and its shadow" {
 test "the time for one frame doesn't suit the next" {
   assignment = Assignment { scene: Scene.all[each(0..5)], frame: Frame.all[each(0..3)] }
   next = Assignment { ..assignment, frame: assignment.frame.next() }
-  expect next.judge(assignment.target()).blames(:exposure)
+  expect critique.judge(next, assignment.target()).blames(:exposure)
 }
 
 test "a straight print that matches looks like the target, and one that's blamed doesn't" {
@@ -29,7 +31,7 @@ test "a straight print that matches looks like the target, and one that's blamed
     print = Print { paper: Paper { cut: :sheet, exposures: [exposure] }, bath: 60 }
     found = tones(assignment, print)
     gaps = List.filled_by(3, i => (found[i] - wanted[i]).abs())
-    if assignment.judge(print).is_match() {
+    if critique.judge(assignment, print).is_match() {
       expect gaps.all(gap => gap <= 90)
     } else {
       expect gaps.any(gap => gap >= 20)
@@ -73,7 +75,7 @@ test "errors that are each within their limit can't add up to a match that looks
 
   // The lighthouse has only a second too long, so its filters do most of the harm.
   culprit = if subject == :lighthouse { Cause.contrast } else { :exposure }
-  expect Cause.all.filter(cause => assignment.judge(print).blames(cause)) == [culprit]
+  expect Cause.all.filter(cause => critique.judge(assignment, print).blames(cause)) == [culprit]
 }
 
 // The recipe, with the moon's double time as two exposures, so that all the times are the same.
@@ -93,7 +95,8 @@ test "the recipe with another time or lens is a match just when its light is wit
       exposures =
         in_base_times(assignment).map(exposure => Exposure { ..exposure, aperture, seconds })
       for bath in [50, 135] {
-        expect assignment.judge(sheet(exposures, bath)).is_match() == (87 <= percent <= 115)
+        expect critique.judge(assignment, sheet(exposures, bath)).is_match()
+          == (87 <= percent <= 115)
       }
     }
   }
@@ -109,7 +112,7 @@ test "the recipe still matches with all its times changed in any one proportion 
       List.filled(seconds, Exposure { ..exposure, aperture: :f16, seconds: 1 })
     })
 
-    expect assignment.judge(sheet(exposures)).is_match()
+    expect critique.judge(assignment, sheet(exposures)).is_match()
   }
 }
 
@@ -144,7 +147,7 @@ test "the worst spot is the first part that's furthest out, when nothing else ab
         and readings.measure(assignment, sheet(exposures)).all(reading => reading.points_off() <= 9)
 
       // A short bath neither hides the worst spot nor moves it.
-      far = assignment.judge(sheet(exposures, bath: 20)).far_spot?.reading
+      far = critique.judge(assignment, sheet(exposures, bath: 20)).far_spot?.reading
       if is_otherwise_right {
         expect far.map(worst => (worst.spot.patch, Int(worst.given), Int(worst.wanted)))
           == model_worst_spot(assignment, exposures)

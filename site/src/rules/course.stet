@@ -2,6 +2,7 @@
 import json { Json }
 import ../scenes/scene { Scene }
 import ./assignment { Assignment, Frame }
+import ./critique
 import ./emulsion { longest_bath }
 import ./paper { Print }
 import ./session { Session, Step, sheets_in_a_box }
@@ -102,15 +103,15 @@ pub fn Course.follow_clock(edit self, subject: Scene, clocks: Clocks) {
 pub fn stars_for(job: Assignment, prints: [Print]) -> Stars {
   spec tries = prints.filter(print => print.is_sheet())
   claim if result > 0 {
-    3 - result < tries.size and job.judge(tries[3 - result]).is_match()
+    3 - result < tries.size and critique.judge(job, tries[3 - result]).is_match()
   }
 
   claim every i, print in tries {
-    if job.judge(print).is_match() { result >= 3 - i }
+    if critique.judge(job, print).is_match() { result >= 3 - i }
   }
 
   sheets = prints.filter(print => print.is_sheet())
-  wasted = sheets.find_where(print => job.judge(print).is_match()) else return 0
+  wasted = sheets.find_where(print => critique.judge(job, print).is_match()) else return 0
   sheets_in_a_box - wasted
 }
 

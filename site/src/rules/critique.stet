@@ -2,13 +2,13 @@
 //
 // Two faults can hide each other, as when an overexposed sheet is snatched from the developer. So
 // each cause is judged by what was done to the paper, and not guessed from the tones.
-import ./assignment { Spot, Subject }
+import ./assignment { Assignment, Spot, Subject }
 import ./card { Patch }
-import ./emulsion { BathTime }
+import ./emulsion { BathTime, fully_developed }
 import ./enlarger { Exposure, Filter, Layer, exact_light, total_light }
 import ./paper { Print }
 import ./parts { Part }
-import ./readings { Reading }
+import ./readings { Reading, exact_part_readings, exact_readings }
 
 part fairness
 
@@ -59,7 +59,7 @@ pub data Critique {
   too_dark: List<Part>,
   grades: GradeErrors,
   bath: Miss,
-  // Finding these takes the negative, so that's left to `Assignment.judge`.
+  // Finding these takes the negative, so that's left to `judge`.
   far_spot: FarSpot? = none,
   subjects: List<SubjectFault> = [],
   // Whether the print or its target was made with a wand or a hole.
@@ -108,6 +108,85 @@ pub fn Fault.label(self, found: Critique) -> Text {
     :pale => if is_only_fault { "Too pale" } else { "Burn in" }
     :dark => if is_only_fault { "Too dark" } else { "Hold back" }
   }
+}
+
+pub fn judge(job: Assignment, print: Print) -> Critique {
+  // All that's proved of `compare` holds here too, since none of its findings is changed. But no
+  // part is judged against a midtone that only a round tool spoiled.
+  spec compared = compare(print, job.target(), job.spots().midtone.patch)
+  spec is_spoiled = is_under_tool(print, job.target(), job.spots().midtone.patch)
+  claim result.is_midtone_under_tool == is_spoiled
+  claim result.light_percent == compared.light_percent
+    and result.grades == compared.grades
+    and result.bath == compared.bath
+  claim if is_spoiled {
+    result.too_pale.is_empty() and result.too_dark.is_empty() and result.subjects.is_empty()
+  } else {
+    result.too_pale == compared.too_pale
+      and result.too_dark == compared.too_dark
+      and result.subjects == subject_faults(job, print)
+  }
+
+  // That lets nothing off the blame, since the midtone's light is wrong anyway.
+  claim every cause: Cause { not compared.blames(cause) or result.blames(cause) }
+
+  claim result.has_round_tools == (job.scene == :owl or print.has_round_tools())
+
+  // The three spots come first, so there's a worst spot only when they're all close enough.
+  spec full = Print { ..print, bath: 60 }
+  claim if compared.blames(:exposure) or compared.blames(:contrast) {
+    result.far_spot is none
+  } else {
+    result.far_spot?.reading
+      == (readings.far_spot(exact_readings(job, full))
+        else readings.far_spot(exact_part_readings(job, full)))
+  }
+
+  // A student who gave the paper the target's light is never sent to change it.
+  claim if are_lit_alike(print, job.target()) {
+    not result.blames(:exposure) and not result.blames(:contrast)
+  }
+
+  claim result.blames(:development) == (print.bath < 50 or print.bath > 135)
+
+  found = Critique {
+    ..compare(print, job.target(), job.spots().midtone.patch),
+    subjects: subject_faults(job, print),
+    has_round_tools: print.has_round_tools() or job.target().has_round_tools(),
+  }
+
+  if is_under_tool(print, job.target(), job.spots().midtone.patch) {
+    return Critique {
+      ..found,
+      too_pale: [],
+      too_dark: [],
+      subjects: [],
+      is_midtone_under_tool: true,
+    }
+  }
+
+  if found.blames(:exposure) or found.blames(:contrast) { return found }
+
+  // Small errors of time, shading and filter can add up. The tones are read as if the print were
+  // fully developed, so that the developer's faults are never put down to exposure.
+  developed = Print { ..print, bath: fully_developed }
+  proof if are_lit_alike(print, job.target()) {
+    readings.equal_light_reads_alike(job, developed, job.target())
+  }
+
+  furthest = readings.far_spot(readings.measure(job, developed))
+    else readings.far_spot(readings.measure_parts(job, developed))
+  reading = furthest else return found
+  cause = if readings.is_due_to_filters(job, print, reading) { Cause.contrast } else { :exposure }
+  Critique { ..found, far_spot: FarSpot { reading, cause } }
+}
+
+fn subject_faults(job: Assignment, print: Print) -> List<SubjectFault> {
+  if job.scene != :owl { return [] }
+  Subject.all.filter_map(subject => {
+    percent = try wrong_share(print, job.target(), job.spots().midtone.patch, subject.part())
+    SubjectFault { subject, percent }
+  })
 }
 
 // Whether every patch of the two had the same light, by whatever exposures, and in whatever order.
@@ -179,7 +258,7 @@ fn light_ratio(print: Print, target: Print, patch: Patch) -> Int {
 }
 
 // Whether the midtone's light is wrong, but wouldn't be if it were clear of the round tools.
-pub fn is_under_tool(print: Print, target: Print, midtone: Patch) -> Bool {
+fn is_under_tool(print: Print, target: Print, midtone: Patch) -> Bool {
   spec away = enlarger.exact_light_away(print.paper.exposures, midtone)
   spec due = max(exact_light(target.paper.exposures, midtone, :middle), 1)
   claim result
@@ -192,7 +271,7 @@ pub fn is_under_tool(print: Print, target: Print, midtone: Patch) -> Bool {
 }
 
 // A part's light as a percentage of its share, if that's far enough out for it to be outlined.
-pub fn wrong_share(print: Print, target: Print, midtone: Patch, part: Part) -> Int? {
+fn wrong_share(print: Print, target: Print, midtone: Patch, part: Part) -> Int? {
   spec found = compare(print, target, midtone)
   claim (result is some(percent) and percent < 100) == found.too_pale.has(part)
   claim (result is some(percent) and percent >= 100) == found.too_dark.has(part)

@@ -1,6 +1,154 @@
 // What a student can rely on in a verdict, whatever they did to the paper.
 part of critique
 
+pub proof fn the_target_is_a_match(job: Assignment) { claim judge(job, job.target()).is_match() }
+
+// This is about the tones in the debrief's table, which a bath that's a little off moves further.
+pub proof fn a_match_looks_like_the_target(job: Assignment, print: Print) {
+  spec points = if 60 <= print.bath <= 120 { 9 } else { 13 }
+  claim if judge(job, print).is_match() {
+    every reading in readings.measure(job, print) { reading.points_off() <= points }
+  }
+
+  // Fully developed, each spot is within 9 points, and the bath moves it by at most 4.
+  if judge(job, print).is_match() {
+    spots = job.spots()
+    developed = exact_readings(job, Print { ..print, bath: 60 })
+    prove developed[0].points_off() <= 9
+      and developed[1].points_off() <= 9
+      and developed[2].points_off() <= 9
+    readings.a_fair_bath_changes_little(job, print, spots.highlight)
+    readings.a_fair_bath_changes_little(job, print, spots.midtone)
+    readings.a_fair_bath_changes_little(job, print, spots.shadow)
+  }
+}
+
+// Nor can a fault hide between the three spots.
+pub proof fn a_match_is_close_in_every_part(job: Assignment, print: Print, part: Part) {
+  spec given = readings.exact_percent(job, Print { ..print, bath: 60 }, part.middle())
+  spec wanted = readings.exact_percent(job, job.target(), part.middle())
+  claim if judge(job, print).is_match() { -9 <= given - wanted <= 9 }
+
+  readings.every_part_is_read(job, Print { ..print, bath: 60 }, part)
+}
+
+// A part that's labeled too pale had less light than the target's, and one that's too dark had
+// more.
+pub proof fn a_label_agrees_with_the_light(
+  job: Assignment,
+  print: Print,
+  fault: Fault,
+  part: Part,
+) {
+  spec found = judge(job, print)
+  spec given = exact_light(print.paper.exposures, part.middle(), :middle)
+  spec wanted = exact_light(job.target().paper.exposures, part.middle(), :middle)
+  claim if fault.parts_in(found).has(part) and fault.label(found) == "Too pale" { given < wanted }
+  claim if fault.parts_in(found).has(part) and fault.label(found) == "Too dark" { given > wanted }
+
+  assignment.the_target_is_lit_all_over(job, part.middle())
+  a_right_time_keeps_shading_true(print, job.target(), job.spots().midtone.patch, part)
+}
+
+// The owl or the moon is named just when its part is outlined, and never on another negative. One
+// that's said to have had too little light really had less than its share, and otherwise more.
+pub proof fn a_subject_is_named_fairly(job: Assignment, print: Print, subject: Subject) {
+  spec found = judge(job, print)
+  spec part = if subject == :owl {
+    Part { column: 6, row: 11 }
+  } else {
+    Part { column: 15, row: 6 }
+  }
+
+  spec is_too_little = any fault in found.subjects {
+    fault.subject == subject and fault.percent < 100
+  }
+
+  spec is_too_much = any fault in found.subjects {
+    fault.subject == subject and fault.percent >= 100
+  }
+
+  claim is_too_little == (job.scene == :owl and found.too_pale.has(part))
+  claim is_too_much == (job.scene == :owl and found.too_dark.has(part))
+
+  spec target = job.target().paper.exposures
+  spec midtone = job.spots().midtone.patch
+  spec given = exact_light(print.paper.exposures, part.middle(), :middle)
+    * exact_light(target, midtone, :middle)
+  spec due = exact_light(print.paper.exposures, midtone, :middle)
+    * exact_light(target, part.middle(), :middle)
+  claim if is_too_little { given < due }
+  claim if is_too_much { given > due }
+
+  assignment.the_target_is_lit_all_over(job, midtone)
+  assignment.the_target_is_lit_all_over(job, part.middle())
+  advice_is_never_backward(print, job.target(), midtone, part)
+}
+
+// A student whose times would have given the midtone the target's light, but for a round tool's
+// place or size, is never told that other parts were wrong compared with a midtone that it spoiled.
+pub proof fn nothing_is_measured_by_a_spoiled_midtone(job: Assignment, print: Print) {
+  spec midtone = job.spots().midtone.patch
+
+  require enlarger.exact_light_away(print.paper.exposures, midtone)
+    == exact_light(job.target().paper.exposures, midtone, :middle)
+
+  spec found = judge(job, print)
+  claim if found.light() != :right {
+    found.too_pale.is_empty() and found.too_dark.is_empty() and found.subjects.is_empty()
+  }
+
+  assignment.the_target_is_lit_all_over(job, midtone)
+}
+
+// A student whose time, lens and shading were right is never sent to change them, whichever filters
+// they used. Those all act alike on the middle layer.
+pub proof fn filters_are_never_blamed_on_exposure(job: Assignment, print: Print) {
+  require every patch: Patch {
+    exact_light(print.paper.exposures, patch, :middle)
+      == exact_light(job.target().paper.exposures, patch, :middle)
+  }
+
+  claim not judge(job, print).blames(:exposure)
+
+  midtone = job.spots().midtone.patch
+  the_same_amount_is_the_right_exposure(print, job.target(), midtone)
+  if judge(job, print).far_spot is some(far) {
+    readings.only_what_differs_is_at_fault(job, print, far.reading)
+  }
+}
+
+// Nor is one who used only the target's filter ever sent to change that.
+pub proof fn exposure_is_never_blamed_on_the_filter(job: Assignment, print: Print) {
+  require every exposure in print.paper.exposures { exposure.filter == job.base().filter }
+  claim not judge(job, print).blames(:contrast)
+
+  (midtone, filter) = (job.spots().midtone.patch, job.base().filter)
+  the_same_filter_is_the_right_grade(print, job.target(), midtone, filter)
+  if judge(job, print).far_spot is some(far) {
+    readings.only_what_differs_is_at_fault(job, print, far.reading)
+  }
+}
+
+// Nothing that's said of exposure or contrast depends on the order, or on the time in the
+// developer.
+pub proof fn verdict_ignores_order(job: Assignment, one: Print, other: Print) {
+  require is_permutation(one.paper.exposures, other.paper.exposures)
+  claim judge(job, one) == Critique { ..judge(job, other), bath: judge_bath(one.bath) }
+
+  readings.equal_light_reads_alike(job, Print { ..one, bath: 60 }, Print { ..other, bath: 60 })
+  equal_light_is_judged_alike(one, other, job.target(), job.spots().midtone.patch)
+
+  prove one.has_round_tools() == other.has_round_tools()
+  (target, midtone) = (job.target(), job.spots().midtone.patch)
+  prove every part: Part {
+    wrong_share(one, target, midtone, part) == wrong_share(other, target, midtone, part)
+  }
+
+  prove is_under_tool(one, target, midtone) == is_under_tool(other, target, midtone)
+  prove subject_faults(job, one) == subject_faults(job, other)
+}
+
 // What's said of exposure and contrast depends only on the light that the paper had.
 pub proof fn equal_light_is_judged_alike(one: Print, other: Print, target: Print, midtone: Patch) {
   require are_lit_alike(one, other)

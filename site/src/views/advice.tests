@@ -24,7 +24,7 @@ test "bad shading is placed where it lies, or not at all" {
     (burned_lake(30, seconds: 5), "{both}"),
   )
 
-  found = sheet.job.judge(sheet.print())
+  found = sheet.judged()
   expect verdict(found) == "Exposure was to blame."
   expect explain(found, :exposure)
     == "The midtone had about the right amount of light. Compared with it, {complaint}"
@@ -32,7 +32,7 @@ test "bad shading is placed where it lies, or not at all" {
 
 test "a card within a notch of the target's gets no complaint" {
   sheet = burned_lake(each(55, 60, 65))
-  found = sheet.job.judge(sheet.print())
+  found = sheet.judged()
   expect verdict(found) == "That's a match. Frame it."
   expect explain(found, :exposure) == "The midtone had about the right amount of light."
 }
@@ -60,7 +60,7 @@ test "when small errors add up, the spot that's furthest out is named" {
     ),
   )
 
-  found = sheet.job.judge(sheet.print())
+  found = sheet.judged()
   expect verdict(found) == "Exposure was to blame."
   expect explain(found, :exposure)
     == "The midtone had about the right amount of light. But small errors add up. Fully developed, the {complaint} light."
@@ -77,7 +77,7 @@ test "a print that's far out away from the three spots is told of its worst spot
     (burned_lake(60, seconds: 6), "11 points paler than the target's, so give it a little more"),
   )
 
-  found = sheet.job.judge(sheet.print())
+  found = sheet.judged()
   expect verdict(found) == "Exposure was to blame."
   expect explain(found, :exposure)
     == "The midtone had about the right amount of light. But small errors add up. Fully developed, the worst spot is {complaint} light."
@@ -103,7 +103,7 @@ test "a print that's at most 9 points out all over is a match" {
     },
   )
 
-  expect verdict(sheet.job.judge(sheet.print())) == "That's a match. Frame it."
+  expect verdict(sheet.judged()) == "That's a match. Frame it."
 }
 
 test "the right time through the wrong mixture of filters is blamed on contrast" {
@@ -116,7 +116,7 @@ test "the right time through the wrong mixture of filters is blamed on contrast"
     Exposure { ..soft, tool: :card(held) },
     Exposure { ..hard, tool: :card(held) },
   ])
-  found = sheet.job.judge(sheet.print())
+  found = sheet.judged()
   expect verdict(found) == "Contrast was to blame."
   expect explain(found, :exposure) == "The midtone had about the right amount of light."
   expect explain(found, :contrast)
@@ -126,7 +126,7 @@ test "the right time through the wrong mixture of filters is blamed on contrast"
 test "a worst spot that's due to the filters is blamed on contrast" {
   soft = Exposure { aperture: :f8, filter: :grade_0, seconds: 10 }
   sheet = Sheet(:lighthouse, [soft, Exposure { ..soft, filter: :grade_5, seconds: 4 }])
-  found = sheet.job.judge(sheet.print())
+  found = sheet.judged()
   expect verdict(found) == "Contrast was to blame."
   expect explain(found, :contrast)
     == "These filters don't mix to quite the right grade. Fully developed, the worst spot is 10 points darker than the target's, so try a single filter."
@@ -156,7 +156,7 @@ test "the owl and the moon each get a sentence if they're outlined, and the owl'
   ]
 
   for (sheet, complaints) in cases {
-    found = sheet.job.judge(sheet.print())
+    found = sheet.judged()
     expect verdict(found) == "Exposure was to blame."
     expect explain(found, :exposure)
       == right_light + complaints.map(said => " Compared with the midtone, the {said}.").join("")
@@ -180,7 +180,7 @@ test "neither subject is named when all the times are doubled, or the midtone ha
     (timed_owl(0, 0, 16), "Hardly any light reached the midtone. Check the tool and the lens."),
   )
 
-  found = sheet.job.judge(sheet.print())
+  found = sheet.judged()
   expect explain(found, :exposure) == complaint
   expect found.too_pale.is_empty() and found.too_dark.is_empty()
 }
@@ -204,7 +204,7 @@ test "with a round tool, or on the owl's negative, it's the tools that are to be
     ]),
   )
 
-  expect explain(sheet.job.judge(sheet.print()), :exposure)
+  expect explain(sheet.judged(), :exposure)
     == "{right_light} Compared with it, some areas are too pale and others too dark. Check each tool's place and size."
 }
 
@@ -227,7 +227,7 @@ test "a round tool that's all that spoiled the midtone is all that's spoken of" 
     (lighthouse_with([:wand(circle(:medium, 50, 30))]), "little"),
   )
 
-  found = sheet.job.judge(sheet.print())
+  found = sheet.judged()
   expect verdict(found) == "Exposure was to blame."
   expect explain(found, :exposure) == under_a_tool(miss)
   expect found.too_pale.is_empty() and found.too_dark.is_empty()
@@ -240,13 +240,13 @@ test "a tool that's only the wrong size gets a word about its size" {
     (sheets.owl_with(wand: circle(:large, 30, 55)), "pale. {more}"),
   )
 
-  expect explain(sheet.job.judge(sheet.print()), :exposure)
+  expect explain(sheet.judged(), :exposure)
     == "{right_light} Compared with it, parts of the print are too {complaint} {check_tools}"
 }
 
 test "a midtone that would be wrong without the hole over it keeps its outline and its stops" {
   sheet = lighthouse_with([:card(Card {}), :card(Card {}), :hole(over_the_sky)])
-  found = sheet.job.judge(sheet.print())
+  found = sheet.judged()
   expect not found.too_pale.is_empty()
   expect explain(found, :exposure)
     == "The midtone had about 1⅔ stops too much light. Halving the time takes off a stop. Compared with it, parts of the print are too pale. {more} {check_tools}"
@@ -276,7 +276,7 @@ test "wherever the round tools lay, a time is to be changed just when it would b
     ]
 
     sheet = Sheet { job, exposures }
-    found = job.judge(sheet.print())
+    found = sheet.judged()
     said = explain(found, :exposure)
     if is_within_the_limit(exposures, job) {
       expect said.starts_with(right_light)
@@ -293,7 +293,7 @@ test "wherever the round tools lay, a time is to be changed just when it would b
 
 test "a wand and a hole that make up for each other over the midtone are a match" {
   sheet = lighthouse_with([:hole(over_the_sky), :wand(over_the_sky)])
-  found = sheet.job.judge(sheet.print())
+  found = sheet.judged()
   expect verdict(found) == "That's a match. Frame it." and explain(found, :exposure) == right_light
 }
 
@@ -305,7 +305,7 @@ test "a moon that's burned in through a hard filter is blamed on contrast alone"
     tool: :hole(circle(:small, 75, 30)),
   })
 
-  found = sheet.job.judge(sheet.print())
+  found = sheet.judged()
   expect verdict(found) == "Contrast was to blame."
   expect explain(found, :contrast) == uneven("right", "2 grades too hard")
 }
@@ -315,7 +315,7 @@ test "whatever the exposures, a subject is named just when its part is outlined,
   exposures: List<Exposure>,
 ) {
   for sheet in [Sheet(:owl, exposures), Sheet(subject, exposures)] {
-    said = explain(sheet.job.judge(sheet.print()), :exposure)
+    said = explain(sheet.judged(), :exposure)
     for (fault, part, cure) in [
       ("dark", (6, 11), "hold it back more"),
       ("pale", (6, 11), "hold it back less"),
@@ -357,7 +357,7 @@ fn expect_true_complaint(sheet: Sheet) {
 
   // An owl or a moon that's outlined takes the place of these words.
   has_subject = sheet.job.scene == :owl and (pale + dark).any(part => part is (6, 11) | (15, 6))
-  said = explain(sheet.job.judge(sheet.print()), :exposure)
+  said = explain(sheet.judged(), :exposure)
   expect (said.cut_text(" Compared with it, ").1 else "") == if has_subject { "" } else { wanted }
 }
 
@@ -405,7 +405,7 @@ test "a burn through another filter makes the grade uneven, and one through the 
     ),
   )
 
-  found = sheet.job.judge(sheet.print())
+  found = sheet.judged()
   expect verdict(found) == "Contrast was to blame."
   expect explain(found, :contrast) == complaint
 }
@@ -429,7 +429,7 @@ fn model_grade_text(error: Int) -> Text {
 
 fn expect_true_grade(sheet: Sheet) {
   errors = model_grade_errors(sheet).sorted()
-  said = explain(sheet.job.judge(sheet.print()), :contrast)
+  said = explain(sheet.judged(), :contrast)
   if Set.of(errors).size > 1 {
     expect said == uneven(model_grade_text(errors[0]), model_grade_text(errors[errors.size - 1]))
   } else {
@@ -473,7 +473,7 @@ test "a wand over the midtone is named just while the time is within its limit" 
   )
 
   sheet = Sheet(:lighthouse, [under_the_wand(seconds)])
-  found = sheet.job.judge(sheet.print())
+  found = sheet.judged()
   expect explain(found, :exposure) == complaint
   expect found.too_pale.is_empty() and found.too_dark.is_empty()
 }
@@ -487,7 +487,7 @@ test "the verdict names every cause, even when a round tool lay over the midtone
   )
 
   sheet = Sheet { ..Sheet(:lighthouse, [Exposure { ..exposure, filter: :grade_4 }]), bath }
-  found = sheet.job.judge(sheet.print())
+  found = sheet.judged()
   expect verdict(found) == blame
   expect (explain(found, :exposure) == under_a_tool("little")) == (exposure.tool is :wand(_))
 }

@@ -23,7 +23,7 @@ pub view Board(index: Int, print: Print, name: Str) {
   var shows_marks = true
 
   // A strip gets no verdict, since judging one by eye is what the student is here to learn.
-  live found: Critique? = if print.is_sheet() { darkroom.job.judge(print) } else { none }
+  live found: Critique? = if print.is_sheet() { critique.judge(darkroom.job, print) } else { none }
   live measured: List<Reading> = if @found is some(found) {
     readings.shown(darkroom.job, print, found.worst_spot())
   } else {
