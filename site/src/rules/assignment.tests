@@ -1,5 +1,6 @@
 import ../sheets
-import ./critique { Cause }
+import ./comparison { Cause }
+import ./critique
 import ./negative
 import ./readings
 
@@ -142,8 +143,8 @@ test "the worst spot is the first part that's furthest out, when nothing else ab
     for reach in 1..20 {
       exposures = sheets.slightly_heavy(assignment.scene, Card { side, reach }).exposures
       compared =
-        critique.compare(sheet(exposures), assignment.target(), assignment.spots().midtone.patch)
-      is_otherwise_right = compared.is_match()
+        comparison.compare(sheet(exposures), assignment.target(), assignment.spots().midtone.patch)
+      is_otherwise_right = not Cause.all.any(cause => compared.blames(cause))
         and readings.measure(assignment, sheet(exposures)).all(reading => reading.points_off() <= 9)
 
       // A short bath neither hides the worst spot nor moves it.

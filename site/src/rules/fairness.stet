@@ -68,8 +68,8 @@ pub proof fn a_subject_is_named_fairly(job: Assignment, print: Print, subject: S
     fault.subject == subject and fault.percent >= 100
   }
 
-  claim is_too_little == (job.scene == :owl and found.too_pale.has(part))
-  claim is_too_much == (job.scene == :owl and found.too_dark.has(part))
+  claim is_too_little == (job.scene == :owl and found.compared.too_pale().has(part))
+  claim is_too_much == (job.scene == :owl and found.compared.too_dark().has(part))
 
   spec target = job.target().paper.exposures
   spec midtone = job.spots().midtone.patch
@@ -94,8 +94,8 @@ pub proof fn nothing_is_measured_by_a_spoiled_midtone(job: Assignment, print: Pr
     == exact_light(job.target().paper.exposures, midtone, :middle)
 
   spec found = judge(job, print)
-  claim if found.light() != :right {
-    found.too_pale.is_empty() and found.too_dark.is_empty() and found.subjects.is_empty()
+  claim if found.compared.light() != :right {
+    found.compared.wrong_shares.is_empty() and found.subjects.is_empty()
   }
 
   assignment.the_target_is_lit_all_over(job, midtone)
@@ -134,26 +134,25 @@ pub proof fn exposure_is_never_blamed_on_the_filter(job: Assignment, print: Prin
 // developer.
 pub proof fn verdict_ignores_order(job: Assignment, one: Print, other: Print) {
   require is_permutation(one.paper.exposures, other.paper.exposures)
-  claim judge(job, one) == Critique { ..judge(job, other), bath: judge_bath(one.bath) }
+
+  spec found = judge(job, other)
+  spec bath = comparison.judge_bath(one.bath)
+  claim judge(job, one) == Critique { ..found, compared: Comparison { ..found.compared, bath } }
 
   readings.equal_light_reads_alike(job, Print { ..one, bath: 60 }, Print { ..other, bath: 60 })
   equal_light_is_judged_alike(one, other, job.target(), job.spots().midtone.patch)
-
   prove one.has_round_tools() == other.has_round_tools()
-  (target, midtone) = (job.target(), job.spots().midtone.patch)
-  prove every part: Part {
-    wrong_share(one, target, midtone, part) == wrong_share(other, target, midtone, part)
-  }
-
-  prove is_under_tool(one, target, midtone) == is_under_tool(other, target, midtone)
-  prove subject_faults(job, one) == subject_faults(job, other)
 }
 
 // What's said of exposure and contrast depends only on the light that the paper had.
 pub proof fn equal_light_is_judged_alike(one: Print, other: Print, target: Print, midtone: Patch) {
   require are_lit_alike(one, other)
-  claim compare(one, target, midtone)
-    == Critique { ..compare(other, target, midtone), bath: judge_bath(one.bath) }
+
+  spec (first, second) = (compare(one, target, midtone), compare(other, target, midtone))
+  claim first.light_percent == second.light_percent and first.grades == second.grades
+  claim if first.is_midtone_under_tool == second.is_midtone_under_tool {
+    first == Comparison { ..second, bath: comparison.judge_bath(one.bath) }
+  }
 
   prove every patch: Patch {
     exact_ratio(one, target, patch) == exact_ratio(other, target, patch)
@@ -161,16 +160,11 @@ pub proof fn equal_light_is_judged_alike(one: Print, other: Print, target: Print
 
   overall = exact_ratio(one, target, midtone)
   if overall > 0 {
-    prove every miss: Miss {
-      parts.all.filter(part => shading_of(one, target, overall, part) == miss)
-        == parts.all.filter(part => shading_of(other, target, overall, part) == miss)
-    } by {
-      filter_same(
-        parts.all,
-        part => shading_of(one, target, overall, part) == miss,
-        part => shading_of(other, target, overall, part) == miss,
-      )
-    }
+    filter_same(
+      parts.all,
+      part => not (78 <= exact_share(one, target, overall, part) <= 128),
+      part => not (78 <= exact_share(other, target, overall, part) <= 128),
+    )
   }
 
   prove every part: Part {
@@ -190,8 +184,8 @@ pub proof fn advice_is_never_backward(print: Print, target: Print, midtone: Patc
 
   spec given = light_on(print, part.middle()) * light_on(target, midtone)
   spec due = light_on(print, midtone) * light_on(target, part.middle())
-  claim if compare(print, target, midtone).too_pale.has(part) { given < due }
-  claim if compare(print, target, midtone).too_dark.has(part) { given > due }
+  claim if compare(print, target, midtone).too_pale().has(part) { given < due }
+  claim if compare(print, target, midtone).too_dark().has(part) { given > due }
 
   rounding_keeps_order(print, target, part.middle(), midtone)
   rounding_keeps_order(print, target, midtone, part.middle())
@@ -210,8 +204,8 @@ pub proof fn a_right_time_keeps_shading_true(
   spec found = compare(print, target, midtone)
   spec given = light_on(print, part.middle())
   spec wanted = light_on(target, part.middle())
-  claim if found.light() == :right and found.too_pale.has(part) { given < wanted }
-  claim if found.light() == :right and found.too_dark.has(part) { given > wanted }
+  claim if found.light() == :right and found.too_pale().has(part) { given < wanted }
+  claim if found.light() == :right and found.too_dark().has(part) { given > wanted }
 
   ratio = exact_ratio(print, target, part.middle())
   percent_is_within(ratio, exact_ratio(print, target, midtone))
@@ -228,13 +222,13 @@ pub proof fn no_part_of_a_match_is_far_out(
 
   spec given = light_on(print, part.middle())
   spec wanted = light_on(target, part.middle())
-  claim if compare(print, target, midtone).is_match() {
+  claim if not compare(print, target, midtone).blames(:exposure) {
     2 * wanted < 3 * given and 2 * given < 3 * wanted
   }
 
   ratio = exact_ratio(print, target, part.middle())
   percent_is_within(ratio, exact_ratio(print, target, midtone))
-  prove if compare(print, target, midtone).is_match() { 6700 <= ratio < 15_000 }
+  prove if not compare(print, target, midtone).blames(:exposure) { 6700 <= ratio < 15_000 }
 
   // Neither limit is lost in the rounding.
   prove if 6700 <= ratio { 6700 * wanted <= 10_000 * given }
@@ -302,6 +296,6 @@ pub proof fn the_same_amount_is_the_right_exposure(print: Print, target: Print, 
   // So no part's share differs from the midtone's.
   found = compare(print, target, midtone)
   prove every part: Part {
-    not found.too_pale.has(part) and not found.too_dark.has(part)
+    not found.too_pale().has(part) and not found.too_dark().has(part)
   }
 }

@@ -1,7 +1,7 @@
 // The tones of a print and its target, measured at the same spots.
 import ./assignment { Assignment, Spot }
 import ./card { Patch }
-import ./critique
+import ./comparison
 import ./emulsion { Tone, develop, exact_grains, exact_through, fully_developed, struck_through }
 import ./enlarger { exact_light, total_light }
 import ./negative
@@ -127,7 +127,7 @@ pub fn far_spot(readings: [Reading]) -> Reading? {
 }
 
 pub proof fn equal_light_reads_alike(job: Assignment, one: Print, other: Print) {
-  require critique.are_lit_alike(one, other) and one.bath == other.bath
+  require comparison.are_lit_alike(one, other) and one.bath == other.bath
   claim exact_readings(job, one) == exact_readings(job, other)
   claim exact_part_readings(job, one) == exact_part_readings(job, other)
 

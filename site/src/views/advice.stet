@@ -1,7 +1,8 @@
 // The debrief's findings, in words.
 import ../rules/assignment { Subject }
 import ../rules/card { percent_at }
-import ../rules/critique { Cause, Critique, SubjectFault }
+import ../rules/comparison { Cause, Comparison, Miss }
+import ../rules/critique { Critique, SubjectFault }
 import ../rules/parts { Part }
 import ../rules/readings { Reading }
 
@@ -16,27 +17,27 @@ pub fn verdict(found: Critique) -> Text {
 
 pub fn explain(found: Critique, cause: Cause) -> Text {
   match cause {
-    :exposure => about_light(found) + about_shading(found) + about_far_spot(found)
+    :exposure => about_light(found.compared) + about_shading(found) + about_far_spot(found)
     :contrast => about_contrast(found)
-    :development => about_bath(found.bath)
+    :development => about_bath(found.compared.bath)
   }
 }
 
 // Under this percentage, a number of stops wouldn't help.
 const hardly_any = 5
 
-fn about_light(found: Critique) -> Text {
-  if found.is_midtone_under_tool {
-    amount = if found.light() == :too_little { "little" } else { "much" }
+fn about_light(compared: Comparison) -> Text {
+  if compared.is_midtone_under_tool {
+    amount = if compared.light() == :too_little { "little" } else { "much" }
     return "The midtone had too {amount} light only because a round tool lay over it. Check each tool's place and size before you change a time."
   }
 
-  if found.light_percent < hardly_any {
+  if compared.light_percent < hardly_any {
     return "Hardly any light reached the midtone. Check the tool and the lens."
   }
 
-  gap = stops_text(found.light_percent)
-  match found.light() {
+  gap = stops_text(compared.light_percent)
+  match compared.light() {
     :too_little => "The midtone had about {gap} too little light. Doubling the time adds a stop."
     :too_much => "The midtone had about {gap} too much light. Halving the time takes off a stop."
     :right => "The midtone had about the right amount of light."
@@ -56,16 +57,17 @@ expect [86, 116, 63, 200, 250, 25].map(stops_text)
 
 fn about_shading(found: Critique) -> Text {
   if not found.subjects.is_empty() { return found.subjects.map(about_subject).join("") }
-  complaint: Text = match (found.too_pale, found.too_dark) {
+  (pale, dark) = (found.compared.too_pale(), found.compared.too_dark())
+  complaint: Text = match (pale, dark) {
     ([], []) => return ""
-    (pale, []) => "{subject_and_verb(pale)} too pale. Give that a larger share of the light."
-    ([], dark) => "{subject_and_verb(dark)} too dark. Give that a smaller share of the light."
+    (_, []) => "{subject_and_verb(pale)} too pale. Give that a larger share of the light."
+    ([], _) => "{subject_and_verb(dark)} too dark. Give that a smaller share of the light."
     else => "some areas are too pale and others too dark."
   }
 
   remedy = if found.has_round_tools {
     " Check each tool's place and size."
-  } else if not found.too_pale.is_empty() and not found.too_dark.is_empty() {
+  } else if not pale.is_empty() and not dark.is_empty() {
     " Check where the card's edge lay, and raise the card to soften it."
   } else {
     ""
@@ -114,7 +116,7 @@ fn about_contrast(found: Critique) -> Text {
     return "These filters don't mix to quite the right grade. {how_far(far.reading)}, so try a single filter."
   }
 
-  (softest, hardest) = (found.grades.softest, found.grades.hardest)
+  (softest, hardest) = (found.compared.grades.softest, found.compared.grades.hardest)
   if softest != hardest {
     return "The grade is uneven. The softest part is {grade_text(softest)}, and the hardest is {grade_text(hardest)}. Use one filter for every exposure."
   }
@@ -137,7 +139,7 @@ fn grade_text(grades_harder: Int) -> Text {
   if grades_harder < 0 { "{gap} too soft" } else { "{gap} too hard" }
 }
 
-table about_bath(miss: critique.Miss) -> Str {
+table about_bath(miss: Miss) -> Str {
   :too_little => "Lifted too soon, before the blacks had filled in. Leave it until 1:00, however dark it looks."
   :too_much   => "Left in so long that the whites fogged. Lift it out by 2:00."
   :right      => "It had about the right time in the developer."

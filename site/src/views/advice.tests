@@ -182,7 +182,7 @@ test "neither subject is named when all the times are doubled, or the midtone ha
 
   found = sheet.judged()
   expect explain(found, :exposure) == complaint
-  expect found.too_pale.is_empty() and found.too_dark.is_empty()
+  expect found.compared.too_pale().is_empty() and found.compared.too_dark().is_empty()
 }
 
 fn owl_burned_by(burn: Exposure) -> Sheet { Sheet(:owl, timed_owl(8, 8, 0).exposures + [burn]) }
@@ -230,7 +230,7 @@ test "a round tool that's all that spoiled the midtone is all that's spoken of" 
   found = sheet.judged()
   expect verdict(found) == "Exposure was to blame."
   expect explain(found, :exposure) == under_a_tool(miss)
-  expect found.too_pale.is_empty() and found.too_dark.is_empty()
+  expect found.compared.too_pale().is_empty() and found.compared.too_dark().is_empty()
 }
 
 test "a tool that's only the wrong size gets a word about its size" {
@@ -247,7 +247,7 @@ test "a tool that's only the wrong size gets a word about its size" {
 test "a midtone that would be wrong without the hole over it keeps its outline and its stops" {
   sheet = lighthouse_with([:card(Card {}), :card(Card {}), :hole(over_the_sky)])
   found = sheet.judged()
-  expect not found.too_pale.is_empty()
+  expect not found.compared.too_pale().is_empty()
   expect explain(found, :exposure)
     == "The midtone had about 1⅔ stops too much light. Halving the time takes off a stop. Compared with it, parts of the print are too pale. {more} {check_tools}"
 }
@@ -281,12 +281,15 @@ test "wherever the round tools lay, a time is to be changed just when it would b
     if is_within_the_limit(exposures, job) {
       expect said.starts_with(right_light)
     } else if is_within_the_limit(sheets.away_from_circles(exposures), job) {
-      expect said == under_a_tool(if found.light_percent < 100 { "little" } else { "much" })
-      expect found.blames(:exposure) and found.too_pale.is_empty() and found.too_dark.is_empty()
+      expect said
+        == under_a_tool(if found.compared.light_percent < 100 { "little" } else { "much" })
+      expect found.blames(:exposure)
+        and found.compared.too_pale().is_empty()
+        and found.compared.too_dark().is_empty()
     } else {
       expect said.contains("the time") and not said.contains("only because")
-      expect found.too_pale.size == sheet.parts_too("pale").size
-      expect found.too_dark.size == sheet.parts_too("dark").size
+      expect found.compared.too_pale().size == sheet.parts_too("pale").size
+      expect found.compared.too_dark().size == sheet.parts_too("dark").size
     }
   }
 }
@@ -475,7 +478,7 @@ test "a wand over the midtone is named just while the time is within its limit" 
   sheet = Sheet(:lighthouse, [under_the_wand(seconds)])
   found = sheet.judged()
   expect explain(found, :exposure) == complaint
-  expect found.too_pale.is_empty() and found.too_dark.is_empty()
+  expect found.compared.too_pale().is_empty() and found.compared.too_dark().is_empty()
 }
 
 test "the verdict names every cause, even when a round tool lay over the midtone" {

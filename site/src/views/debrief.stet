@@ -1,7 +1,8 @@
 // What the student is told about a finished sheet.
 import fields
 import extra/data_table
-import ../rules/critique { Cause, Critique }
+import ../rules/comparison { Cause }
+import ../rules/critique { Critique }
 import ../rules/readings { Reading }
 import ../rules/rings
 import ./advice

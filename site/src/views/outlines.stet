@@ -9,9 +9,10 @@ import ../rules/tags
 pub view Outlines(found: Critique) {
   var marked: List<Part> = []
 
-  live pale_tags = tags.place(found.too_pale, @marked + found.too_dark)
-  live dark_tags =
-    tags.place(found.too_dark, @marked + found.too_pale + @pale_tags.flat_map(tag => tag.covered()))
+  live pale = found.compared.too_pale()
+  live dark = found.compared.too_dark()
+  live pale_tags = tags.place(@pale, @marked + @dark)
+  live dark_tags = tags.place(@dark, @marked + @pale + @pale_tags.flat_map(tag => tag.covered()))
 
   // The other markings keep their size as the print shrinks, so they're measured again.
   fn watch(overlay: HTMLElement) {

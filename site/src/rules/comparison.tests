@@ -12,8 +12,8 @@ fn sheet(exposures: [Exposure], bath: BathTime = 60) -> Print {
 }
 
 fn blamed(print: Print, target: [Exposure] = [base]) -> List<Cause> {
-  critique = compare(print, sheet(target), midtone)
-  Cause.all.filter(cause => critique.blames(cause))
+  compared = compare(print, sheet(target), midtone)
+  Cause.all.filter(cause => compared.blames(cause))
 }
 
 test "each cause of a straight print is judged apart from the others" (
@@ -52,7 +52,7 @@ test "a soft half and a hard half don't average out" {
 test "the narrowest band is found, on the side where it lies" (side: Side) {
   half = Exposure { ..base, seconds: 8 }
   print = sheet([half, Exposure { ..half, tool: :card(Card { side, reach: 1 }) }])
-  critique = compare(print, sheet([base]), midtone)
+  compared = compare(print, sheet([base]), midtone)
   band = parts.all.filter(part => match side {
     :left => part.column == 0
     :right => part.column == 19
@@ -60,14 +60,14 @@ test "the narrowest band is found, on the side where it lies" (side: Side) {
     :bottom => part.row == 19
   })
 
-  expect critique.too_pale == band and critique.too_dark.is_empty()
+  expect compared.too_pale() == band and compared.too_dark().is_empty()
 }
 
 test "a sky has to be burned in, with a soft edge near the right place" {
   target = [base, sky_burn]
   sky = parts.all.filter(part => part.row < 9)
-  expect compare(sheet([base]), sheet(target), midtone).too_pale == sky
-  expect compare(sheet(target), sheet([base]), midtone).too_dark == sky
+  expect compare(sheet([base]), sheet(target), midtone).too_pale() == sky
+  expect compare(sheet(target), sheet([base]), midtone).too_dark() == sky
 
   near = Exposure { ..base, tool: :card(Card { ..over_land, reach: each(11, 13) }) }
   expect blamed(sheet([near, base]), target).is_empty()
