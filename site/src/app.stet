@@ -5,6 +5,7 @@ import ./scenes/scene { Scene }
 import ./state/carrier
 import ./state/darkroom
 import ./state/keys
+import ./state/saved_work
 import ./views/board { Board }
 import ./views/brief
 import ./views/help { Help }
@@ -48,7 +49,7 @@ view Page() {
       <Help/>
     </header>
     <main>
-      if darkroom.has_lost_work {
+      if saved_work.is_lost {
         <p class="alert warning lost" role="alert">
           "Your saved work couldn't be read, so you're starting afresh."
         </p>

@@ -3,7 +3,6 @@ import json { Json }
 import ../scenes/scene { Scene }
 import ./assignment { Assignment, Frame }
 import ./critique
-import ./emulsion { longest_bath }
 import ./paper { Print }
 import ./session { Session, Step, sheets_in_a_box }
 
@@ -59,44 +58,6 @@ pub fn Course.perform(edit self, subject: Scene, seen: Attempt, step: Step) -> B
   if not @attempt(subject).has_same_paper(seen) { return false }
   @attempts.get_or_insert(subject, Attempt {}).box.perform(step)
   true
-}
-
-// How many seconds each tray's clock has counted, by its name.
-pub type Clocks = Map<Text, Int>
-
-// Each piece of paper has a clock of its own, so a late tick can't reach the next piece.
-pub fn Course.clock_name(self, subject: Scene) -> Text {
-  current = @attempt(subject)
-  "{subject.name}/{current.frame.number}/{current.box.prints.size}"
-}
-
-// Gives the paper in a negative's tray the time on its clock. Past the longest bath, it's lifted.
-pub fn Course.follow_clock(edit self, subject: Scene, clocks: Clocks) {
-  // A clock does nothing during a pause, to paper that's out of the tray, or to another negative.
-  spec before = old @attempt(subject)
-  claim if before.box.is_paused or before.box.bench is not :tray(_) { identical(self, old self) }
-  claim every other: Scene { other == subject or @attempt(other) == old @attempt(other) }
-  claim @attempt(subject) == Attempt { ..before, box: @attempt(subject).box }
-
-  // The paper keeps its exposures, and its time never runs backward. It's lifted out just when the
-  // clock has passed 4:00.
-  spec counted = clocks.get(old @clock_name(subject)) else 0
-  claim if before.box.bench is :tray(print) and not before.box.is_paused {
-    now = @attempt(subject)
-    if counted > 240 {
-      now.box.bench is :clear
-        and now.box.prints == before.box.prints + [Print { ..print, bath: 240 }]
-    } else {
-      now.box.bench == :tray(Print { ..print, bath: max(print.bath, counted) })
-        and now.box.prints == before.box.prints
-    }
-  }
-
-  seconds = clocks.get(@clock_name(subject)) else return
-  seen = @attempt(subject)
-  if seen.box.is_paused or seen.box.bench is not :tray(_) { return }
-  _ = @perform(subject, seen, :soak_until(seconds.clamp(0, longest_bath)))
-  if seconds > longest_bath { _ = @perform(subject, seen, :lift) }
 }
 
 // A match earns three stars on the first sheet, and one fewer on each sheet after that.

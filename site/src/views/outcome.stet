@@ -5,6 +5,7 @@ import widgets/dialog
 import ../rules/session { sheets_in_a_box }
 import ../scenes/scene { Scene }
 import ../state/darkroom
+import ../state/saved_work
 
 pub view Outcome() {
   live unmatched = Scene.all.first_where(subject => darkroom.best_stars.get(subject) == some(0))
@@ -42,7 +43,7 @@ action ask_to_start_again() {
   (subject, seen) = (darkroom.job.scene, darkroom.attempt)
   detail = "These strips and prints will be thrown away. You'll get a full box of paper and another frame of this scene, which needs a different time. You keep your stars."
   if await dialog.confirm("Start again?", detail: detail, accept: "Load another frame") {
-    darkroom.start_again(subject, seen)
+    saved_work.start_again(subject, seen)
   }
 }
 

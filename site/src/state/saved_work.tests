@@ -1,6 +1,7 @@
 import json
 import test_tabs { BrowserTab, css, open_tab, role, wait }
 import ../helpers { enter }
+import ../rules/paper
 import ../saves { exposed, hung, soaked }
 import ../views/brief
 
