@@ -1,6 +1,8 @@
 import json
-import test_tabs { BrowserTab, css, open_blank_tab, wait }
-import ./helpers { choose, enter, gray_at, print_sheet, stock }
+import test_tabs { css, wait }
+import ./helpers {
+  choose, enter, gray_at, open_on, print_sheet, reload, stock, store_work, verdict,
+}
 import ./rules/course { Course }
 import ./saves
 import ./sheets
@@ -87,14 +89,6 @@ const lost_work = "Your saved work couldn't be read, so you're starting afresh."
 // The lighthouse has been matched on the first sheet.
 fn good_save() -> Text { saves.after(saves.hung(:sheet)) }
 
-fn open_on(save: Str?) -> BrowserTab {
-  tab = open_blank_tab()
-  tab.store(:local, "course", save)
-  tab.visit("/")
-  wait(100ms)
-  tab
-}
-
 test "work and dials that were saved while the card was the only tool are all still there" {
   set_time_limit(2m)
   tab = open_on(saves.before_round_tools)
@@ -104,18 +98,17 @@ test "work and dials that were saved while the card was the only tool are all st
     "dials",
     `{"aperture":"f8","filter":"grade_3","seconds":7,` + card_over_left + "}",
   )
-  tab.reload()
+  reload(tab)
   choose(tab, "Mountain lake")
   expect not tab.is_visible(lost_work) and tab.texts(css(".rating")) == List.filled(4, "★★★")
   expect tab.texts(css(".tally li")) == ["0 s", "10 s"]
 
   // The next step saves it all in today's form.
   tab.click("Expose 7 s")
-  tab.reload()
-  wait(100ms)
+  reload(tab)
   expect tab.texts(css(".tally li")) == ["0 s", "7 s", "10 s", "17 s"]
   tab.click("Look at Sheet 1")
-  expect helpers.verdict(tab) == "That's a match. Frame it."
+  expect verdict(tab) == "That's a match. Frame it."
   expect tab.is_visible("10 s at f/8, grade 3, raised card over the bottom 60%")
 
   for control in ["Back to the enlarger", "Wand", "Expose 7 s"] { tab.click(control) }
@@ -135,14 +128,12 @@ test "a save that can't be read is reported, until work is next saved" {
   tab.click("Grade 4")
   choose(tab, "Three pears")
   expect tab.is_visible(lost_work)
-  tab.reload()
-  wait(100ms)
+  reload(tab)
   expect tab.is_visible(lost_work)
 
   tab.click("Take a strip")
   expect not tab.is_visible(lost_work)
-  tab.reload()
-  wait(100ms)
+  reload(tab)
   expect not tab.is_visible(lost_work) and stock(tab) == "3 of 4 strips, 3 of 3 sheets"
 }
 
@@ -159,26 +150,24 @@ test "however a save is damaged, the page says so just when it can't be read" {
   }
 
   for save in damaged {
-    tab.store(:local, "course", save)
+    store_work(tab, save)
     expect tab.is_visible(lost_work) == (json.try_decode<Course>(save) is none)
-    tab.store(:local, "course", none)
+    store_work(tab, none)
     expect not tab.is_visible(lost_work)
   }
 
-  tab.store(:local, "course", good)
-  tab.reload()
-  wait(100ms)
+  store_work(tab, good)
+  reload(tab)
   expect not tab.is_visible(lost_work) and tab.texts(css(".rating")) == ["★★★"]
 }
 
 test "a tab that still has the work doesn't say that it's lost, and saves it again" {
   set_time_limit(2m)
   tab = open_on(good_save())
-  tab.store(:local, "course", "damaged")
+  store_work(tab, "damaged")
   expect not tab.is_visible(lost_work) and tab.texts(css(".rating")) == ["★★★"]
   tab.click("Take a strip")
-  tab.reload()
-  wait(100ms)
+  reload(tab)
   expect stock(tab) == "3 of 4 strips, 2 of 3 sheets"
 }
 

@@ -1,19 +1,50 @@
 // Steps and questions that the page's tests share.
-import test_tabs { BrowserTab, TestFile, becomes_true, css, open_tab, role, wait }
+import test_tabs { BrowserTab, TestFile, becomes_true, css, open_blank_tab, open_tab, role, wait }
 import ./rules/paper { Cut }
 import ./saves
 import ./sheets { Sheet }
 import ./views/brief
 
+pub const strip_slider = "Where the strip lies, top to bottom"
+
+// The page shows no bench until a worker has drawn the negative.
+fn wait_for_negative() { wait(100ms) }
+
+pub fn visit(tab: BrowserTab) {
+  tab.visit("/")
+  wait_for_negative()
+}
+
+pub fn reload(tab: BrowserTab) {
+  tab.reload()
+  wait_for_negative()
+}
+
+// Opens the page in a new tab, on whatever the browser has saved.
 pub fn enter() -> BrowserTab {
   tab = open_tab("/")
-  wait(100ms)
+  wait_for_negative()
   tab
 }
 
+// Opens it on this work, which saves.tests can make.
+pub fn open_on(work: Str?) -> BrowserTab {
+  tab = open_blank_tab()
+  store_work(tab, work)
+  visit(tab)
+  tab
+}
+
+// To a page that's open, this is another tab's save. A tab that's asleep doesn't hear of one.
+pub fn store_work(tab: BrowserTab, work: Str?, is_heard: Bool = true) {
+  tab.store(:local, "course", work, is_heard: is_heard)
+}
+
+pub fn stored_work(tab: BrowserTab) -> Text? { tab.stored(:local, "course") }
+
 pub fn choose(tab: BrowserTab, title: Str) {
   tab.click(css("[role=tab]", showing: title))
-  wait(100ms)
+  wait_for_negative()
 }
 
 // The gray at one of a picture's own pixels, whatever size it's shown at.
@@ -73,9 +104,8 @@ pub fn verdict(tab: BrowserTab) -> Text { tab.texts(css(".board h2")).join("") }
 pub fn look_at(made: [Sheet], cut: Cut = :sheet) -> BrowserTab {
   subject = made[0].job.scene
   steps = made.flat_map(sheet => sheet.steps(cut: cut))
-  tab = enter()
+  tab = open_on(saves.after(steps, subject))
   choose(tab, brief.title(subject))
-  tab.store(:local, "course", saves.after(steps, subject))
   tab.click(if cut is :sheet { "Look at Sheet 1" } else { "Look at Strip 1" })
   wait(1s)
   tab

@@ -1,6 +1,6 @@
 import json
 import test_tabs { BrowserTab, css, open_tab, role, wait }
-import ../helpers { enter }
+import ../helpers { choose, enter, open_on, reload, soak_until, store_work, stored_work }
 import ../rules/paper
 import ../saves { exposed, hung, soaked }
 import ../views/brief
@@ -10,15 +10,9 @@ with test_tabs
 test "a tab that slept with a strip in the tray doesn't give its time to the next sheet" {
   set_time_limit(2m)
   strip = soaked(:strip(7), 150)
-  tab = enter()
-  tab.store(:local, "course", saves.after(strip))
+  tab = open_on(saves.after(strip))
   tab.hide()
-  tab.store(
-    :local,
-    "course",
-    saves.after(strip + [Step.lift] + soaked(:sheet, 10)),
-    is_heard: false,
-  )
+  store_work(tab, saves.after(strip + [Step.lift] + soaked(:sheet, 10)), is_heard: false)
   wait(1s)
   tab.show()
   wait(100ms)
@@ -40,12 +34,11 @@ test "in a tab that's behind, a click only brings the page up to date" {
   ]
 
   (shown, newest, clicks) = cases[each(0..7)]
-  tab = enter()
-  tab.store(:local, "course", saves.after(shown))
+  tab = open_on(saves.after(shown))
   before = tab.screen()
-  tab.store(:local, "course", saves.after(newest), is_heard: false)
+  store_work(tab, saves.after(newest), is_heard: false)
   for control in clicks { tab.click(control) }
-  expect tab.stored(:local, "course") == some(saves.after(newest))
+  expect stored_work(tab) == some(saves.after(newest))
   expect tab.screen() != before and tab.count(css(".lit, .board")) == 0
 
   // The controls would be locked if the timer were running.
@@ -56,10 +49,10 @@ test "in a tab that's behind, a click only brings the page up to date" {
 // latest save. Two browsers stand for two such windows. The first shows the Lighthouse.
 fn windows_apart(work: Course, title: Str) -> (BrowserTab, BrowserTab) {
   (tray, other) = (open_tab("/", browser: "apart"), enter())
-  helpers.choose(other, title)
+  choose(other, title)
   for tab in [tray, other] {
     tab.set_frame_rate(8)
-    tab.store(:local, "course", json.encode(work))
+    store_work(tab, json.encode(work))
   }
 
   (tray, other)
@@ -73,8 +66,7 @@ fn land_saves(work: Course, tray: BrowserTab, other: BrowserTab) {
   }
 
   tray.close()
-  other.reload()
-  wait(100ms)
+  reload(other)
 }
 
 test "an exposure stays on the paper, though another window's tray ticks at that moment" {
@@ -84,11 +76,11 @@ test "an exposure stays on the paper, though another window's tray ticks at that
   saves.perform_all(edit work, :woods, exposed(:sheet))
   (tray, other) = windows_apart(work, "Misty wood")
   other.click("Expose 4 s")
-  helpers.soak_until(tray, "0:23")
+  soak_until(tray, "0:23")
   land_saves(work, tray, other)
   expect other.texts(css(".tally li")) == ["18 s"]
 
-  helpers.choose(other, "Lighthouse")
+  choose(other, "Lighthouse")
   expect other.texts(role(:timer))[0] >= "0:23"
 }
 

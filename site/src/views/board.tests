@@ -1,5 +1,5 @@
 import test_tabs { css, wait }
-import ../helpers { develop, enter, expose, gray_at, stock }
+import ../helpers { develop, enter, expose, gray_at, open_on, stock, strip_slider }
 import ../saves
 
 with test_tabs
@@ -8,7 +8,7 @@ test "a test strip's bands bracket the target, and are written down" {
   set_time_limit(2m)
   tab = enter()
   tab.click("Take a strip")
-  tab.type("Where the strip lies, top to bottom", "2")
+  tab.type(strip_slider, "2")
   for reach in [0, 7, 14] {
     tab.type("Slide the card", "{reach}")
     expose(tab, 7)
@@ -38,8 +38,7 @@ test "a test strip's bands bracket the target, and are written down" {
 
 test "the zoom buttons don't hide the target's shadow" {
   set_time_limit(2m)
-  tab = enter()
-  tab.store(:local, "course", saves.after(saves.hung(:sheet)))
+  tab = open_on(saves.after(saves.hung(:sheet)))
   tab.click("Look at Sheet 1")
   shadow = tab.bounding_boxes(css("figure:last-child .ring"))[2]
   expect not tab.bounding_box("Zoom in").overlaps(shadow)
@@ -48,8 +47,7 @@ test "the zoom buttons don't hide the target's shadow" {
 test "no button lies over either picture, at any width" {
   set_time_limit(2m)
   (cut, name) = each((paper.Cut.sheet, "Sheet 1"), (paper.Cut.strip(7), "Strip 1"))
-  tab = enter()
-  tab.store(:local, "course", saves.after(saves.hung(cut)))
+  tab = open_on(saves.after(saves.hung(cut)))
   tab.click("Look at {name}")
   for width in [320, 390, 500, 640, 800, 1280, 1920] {
     tab.resize(width, 800)

@@ -1,5 +1,5 @@
 import test_tabs { BrowserTab, css }
-import ../helpers { develop, enter, expose }
+import ../helpers { develop, enter, expose, store_work }
 import ../rules/session { Step }
 import ../saves { hung, soaked }
 
@@ -34,7 +34,7 @@ test "the student is told when a sheet counts, when the paper runs out and when 
 
   tab = enter()
   for (steps, opening) in cases {
-    tab.store(:local, "course", saves.after(steps))
+    store_work(tab, saves.after(steps))
     expect coach_line(tab).starts_with(opening)
   }
 }

@@ -1,17 +1,14 @@
 import test_tabs { BrowserTab, css, open_blank_tab, role, wait }
-import ../helpers { enter }
+import ../helpers { enter, reload, stored_work, strip_slider, visit }
 
 with test_tabs
-
-const strip_slider = "Where the strip lies, top to bottom"
 
 // A strip is on the easel.
 fn phone(tool: Str) -> BrowserTab {
   tab = open_blank_tab()
   tab.add_touch_screen()
   tab.resize(390, 500)
-  tab.visit("/")
-  wait(100ms)
+  visit(tab)
   for control in ["Take a strip", tool] { tab.click(control) }
   tab
 }
@@ -46,8 +43,7 @@ test "a swipe that begins on the time's slider scrolls the page, and leaves the 
   expect (tab.bounding_box(css("h1")).y - top).abs() > 50.0
   for _ in 0..2 {
     expect tab.texts(css(".actions button"))[2] == "Expose 4 s" and tab.value("Seconds") == "4"
-    tab.reload()
-    wait(100ms)
+    reload(tab)
   }
 }
 
@@ -72,7 +68,7 @@ test "a tap sets a slider, and a sideways drag follows the finger" {
 
 // All that the page shows, which includes each slider's value, and all that it has saved.
 fn everything(tab: BrowserTab) -> (Text, Text?, Text?) {
-  (tab.screen(), tab.stored(:local, "course"), tab.stored(:session, "dials"))
+  (tab.screen(), stored_work(tab), tab.stored(:session, "dials"))
 }
 
 test "a scroll from any slider changes nothing, even for a moment, but a tap there does" {

@@ -1,6 +1,8 @@
 import json
 import test_tabs { BrowserTab, css, role, wait }
-import ../helpers { choose, develop, enter, expose, gray_at, look_at, places, print_sheet, verdict }
+import ../helpers {
+  choose, develop, enter, expose, gray_at, hold, look_at, places, print_sheet, store_work, verdict,
+}
 import ../rules/assignment { Assignment, Frame }
 import ../rules/card { Card, Patch }
 import ../rules/course { Course }
@@ -38,15 +40,15 @@ test "each target can be made with the page's own controls, and is drawn by the 
   // The first frame is loaded to begin with, so the page has to swap it for a later one.
   tab = enter()
   choose(tab, title)
-  tab.store(:local, "course", json.encode(work))
+  store_work(tab, json.encode(work))
   wait(100ms)
   for control in ["Take a sheet", lens, "Grade {grade}"] { tab.click(control) }
   expose(tab, times[restarts])
   if subject == :lake { burn_in_the_sky(tab, times[restarts], 12) }
   if subject == :owl {
-    helpers.hold(tab, "Wand", "Medium", 30, 55)
+    hold(tab, "Wand", "Medium", 30, 55)
     expose(tab, times[restarts])
-    helpers.hold(tab, "Hole", "Small", 75, 30)
+    hold(tab, "Hole", "Small", 75, 30)
     expose(tab, [16, 24, 10][restarts])
   }
 
@@ -227,7 +229,7 @@ test "a sheet that had only the hole isn't told about the card" {
   tab = enter()
   choose(tab, "Owl and moon")
   tab.click("Take a sheet")
-  helpers.hold(tab, "Hole", "Small", 75, 30)
+  hold(tab, "Hole", "Small", 75, 30)
   expose(tab, 16)
   expect tab.texts(css(".coach"))
     == ["Nothing shows yet. Develop it now, or shade part of it and give the rest more light."]

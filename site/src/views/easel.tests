@@ -1,9 +1,7 @@
 import test_tabs { BrowserTab, css, wait }
-import ../helpers { choose, enter, expose, gray_at, stock }
+import ../helpers { choose, enter, expose, gray_at, stock, strip_slider }
 
 with test_tabs
-
-const strip_slider = "Where the strip lies, top to bottom"
 
 test "the timer runs down with the settings locked, and leaves nothing to see" {
   tab = enter()

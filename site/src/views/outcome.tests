@@ -1,5 +1,5 @@
 import test_tabs { css, wait }
-import ../helpers { choose, develop, download_print, enter, expose, hold, print_sheet, stock }
+import ../helpers { develop, download_print, enter, expose, hold, open_on, print_sheet, stock }
 import ../saves
 
 with test_tabs
@@ -62,8 +62,7 @@ test "a tab leaves the board for good when another starts again" {
 
 test "someone who had matched four negatives is led to the owl, and is praised only after it" {
   set_time_limit(3m)
-  tab = enter()
-  tab.store(:local, "course", saves.before_round_tools)
+  tab = open_on(saves.before_round_tools)
   tab.click("Look at Sheet 1")
   expect tab.texts(css(".outcome p")) == ["You matched the target on sheet 1."]
   tab.click("Next negative")

@@ -1,6 +1,8 @@
 import json
 import test_tabs { BrowserTab, css, wait }
-import ../helpers { develop, enter, expose, gray_at, look_at, stock, verdict }
+import ../helpers {
+  develop, expose, gray_at, look_at, reload, stock, store_work, stored_work, verdict,
+}
 import ../rules/course { Course }
 import ../rules/enlarger { Exposure, Seconds }
 import ../rules/session { Step }
@@ -25,12 +27,8 @@ fn lighthouse(seconds: Seconds) -> Sheet {
   Sheet(:lighthouse, [Exposure { aperture: :f8, filter: :grade_2, seconds }])
 }
 
-// The lighthouse's first sheet is on the board, and these steps have been taken since it was hung.
-fn look_back_after(steps: [Step]) -> BrowserTab {
-  tab = look_at([lighthouse(9)])
-  tab.store(:local, "course", saves.after(lighthouse(9).steps() + steps))
-  tab
-}
+// What's saved if these steps have been taken since a lighthouse of 9 s was hung.
+fn work_after(steps: [Step]) -> Text { saves.after(lighthouse(9).steps() + steps) }
 
 test "an owl that had a stop too much is a match at a stop less" {
   set_time_limit(3m)
@@ -64,7 +62,7 @@ test "a sheet that was lifted too soon can be printed again, and itself stays as
   }
 
   // It's the very print that the target is drawn from, so every other pixel is the same too.
-  work = json.decode<Course>(tab.stored(:local, "course") else panic("nothing was saved"))
+  work = json.decode<Course>(stored_work(tab) else panic("nothing was saved"))
   expect work.attempt(:lighthouse).box.prints == [weak.print(), weak.job.target()]
 
   tab.click("Look at Sheet 1")
@@ -102,8 +100,7 @@ test "the controls stay as they were, and the new sheet can be given more light"
   for _ in 0..2 {
     expect tab.texts(css(".controls [aria-pressed=true]")) == ["16", "0", "Wand", "Medium"]
     expect tab.value("Seconds") == "3" and easel_labels(tab) == ["10 s"]
-    tab.reload()
-    wait(100ms)
+    reload(tab)
   }
 
   for control in ["f/8", "Grade 3", "Card", "Bottom", "Raise it for a soft edge"] {
@@ -138,24 +135,26 @@ test "the button is off, and says why, while it would cost work or there's no sh
   ]
 
   (steps, reason) = cases[each(0..3)]
-  tab = look_back_after(steps)
+  tab = look_at([lighthouse(9)])
+  store_work(tab, work_after(steps))
   expect tab.is_disabled("Print again") and tab.texts(css(".again p")) == [reason]
 }
 
 test "a tab that missed another's exposure only catches up, and spoils nothing" {
   set_time_limit(2m)
-  tab = look_back_after([:take_out(:strip(7))])
-  newest = saves.after(lighthouse(9).steps() + exposed(:strip(7)))
-  tab.store(:local, "course", newest, is_heard: false)
+  tab = look_at([lighthouse(9)])
+  store_work(tab, work_after([:take_out(:strip(7))]))
+  newest = work_after(exposed(:strip(7)))
+  store_work(tab, newest, is_heard: false)
   tab.click("Print again")
-  expect tab.stored(:local, "course") == some(newest) and tab.is_disabled("Print again")
+  expect stored_work(tab) == some(newest) and tab.is_disabled("Print again")
 }
 
 test "two tabs that both print again use one sheet between them" {
   set_time_limit(2m)
   tab = look_at([lighthouse(9)])
-  first = saves.after(lighthouse(9).steps() + [Step.print_again(0, :stop_more)])
-  tab.store(:local, "course", first, is_heard: false)
+  first = work_after([:print_again(0, :stop_more)])
+  store_work(tab, first, is_heard: false)
   print_with(tab, "1 stop less")
   tab.click("Back to the enlarger")
   expect easel_labels(tab) == ["18 s"] and stock(tab) == "4 of 4 strips, 1 of 3 sheets"
@@ -163,7 +162,8 @@ test "two tabs that both print again use one sheet between them" {
 
 test "a strip can't be printed again" {
   set_time_limit(2m)
-  tab = look_back_after(hung(:strip(7)))
+  tab = look_at([lighthouse(9)])
+  store_work(tab, work_after(hung(:strip(7))))
   expect tab.is_visible("Print again") and tab.is_visible(light)
   tab.click("Look at Strip 1")
   expect not tab.is_visible("Print again") and not tab.is_visible(light)
@@ -200,13 +200,13 @@ test "the second half of a double click does nothing to the new sheet or the con
   beneath = each("Seconds", "Develop", css(".easel"))
   tab = look_at([lighthouse(9)])
   tab.resize(390, 800)
-  before = tab.stored(:local, "course")
+  before = stored_work(tab)
 
   // A trial finds where that will be, so that the button can be scrolled to the same place.
   tab.press_in("Print again", "enter")
   wait(1s)
   place = middle_of(tab, beneath)
-  tab.store(:local, "course", before)
+  store_work(tab, before)
   tab.click("Look at Sheet 1")
   tab.focus("Print again")
   wait(1s)

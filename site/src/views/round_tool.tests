@@ -1,5 +1,5 @@
 import test_tabs { BrowserTab, css, wait }
-import ../helpers { develop, enter, expose, hold }
+import ../helpers { develop, enter, expose, hold, reload }
 
 with test_tabs
 
@@ -19,8 +19,7 @@ test "each tool keeps its own place and size, through a reload and after develop
 
   // The card is out of sight, so its keys leave it alone.
   tab.press("]")
-  tab.reload()
-  wait(100ms)
+  reload(tab)
   expect in_hand(tab) == "Hole, Small: At 100% across and 0% down"
   tab.click("Card")
   expect in_hand(tab) == "Card, Left: Card, covering 20% from the"
@@ -35,8 +34,7 @@ test "each tool keeps its own place and size, through a reload and after develop
 
   tab.click("Back to the enlarger")
   expect in_hand(tab) == "Card, Left: Card, covering 0% from the"
-  tab.reload()
-  wait(100ms)
+  reload(tab)
   tab.click("Wand")
   expect in_hand(tab) == "Wand, Large: At 30% across and 55% down"
   tab.click("Hole")

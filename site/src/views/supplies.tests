@@ -1,5 +1,5 @@
-import test_tabs { wait }
-import ../helpers { choose, enter, stock }
+import test_tabs
+import ../helpers { choose, enter, reload, stock, store_work, stored_work }
 import ../saves { hung }
 
 with test_tabs
@@ -19,8 +19,7 @@ test "each negative has its own box, which a reload or a second tab doesn't refi
   tab = enter()
   choose(tab, "Three pears")
   tab.click("Take a strip")
-  tab.reload()
-  wait(100ms)
+  reload(tab)
   expect stock(tab) == "3 of 4 strips, 3 of 3 sheets"
 
   other = enter()
@@ -33,7 +32,7 @@ test "a tab that hasn't heard that the sheets are gone can't take another" {
   set_time_limit(2m)
   spent = saves.after(hung(:sheet) + hung(:sheet) + hung(:sheet))
   tab = enter()
-  tab.store(:local, "course", spent, is_heard: false)
+  store_work(tab, spent, is_heard: false)
   expect stock(tab) == "4 of 4 strips, 3 of 3 sheets"
   tab.click("Take a sheet")
   expect stock(tab) == "4 of 4 strips, 0 of 3 sheets"
@@ -44,9 +43,8 @@ test "a saved box with extra paper in it isn't loaded" {
   set_time_limit(2m)
   tab = enter()
   tab.click("Take a strip")
-  saved = tab.stored(:local, "course") else panic("nothing was saved")
-  tab.store(:local, "course", saved.replace(`"sheets_left":3`, `"sheets_left":9`))
-  tab.reload()
-  wait(100ms)
+  saved = stored_work(tab) else panic("nothing was saved")
+  store_work(tab, saved.replace(`"sheets_left":3`, `"sheets_left":9`))
+  reload(tab)
   expect stock(tab) == "4 of 4 strips, 3 of 3 sheets"
 }

@@ -1,5 +1,5 @@
 import test_tabs { BoundingBox, BrowserTab, css, wait }
-import ../helpers { enter, look_at, places }
+import ../helpers { look_at, open_on, places, store_work }
 import ../rules/assignment { Assignment }
 import ../rules/card { Card, Patch }
 import ../rules/enlarger { Aperture, Exposure, Filter, total_light }
@@ -42,9 +42,8 @@ test "printing at a label's time gives the light at its band's middle, to a tent
 
 // A band hides whatever part of its label doesn't fit.
 fn expect_whole_labels(piece: Paper) {
-  tab = enter()
   steps = [Step.take_out(piece.cut)] + piece.exposures.map(exposure => Step.expose(exposure))
-  tab.store(:local, "course", saves.after(steps))
+  tab = open_on(saves.after(steps))
   for width in [360, 1280] {
     tab.resize(width, 800)
     wait(100ms)
@@ -154,7 +153,7 @@ test "centers' labels are whole and clear, on the board and on the easel" with t
   expect tab.count(css(".center")) == 5
   expect_clear_centers(tab, css("canvas[aria-label='Your print']"))
 
-  tab.store(:local, "course", saves.after(sheet.steps(cut: cut)[..6]))
+  store_work(tab, saves.after(sheet.steps(cut: cut)[..6]))
   wait(1s)
   expect_clear_centers(tab, css(".easel .paper"))
   easel = tab.bounding_box(css(".track"))

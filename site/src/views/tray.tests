@@ -1,12 +1,14 @@
-import test_tabs { css, role, wait }
-import ../helpers { choose, enter, expose, gray_at, soak_until }
+import test_tabs { BrowserTab, css, open_blank_tab, role, wait }
+import ../helpers {
+  choose, enter, expose, gray_at, open_on, reload, soak_until, stock, store_work, verdict, visit,
+}
 import ../saves
 
 with test_tabs
 
 const wet = "The paper in the developer"
 
-fn exposed_sheet() -> test_tabs.BrowserTab {
+fn exposed_sheet() -> BrowserTab {
   tab = enter()
   tab.click("Take a sheet")
   expect tab.is_disabled("Develop")
@@ -14,21 +16,20 @@ fn exposed_sheet() -> test_tabs.BrowserTab {
   tab
 }
 
-fn strip_in_the_tray(bath: emulsion.BathTime) -> test_tabs.BrowserTab {
-  tab = enter()
+fn strip_in_the_tray(bath: emulsion.BathTime) -> BrowserTab {
+  tab = open_on(saves.after(saves.soaked(:strip(7), bath)))
   tab.set_frame_rate(8)
-  tab.store(:local, "course", saves.after(saves.soaked(:strip(7), bath)))
   tab
 }
 
 // Puts the tray's clock back to where the saved work has it.
-fn wind_back(tab: test_tabs.BrowserTab) {
+fn wind_back(tab: BrowserTab) {
   for key in tab.stored_keys(:local) {
-    if key != "course" { tab.store(:local, key, none) }
+    if key.starts_with("tray/") { tab.store(:local, key, none) }
   }
 }
 
-fn all_saved(tab: test_tabs.BrowserTab) -> List<Text?> {
+fn all_saved(tab: BrowserTab) -> List<Text?> {
   tab.stored_keys(:local).map(key => tab.stored(:local, key))
 }
 
@@ -64,8 +65,7 @@ test "the clock waits through a pause, a hidden tab and another negative, and su
   choose(tab, "Three pears")
   wait(1m)
   choose(tab, "Lighthouse")
-  tab.reload()
-  wait(100ms)
+  reload(tab)
   expect tab.texts(role(:timer)) == ["0:12"]
 }
 
@@ -83,12 +83,10 @@ test "a sheet that's forgotten in two tabs is hung up once" {
 
 test "a sheet that was lifted out at 4:00 stays on the line through a reload and the next step" {
   set_time_limit(3m)
-  tab = enter()
-  tab.store(:local, "course", saves.after(saves.soaked(:sheet, 238)))
+  tab = open_on(saves.after(saves.soaked(:sheet, 238)))
   wait(1s)
   expect tab.is_visible("4:00 in the developer")
-  tab.reload()
-  wait(100ms)
+  reload(tab)
   expect tab.texts(css(".hung")) == ["Sheet 1"]
 
   (clicks, hung, paper) = each(
@@ -97,16 +95,15 @@ test "a sheet that was lifted out at 4:00 stays on the line through a reload and
   )
 
   for control in clicks { tab.click(control) }
-  tab.reload()
-  wait(100ms)
-  expect tab.count(css(".hung")) == hung and helpers.stock(tab) == paper
+  reload(tab)
+  expect tab.count(css(".hung")) == hung and stock(tab) == paper
 }
 
 test "a clock that's left over from lost work gives a new sheet none of its time" {
   set_time_limit(2m)
   tab = strip_in_the_tray(70)
   soak_until(tab, "1:12")
-  tab.store(:local, "course", none)
+  store_work(tab, none)
   tab.click("Take a sheet")
   expose(tab, 14)
   tab.click("Develop")
@@ -142,7 +139,7 @@ test "a pause holds through a second window, another negative and a reload" {
   choose(tab, "Three pears")
   choose(tab, "Lighthouse")
   wait(1s)
-  tab.reload()
+  reload(tab)
   wait(1s)
   expect tab.texts(role(:timer)) == ["1:10"]
 
@@ -178,8 +175,8 @@ test "whichever button puts the tray out of reach, its clock waits" {
     choose(tab, "Lighthouse")
   }
 
-  // There are three other negatives, and the lesson.
-  expect ways_out >= 4
+  // There are four other negatives, and the lesson.
+  expect ways_out == 5
 }
 
 test "a key that's meant for Pause doesn't lift the paper out" {
@@ -232,10 +229,10 @@ test "a sheet that was lifted out at 4:00 can be printed again, and the new one'
   tab.click("Develop")
   wait(70s)
   expect tab.is_visible("4:00 in the developer")
-  expect helpers.verdict(tab) == "Development was to blame."
+  expect verdict(tab) == "Development was to blame."
 
   tab.click("Print again")
-  expect helpers.stock(tab) == "4 of 4 strips, 1 of 3 sheets"
+  expect stock(tab) == "4 of 4 strips, 1 of 3 sheets"
   expect tab.texts(css(".tally li")) == ["14 s"] and tab.texts(css(".hung")) == ["Sheet 1"]
   wait(1s)
   tab.click("Develop")
@@ -244,12 +241,11 @@ test "a sheet that was lifted out at 4:00 can be printed again, and the new one'
 }
 
 // The saved work has the first sheet in the tray at 0:23, and its clock has this count.
-fn open_with_clock(count: Str) -> test_tabs.BrowserTab {
-  tab = test_tabs.open_blank_tab()
-  tab.store(:local, "course", saves.after(saves.soaked(:sheet, 23)))
+fn open_with_clock(count: Str) -> BrowserTab {
+  tab = open_blank_tab()
+  store_work(tab, saves.after(saves.soaked(:sheet, 23)))
   tab.store(:local, "tray/lighthouse/1/0", count)
-  tab.visit("/")
-  wait(100ms)
+  visit(tab)
   tab
 }
 
@@ -260,7 +256,7 @@ test "a clock that's ahead of the saved work runs on from its own time" {
   soak_until(tab, "1:10")
   expect tab.stored(:local, "tray/lighthouse/1/0") == some("70")
   tab.click("Lift it out")
-  expect helpers.verdict(tab) == "That's a match. Frame it."
+  expect verdict(tab) == "That's a match. Frame it."
   expect tab.texts(css(".outcome .rating")) == ["★★★"]
 }
 
