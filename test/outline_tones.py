@@ -17,7 +17,7 @@ OUTLINES = [(0.0, 0.25, "5cd3ff"), (0.5, 0.65, "ffe14d")]
 LINE, RIM = 2, 2
 
 STEPS = "; ".join([
-    "tab = look_at([burned_lake(30, seconds: 5)])",
+    "tab = look_at([burned_lake(30, burn: 5)])",
     "tab.resize(WIDTH, 800)",
     "wait(1s)",
     'tab.screenshot("marked-WIDTH")',

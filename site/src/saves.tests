@@ -2,10 +2,10 @@
 import json
 import ./rules/course { Course }
 import ./rules/emulsion { BathTime }
-import ./rules/enlarger { Exposure }
 import ./rules/paper { Cut }
 import ./rules/session { Step }
 import ./scenes/scene { Scene }
+import ./sheets { lighthouse_base }
 
 pub fn perform_all(edit work: Course, subject: Scene, steps: [Step]) {
   for step in steps {
@@ -26,9 +26,8 @@ pub fn after(steps: [Step], subject: Scene = :lighthouse) -> Text {
   json.encode(work)
 }
 
-pub fn exposed(cut: Cut) -> List<Step> {
-  [:take_out(cut), :expose(Exposure { aperture: :f8, filter: :grade_2, seconds: 14 })]
-}
+// These three take a piece of paper further and further, with the Lighthouse's right exposure.
+pub fn exposed(cut: Cut) -> List<Step> { [:take_out(cut), :expose(lighthouse_base)] }
 
 pub fn soaked(cut: Cut, bath: BathTime) -> List<Step> {
   exposed(cut) + [Step.dip, :soak_until(bath)]

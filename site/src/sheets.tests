@@ -1,6 +1,6 @@
-// Shaded sheets of frame 1, and a plain model of what's wrong with them, for the debrief's tests.
+// Exposures and sheets that the tests use as examples. They're all for frame 1.
 import ./rules/assignment { Assignment }
-import ./rules/card { Card, Patch }
+import ./rules/card { Card }
 import ./rules/critique { Critique }
 import ./rules/emulsion { BathTime }
 import ./rules/enlarger { Exposure, Filter, Seconds, total_light }
@@ -9,15 +9,25 @@ import ./rules/session { Step }
 import ./rules/tool { Center, Circle, Radius, Tool }
 import ./scenes/scene { Scene }
 
+// The unshaded exposure in each of these targets.
+pub const lighthouse_base = Exposure { aperture: :f8, filter: :grade_2, seconds: 14 }
+const lake_base = Exposure { aperture: :f8, filter: :grade_3, seconds: 10 }
+pub const owl_base = Exposure { aperture: :f8, filter: :grade_1, seconds: 8 }
+
+// What the enlarger is set to at first.
+pub const flash = Exposure { aperture: :f8, filter: :grade_2, seconds: 4 }
+
+pub fn print_of(exposures: [Exposure], bath: BathTime = 60) -> Print {
+  Print { paper: Paper { cut: :sheet, exposures }, bath }
+}
+
 pub data Sheet { job: Assignment, exposures: List<Exposure>, bath: BathTime = 60 }
 
 pub fn Sheet.new(subject: Scene, exposures: [Exposure]) -> Sheet {
   Sheet { job: Assignment { scene: subject, frame: :first }, exposures }
 }
 
-pub fn Sheet.print(self) -> Print {
-  Print { paper: Paper { cut: :sheet, exposures: @exposures }, bath: @bath }
-}
+pub fn Sheet.print(self) -> Print { print_of(@exposures, bath: @bath) }
 
 pub fn Sheet.judged(self) -> Critique { critique.judge(@job, @print()) }
 
@@ -28,61 +38,30 @@ pub fn Sheet.steps(self, cut: Cut = :sheet) -> List<Step> {
     + [Step.dip, :soak_until(@bath), :lift]
 }
 
-// The column and the row of each twentieth that's "pale", or each that's "dark", a row at a time.
-pub fn Sheet.parts_too(self, fault: Str) -> List<(Int, Int)> {
-  midtone = @light_against_target(@job.spots().midtone.patch)
-  if midtone == 0 or @is_midtone_under_tool() { return [] }
-  block(0, 20, 0, 20).filter(((column, row)) => {
-    middle = Patch { x: column * 45 + 22, y: row * 30 + 15 }
-    percent = 100 * @light_against_target(middle) / midtone
-    if fault == "pale" { percent < 78 } else { percent > 128 }
-  })
-}
-
-fn Sheet.is_midtone_under_tool(self) -> Bool {
-  away = Sheet { ..self, exposures: away_from_circles(@exposures) }
-  midtone = @job.spots().midtone.patch
-  not (8700 <= @light_against_target(midtone) < 11_600)
-    and 8700 <= away.light_against_target(midtone) < 11_600
-}
-
-fn Sheet.light_against_target(self, patch: Patch) -> Int {
-  wanted = total_light(@job.target().paper.exposures, patch, :middle)
-  10_000 * total_light(@exposures, patch, :middle) / wanted
-}
-
-// The twentieths between four notches, a row at a time.
-pub fn block(left: Int, right: Int, top: Int, bottom: Int) -> List<(Int, Int)> {
-  across = right - left
-  List.filled_by(across * (bottom - top), i => (left + i % across, top + i / across))
-}
-
 // Each card is held for the whole of the time that the target's midtone had.
 pub fn shaded(subject: Scene, cards: [Card]) -> Sheet {
   base = Assignment { scene: subject, frame: :first }.base()
   Sheet(subject, cards.map(held => Exposure { ..base, tool: :card(held) }))
 }
 
-const lake_base = Exposure { aperture: :f8, filter: :grade_3, seconds: 10 }
+pub fn straight_lighthouse(seconds: Seconds) -> Sheet {
+  Sheet(:lighthouse, [Exposure { ..lighthouse_base, seconds }])
+}
 
 pub fn straight_lake() -> Sheet { Sheet(:lake, [lake_base]) }
 
-// The sky is burned in, with the raised card over the bottom `percent`.
-pub fn burned_lake(percent: Int, seconds: Seconds = 10) -> Sheet {
-  held = Card { side: :bottom, reach: percent / 5, is_raised: true }
-  Sheet(:lake, [lake_base, Exposure { ..lake_base, seconds, tool: :card(held) }])
-}
-
-// The burn has the card where the target had it.
-pub fn timed_lake(
-  seconds: Seconds,
-  burn: Seconds,
+// The whole sheet has `base` seconds, and then the sky has `burn` more, with the raised card over
+// the bottom `percent`. The target has the card at 60%, and the rest as they are here.
+pub fn burned_lake(
+  percent: Int,
+  base: Seconds = 10,
+  burn: Seconds = 10,
   filter: Filter = :grade_3,
   burn_filter: Filter = :grade_3,
 ) -> Sheet {
-  held = Card { side: :bottom, reach: 12, is_raised: true }
+  held = Card { side: :bottom, reach: percent / 5, is_raised: true }
   Sheet(:lake, [
-    Exposure { ..lake_base, seconds, filter },
+    Exposure { ..lake_base, seconds: base, filter },
     Exposure { ..lake_base, seconds: burn, filter: burn_filter, tool: :card(held) },
   ])
 }
@@ -95,18 +74,9 @@ pub fn lighthouse_with_dark_ends() -> Sheet {
   shaded(:lighthouse, [Card {}, Card { side: :top, reach: 17 }, Card { side: :bottom, reach: 17 }])
 }
 
-// The water has a second too long, and the sky is burned in for `seconds` with the card too high.
-pub fn heavy_lake(seconds: Seconds) -> Sheet {
-  held = Card { side: :bottom, reach: 14, is_raised: true }
-  Sheet(:lake, [
-    Exposure { ..lake_base, seconds: 11 },
-    Exposure { ..lake_base, seconds, tool: :card(held) },
-  ])
-}
-
 // The three spots are all in the right half, which has only two seconds too long.
 pub fn lighthouse_with_a_seam() -> Sheet {
-  whole = Exposure { aperture: :f8, filter: :grade_2, seconds: 16 }
+  whole = Exposure { ..lighthouse_base, seconds: 16 }
   Sheet(:lighthouse, [
     whole,
     Exposure { ..whole, seconds: 4, tool: :card(Card { side: :right, reach: 10 }) },
@@ -137,14 +107,6 @@ pub fn circle(radius: Radius, across: Int, down: Int) -> Circle {
   Circle { center: Center { across: across / 5, down: down / 5 }, radius }
 }
 
-// What a band's label counts: the wand's exposures in full, and the hole's not at all.
-pub fn away_from_circles(exposures: [Exposure]) -> List<Exposure> {
-  exposures.filter(exposure => exposure.tool is not :hole(_)).map(exposure => {
-    Exposure { ..exposure, tool: :card(exposure.tool.as_card() else Card {}) }
-  })
-}
-
-pub const owl_base = Exposure { aperture: :f8, filter: :grade_1, seconds: 8 }
 const owl_wand = circle(:medium, 30, 55)
 const owl_hole = circle(:small, 75, 30)
 

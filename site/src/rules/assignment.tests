@@ -1,4 +1,4 @@
-import ../sheets
+import ../sheets { print_of }
 import ./comparison { Cause }
 import ./critique
 import ./negative
@@ -29,7 +29,7 @@ test "a straight print that matches looks like the target, and one that's blamed
   wanted = tones(assignment, assignment.target())
   for seconds in 1..=60 {
     exposure = Exposure { ..assignment.base(), filter, seconds }
-    print = Print { paper: Paper { cut: :sheet, exposures: [exposure] }, bath: 60 }
+    print = print_of([exposure])
     found = tones(assignment, print)
     gaps = List.filled_by(3, i => (found[i] - wanted[i]).abs())
     if critique.judge(assignment, print).is_match() {
@@ -38,10 +38,6 @@ test "a straight print that matches looks like the target, and one that's blamed
       expect gaps.any(gap => gap >= 20)
     }
   }
-}
-
-fn sheet(exposures: [Exposure], bath: emulsion.BathTime = 60) -> Print {
-  Print { paper: Paper { cut: :sheet, exposures }, bath }
 }
 
 test "errors that are each within their limit can't add up to a match that looks wrong" {
@@ -71,7 +67,7 @@ test "errors that are each within their limit can't add up to a match that looks
   )
 
   assignment = Assignment { scene: subject, frame: :first }
-  print = sheet([first, second])
+  print = print_of([first, second])
   expect tones(assignment, print)[0] - tones(assignment, assignment.target())[0] > 110
 
   // The lighthouse has only a second too long, so its filters do most of the harm.
@@ -96,7 +92,7 @@ test "the recipe with another time or lens is a match just when its light is wit
       exposures =
         in_base_times(assignment).map(exposure => Exposure { ..exposure, aperture, seconds })
       for bath in [50, 135] {
-        expect critique.judge(assignment, sheet(exposures, bath)).is_match()
+        expect critique.judge(assignment, print_of(exposures, bath)).is_match()
           == (87 <= percent <= 115)
       }
     }
@@ -113,7 +109,7 @@ test "the recipe still matches with all its times changed in any one proportion 
       List.filled(seconds, Exposure { ..exposure, aperture: :f16, seconds: 1 })
     })
 
-    expect critique.judge(assignment, sheet(exposures)).is_match()
+    expect critique.judge(assignment, print_of(exposures)).is_match()
   }
 }
 
@@ -124,7 +120,7 @@ fn model_worst_spot(assignment: Assignment, exposures: [Exposure]) -> (Patch, In
     for x in 22..900 by 45 {
       patch = Patch { x, y }
       clearness = negative.clearness_at(assignment, patch)
-      given = (sheet(exposures).tone_at(patch, clearness) + 5) / 10
+      given = (print_of(exposures).tone_at(patch, clearness) + 5) / 10
       wanted = (assignment.target().tone_at(patch, clearness) + 5) / 10
       if (given - wanted).abs() <= most { continue }
       most = (given - wanted).abs()
@@ -142,13 +138,17 @@ test "the worst spot is the first part that's furthest out, when nothing else ab
   for side in card.Side.all {
     for reach in 1..20 {
       exposures = sheets.slightly_heavy(assignment.scene, Card { side, reach }).exposures
-      compared =
-        comparison.compare(sheet(exposures), assignment.target(), assignment.spots().midtone.patch)
+      compared = comparison.compare(
+        print_of(exposures),
+        assignment.target(),
+        assignment.spots().midtone.patch,
+      )
       is_otherwise_right = not Cause.all.any(cause => compared.blames(cause))
-        and readings.measure(assignment, sheet(exposures)).all(reading => reading.points_off() <= 9)
+        and readings.measure(assignment, print_of(exposures))
+          .all(reading => reading.points_off() <= 9)
 
       // A short bath neither hides the worst spot nor moves it.
-      far = critique.judge(assignment, sheet(exposures, bath: 20)).far_spot?.reading
+      far = critique.judge(assignment, print_of(exposures, bath: 20)).far_spot?.reading
       if is_otherwise_right {
         expect far.map(worst => (worst.spot.patch, Int(worst.given), Int(worst.wanted)))
           == model_worst_spot(assignment, exposures)

@@ -1,7 +1,6 @@
-import ../sheets { away_from_circles }
+import ../model { away_from_circles }
+import ../sheets { flash }
 import ./parts
-
-const flash = Exposure { aperture: :f8, filter: :grade_2, seconds: 4 }
 
 fn outline(piece: Paper) -> List<(Int, Int, Int, Int, Int)> {
   of(piece).map(

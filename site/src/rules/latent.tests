@@ -1,4 +1,4 @@
-import ../sheets { circle }
+import ../sheets { circle, lighthouse_base }
 import ./card { Card }
 import ./paper { Cut }
 
@@ -41,13 +41,12 @@ test "every patch gets what the emulsion's own rule gives it" {
 }
 
 test "a wand and a hole in one place print just as one unshaded exposure does" {
-  base = Exposure { aperture: :f8, filter: :grade_2, seconds: 14 }
   disk = circle(:large, 50, 50)
   pair: List<Exposure> = [
-    Exposure { ..base, tool: :wand(disk) },
-    Exposure { ..base, tool: :hole(disk) },
+    Exposure { ..lighthouse_base, tool: :wand(disk) },
+    Exposure { ..lighthouse_base, tool: :hole(disk) },
   ]
   film = speckled_film()
   expect image(Paper { cut: :sheet, exposures: pair }, film)
-    == image(Paper { cut: :sheet, exposures: [base] }, film)
+    == image(Paper { cut: :sheet, exposures: [lighthouse_base] }, film)
 }

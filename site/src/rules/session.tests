@@ -1,4 +1,4 @@
-const flash = Exposure { aperture: :f8, filter: :grade_2, seconds: 4 }
+import ../sheets { flash }
 
 fn after(steps: [Step]) -> Session {
   var session = Session()

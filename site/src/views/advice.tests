@@ -1,9 +1,10 @@
+import ../model { away_from_circles, block, parts_too }
 import ../rules/assignment { Assignment }
 import ../rules/card { Card, Patch, Side }
 import ../rules/enlarger { Exposure, Filter, Seconds, total_light }
 import ../rules/tool { Circle, Tool }
 import ../scenes/scene { Scene }
-import ../sheets { Sheet, block, burned_lake, circle, owl_base, shaded, timed_lake, timed_owl }
+import ../sheets { Sheet, burned_lake, circle, lighthouse_base, owl_base, shaded, timed_owl }
 
 const less = "Give that a smaller share of the light."
 const more = "Give that a larger share of the light."
@@ -21,7 +22,7 @@ test "bad shading is placed where it lies, or not at all" {
       "the band from 40% to 60% of the way across is too dark. {less}",
     ),
     (sheets.lighthouse_with_dark_ends(), "parts of the print are too dark. {less}"),
-    (burned_lake(30, seconds: 5), "{both}"),
+    (burned_lake(30, burn: 5), "{both}"),
   )
 
   found = sheet.judged()
@@ -38,7 +39,7 @@ test "a card within a notch of the target's gets no complaint" {
 }
 
 test "when small errors add up, the spot that's furthest out is named" {
-  base = Exposure { aperture: :f8, filter: :grade_2, seconds: 10 }
+  base = Exposure { ..lighthouse_base, seconds: 10 }
   dodged = Exposure {
     ..base,
     seconds: 3,
@@ -47,11 +48,11 @@ test "when small errors add up, the spot that's furthest out is named" {
 
   (sheet, complaint) = each(
     (
-      sheets.heavy_lake(17),
+      burned_lake(70, base: 11, burn: 17),
       "highlight is 13 points darker than the target's, so give it a little less",
     ),
     (
-      sheets.heavy_lake(15),
+      burned_lake(70, base: 11, burn: 15),
       "highlight is 10 points darker than the target's, so give it a little less",
     ),
     (
@@ -73,8 +74,8 @@ test "a print that's far out away from the three spots is told of its worst spot
       "14 points darker than the target's, so give it a little less",
     ),
     (sheets.lake_with_a_seam(), "17 points darker than the target's, so give it a little less"),
-    (burned_lake(60, seconds: 15), "11 points darker than the target's, so give it a little less"),
-    (burned_lake(60, seconds: 6), "11 points paler than the target's, so give it a little more"),
+    (burned_lake(60, burn: 15), "11 points darker than the target's, so give it a little less"),
+    (burned_lake(60, burn: 6), "11 points paler than the target's, so give it a little more"),
   )
 
   found = sheet.judged()
@@ -85,18 +86,10 @@ test "a print that's far out away from the three spots is told of its worst spot
 
 test "a print that's at most 9 points out all over is a match" {
   sheet = each(
-    Sheet(:lighthouse, [Exposure { aperture: :f8, filter: :grade_2, seconds: 16 }]),
-    Sheet(
-      :lighthouse,
-      [Tool.wand(circle(:large, 50, 50)), :hole(circle(:large, 50, 50))].map(held => Exposure {
-        aperture: :f8,
-        filter: :grade_2,
-        seconds: 14,
-        tool: held,
-      }),
-    ),
-    burned_lake(60, seconds: 7),
-    burned_lake(60, seconds: 14),
+    sheets.straight_lighthouse(16),
+    lighthouse_with([:wand(circle(:large, 50, 50)), :hole(circle(:large, 50, 50))]),
+    burned_lake(60, burn: 7),
+    burned_lake(60, burn: 14),
     Sheet {
       job: Assignment { scene: :woods, frame: :third },
       exposures: [Exposure { aperture: :f11, filter: :grade_4, seconds: 7 }],
@@ -188,13 +181,11 @@ test "neither subject is named when all the times are doubled, or the midtone ha
 fn owl_burned_by(burn: Exposure) -> Sheet { Sheet(:owl, timed_owl(8, 8, 0).exposures + [burn]) }
 
 test "with a round tool, or on the owl's negative, it's the tools that are to be checked" {
-  base = Exposure { aperture: :f8, filter: :grade_2, seconds: 14 }
-  half = Exposure { ..base, seconds: 7 }
   sheet = each(
     owl_burned_by(Exposure { ..owl_base, seconds: 16, tool: :hole(circle(:small, 75, 20)) }),
     Sheet(:lighthouse, [
-      Exposure { ..base, tool: :wand(circle(:small, 10, 10)) },
-      Exposure { ..half, tool: :hole(circle(:small, 90, 90)) },
+      Exposure { ..lighthouse_base, tool: :wand(circle(:small, 10, 10)) },
+      Exposure { ..lighthouse_base, seconds: 7, tool: :hole(circle(:small, 90, 90)) },
     ]),
     // The card alone gives the owl and the moon their times.
     Sheet(:owl, [
@@ -212,7 +203,6 @@ fn under_a_tool(miss: Str) -> Text {
   "The midtone had too {miss} light only because a round tool lay over it. Check each tool's place and size before you change a time."
 }
 
-const lighthouse_base = Exposure { aperture: :f8, filter: :grade_2, seconds: 14 }
 const over_the_sky = circle(:small, 50, 40)
 
 fn lighthouse_with(tools: [Tool]) -> Sheet {
@@ -280,7 +270,7 @@ test "wherever the round tools lay, a time is to be changed just when it would b
     said = explain(found, :exposure)
     if is_within_the_limit(exposures, job) {
       expect said.starts_with(right_light)
-    } else if is_within_the_limit(sheets.away_from_circles(exposures), job) {
+    } else if is_within_the_limit(away_from_circles(exposures), job) {
       expect said
         == under_a_tool(if found.compared.light_percent < 100 { "little" } else { "much" })
       expect found.blames(:exposure)
@@ -288,8 +278,8 @@ test "wherever the round tools lay, a time is to be changed just when it would b
         and found.compared.too_dark().is_empty()
     } else {
       expect said.contains("the time") and not said.contains("only because")
-      expect found.compared.too_pale().size == sheet.parts_too("pale").size
-      expect found.compared.too_dark().size == sheet.parts_too("dark").size
+      expect found.compared.too_pale().size == parts_too(sheet, "pale").size
+      expect found.compared.too_dark().size == parts_too(sheet, "dark").size
     }
   }
 }
@@ -325,7 +315,7 @@ test "whatever the exposures, a subject is named just when its part is outlined,
       ("pale", (15, 6), "burn it in more"),
       ("dark", (15, 6), "burn it in less"),
     ] {
-      expect said.contains(cure) == (sheet.job.scene == :owl and sheet.parts_too(fault).has(part))
+      expect said.contains(cure) == (sheet.job.scene == :owl and parts_too(sheet, fault).has(part))
     }
 
     expect not (said.contains("Compared with the midtone") and said.contains("Compared with it"))
@@ -347,7 +337,7 @@ fn model_place(faulty: [(Int, Int)]) -> Text {
 }
 
 fn expect_true_complaint(sheet: Sheet) {
-  (pale, dark) = (sheet.parts_too("pale"), sheet.parts_too("dark"))
+  (pale, dark) = (parts_too(sheet, "pale"), parts_too(sheet, "dark"))
   has_tools = sheet.job.scene == :owl or sheet.exposures.any(it => it.tool is :wand(_) | :hole(_))
   reminder: Text = if has_tools { " {check_tools}" } else { "" }
   wanted: Text = match (pale.is_empty(), dark.is_empty()) {
@@ -396,14 +386,14 @@ fn uneven(softest: Str, hardest: Str) -> Text {
 
 test "a burn through another filter makes the grade uneven, and one through the same doesn't" {
   (sheet, complaint) = each(
-    (timed_lake(10, 10, burn_filter: :grade_0), uneven("2 grades too soft", "right")),
+    (burned_lake(60, burn_filter: :grade_0), uneven("2 grades too soft", "right")),
     (
-      timed_lake(10, 14, filter: :grade_5, burn_filter: :grade_0),
+      burned_lake(60, burn: 14, filter: :grade_5, burn_filter: :grade_0),
       uneven("1 grade too soft", "2 grades too hard"),
     ),
-    (timed_lake(10, 10, burn_filter: :grade_5), uneven("right", "1 grade too hard")),
+    (burned_lake(60, burn_filter: :grade_5), uneven("right", "1 grade too hard")),
     (
-      timed_lake(10, 10, filter: :grade_5, burn_filter: :grade_5),
+      burned_lake(60, filter: :grade_5, burn_filter: :grade_5),
       "Too hard by 2 grades, which bleaches the highlights and blocks the shadows. Use a lower filter.",
     ),
   )

@@ -10,7 +10,7 @@ import ../rules/enlarger { Exposure, Filter, Seconds }
 import ../rules/negative
 import ../saves
 import ../scenes/scene { Scene }
-import ../sheets { Sheet, slightly_heavy }
+import ../sheets { Sheet, burned_lake, slightly_heavy }
 
 with test_tabs
 
@@ -163,7 +163,11 @@ test "a match, a print with a plainer fault and one that's out at a spot have no
   set_time_limit(2m)
   seam = sheets.lighthouse_with_a_seam()
   tab = look_at([
-    each(Sheet(:lighthouse, seam.exposures[..1]), sheets.straight_lake(), sheets.heavy_lake(17)),
+    each(
+      Sheet(:lighthouse, seam.exposures[..1]),
+      sheets.straight_lake(),
+      burned_lake(70, base: 11, burn: 17),
+    ),
   ])
   expect tab.count(css("tbody tr")) == 3 and tab.count(css(".ring")) == 6
   expect not tab.is_visible("Worst spot")
@@ -181,7 +185,7 @@ test "after a short bath, the worst spot's row has the tone that's on the paper"
 
 test "the lake's Shadow label shows whole on a phone" {
   set_time_limit(2m)
-  tab = look_at([sheets.burned_lake(60)])
+  tab = look_at([burned_lake(60)])
   tab.resize(360, 800)
   wait(100ms)
   label = tab.bounding_box(css("figure:first-child .ring span", text: "Shadow"))
@@ -204,7 +208,7 @@ test "no ring's label is cut off, or covers a ring or another's label, at any wi
 
   // These worst spots lie in corners, along edges and next to other rings.
   (sheet, rings) = each(
-    (sheets.burned_lake(60), 3),
+    (burned_lake(60), 3),
     (sheets.timed_owl(8, 8, 16), 3),
     (sheets.lighthouse_with_a_seam(), 4),
     (slightly_heavy(:lighthouse, Card { side: :left, reach: 18, is_raised: true }), 4),

@@ -1,7 +1,8 @@
 import test_tabs { BrowserTab, css, wait }
 import ../helpers { download_print, look_at, places }
+import ../model { block, parts_too }
 import ../rules/card { Card }
-import ../sheets { Sheet, block, burned_lake, shaded, timed_lake }
+import ../sheets { Sheet, burned_lake, shaded }
 
 with test_tabs
 
@@ -42,7 +43,7 @@ test "the parts that are too pale or too dark are outlined and labeled, and no o
       rows(0, 15) + rows(85, 100),
       "Too dark, Too dark",
     ),
-    (burned_lake(30, seconds: 5), rows(0, 25), rows(50, 65), "Too pale, Too dark"),
+    (burned_lake(30, burn: 5), rows(0, 25), rows(50, 65), "Too pale, Too dark"),
   )
 
   tab = look_at([sheet])
@@ -113,11 +114,11 @@ test "the saved picture gets no outlines" {
 test "an outline says what to do, where another fault hides how its parts look" {
   set_time_limit(3m)
   (sheet, fault, label) = each(
-    (timed_lake(5, 10), "dark", "Hold back"),
-    (Sheet(:lake, timed_lake(20, 10).exposures[..1]), "pale", "Burn in"),
-    (timed_lake(10, 20), "dark", "Too dark"),
-    (Sheet { ..timed_lake(10, 20), bath: 20 }, "dark", "Hold back"),
-    (timed_lake(10, 20, filter: :grade_5, burn_filter: :grade_5), "dark", "Hold back"),
+    (burned_lake(60, base: 5), "dark", "Hold back"),
+    (Sheet(:lake, burned_lake(60, base: 20).exposures[..1]), "pale", "Burn in"),
+    (burned_lake(60, burn: 20), "dark", "Too dark"),
+    (Sheet { ..burned_lake(60, burn: 20), bath: 20 }, "dark", "Hold back"),
+    (burned_lake(60, burn: 20, filter: :grade_5, burn_filter: :grade_5), "dark", "Hold back"),
   )
 
   tab = look_at([sheet])
@@ -130,7 +131,7 @@ test "an outline says what to do, where another fault hides how its parts look" 
 
 test "a sheet that's still white is neither too pale nor too dark, and its key fits a phone" {
   set_time_limit(2m)
-  tab = look_at([Sheet { ..burned_lake(30, seconds: 5), bath: 6 }])
+  tab = look_at([Sheet { ..burned_lake(30, burn: 5), bath: 6 }])
   tab.resize(320, 800)
   wait(100ms)
   expect tab.texts(css(".name")) == ["Burn in", "Hold back"]
@@ -143,8 +144,8 @@ test "printed straight, the owl is outlined as too dark and the moon as too pale
   sheet = sheets.timed_owl(16, 0, 0)
   tab = look_at([sheet])
   (pale, dark) = (places(tab, css(".part.too-pale")), places(tab, css(".part.too-dark")))
-  expect pale == sheet.parts_too("pale") and pale.has((15, 6))
-  expect dark == sheet.parts_too("dark") and dark.has((6, 11))
+  expect pale == parts_too(sheet, "pale") and pale.has((15, 6))
+  expect dark == parts_too(sheet, "dark") and dark.has((6, 11))
   expect tab.texts(css(".blamed p")) == [
     "The midtone had about the right amount of light. Compared with the midtone, the owl had about 1 stop too much light, so hold it back more. Compared with the midtone, the moon had about 1 stop too little light, so burn it in more.",
   ]

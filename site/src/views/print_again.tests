@@ -4,10 +4,9 @@ import ../helpers {
   develop, expose, gray_at, look_at, reload, stock, store_work, stored_work, verdict,
 }
 import ../rules/course { Course }
-import ../rules/enlarger { Exposure, Seconds }
 import ../rules/session { Step }
 import ../saves { exposed, hung, soaked }
-import ../sheets { Sheet }
+import ../sheets { Sheet, straight_lighthouse }
 
 with test_tabs
 
@@ -23,12 +22,8 @@ fn what_you_did(tab: BrowserTab) -> List<Text> { tab.texts(css("[aria-label='Wha
 
 fn easel_labels(tab: BrowserTab) -> List<Text> { tab.texts(css(".easel :is(.tally li, .center)")) }
 
-fn lighthouse(seconds: Seconds) -> Sheet {
-  Sheet(:lighthouse, [Exposure { aperture: :f8, filter: :grade_2, seconds }])
-}
-
 // What's saved if these steps have been taken since a lighthouse of 9 s was hung.
-fn work_after(steps: [Step]) -> Text { saves.after(lighthouse(9).steps() + steps) }
+fn work_after(steps: [Step]) -> Text { saves.after(straight_lighthouse(9).steps() + steps) }
 
 test "an owl that had a stop too much is a match at a stop less" {
   set_time_limit(3m)
@@ -51,7 +46,7 @@ test "an owl that had a stop too much is a match at a stop less" {
 
 test "a sheet that was lifted too soon can be printed again, and itself stays as it was" {
   set_time_limit(3m)
-  weak = Sheet { ..lighthouse(14), bath: 30 }
+  weak = Sheet { ..straight_lighthouse(14), bath: 30 }
   tab = look_at([weak])
   expect verdict(tab) == "Development was to blame."
   tab.click("Print again")
@@ -72,7 +67,7 @@ test "a sheet that was lifted too soon can be printed again, and itself stays as
 
 test "the choice starts at the same light whenever a sheet is opened" {
   set_time_limit(3m)
-  tab = look_at([lighthouse(9)])
+  tab = look_at([straight_lighthouse(9)])
   expect tab.has_text(css(".blamed p"), "about ⅔ of a stop too little light")
   expect tab.texts(css(".again option")) == [
     "1 stop less", "⅔ stop less", "⅓ stop less", "Same light", "⅓ stop more", "⅔ stop more",
@@ -115,7 +110,7 @@ test "the controls stay as they were, and the new sheet can be given more light"
 
 test "a blank strip on the easel goes back in the box" {
   set_time_limit(2m)
-  tab = look_at([lighthouse(9)])
+  tab = look_at([straight_lighthouse(9)])
   for control in ["Back to the enlarger", "Take a strip", "Look at Sheet 1", "Print again"] {
     tab.click(control)
   }
@@ -135,14 +130,14 @@ test "the button is off, and says why, while it would cost work or there's no sh
   ]
 
   (steps, reason) = cases[each(0..3)]
-  tab = look_at([lighthouse(9)])
+  tab = look_at([straight_lighthouse(9)])
   store_work(tab, work_after(steps))
   expect tab.is_disabled("Print again") and tab.texts(css(".again p")) == [reason]
 }
 
 test "a tab that missed another's exposure only catches up, and spoils nothing" {
   set_time_limit(2m)
-  tab = look_at([lighthouse(9)])
+  tab = look_at([straight_lighthouse(9)])
   store_work(tab, work_after([:take_out(:strip(7))]))
   newest = work_after(exposed(:strip(7)))
   store_work(tab, newest, is_heard: false)
@@ -152,7 +147,7 @@ test "a tab that missed another's exposure only catches up, and spoils nothing" 
 
 test "two tabs that both print again use one sheet between them" {
   set_time_limit(2m)
-  tab = look_at([lighthouse(9)])
+  tab = look_at([straight_lighthouse(9)])
   first = work_after([:print_again(0, :stop_more)])
   store_work(tab, first, is_heard: false)
   print_with(tab, "1 stop less")
@@ -162,7 +157,7 @@ test "two tabs that both print again use one sheet between them" {
 
 test "a strip can't be printed again" {
   set_time_limit(2m)
-  tab = look_at([lighthouse(9)])
+  tab = look_at([straight_lighthouse(9)])
   store_work(tab, work_after(hung(:strip(7))))
   expect tab.is_visible("Print again") and tab.is_visible(light)
   tab.click("Look at Strip 1")
@@ -171,7 +166,7 @@ test "a strip can't be printed again" {
 
 test "printing again works by keyboard on a phone, and brings the easel into view" {
   set_time_limit(2m)
-  tab = look_at([lighthouse(9)])
+  tab = look_at([straight_lighthouse(9)])
   tab.resize(390, 700)
   expect not tab.overflows_horizontally(css("html"))
   (choice, button) = (tab.bounding_box(light), tab.bounding_box("Print again"))
@@ -198,7 +193,7 @@ fn middle_of(tab: BrowserTab, target: Str) -> F64 {
 test "the second half of a double click does nothing to the new sheet or the controls" {
   set_time_limit(3m)
   beneath = each("Seconds", "Develop", css(".easel"))
-  tab = look_at([lighthouse(9)])
+  tab = look_at([straight_lighthouse(9)])
   tab.resize(390, 800)
   before = stored_work(tab)
 

@@ -1,5 +1,6 @@
 import test_tabs { BoundingBox, BrowserTab, css, wait }
 import ../helpers { look_at, open_on, places, store_work }
+import ../model { away_from_circles }
 import ../rules/assignment { Assignment }
 import ../rules/card { Card, Patch }
 import ../rules/enlarger { Aperture, Exposure, Filter, total_light }
@@ -7,7 +8,7 @@ import ../rules/latent
 import ../rules/negative
 import ../rules/session { Step }
 import ../saves
-import ../sheets { Sheet, away_from_circles, circle }
+import ../sheets { Sheet, circle, lighthouse_base }
 
 fn labels(piece: Paper) -> List<Text> {
   bands.of(piece).map(band => label_of(band.totals, piece).join(", "))
@@ -76,19 +77,17 @@ test "every label fits its band, however small that is and however much it has h
   expect_whole_labels(Paper { cut: :sheet, exposures })
 }
 
-const flash = Exposure { aperture: :f8, filter: :grade_2, seconds: 14 }
-
 fn center_labels(piece: Paper) -> List<Text> {
   bands.centers(piece).map(center => label_of(bands.totals_at(piece, center), piece).join(", "))
 }
 
 test "a center has one label with all that it really had, if it's on the paper or its edge" {
   exposures: List<Exposure> = [
-    Exposure { ..flash, tool: :wand(circle(:small, 50, 35)) },
-    Exposure { ..flash, seconds: 3, tool: :hole(circle(:large, 50, 35)) },
-    Exposure { ..flash, seconds: 5, tool: :hole(circle(:small, 60, 35)) },
-    Exposure { ..flash, seconds: 2, tool: :hole(circle(:small, 100, 65)) },
-    Exposure { ..flash, seconds: 1, tool: :wand(circle(:small, 0, 70)) },
+    Exposure { ..lighthouse_base, tool: :wand(circle(:small, 50, 35)) },
+    Exposure { ..lighthouse_base, seconds: 3, tool: :hole(circle(:large, 50, 35)) },
+    Exposure { ..lighthouse_base, seconds: 5, tool: :hole(circle(:small, 60, 35)) },
+    Exposure { ..lighthouse_base, seconds: 2, tool: :hole(circle(:small, 100, 65)) },
+    Exposure { ..lighthouse_base, seconds: 1, tool: :wand(circle(:small, 0, 70)) },
   ]
 
   // The first two centers are each on the rim of the other's small tool.
@@ -125,7 +124,10 @@ fn expect_clear_centers(tab: BrowserTab, paper_box: Str) {
 test "a hole in the corner outlines seven parts, and its label shows whole" with test_tabs {
   set_time_limit(2m)
   tab = look_at([
-    Sheet(:lighthouse, [flash, Exposure { ..flash, tool: :hole(circle(:small, 0, 0)) }]),
+    Sheet(:lighthouse, [
+      lighthouse_base,
+      Exposure { ..lighthouse_base, tool: :hole(circle(:small, 0, 0)) },
+    ]),
   ])
   expect places(tab, css(".part.too-dark"))
     == [(0, 0), (1, 0), (0, 1), (1, 1), (0, 2), (1, 2), (0, 3)]
@@ -146,8 +148,11 @@ test "centers' labels are whole and clear, on the board and on the easel" with t
     (paper.Cut.strip(7), [(50, 60), (0, 35), (100, 65), (20, 50), (80, 45)]),
   )
 
-  wands =
-    spots.map(((across, down)) => Exposure { ..flash, tool: :wand(circle(:small, across, down)) })
+  wands = spots.map(((across, down)) => Exposure {
+    ..lighthouse_base,
+    tool: :wand(circle(:small, across, down)),
+  })
+
   sheet = Sheet(:lighthouse, wands)
   tab = look_at([sheet], cut: cut)
   expect tab.count(css(".center")) == 5
