@@ -1,10 +1,10 @@
 // The viewing board, where a print is judged beside its target in white light.
 import icons { Icon }
 import extra/zoomable { Zoom, Zoomable }
+import ../layout/ring_labels
 import ../rules/critique { Critique }
 import ../rules/paper { Print }
 import ../rules/readings { Reading }
-import ../rules/rings
 import ../state/carrier
 import ../state/darkroom
 import ./advice
@@ -84,7 +84,7 @@ view Comparison(print: Print, found: Critique?, measured: [Reading], shows_marks
             if shows_marks {
               <Tally
                 piece={print.paper}
-                taken={rings.covered(measured.map(reading => reading.spot.patch))}
+                taken={ring_labels.covered(measured.map(reading => reading.spot.patch))}
               />
             }
             if shows_marks { <Rings measured={measured}/> }

@@ -1,10 +1,10 @@
 // A small circle round a point of the paper, with a stem to its label.
+import ../layout/rectangle { Rectangle }
 import ../rules/card { width }
 import ../rules/paper { Cut }
-import ../rules/rings { Area }
 
 // The stem runs to the nearest point of the label's room. A smaller label keeps to that point.
-pub view Callout(x: Int, y: Int, room: Area, cut: Cut = :sheet, children: view(), ...span) {
+pub view Callout(x: Int, y: Int, room: Rectangle, cut: Cut = :sheet, children: view(), ...span) {
   (end_x, end_y) = room.nearest_to(x, y)
   (across, down) = (percent_of(end_x - x, width), percent_of(end_y - y, width))
   leftward = percent_of(room.left - end_x, room.right - room.left)

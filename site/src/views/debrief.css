@@ -8,7 +8,7 @@
 .percent { display: inline-block; min-width: 2.4em; }
 .swatch { display: inline-block; width: 1.15rem; height: 1.15rem; border: 1px solid #0005; vertical-align: middle; }
 
-/* rules/rings.stet leaves room for a label in type of 3.3cqw, so it mustn't be any larger. */
+/* layout/ring_labels.stet leaves room for a label in type of 3.3cqw, so it mustn't be larger. */
 .ring { --diameter: 16px; --ink: var(--safelight); --label: var(--safelight); color: #210b03; font-size: min(0.68rem, 3.3cqw); }
 
 @media (max-width: 30rem) {

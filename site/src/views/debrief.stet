@@ -1,10 +1,10 @@
 // What the student is told about a finished sheet.
 import fields
 import extra/data_table
+import ../layout/ring_labels
 import ../rules/comparison { Cause }
 import ../rules/critique { Critique }
 import ../rules/readings { Reading }
-import ../rules/rings
 import ./advice
 import ./callout { Callout }
 import ./picture { gray_of }
@@ -68,7 +68,7 @@ view Swatch(percent: Int) {
 
 // Rings round the places where the tones were measured. They lie over a whole sheet.
 pub view Rings(measured: [Reading]) {
-  live rooms = rings.place_labels(measured.map(reading => reading.spot.patch))
+  live rooms = ring_labels.place_labels(measured.map(reading => reading.spot.patch))
 
   for i, reading in measured key reading.kind {
     patch = reading.spot.patch

@@ -1,9 +1,9 @@
 // Outlines round the parts of a sheet that are too pale or too dark.
 import browser
+import ../layout/outline_labels
 import ../rules/card { notches }
 import ../rules/critique { Critique, Fault }
 import ../rules/parts { Part }
-import ../rules/tags
 
 // This lies over a whole sheet, and shares its parent with the other markings.
 pub view Outlines(found: Critique) {
@@ -11,8 +11,9 @@ pub view Outlines(found: Critique) {
 
   live pale = found.compared.too_pale()
   live dark = found.compared.too_dark()
-  live pale_tags = tags.place(@pale, @marked + @dark)
-  live dark_tags = tags.place(@dark, @marked + @pale + @pale_tags.flat_map(tag => tag.covered()))
+  live pale_labels = outline_labels.place(@pale, @marked + @dark)
+  live dark_labels =
+    outline_labels.place(@dark, @marked + @pale + @pale_labels.flat_map(label => label.covered()))
 
   // The other markings keep their size as the print shrinks, so they're measured again.
   fn watch(overlay: HTMLElement) {
@@ -32,11 +33,11 @@ pub view Outlines(found: Critique) {
           style.grid-area="{part.row + 1} / {part.column + 1}"
         ></span>
       }
-      labels = if fault == :pale { @pale_tags } else { @dark_tags }
-      for i, tag in labels key i {
+      labels = if fault == :pale { @pale_labels } else { @dark_labels }
+      for i, label in labels key i {
         <span
           class="name too-{fault.name}"
-          style.grid-area="{tag.row + 1} / {tag.column + 1} / span 1 / span {tags.span}"
+          style.grid-area="{label.row + 1} / {label.column + 1} / span 1 / span {outline_labels.span}"
         >
           {fault.label(found)}
         </span>

@@ -42,5 +42,5 @@ li {
   .label { writing-mode: vertical-rl; font-size: min(0.7rem, 96cqh / var(--length), 100cqw / var(--depth)); }
 }
 
-/* rules/labels.stet leaves room for these labels and the bands', so they mustn't be any larger. */
+/* layout/time_labels.stet leaves room for these labels and the bands', so they mustn't be larger. */
 .center { --diameter: 11px; --ink: #ffe3d0; --label: #120705d9; color: #ffe3d0; font-size: min(0.8rem, var(--type)); pointer-events: none; }

@@ -1,19 +1,19 @@
 // Labels that say how much light each band of the paper has had, and each round tool's center.
+import ../layout/rectangle { Rectangle }
+import ../layout/time_labels { Lettering }
 import ../rules/bands { Total }
 import ../rules/card { notch_height }
-import ../rules/labels { Lettering }
 import ../rules/paper { Paper }
-import ../rules/rings { Area }
 import ./callout { Callout }
 import ./words
 
 // This lies over a box that has the paper's shape. `taken` is what other markings cover.
-pub view Tally(piece: Paper, taken: [Area] = []) {
+pub view Tally(piece: Paper, taken: [Rectangle] = []) {
   live first_row = piece.cut.top() / notch_height
   live centers = bands.centers(piece)
   live placed = bands.of(piece).map(band => {
     lines = label_of(band.totals, piece)
-    (band, lines, labels.place_in_band(band, lettering(lines), @centers))
+    (band, lines, time_labels.place_in_band(band, lettering(lines), @centers))
   })
 
   <ol class="tally" aria-label="Light on each band" style.--rows={piece.cut.rows() / notch_height}>
@@ -32,11 +32,11 @@ pub view Tally(piece: Paper, taken: [Area] = []) {
   <CenterLabels piece={piece} taken={taken + @placed.map(((_, _, place)) => place.room)}/>
 }
 
-view CenterLabels(piece: Paper, taken: [Area]) {
+view CenterLabels(piece: Paper, taken: [Rectangle]) {
   live labeled =
     bands.centers(piece).map(center => (center, label_of(bands.totals_at(piece, center), piece)))
   live sized = @labeled.map(((center, lines)) => (center, lettering(lines)))
-  live rooms = labels.place_at_centers(@sized, piece.cut, taken)
+  live rooms = time_labels.place_at_centers(@sized, piece.cut, taken)
 
   for i, (center, lines) in @labeled key i {
     <Callout

@@ -1,6 +1,6 @@
+import ../rules/assignment { Assignment }
+import ../rules/parts
 import ../scenes/scene { Scene }
-import ./assignment { Assignment }
-import ./parts
 
 fn three_spots(subject: Scene) -> List<Patch> {
   spots = Assignment { scene: subject, frame: :first }.spots()
@@ -16,7 +16,7 @@ test "a label lies toward the middle, and makes way for an edge or another label
   expect corners(:lighthouse) == [(501, 238), (382, 114), (624, 482)]
 }
 
-fn overlaps(one: Area, other: Area) -> Bool {
+fn overlaps(one: Rectangle, other: Rectangle) -> Bool {
   max(one.left, other.left) < min(one.right, other.right)
     and max(one.top, other.top) < min(one.bottom, other.bottom)
 }

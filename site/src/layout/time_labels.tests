@@ -6,7 +6,7 @@ test "wherever a center is, a label of any size is whole on the paper and leaves
     for across in 0..=20 {
       room = place_at_centers([(Center { across, down }, text)], cut, [])[0]
       expect 0 <= room.left < room.right <= 900 and top <= room.top < room.bottom <= bottom
-      expect room.overlap([rings.square(45 * across, 30 * down, 22)]) == 0
+      expect room.overlap([rectangle.square(45 * across, 30 * down, 22)]) == 0
     }
   }
 }

@@ -1,11 +1,11 @@
 // Where the labels with times go, so that they leave the round tools' centers in view.
 //
 // Sizes are in patches, on the narrowest picture. On a wider one, tally.css draws them smaller.
-import ./bands { Band }
-import ./card { notch_height, notch_width, width }
-import ./paper { Cut }
-import ./rings { Area }
-import ./tool { Center }
+import ../rules/bands { Band }
+import ../rules/card { notch_height, notch_width, width }
+import ../rules/paper { Cut }
+import ../rules/tool { Center }
+import ./rectangle { Rectangle }
 
 // The largest type on each kind of label.
 const band_type = 44
@@ -28,9 +28,9 @@ pub fn Lettering.type_size(self, cut: Cut) -> F64 {
   min(F64(center_type), 100.0 * min(across, F64(cut.rows()) / F64(@depth())))
 }
 
-fn mark_at(center: Center) -> Area { rings.square(center.x(), center.y(), mark_radius) }
+fn mark_at(center: Center) -> Rectangle { rectangle.square(center.x(), center.y(), mark_radius) }
 
-pub data BandPlace { is_at_top: Bool, room: Area }
+pub data BandPlace { is_at_top: Bool, room: Rectangle }
 
 // A band's label lies at its foot, unless it would hide a center there and none at its top.
 pub fn place_in_band(band: Band, text: Lettering, centers: [Center]) -> BandPlace {
@@ -48,8 +48,8 @@ pub fn place_in_band(band: Band, text: Lettering, centers: [Center]) -> BandPlac
 
   inset = max(right - left - across, 0) / 2
   rise = min(down + band_type / 2, bottom - top)
-  foot = Area { left: left + inset, top: bottom - rise, right: right - inset, bottom }
-  head = Area { ..foot, top, bottom: top + rise }
+  foot = Rectangle { left: left + inset, top: bottom - rise, right: right - inset, bottom }
+  head = Rectangle { ..foot, top, bottom: top + rise }
   marks = centers.map(mark_at)
   is_at_top = foot.overlap(marks) > 0 and head.overlap(marks) == 0
   BandPlace { is_at_top, room: if is_at_top { head } else { foot } }
@@ -57,9 +57,13 @@ pub fn place_in_band(band: Band, text: Lettering, centers: [Center]) -> BandPlac
 
 // Gives each center's label in turn a room on the paper that's clear of that center. It takes the
 // one that hides least of the other centers, then least of anything else, and then the nearest.
-pub fn place_at_centers(labeled: [(Center, Lettering)], cut: Cut, taken: [Area]) -> List<Area> {
+pub fn place_at_centers(
+  labeled: [(Center, Lettering)],
+  cut: Cut,
+  taken: [Rectangle],
+) -> List<Rectangle> {
   marks = labeled.map(((center, _)) => mark_at(center))
-  var rooms = List<Area>()
+  var rooms = List<Rectangle>()
   for (center, text) in labeled {
     best = rooms_round(center, text, cut).min_by(room => {
       (x, y) = room.nearest_to(center.x(), center.y())
@@ -74,14 +78,19 @@ pub fn place_at_centers(labeled: [(Center, Lettering)], cut: Cut, taken: [Area])
 }
 
 // One that would hang over the paper's edge is moved in. The first is straight below the center.
-fn rooms_round(center: Center, text: Lettering, cut: Cut) -> List<Area> {
+fn rooms_round(center: Center, text: Lettering, cut: Cut) -> List<Rectangle> {
   scale = text.type_size(cut) / 100.0
   across = (F64(text.length()) * scale).to_int_clamped()
   down = (F64(text.depth()) * scale).to_int_clamped()
   lefts = starts(center.x(), across).map(left => left.clamp(0, width - across))
   tops = starts(center.y(), down).map(top => top.clamp(cut.top(), cut.top() + cut.rows() - down))
   lefts
-    .flat_map(left => tops.map(top => Area { left, top, right: left + across, bottom: top + down }))
+    .flat_map(left => tops.map(top => Rectangle {
+      left,
+      top,
+      right: left + across,
+      bottom: top + down,
+    }))
     .filter(room => room.is_clear_of(mark_at(center)))
 }
 
