@@ -1,6 +1,7 @@
 // A plain model of what's wrong with a sheet's shading. It's kept apart from the judging that it
 // checks, so that one slip can't change both.
-import ./rules/card { Card, Patch }
+import ./rules/card { Card }
+import ./rules/easel { Patch }
 import ./rules/enlarger { Exposure, total_light }
 import ./sheets { Sheet }
 

@@ -1,5 +1,5 @@
 // Where the labels go on a sheet's outlines.
-import ../rules/card { notches }
+import ../rules/easel { notches }
 import ../rules/parts { Part, Twentieth }
 
 // A label is this many parts wide, and one high.

@@ -1,5 +1,5 @@
 // Where the labels go on a sheet's rings.
-import ../rules/card { Patch, height, width }
+import ../rules/easel { Patch, height, width }
 import ./rectangle { Rectangle }
 
 // These are in patches, on the narrowest picture. On a wider one, debrief.css draws them smaller.

@@ -2,7 +2,7 @@
 //
 // Sizes are in patches, on the narrowest picture. On a wider one, tally.css draws them smaller.
 import ../rules/bands { Band }
-import ../rules/card { notch_height, notch_width, width }
+import ../rules/easel { notch_height, notch_width, width }
 import ../rules/paper { Cut }
 import ../rules/tool { Center }
 import ./rectangle { Rectangle }

@@ -1,6 +1,7 @@
 // What the student is asked to print from each scene, and how its target was made.
 import ../scenes/scene { Scene }
-import ./card { Card, Patch }
+import ./card { Card }
+import ./easel { Column, Patch, Row }
 import ./emulsion { fully_developed }
 import ./enlarger { Aperture, Exposure, Filter, Layer, Seconds, exact_light }
 import ./paper { Paper, Print }
@@ -77,9 +78,7 @@ pub fn Assignment.target(self) -> Print {
 pub data Spot { subject: Text?, patch: Patch }
 pub data Spots { highlight: Spot, midtone: Spot, shadow: Spot }
 
-fn spot(subject: Str, x: card.Column, y: card.Row) -> Spot {
-  Spot { subject, patch: Patch { x, y } }
-}
+fn spot(subject: Str, x: Column, y: Row) -> Spot { Spot { subject, patch: Patch { x, y } } }
 
 pub fn Assignment.spots(self) -> Spots {
   (highlight, midtone, shadow) = match @scene {

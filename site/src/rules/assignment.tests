@@ -1,6 +1,7 @@
 import ../sheets { print_of }
 import ./comparison { Cause }
 import ./critique
+import ./easel { Side, unshaded }
 import ./negative
 import ./readings
 
@@ -135,7 +136,7 @@ test "the worst spot is the first part that's furthest out, when nothing else ab
   set_time_limit(2m)
   assignment = Assignment { scene: Scene.all[each(0..5)], frame: :first }
   var named = 0
-  for side in card.Side.all {
+  for side in Side.all {
     for reach in 1..20 {
       exposures = sheets.slightly_heavy(assignment.scene, Card { side, reach }).exposures
       compared = comparison.compare(
@@ -178,6 +179,6 @@ test "printed straight, the owl is lost in shadow and the moon is nearly blank" 
 test "the owl's midtone is clear of both tools, at any size" (radius: tool.Radius) {
   midtone = Assignment { scene: :owl, frame: :first }.spots().midtone.patch
   for subject in Subject.all {
-    expect tool.Tool.wand(Circle { ..subject.circle(), radius }).share_at(midtone) == card.unshaded
+    expect tool.Tool.wand(Circle { ..subject.circle(), radius }).share_at(midtone) == unshaded
   }
 }

@@ -1,5 +1,6 @@
 // The card's edges divide a piece of paper into bands, each of which has had its own light.
-import ./card { Card, Patch, Share, notch_height, notch_width, notches, unshaded, width }
+import ./card { Card }
+import ./easel { Patch, Share, notch_height, notch_width, notches, unshaded, width }
 import ./enlarger { Aperture, Exposure, Filter }
 import ./paper { Paper }
 import ./tool { Center, Tool }

@@ -1,5 +1,6 @@
 import ../model { away_from_circles }
 import ../sheets { flash }
+import ./easel { unshaded }
 import ./parts
 
 fn outline(piece: Paper) -> List<(Int, Int, Int, Int, Int)> {
@@ -53,7 +54,6 @@ test "each part of the paper is in one band, whose label adds up to its light" (
     band = holders.first() else continue
     labeled =
       band.totals.sum(total => total.aperture.brightness * total.filter.on_fast * total.tenths)
-    expect labeled * card.unshaded
-      == 10 * enlarger.total_light(away_from_circles(sharp), patch, :fast)
+    expect labeled * unshaded == 10 * enlarger.total_light(away_from_circles(sharp), patch, :fast)
   }
 }

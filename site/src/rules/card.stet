@@ -1,37 +1,12 @@
-// Places on the easel, and the card that slides across it.
-
-// The easel is divided into patches, each of which is drawn as one pixel.
-pub const width = 900
-pub const height = 600
-
-// The card stops at notches, which are a twentieth of the easel apart.
-pub const notches = 20
-pub const notch_width = width / notches
-pub const notch_height = height / notches
-
-// The share of the light that reaches a patch when nothing is in the way.
-pub const unshaded = 180
-
-pub type Column = Int where 0 <= it < width
-pub type Row = Int where 0 <= it < height
-pub type Notch = Int where 0 <= it <= notches
-pub type Share = Int where 0 <= it <= unshaded
-
-pub data Patch { x: Column, y: Row }
-
-pub table Side | label: Str | is_sideways: Bool {
-  left         | "Left"     | true
-  right        | "Right"    | true
-  top          | "Top"      | false
-  bottom       | "Bottom"   | false
+// The card that slides across the easel.
+import ./easel {
+  Notch, Patch, Share, Side, height, notch_height, notch_width, notches, percent_at, unshaded,
+  width,
 }
 
 // The card comes in from one side, and covers `reach` notches. Flat on the paper it casts a sharp
 // shadow, and raised toward the lens it casts a soft one.
 pub data Card { side: Side = :left, reach: Notch = 0, is_raised: Bool = false }
-
-// How far over the easel a notch lies.
-pub fn percent_at(notch: Notch) -> Int { notch * 100 / notches }
 
 // How much of the easel the card covers.
 pub fn Card.percent(self) -> Int { percent_at(@reach) }

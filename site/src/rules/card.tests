@@ -1,3 +1,5 @@
+import ./easel { Column, Row }
+
 fn shares(card: Card, patches: [(Column, Row)]) -> List<Int> {
   patches.map(((x, y)) => Int(card.share_at(Patch { x, y })))
 }

@@ -2,7 +2,7 @@
 //
 // Two faults can hide each other, as when an overexposed sheet is snatched from the developer. So
 // each cause is judged by what was done to the paper, and not guessed from the tones.
-import ./card { Patch }
+import ./easel { Patch }
 import ./emulsion { BathTime }
 import ./enlarger { Exposure, Filter, Layer, exact_light, total_light }
 import ./paper { Print }

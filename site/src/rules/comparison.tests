@@ -1,5 +1,6 @@
 import ../sheets { print_of }
-import ./card { Card, Side }
+import ./card { Card }
+import ./easel { Side }
 import ./enlarger { Aperture, Exposure, Seconds }
 
 const midtone = Patch { x: 450, y: 500 }

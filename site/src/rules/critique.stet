@@ -1,10 +1,10 @@
 // What's to blame when a print differs from its assignment's target.
 import ./assignment { Assignment, Spot, Subject }
-import ./card { Patch }
 import ./comparison {
   Cause, Comparison, are_lit_alike, compare, exact_grade, exact_ratio, exact_share, grade_error,
   is_lit,
 }
+import ./easel { Patch }
 import ./emulsion { fully_developed }
 import ./enlarger { Exposure, Filter, exact_light }
 import ./paper { Print }

@@ -2,7 +2,8 @@
 //
 // Each layer of a patch holds grains of differing sensitivity. A grain that has had enough light
 // is struck. That can't be seen until the developer turns the struck grains into black silver.
-import ./card { Card, Patch, unshaded }
+import ./card { Card }
+import ./easel { Patch, unshaded }
 import ./enlarger { Amount, Aperture, Exposure, Filter, Layer, exact_light, total_light }
 import ./tool { Circle }
 

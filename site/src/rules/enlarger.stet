@@ -1,6 +1,7 @@
 // The enlarger's settings, and the light that they send to the paper.
 import json { Json }
-import ./card { Card, Patch, Share }
+import ./card { Card }
+import ./easel { Patch, Share }
 import ./tool { Circle, Tool }
 
 pub const longest_time = 60

@@ -1,5 +1,5 @@
 // The invisible picture that light leaves on a whole piece of paper.
-import ./card { Patch, height, width }
+import ./easel { Column, Patch, Row, height, width }
 import ./emulsion { Clearness, exact_grains, struck_in_layer }
 import ./enlarger { Exposure, Layer, exact_light }
 import ./paper { Paper }
@@ -31,7 +31,7 @@ spec fn Light.is_from(self, exposures: [Exposure], patch: Patch) -> Bool {
 }
 
 // Whether it gives the whole of a row the same light.
-fn is_level(exposure: Exposure, y: card.Row) -> Bool {
+fn is_level(exposure: Exposure, y: Row) -> Bool {
   not exposure.tool.is_sideways() and not exposure.tool.crosses(y)
 }
 
@@ -109,7 +109,7 @@ proof fn lights_add_up(
   row_and_column_add_up(exposures, patch.x, patch.y, :slow)
 }
 
-proof fn row_and_column_add_up(exposures: [Exposure], x: card.Column, y: card.Row, layer: Layer) {
+proof fn row_and_column_add_up(exposures: [Exposure], x: Column, y: Row, layer: Layer) {
   spec sideways = exposures.filter(exposure => exposure.tool.is_sideways())
   spec round = exposures.filter(exposure => exposure.tool.crosses(y))
   spec level = exposures.filter(exposure => is_level(exposure, y))

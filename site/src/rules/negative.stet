@@ -3,7 +3,7 @@ import ../scenes/brush { noise, ramp }
 import ../scenes/owl
 import ../scenes/scene { Scene }
 import ./assignment { Assignment }
-import ./card { Patch, height, width }
+import ./easel { Patch, height, width }
 import ./emulsion { Clearness }
 
 // How many stops lie between the scene's black and its white. A flat negative has few.

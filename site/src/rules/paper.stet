@@ -1,5 +1,5 @@
 // A piece of printing paper, before and after it's developed.
-import ./card { Patch, height, notch_height, notches }
+import ./easel { Patch, height, notch_height, notches }
 import ./emulsion { BathTime, Clearness, Tone }
 import ./enlarger { Exposure }
 

@@ -1,5 +1,5 @@
 // A sheet's shading is judged in twentieths each way, so no band that the card can make is missed.
-import ./card { Notch, Patch, Side, notch_height, notch_width, notches }
+import ./easel { Notch, Patch, Side, notch_height, notch_width, notches }
 
 pub type Twentieth = Int where 0 <= it < notches
 

@@ -1,7 +1,7 @@
 // The tones of a print and its target, measured at the same spots.
 import ./assignment { Assignment, Spot }
-import ./card { Patch }
 import ./comparison
+import ./easel { Patch }
 import ./emulsion { Tone, develop, exact_grains, exact_through, fully_developed, struck_through }
 import ./enlarger { exact_light, total_light }
 import ./negative

@@ -1,5 +1,5 @@
 // A print's exposures, made again with more light or less.
-import ./card { Patch }
+import ./easel { Patch }
 import ./emulsion { BathTime, Clearness, tone }
 import ./enlarger { Exposure, Layer, Seconds, exact_light, longest_time }
 

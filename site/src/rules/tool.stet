@@ -1,5 +1,6 @@
 // What's held between the lens and the paper: the card, or one of the two round tools.
-import ./card { Card, Notch, Patch, Row, Share, height, notch_height, notch_width, unshaded }
+import ./card { Card }
+import ./easel { Column, Notch, Patch, Row, Share, height, notch_height, notch_width, unshaded }
 
 pub table Radius | label: Str | patches: Int {
   small          | "Small"    | height * 15 / 100
@@ -67,7 +68,7 @@ pub fn Tool.crosses(self, y: Row) -> Bool {
   @circle() is some(disk) and (y - disk.center.y()).abs() < disk.radius.patches + softness
 }
 
-pub proof fn where_a_shadow_is_even(held: Tool, x: card.Column, y: Row) {
+pub proof fn where_a_shadow_is_even(held: Tool, x: Column, y: Row) {
   spec share = held.share_at(Patch { x, y })
   claim if held.is_sideways() { share == held.share_at(Patch { x, y: 0 }) }
   claim if not held.is_sideways() and not held.crosses(y) {

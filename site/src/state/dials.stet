@@ -2,6 +2,7 @@
 import json { Json }
 import storage
 import ../rules/card { Card }
+import ../rules/easel { notches }
 import ../rules/enlarger { Aperture, Exposure, Filter, Seconds }
 import ../rules/tool { Center, Circle, Tool }
 import ./darkroom
@@ -68,12 +69,12 @@ pub fn set_circle(next: Circle) {
 
 pub fn move_circle(across: Int, down: Int) {
   held = @setting.tool().circle() else return
-  center = Center { across: across.clamp(0, card.notches), down: down.clamp(0, card.notches) }
+  center = Center { across: across.clamp(0, notches), down: down.clamp(0, notches) }
   set_circle(Circle { ..held, center })
 }
 
 pub fn slide_card(reach: Int) {
-  set_card(Card { ..@setting.card, reach: reach.clamp(0, card.notches) })
+  set_card(Card { ..@setting.card, reach: reach.clamp(0, notches) })
 }
 
 pub fn set_time(seconds: Int) {

@@ -1,8 +1,8 @@
 // The debrief's findings, in words.
 import ../rules/assignment { Subject }
-import ../rules/card { percent_at }
 import ../rules/comparison { Cause, Comparison, Miss }
 import ../rules/critique { Critique, SubjectFault }
+import ../rules/easel { percent_at }
 import ../rules/parts { Part }
 import ../rules/readings { Reading }
 

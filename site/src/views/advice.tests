@@ -1,6 +1,7 @@
 import ../model { away_from_circles, block, parts_too }
 import ../rules/assignment { Assignment }
-import ../rules/card { Card, Patch, Side }
+import ../rules/card { Card }
+import ../rules/easel { Patch, Side }
 import ../rules/enlarger { Exposure, Filter, Seconds, total_light }
 import ../rules/tool { Circle, Tool }
 import ../scenes/scene { Scene }

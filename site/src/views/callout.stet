@@ -1,6 +1,6 @@
 // A small circle round a point of the paper, with a stem to its label.
 import ../layout/rectangle { Rectangle }
-import ../rules/card { width }
+import ../rules/easel { width }
 import ../rules/paper { Cut }
 
 // The stem runs to the nearest point of the label's room. A smaller label keeps to that point.

@@ -1,7 +1,8 @@
 // The controls for the enlarger and the tools. None is ever `disabled`, which would take the focus
 // from it. While one is locked it only says so, and the dials or the paper refuse the change.
 import icons { Icon }
-import ../rules/card { Card, Side, notches, percent_at }
+import ../rules/card { Card }
+import ../rules/easel { Notch, Side, notches, percent_at }
 import ../rules/enlarger { Aperture, Filter, longest_time }
 import ../rules/paper { lowest_strip }
 import ../rules/tool { Circle, Radius }
@@ -152,7 +153,7 @@ view CircleControls(held: Circle) {
   </fieldset>
 }
 
-view PlaceSlider(label: Str, notch: card.Notch, on.move: Int) {
+view PlaceSlider(label: Str, notch: Notch, on.move: Int) {
   <label class="place">
     {label}
     <Slider

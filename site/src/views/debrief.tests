@@ -4,8 +4,9 @@ import ../helpers {
   choose, develop, enter, expose, gray_at, hold, look_at, places, print_sheet, store_work, verdict,
 }
 import ../rules/assignment { Assignment, Frame }
-import ../rules/card { Card, Patch }
+import ../rules/card { Card }
 import ../rules/course { Course }
+import ../rules/easel { Patch }
 import ../rules/enlarger { Exposure, Filter, Seconds }
 import ../rules/negative
 import ../saves

@@ -1,5 +1,5 @@
 // The easel, seen from above.
-import ../rules/card { height }
+import ../rules/easel { height }
 import ../rules/paper { Paper }
 import ../state/carrier
 import ../state/darkroom

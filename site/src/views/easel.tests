@@ -123,12 +123,12 @@ test "the strip, the card and the bands are drawn where the light falls" {
   tab.type("Slide the card", "5")
   expose(tab, 4)
 
-  easel = tab.bounding_box(css(".track"))
+  baseboard = tab.bounding_box(css(".track"))
   strip = tab.bounding_box(css(".easel .paper"))
-  expect (strip.y - easel.y - easel.height * 0.6).abs() < 1.0
-  expect (strip.height - easel.height * 0.3).abs() < 1.0
+  expect (strip.y - baseboard.y - baseboard.height * 0.6).abs() < 1.0
+  expect (strip.height - baseboard.height * 0.3).abs() < 1.0
 
-  edge = easel.x + easel.width * 0.75
+  edge = baseboard.x + baseboard.width * 0.75
   expect (tab.bounding_box(css(".shadow")).x - edge).abs() < 1.0
   expect (tab.bounding_boxes(css(".tally li"))[1].x - edge).abs() < 1.0
   expect tab.texts(css(".tally li")) == ["4 s", "0 s"]
@@ -143,8 +143,8 @@ test "the right mouse button moves neither the card nor the wand" {
   tab = enter()
   tab.click(each("Card", "Wand"))
   before = tool_place(tab)
-  easel = tab.bounding_box(css(".window"))
-  tab.point_at(css(".window"), easel.width * 0.9, easel.height * 0.2)
+  baseboard = tab.bounding_box(css(".window"))
+  tab.point_at(css(".window"), baseboard.width * 0.9, baseboard.height * 0.2)
   tab.right_click(css(".window"))
   expect tool_place(tab) == before
 
@@ -161,14 +161,14 @@ test "a second finger neither moves the card or the wand, nor ends the first one
 
   tab = enter()
   tab.click(tool)
-  easel = tab.bounding_box(css(".window"))
-  tab.finger_down(css(".window"), easel.width * 0.5, easel.height * 0.5)
-  tab.finger_move(css(".window"), easel.width * 0.3, easel.height * 0.5)
+  baseboard = tab.bounding_box(css(".window"))
+  tab.finger_down(css(".window"), baseboard.width * 0.5, baseboard.height * 0.5)
+  tab.finger_move(css(".window"), baseboard.width * 0.3, baseboard.height * 0.5)
   expect tool_place(tab) == midway
-  tab.finger_down(css(".window"), easel.width * 0.9, easel.height * 0.2, finger: 2)
+  tab.finger_down(css(".window"), baseboard.width * 0.9, baseboard.height * 0.2, finger: 2)
   tab.finger_up(finger: 2)
   expect tool_place(tab) == midway
-  tab.finger_move(css(".window"), easel.width * 0.2, easel.height * 0.5)
+  tab.finger_move(css(".window"), baseboard.width * 0.2, baseboard.height * 0.5)
   tab.finger_up()
   expect tool_place(tab) == at_last
 }

@@ -1,8 +1,8 @@
 // Outlines round the parts of a sheet that are too pale or too dark.
 import browser
 import ../layout/outline_labels
-import ../rules/card { notches }
 import ../rules/critique { Critique, Fault }
+import ../rules/easel { notches }
 import ../rules/parts { Part }
 
 // This lies over a whole sheet, and shares its parent with the other markings.

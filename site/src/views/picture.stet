@@ -1,6 +1,6 @@
 // Canvases that show a print or a negative.
 import browser
-import ../rules/card { width }
+import ../rules/easel { width }
 import ../rules/emulsion { BathTime, Clearness, black, grains_per_patch }
 import ../rules/latent
 import ../rules/paper { Paper }

@@ -1,5 +1,5 @@
 // The wand or the hole on the easel, which follows a drag or the arrow keys.
-import ../rules/card { notches, percent_at, width }
+import ../rules/easel { notches, percent_at, width }
 import ../rules/tool { Center, Circle, softness }
 import ../state/dials
 import ./words

@@ -1,5 +1,5 @@
 // The card on the easel, which follows a drag.
-import ../rules/card { notches }
+import ../rules/easel { notches }
 import ../state/dials
 
 // `grip` is how many notches behind the card's edge the pointer took hold of it.

@@ -2,7 +2,7 @@
 import ../layout/rectangle { Rectangle }
 import ../layout/time_labels { Lettering }
 import ../rules/bands { Total }
-import ../rules/card { notch_height }
+import ../rules/easel { notch_height }
 import ../rules/paper { Paper }
 import ./callout { Callout }
 import ./words
@@ -43,7 +43,7 @@ view CenterLabels(piece: Paper, taken: [Rectangle]) {
       class="center"
       role="note"
       aria-label="Light at {words.place_text(center)}"
-      style.--type="{lettering(lines).type_size(piece.cut) * 100.0 / F64(card.width)}cqw"
+      style.--type="{lettering(lines).type_size(piece.cut) * 100.0 / F64(easel.width)}cqw"
       x={center.x()}
       y={center.y()}
       room={@rooms[i]}

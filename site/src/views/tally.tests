@@ -2,7 +2,8 @@ import test_tabs { BoundingBox, BrowserTab, css, wait }
 import ../helpers { look_at, open_on, places, store_work }
 import ../model { away_from_circles }
 import ../rules/assignment { Assignment }
-import ../rules/card { Card, Patch }
+import ../rules/card { Card }
+import ../rules/easel { Patch }
 import ../rules/enlarger { Aperture, Exposure, Filter, total_light }
 import ../rules/latent
 import ../rules/negative
@@ -161,11 +162,14 @@ test "centers' labels are whole and clear, on the board and on the easel" with t
   store_work(tab, saves.after(sheet.steps(cut: cut)[..6]))
   wait(1s)
   expect_clear_centers(tab, css(".easel .paper"))
-  easel = tab.bounding_box(css(".track"))
+  baseboard = tab.bounding_box(css(".track"))
   for i, mark in tab.bounding_boxes(css(".center")) {
-    expect (mark.x + mark.width / 2.0 - easel.x - easel.width * F64(spots[i].0) / 100.0).abs() < 1.0
-    expect (mark.y + mark.height / 2.0 - easel.y - easel.height * F64(spots[i].1) / 100.0).abs()
-      < 1.0
+    expect (
+      mark.x + mark.width / 2.0 - baseboard.x - baseboard.width * F64(spots[i].0) / 100.0
+    ).abs() < 1.0
+    expect (
+      mark.y + mark.height / 2.0 - baseboard.y - baseboard.height * F64(spots[i].1) / 100.0
+    ).abs() < 1.0
   }
 }
 

@@ -1,5 +1,5 @@
 // How times and prints are written.
-import ../rules/card { percent_at }
+import ../rules/easel { percent_at }
 import ../rules/enlarger { Exposure }
 import ../rules/paper { Print }
 import ../rules/tool { Center }
