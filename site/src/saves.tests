@@ -3,7 +3,7 @@ import json
 import ./rules/course { Course }
 import ./rules/emulsion { BathTime }
 import ./rules/paper { Cut }
-import ./rules/session { Step }
+import ./rules/paper_box { Step }
 import ./scenes/scene { Scene }
 import ./sheets { lighthouse_base }
 

@@ -5,7 +5,7 @@ import ./rules/critique { Critique }
 import ./rules/emulsion { BathTime }
 import ./rules/enlarger { Exposure, Filter, Seconds, total_light }
 import ./rules/paper { Cut, Paper, Print }
-import ./rules/session { Step }
+import ./rules/paper_box { Step }
 import ./rules/tool { Center, Circle, Radius, Tool }
 import ./scenes/scene { Scene }
 

@@ -5,8 +5,8 @@ import ./easel { Column, Patch, Row }
 import ./emulsion { fully_developed }
 import ./enlarger { Aperture, Exposure, Filter, Layer, Seconds, exact_light }
 import ./paper { Paper, Print }
+import ./paper_box { PaperBox }
 import ./parts { Part, Twentieth }
-import ./session { Session }
 import ./tool { Center, Circle, Radius }
 
 // Each scene was shot three times, and each frame is denser or thinner than the others. So a
@@ -94,10 +94,10 @@ pub fn Assignment.spots(self) -> Spots {
 }
 
 // A student who follows the target's recipe, with one sheet from a new box, gets that very print.
-fn Assignment.follow_recipe(self) -> Session {
+fn Assignment.follow_recipe(self) -> PaperBox {
   claim result.prints == [@target()]
 
-  var box = Session()
+  var box = PaperBox()
   box.perform(:take_out(:sheet))
   for exposure in @target().paper.exposures { box.perform(:expose(exposure)) }
   box.perform(:dip)

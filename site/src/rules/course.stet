@@ -4,11 +4,11 @@ import ../scenes/scene { Scene }
 import ./assignment { Assignment, Frame }
 import ./critique
 import ./paper { Print }
-import ./session { Session, Step, sheets_in_a_box }
+import ./paper_box { PaperBox, Step, sheets_in_a_box }
 
 pub type Stars = Int where 0 <= it <= sheets_in_a_box
 
-pub data Attempt { frame: Frame = :first, box: Session = Session(), earlier_stars: Stars = 0 }
+pub data Attempt { frame: Frame = :first, box: PaperBox = PaperBox(), earlier_stars: Stars = 0 }
 
 // The tray's time is left out, since another window may be running the same clock.
 fn Attempt.has_same_paper(self, other: Attempt) -> Bool {
@@ -25,7 +25,7 @@ pub fn Course.new() -> Course { Course { attempts: Map() } }
 
 pub fn Course.attempt(self, subject: Scene) -> Attempt { @attempts.get(subject) else Attempt {} }
 
-fn after_step(take box: Session, step: Step) -> Session {
+fn after_step(take box: PaperBox, step: Step) -> PaperBox {
   box.perform(step)
   box
 }
@@ -103,7 +103,7 @@ pub fn Course.start_again(edit self, subject: Scene, seen: Attempt) {
 
   // The next frame comes with a full box. No paper that the student hasn't seen is thrown away.
   claim if before.has_same_paper(seen) {
-    @attempt(subject).frame == seen.frame.next() and @attempt(subject).box == Session()
+    @attempt(subject).frame == seen.frame.next() and @attempt(subject).box == PaperBox()
   } else {
     identical(self, old self)
   }

@@ -3,7 +3,7 @@ import storage
 import ../rules/assignment { Assignment }
 import ../rules/course
 import ../rules/paper { Paper }
-import ../rules/session { Step }
+import ../rules/paper_box { Step }
 import ../scenes/scene { Scene }
 import ./saved_work
 
@@ -22,7 +22,9 @@ live prints = @box.prints
 pub live stars = course.stars_for(@job, @prints)
 pub live best_stars = Map.of(saved_work.results, earned => (earned.job.scene, earned.best_stars()))
 
-pub live is_out_of_sheets = @box.prints.count(print => print.is_sheet()) == session.sheets_in_a_box
+pub live is_out_of_sheets =
+  @box.prints.count(print => print.is_sheet()) == paper_box.sheets_in_a_box
+
 pub live is_finished = @stars > 0 or @is_out_of_sheets
 
 // The place on the line of the print that's on the viewing board.

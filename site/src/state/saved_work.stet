@@ -10,7 +10,7 @@
 // No other file reads either. Here, `attempt` and `change` bring the work up to its clock first.
 import storage
 import ../rules/course { Attempt, Course }
-import ../rules/session { Step }
+import ../rules/paper_box { Step }
 import ../rules/tray_clock { Clocks }
 import ../scenes/scene { Scene }
 

@@ -1,7 +1,7 @@
 // A line above the bench that says what to do next.
-import ../rules/session { Session }
+import ../rules/paper_box { PaperBox }
 
-pub fn next_step(box: Session, is_matched: Bool) -> Text {
+pub fn next_step(box: PaperBox, is_matched: Bool) -> Text {
   match box.bench {
     :clear if is_matched =>
       "You've matched this target. Try another negative, or experiment with any paper that's left."

@@ -1,6 +1,6 @@
 import test_tabs { BrowserTab, css }
 import ../helpers { develop, enter, expose, store_work }
-import ../rules/session { Step }
+import ../rules/paper_box { Step }
 import ../saves { hung, soaked }
 
 with test_tabs

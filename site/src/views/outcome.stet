@@ -2,7 +2,7 @@
 import browser
 import icons { Icon }
 import widgets/dialog
-import ../rules/session { sheets_in_a_box }
+import ../rules/paper_box { sheets_in_a_box }
 import ../scenes/scene { Scene }
 import ../state/darkroom
 import ../state/saved_work

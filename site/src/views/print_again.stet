@@ -1,7 +1,7 @@
 // Repeats a sheet's exposures on a new one, with more light or less.
 import icons { Icon }
+import ../rules/paper_box { Obstacle }
 import ../rules/reprint { Adjustment }
-import ../rules/session { Obstacle }
 import ../state/darkroom
 
 // `index` is the sheet's place on the line.

@@ -4,7 +4,7 @@ import ../helpers {
   develop, expose, gray_at, look_at, reload, stock, store_work, stored_work, verdict,
 }
 import ../rules/course { Course }
-import ../rules/session { Step }
+import ../rules/paper_box { Step }
 import ../saves { exposed, hung, soaked }
 import ../sheets { Sheet, straight_lighthouse }
 

@@ -1,7 +1,7 @@
 // The box of paper.
 import icons { Icon }
 import ../rules/paper { Cut }
-import ../rules/session { sheets_in_a_box, strips_in_a_box }
+import ../rules/paper_box { sheets_in_a_box, strips_in_a_box }
 import ../state/darkroom
 import ./outcome { StartAgain }
 

@@ -7,7 +7,7 @@ import ../rules/easel { Patch }
 import ../rules/enlarger { Aperture, Exposure, Filter, total_light }
 import ../rules/latent
 import ../rules/negative
-import ../rules/session { Step }
+import ../rules/paper_box { Step }
 import ../saves
 import ../sheets { Sheet, circle, lighthouse_base }
 

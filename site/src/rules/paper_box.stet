@@ -21,7 +21,7 @@ pub fn Bench.paper(self) -> Paper? {
 
 fn Bench.cut(self) -> Cut? { @paper()?.cut }
 
-pub type Session {
+pub type PaperBox {
   pub readonly sheets_left: Size,
   pub readonly strips_left: Size,
   pub readonly bench: Bench,
@@ -37,10 +37,10 @@ pub type Session {
       + @prints.count(print => not print.is_sheet())
     == strips_in_a_box
 
-pub Session is Json
+pub PaperBox is Json
 
-pub fn Session.new() -> Session {
-  Session { sheets_left: sheets_in_a_box, strips_left: strips_in_a_box, bench: :clear, prints: [] }
+pub fn PaperBox.new() -> PaperBox {
+  PaperBox { sheets_left: sheets_in_a_box, strips_left: strips_in_a_box, bench: :clear, prints: [] }
 }
 
 pub type Step =
@@ -56,7 +56,7 @@ pub type Step =
   // The number is the print's place on the line.
   | print_again(Int, Adjustment)
 
-pub fn Session.can_take_out(self, cut: Cut) -> Bool {
+pub fn PaperBox.can_take_out(self, cut: Cut) -> Bool {
   // The whole allowance can be used.
   spec sheets = @prints.count(print => print.is_sheet())
   claim if cut is :sheet { result == (@bench is :clear and sheets < 3) }
@@ -68,7 +68,7 @@ pub fn Session.can_take_out(self, cut: Cut) -> Bool {
 pub type Obstacle = no_sheets | exposed_paper | paper_in_tray
 
 // What keeps a sheet from being printed again just now, if anything does.
-pub fn Session.obstacle_to_reprinting(self) -> Obstacle? {
+pub fn PaperBox.obstacle_to_reprinting(self) -> Obstacle? {
   // The whole allowance can be used this way too, so long as no work is in the way.
   spec is_free = @bench is :clear or (@bench is :easel(lying) and lying.exposures.is_empty())
   claim (result is none) == (is_free and @prints.count(print => print.is_sheet()) < 3)
@@ -82,13 +82,13 @@ pub fn Session.obstacle_to_reprinting(self) -> Obstacle? {
   }
 }
 
-fn Session.can_print_again(self, index: Int) -> Bool {
+fn PaperBox.can_print_again(self, index: Int) -> Bool {
   0 <= index < @prints.size and @prints[index].is_sheet() and @obstacle_to_reprinting() is none
 }
 
 // A step that can't be taken now does nothing, since it may come from a second click or another
 // tab.
-pub fn Session.perform(edit self, step: Step) {
+pub fn PaperBox.perform(edit self, step: Step) {
   // Paper comes out of the box blank.
   claim if step is :take_out(cut) and old @can_take_out(cut) { @bench == :easel(Paper { cut }) }
 
@@ -176,39 +176,39 @@ pub fn Session.perform(edit self, step: Step) {
   }
 }
 
-fn Session.take_out(edit self, cut: Cut) {
+fn PaperBox.take_out(edit self, cut: Cut) {
   if not @can_take_out(cut) { return }
   if cut is :sheet { @sheets_left -= 1 } else { @strips_left -= 1 }
   @bench = :easel(Paper { cut })
 }
 
 // An exposed strip has to stay where it is, or its exposures wouldn't line up.
-fn Session.move_strip(edit self, place: StripPlace) {
+fn PaperBox.move_strip(edit self, place: StripPlace) {
   if @bench is :easel(piece) and piece.cut is :strip(_) and piece.exposures.is_empty() {
     @bench = :easel(Paper { cut: :strip(place) })
   }
 }
 
-fn Session.put_back(edit self) {
+fn PaperBox.put_back(edit self) {
   :easel(piece) = @bench else return
   if not piece.exposures.is_empty() { return }
   if piece.cut is :sheet { @sheets_left += 1 } else { @strips_left += 1 }
   @bench = :clear
 }
 
-fn Session.soak_until(edit self, seconds: BathTime) {
+fn PaperBox.soak_until(edit self, seconds: BathTime) {
   if @is_paused { return }
   if edit @bench is :tray(print) { print.bath = max(print.bath, seconds) }
 }
 
-fn Session.lift(edit self) {
+fn PaperBox.lift(edit self) {
   :tray(print) = @bench else return
   @prints.push(print)
   @bench = :clear
   @is_paused = false
 }
 
-fn Session.print_again(edit self, index: Int, adjustment: Adjustment) {
+fn PaperBox.print_again(edit self, index: Int, adjustment: Adjustment) {
   if not @can_print_again(index) { return }
   exposures = adjustment.applied_to(@prints[index].paper.exposures)
   @put_back()

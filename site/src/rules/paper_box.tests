@@ -1,28 +1,27 @@
 import ../sheets { flash }
 
-fn after(steps: [Step]) -> Session {
-  var session = Session()
-  for step in steps { session.perform(step) }
-  session
+fn after(steps: [Step]) -> PaperBox {
+  var box = PaperBox()
+  for step in steps { box.perform(step) }
+  box
 }
 
 test "a sheet goes from the box to the line with all that was done to it" {
-  session = after([:take_out(:sheet), :expose(flash), :expose(flash), :dip, :soak_until(70), :lift])
-  expect session.prints
-    == [Print { paper: Paper { cut: :sheet, exposures: [flash, flash] }, bath: 70 }]
-  expect (session.sheets_left, session.strips_left) == (2, 4)
+  box = after([:take_out(:sheet), :expose(flash), :expose(flash), :dip, :soak_until(70), :lift])
+  expect box.prints == [Print { paper: Paper { cut: :sheet, exposures: [flash, flash] }, bath: 70 }]
+  expect (box.sheets_left, box.strips_left) == (2, 4)
 }
 
 test "the box runs out after three sheets and four strips" {
-  var session = Session()
+  var box = PaperBox()
   for _ in 0..9 {
     for cut in [Cut.sheet, :strip(0)] {
-      for step in [Step.take_out(cut), :dip, :lift] { session.perform(step) }
+      for step in [Step.take_out(cut), :dip, :lift] { box.perform(step) }
     }
   }
 
-  expect session.prints.size == 7
-  expect (session.sheets_left, session.strips_left) == (0, 0)
+  expect box.prints.size == 7
+  expect (box.sheets_left, box.strips_left) == (0, 0)
 }
 
 test "only unexposed paper can be put back" {
@@ -32,35 +31,32 @@ test "only unexposed paper can be put back" {
 }
 
 test "a strip can be moved only until it's exposed" {
-  session = after([:take_out(:strip(3)), :move_strip(5), :expose(flash), :move_strip(9)])
-  expect session.bench.cut() == some(:strip(5))
+  box = after([:take_out(:strip(3)), :move_strip(5), :expose(flash), :move_strip(9)])
+  expect box.bench.cut() == some(:strip(5))
 }
 
 test "paper in the tray takes no more light, and its clock never runs backward" {
-  session = after([:take_out(:sheet), :dip, :soak_until(9), :expose(flash), :dip, :soak_until(2)])
-  expect session.bench == :tray(Print { paper: Paper { cut: :sheet }, bath: 9 })
+  box = after([:take_out(:sheet), :dip, :soak_until(9), :expose(flash), :dip, :soak_until(2)])
+  expect box.bench == :tray(Print { paper: Paper { cut: :sheet }, bath: 9 })
 }
 
 test "a save is read back whole, unless its paper doesn't add up to the allowance" (
   steps: List<Step>,
 ) {
-  session = after([Step.take_out(:strip(3)), :expose(flash), :dip, :soak_until(70), :lift] + steps)
-  saved = json.encode(session)
-  expect json.try_decode<Session>(saved) == some(session)
-  for (field, left) in [
-    ("sheets_left", session.sheets_left),
-    ("strips_left", session.strips_left),
-  ] {
+  box = after([Step.take_out(:strip(3)), :expose(flash), :dip, :soak_until(70), :lift] + steps)
+  saved = json.encode(box)
+  expect json.try_decode<PaperBox>(saved) == some(box)
+  for (field, left) in [("sheets_left", box.sheets_left), ("strips_left", box.strips_left)] {
     for wrong in [left - 1, left + 1] {
       forged = saved.replace("\"{field}\":{left}", "\"{field}\":{wrong}")
-      expect json.try_decode<Session>(forged) is none
+      expect json.try_decode<PaperBox>(forged) is none
     }
   }
 }
 
 test "a save that says nothing of a pause is read as running" {
   saved = `{"sheets_left":3,"strips_left":4,"bench":"clear","prints":[]}`
-  expect json.try_decode<Session>(saved)?.is_paused == some(false)
+  expect json.try_decode<PaperBox>(saved)?.is_paused == some(false)
 }
 
 const one_sheet: List<Step> = [:take_out(:sheet), :expose(flash), :dip, :soak_until(70), :lift]
@@ -78,9 +74,9 @@ test "printing again first puts back a blank piece, even the last sheet" {
     (one_sheet + one_sheet, Cut.sheet, 0),
   )
 
-  session = after(earlier + [Step.take_out(cut), :print_again(0, :same)])
-  expect session.bench == :easel(Paper { cut: :sheet, exposures: [flash] })
-  expect (session.sheets_left, session.strips_left) == (sheets_left, 4)
+  box = after(earlier + [Step.take_out(cut), :print_again(0, :same)])
+  expect box.bench == :easel(Paper { cut: :sheet, exposures: [flash] })
+  expect (box.sheets_left, box.strips_left) == (sheets_left, 4)
 }
 
 test "printing again changes nothing if there's no sheet for it, or work is on the bench" {
