@@ -1,7 +1,7 @@
 import json
 import test_tabs { css, wait }
 import ./helpers {
-  choose, enter, gray_at, open_on, print_sheet, reload, stock, store_work, verdict,
+  choose, develop, enter, gray_at, open_on, print_sheet, reload, stock, store_work, verdict,
 }
 import ./rules/course { Course }
 import ./saves
@@ -51,6 +51,34 @@ test "a newcomer is talked through a strip, and can make it with the keys in the
 
   tab.press("d")
   expect tab.has_text(css(".coach"), "Watch the picture come up")
+}
+
+test "the first print in README.md goes from a test strip to three stars" {
+  set_time_limit(3m)
+  tab = enter()
+  for control in ["Take a strip", "Expose 4 s"] { tab.click(control) }
+  track = tab.bounding_box(css(".track"))
+  for percent in [20.0, 40.0, 60.0, 80.0] {
+    wait(1s)
+    tab.point_at(css(".track"), track.width * (percent - 20.0) / 100.0 + 1.0, track.height / 2.0)
+    tab.pointer_down()
+    tab.point_at(css(".track"), track.width * percent / 100.0, track.height / 2.0)
+    tab.pointer_up()
+    tab.click("Expose 4 s")
+  }
+
+  wait(1s)
+  expect tab.texts(css(".tally li")) == ["4 s", "8 s", "12 s", "16 s", "20 s"]
+  develop(tab)
+
+  // These are in the bands of 12 s and 16 s.
+  expect gray_at(tab, "Your print", 450.0, 20.0) > gray_at(tab, "The target print", 450.0, 20.0)
+  expect gray_at(tab, "Your print", 700.0, 20.0) < gray_at(tab, "The target print", 700.0, 20.0)
+
+  tab.click("Back to the enlarger")
+  print_sheet(tab, 14)
+  expect verdict(tab) == "That's a match. Frame it."
+  expect tab.texts(css(".outcome .rating")) == ["★★★"]
 }
 
 test "both rooms fit a phone" {
