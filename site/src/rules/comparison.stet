@@ -180,12 +180,15 @@ internal spec fn exact_share(print: Print, target: Print, overall: Int, part: Pa
 // `overall` is the midtone's ratio.
 fn wrong_shares(print: Print, target: Print, overall: Int) -> List<PartShare> {
   require overall > 0
+
+  // These are just the parts that are beyond the limits, in order, and each has its true share.
   claim result.map(share => share.part)
     == parts.all.filter(part => not (78 <= exact_share(print, target, overall, part) <= 128))
   claim every share in result {
     share.percent == exact_share(print, target, overall, share.part)
   }
 
+  // The rest follows from that, in the forms that `compare` needs.
   claim every part in parts.all {
     78 <= exact_share(print, target, overall, part) <= 128
       or any share in result { share.part == part }

@@ -140,11 +140,18 @@ pub proof fn verdict_ignores_order(job: Assignment, one: Print, other: Print) {
   claim judge(job, one) == Critique { ..found, compared: Comparison { ..found.compared, bath } }
 
   readings.equal_light_reads_alike(job, Print { ..one, bath: 60 }, Print { ..other, bath: 60 })
-  equal_light_is_judged_alike(one, other, job.target(), job.spots().midtone.patch)
+  (target, midtone) = (job.target(), job.spots().midtone.patch)
+  equal_light_is_judged_alike(one, other, target, midtone)
+
+  // Each finding agrees by itself, which is quicker to prove than the whole.
+  prove compare(one, target, midtone).is_midtone_under_tool
+    == compare(other, target, midtone).is_midtone_under_tool
+  prove far_spot_of(job, one) == far_spot_of(job, other)
   prove one.has_round_tools() == other.has_round_tools()
 }
 
-// What's said of exposure and contrast depends only on the light that the paper had.
+// What's said of exposure and contrast depends only on the light that the paper had, and on whether
+// a round tool spoiled the midtone.
 pub proof fn equal_light_is_judged_alike(one: Print, other: Print, target: Print, midtone: Patch) {
   require are_lit_alike(one, other)
 
@@ -211,7 +218,8 @@ pub proof fn a_right_time_keeps_shading_true(
   percent_is_within(ratio, exact_ratio(print, target, midtone))
 }
 
-// Each part of a match had between two thirds of the target's light and half as much again.
+// Unless exposure is blamed, each part had from two thirds of the target's light to half as much
+// again.
 pub proof fn no_part_of_a_match_is_far_out(
   print: Print,
   target: Print,
@@ -227,6 +235,8 @@ pub proof fn no_part_of_a_match_is_far_out(
   }
 
   ratio = exact_ratio(print, target, part.middle())
+
+  // The limits on the midtone's light and on a part's share multiply.
   percent_is_within(ratio, exact_ratio(print, target, midtone))
   prove if not compare(print, target, midtone).blames(:exposure) { 6700 <= ratio < 15_000 }
 
